@@ -1,0 +1,72 @@
+// A program, cut at the digits of its own number and of its calls. All else is its wording, which
+// renumbering carries over without looking at it.
+import ./numbers { Number }
+import ./lines { Digits }
+
+// A program number in the text, and the wording that leads up to it from the one before.
+pub data Mention { lead: List<u8>, digits: List<u8>, number: Number }
+
+// The first mention is the O number, and the others are calls.
+pub data Program { mentions: List<Mention>, tail: List<u8> } where mentions.size >= 1
+
+// New numbers, by old number. One that isn't listed stays as it is.
+pub type Renumbering = Map<Number, Number>
+
+pub fn new_number(renumbering: Renumbering, number: Number) -> Number {
+  renumbering.get(number) else number
+}
+
+// `places` are the header's digits and then those of each call, in order.
+pub fn cut(text: [u8], places: [Digits]) -> Program {
+  require places.size >= 1
+
+  var mentions = List<Mention>(), done = 0
+  for place in places {
+    lead = text[done..place.start]
+    mentions.push(Mention { lead, digits: text[place.start..place.end], number: place.number })
+    done = place.end
+  }
+
+  Program { mentions, tail: text[done..] }
+}
+
+pub fn Program.text(self) -> List<u8> {
+  var text = List<u8>()
+  for mention in @mentions {
+    text.extend(mention.lead)
+    text.extend(mention.digits)
+  }
+
+  text.extend(@tail)
+  text
+}
+
+pub fn Program.number(self) -> Number { @mentions[0].number }
+
+pub fn Program.calls(self) -> List<Number> { @mentions[1..].map(mention => mention.number) }
+
+// Equal for two programs that differ only in program numbers.
+pub fn Program.wording(self) -> List<List<u8>> {
+  @mentions.map(mention => copy mention.lead) + [@tail]
+}
+
+// Whether `after` is `before` with its program numbers changed as given, and nothing else.
+pub fn is_renumbered(before: Program, after: Program, renumbering: Renumbering) -> Bool {
+  after.tail == before.tail and after.mentions.size == before.mentions.size
+    and every at, was in before.mentions {
+      after.mentions[at].lead == was.lead
+        and after.mentions[at].number == (renumbering.get(was.number) else was.number)
+    }
+}
+
+pub fn Program.renumbered(self, renumbering: Renumbering) -> Program {
+  claim is_renumbered(self, result, renumbering)
+
+  mentions = @mentions.map(mention => mention.changed_to(new_number(renumbering, mention.number)))
+  Program { mentions, tail: @tail }
+}
+
+// Keeps the width, which matters after a repeat count: P51234 has to become P50007, and not P57.
+fn Mention.changed_to(self, number: Number) -> Mention {
+  Mention { lead: @lead, digits: number.zero_pad(@digits.size).into_bytes(), number }
+}

@@ -1,0 +1,113 @@
+// The files that hold programs. Like the paper tape that it stands for, a file may hold several,
+// between lines of %.
+import ./lines { Digits, Doubt }
+import ./numbers { Number }
+import ./program { Program }
+
+// A program, and where its file has it: from its O to its last byte that isn't blank.
+pub data Found {
+  program: Program,
+  start: Size,
+  end: Size,
+  ends_run: Bool,  // It has an M30 or an M02.
+  unclear: UnclearLine?,
+}
+
+pub data UnclearLine { line_number: Int, doubt: Doubt }
+
+pub data Tape {
+  programs: List<Found> = [],
+  bad_header_line: Int? = none,  // A program's number is out of range, as in O12345.
+  is_closed: Bool = false,       // A % follows the last program.
+  has_loose_text: Bool = false,  // There's text that belongs to no program.
+}
+
+// The program that's being read. Its places count from `start`.
+type Draft {
+  start: Size,
+  end: Size,
+  places: List<Digits>,
+  ends_run: Bool = false,
+  unclear: UnclearLine? = none,
+}
+
+// A serial transfer pads with NUL, and frames the text with DC2 and DC4. DOS ends it with Ctrl-Z.
+const padding = ascii_set_where(byte => byte is ' ' | '\t' | 0x00 | 0x12 | 0x14 | 0x1a)
+const line_break = ascii_set("\r\n")
+const decimal_digit = ascii_set("0123456789")
+const byte_order_mark: [u8; 3] = [0xef, 0xbb, 0xbf]
+
+// Only comments may stand between a % and a program's O. Anything else there ends the search, so
+// notes and drawings give an empty tape.
+pub fn read(file: [u8]) -> Tape {
+  var tape = Tape {}, draft: Draft? = none, line_number = 1
+  var next = if file.starts_with(byte_order_mark) { byte_order_mark.size } else { 0 }
+  while next < file.size {
+    start = file.skip(next, padding)
+    end = start + (file[start..].find_in(line_break) else file.size - start)
+    line = file[start..end].trim_chars(padding)
+    if line.starts_with("%") {
+      tape.finish(file, draft.take())
+      tape.is_closed = true
+    } else if header_digits(line) is some((from, to)) {
+      tape.finish(file, draft.take())
+      tape.is_closed = false
+      header = lines.number_at(line, from, to, max_count_digits: 0) else {
+        tape.bad_header_line = line_number
+        return tape
+      }
+
+      draft = Draft { start, end: start + line.size, places: [header] }
+    } else if not line.is_empty() and draft is none {
+      tape.has_loose_text = true
+      if not line.starts_with("(") { return tape }
+    }
+
+    if edit draft is some(open) and not line.is_empty() { open.add(line, start, line_number) }
+    if ends_a_line(file, end) { line_number += 1 }
+    next = end + 1
+  }
+
+  tape.finish(file, draft)
+  tape
+}
+
+// An editor shows CR LF as one break, and the LF CR CR that Fanuc controls write as well.
+fn ends_a_line(file: [u8], at: Int) -> Bool { file.get(at) == '\n' }
+
+// A program begins with O1234, or with :1234 in ISO code.
+fn header_digits(line: [u8]) -> (Size, Size)? {
+  if try line.first() is not 'O' | 'o' | ':' { return none }
+  start = line.skip(1, padding)
+  end = line.skip(start, decimal_digit)
+  if start < end { (start, end) } else { none }
+}
+
+fn Draft.add(edit self, line: [u8], line_start: Size, line_number: Int) {
+  @end = line_start + line.size
+  offset = line_start - @start
+  match lines.meaning(line) {
+    :call(at) => @places.push(Digits { ..at, start: offset + at.start, end: offset + at.end })
+    :end_of_run => @ends_run = true
+    :unclear(doubt) => if @unclear is none { @unclear = UnclearLine { line_number, doubt } }
+    :other => {}
+  }
+}
+
+fn Tape.finish(edit self, file: [u8], take draft: Draft?) {
+  Draft { start, end, places, ends_run, unclear } = take draft else return
+  @programs.push(Found {
+    program: program.cut(file[start..end], places),
+    start,
+    end,
+    ends_run,
+    unclear,
+  })
+}
+
+// Returns a file that holds just this program, with line endings like the program's own.
+pub fn write(program: Program) -> List<u8> {
+  text = program.text()
+  newline = if text.contains("\r\n") { "\r\n" } else { "\n" }
+  concat(["%", newline, text, newline, "%", newline])
+}

@@ -1,0 +1,79 @@
+import ./program { Renumbering }
+
+fn texts(file: [u8]) -> List<Text> {
+  read(file).programs.map(found => found.program.text().utf8_lossy())
+}
+
+fn renumbered(file: Str, renumbering: Renumbering) -> Text {
+  write(read(file).programs[0].program.renumbered(renumbering)).utf8_lossy()
+}
+
+test "a file may hold several programs" {
+  file = "%\n(SHAFT)\nO0001 (MAIN)\nM98 P2\nM30\n\n:0002\nM99\n%\n%\n  o3\nM99"
+  expect texts(file) == ["O0001 (MAIN)\nM98 P2\nM30", ":0002\nM99", "o3\nM99"]
+  expect read(file).programs.map(found => found.ends_run) == [true, false, false]
+  expect read(file).has_loose_text and not read(file).is_closed
+}
+
+test "a transfer's padding and line endings belong to no program" {
+  expect texts("\0\0\u{12}%\n\r\rO0001\n\r\rM30\n\r\r%\u{14}\0") == ["O0001\n\r\rM30"]
+  expect texts("\u{feff}O1\rM30\r\u{1a}") == ["O1\rM30"]
+}
+
+test "notes and drawings hold no programs" {
+  expect texts(each("", "Setup:\nO1000 is the main one", "%PDF-1.4\n1 0 obj\n:1", "Offsets")) == []
+}
+
+test "a fault is reported with its line" {
+  expect read("%\r\nO1\r\nM30\r\nO12345\r\nM99").bad_header_line == 4
+  expect read("O0000\nM30").bad_header_line == 1
+  expect read("O1\n\nM98 P#1\nM98").programs[0].unclear
+    == UnclearLine { line_number: 3, doubt: :no_number }
+}
+
+test "renumbering changes the header and the calls, and no other 1000" {
+  wording = "G01 X1000 Z-1000. F1000\nG04 P1000\nN1000 G71 P1000 Q1000\n(M98 P1000)\nM99 P1000"
+  expect renumbered("O1000 (O1000)\nM98 P1000 L1000\nM98 P31000\n{wording}", Map.of_pairs([
+    (1000, 7),
+  ])) == "%\nO0007 (O1000)\nM98 P0007 L1000\nM98 P30007\n{wording}\n%\n"
+}
+
+test "two numbers can trade places, and a short one can grow" {
+  expect renumbered("O1\r\nM98 P2000\r\nG65 P9010", Map.of_pairs([(1, 2000), (2000, 1)]))
+    == "%\r\nO2000\r\nM98 P0001\r\nG65 P9010\r\n%\r\n"
+}
+
+table Scrap | text: Str {
+  header    | "\nO1"
+  mark      | "\n%"
+  newline   | "\n"
+  carriage  | "\r"
+  call      | "M98 P2"
+  macro     | "G65P"
+  digit     | "1"
+  zeros     | "000"
+  space     | " "
+  dimension | "X2."
+  open      | "("
+  close     | ")"
+  bracket   | "["
+  semicolon | ";"
+}
+
+test "whatever a file holds, a renumbered program reads back with the same wording" (
+  scraps: List<Scrap>,
+  renumbering: (Number, Number),
+) {
+  file = "O1 " + scraps.map(scrap => scrap.text).join("")
+  new_numbers: Renumbering = Map.of_pairs([(1, renumbering.0), (2, renumbering.1)])
+  for found in read(file).programs {
+    expect found.program.text() == file.bytes[found.start..found.end]
+
+    changed = found.program.renumbered(new_numbers)
+    again = read(write(changed))
+    expect again.programs.map(each => copy each.program) == [changed]
+    expect again.is_closed and not again.has_loose_text
+  }
+}
+
+test "any bytes can be read" (bytes: List<u8>) { _ = read(concat(["O1\n", bytes])) }
