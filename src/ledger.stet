@@ -1,0 +1,49 @@
+// The record of what's been loaded. A slot is a number on the lathe that this program has filled.
+import bytes { Bytes }
+import ./numbers { Number }
+import ./program { Program }
+
+pub data Slot {
+  loaded: Program,  // As it was written to the transfer folder, so that an edit shows.
+  is_main: Bool,
+  // This stays set when the other jobs leave, since an edit may have been meant for one of them.
+  is_shared: Bool = false,
+}
+
+// One of a job's programs: its number and file at home, and its number on the lathe.
+pub data Member { home: Number, file: Text, slot: Number }
+
+pub data Range { first: Number, last: Number } where first <= last
+
+pub type Ledger {
+  pub readonly slots: Map<Number, Slot> = Map(),
+  pub readonly jobs: Map<Text, List<Member>> = Map(),
+  // The numbers of the programs that stay in the lathe's own memory.
+  pub readonly reserved: List<Range> = [Range { first: 9000, last: 9999 }],
+}
+
+pub Ledger is Bytes { is_saved = true }
+
+pub fn Ledger.new() -> Ledger { Ledger {} }
+
+pub fn Ledger.reserved_numbers(self) -> Set<Number> {
+  var numbers = Set<Number>()
+  for range in @reserved {
+    for number in range.first..=range.last { numbers.add(number) }
+  }
+
+  numbers
+}
+
+// A member whose slot is already filled shares it. `fresh` has the slots of the others.
+pub fn Ledger.add_job(edit self, name: Str, take members: List<Member>, fresh: Map<Number, Slot>) {
+  for member in members {
+    if edit @slots.get(member.slot) is some(slot) {
+      slot.is_shared = true
+    } else {
+      @slots[member.slot] = fresh[member.slot]
+    }
+  }
+
+  @jobs[name] = members
+}

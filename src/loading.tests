@@ -1,0 +1,53 @@
+import ./refusal { Refusal }
+import ./samples { lathe_with, load_text, send }
+
+const shaft = "O1\nM98 P1000\nM30\nO1000\nG01 X1000\nM99"
+
+fn slots_of(lathe: Lathe, name: Str) -> List<Number> {
+  lathe.ledger.jobs[name].map(member => member.slot)
+}
+
+fn text_of(lathe: Lathe, name: Str) -> Text { lathe.transfer.files[name].bytes.utf8_lossy() }
+
+test "a second job's clashing programs are renumbered, with their calls" {
+  var lathe = lathe_with([])
+  load_text(edit lathe, "shaft", shaft)
+  load_text(edit lathe, "bush", "O1\nM98 P1000\nG65 P9010\nM30\nO1000\nG01 Z1000\nM99")
+  expect text_of(lathe, "O0001") == "%\nO1\nM98 P1000\nM30\n%\n"
+  expect text_of(lathe, "O0002") == "%\nO2\nM98 P1001\nG65 P9010\nM30\n%\n"
+  expect text_of(lathe, "O1001") == "%\nO1001\nG01 Z1000\nM99\n%\n"
+  expect load_text(edit lathe, "bush", shaft) fails Refusal { message: "bush is already loaded" }
+}
+
+test "a copy of a job shares its helper and not its main" {
+  var lathe = lathe_with([])
+  load_text(edit lathe, "shaft", shaft)
+  expect not lathe.ledger.slots[1000].is_shared
+  load_text(edit lathe, "copy", shaft)
+  expect slots_of(lathe, "copy") == [2, 1000] and lathe.ledger.slots[1000].is_shared
+}
+
+test "a helper that's been edited, damaged or removed isn't shared, and keeps its number" {
+  var lathe = lathe_with([])
+  load_text(edit lathe, "shaft", shaft)
+  send(
+    edit lathe,
+    "O1000",
+    each(some("%\nO1000\nG01 X999\nM99\n%"), "%\nO1000\nG01 X1000\nM99", none),
+  )
+  load_text(edit lathe, "copy", shaft)
+  expect slots_of(lathe, "copy") == [2, 1001]
+}
+
+test "new line endings aren't an edit" {
+  var lathe = lathe_with([])
+  load_text(edit lathe, "shaft", shaft)
+  send(edit lathe, "O1000", "%\n\r\rO1000\n\r\rG01 X1000\n\r\rM99\n\r\r%")
+  expect lathe.condition(1000) == :untouched
+}
+
+test "other people's numbers and the lathe's own are left free" {
+  var lathe = lathe_with([("warm-up.nc", "O1\nM98 P2\nM30"), ("o0003.txt", "")])
+  load_text(edit lathe, "shaft", "O1\nM98 P9000\nM30\nO9000\nM99")
+  expect slots_of(lathe, "shaft") == [4, 5]
+}
