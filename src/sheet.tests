@@ -1,0 +1,23 @@
+import ./samples { lathe_with, load_text, send }
+
+test "the sheet gives each job's numbers, and what has happened to them" {
+  var lathe = lathe_with([])
+  expect text(lathe) == "No jobs are loaded.\n"
+
+  load_text(edit lathe, "shaft", "O1 (SHAFT)\nM98 P1000\nM30\nO1000 (溝入れ)\nX1\nM99")
+  load_text(edit lathe, "bush", "O1\n(NO TITLE)\nM98 P20\nM30\nO20 (溝入れ)\nX1\nM99")
+  send(edit lathe, "O0001", none)
+  send(edit lathe, "O1000", "%\nO1000\nX2\nM99\n%")
+  expect text(lathe) == """
+    shaft
+              LATHE  HOME   FILE    TITLE   NOTES
+      run     O0001  O0001  all.nc  SHAFT   MISSING from the transfer folder
+      helper  O1000  O1000  all.nc  溝入れ  shared with bush; EDITED
+
+    bush
+              LATHE  HOME   FILE    TITLE   NOTES
+      run     O0002  O0001  all.nc
+      helper  O1000  O0020  all.nc  溝入れ  shared with shaft; EDITED
+
+    """
+}
