@@ -6,11 +6,7 @@ import ./shelf { Filed, Shelf }
 
 pub data Lathe { ledger: Ledger, transfer: Shelf }
 
-pub type Condition =
-  | untouched
-  | edited(Filed)
-  | missing
-  | damaged(reason: Text)
+pub type Condition = untouched | edited(Filed) | missing | damaged(reason: Text)
 
 // A slot's file is named as a Fanuc control names it, so that an edit that's sent back replaces it.
 pub fn file_name(slot: Number) -> Text { label(slot) }
@@ -18,13 +14,18 @@ pub fn file_name(slot: Number) -> Text { label(slot) }
 pub fn Lathe.condition(self, slot: Number) -> Condition {
   name = file_name(slot)
   if @transfer.programs.get(slot)?.first_where(filed => filed.file != name) is some(other) {
-    return :damaged("{other.file} holds it too. Rename that to {name} if it's the newer, or move it away")
+    return :damaged(
+      "{other.file} holds it too. Rename that to {name} if it's the newer, or move it away"
+    )
   }
 
   file = @transfer.files.get(name) else return :missing
   [found] = file.tape.programs else return :damaged("its file doesn't hold exactly one program")
   if found.program.number() != slot { return :damaged("its file holds another program") }
-  if not file.tape.is_closed { return :damaged("its file has no closing %, so it may be cut short") }
+  if not file.tape.is_closed {
+    return :damaged("its file has no closing %, so it may be cut short")
+  }
+
   if file.tape.has_loose_text or file.tape.bad_header_line is not none {
     return :damaged("its file has text outside the program")
   }
@@ -40,7 +41,8 @@ pub fn Lathe.condition(self, slot: Number) -> Condition {
 fn has_same_lines(a: Program, b: Program) -> Bool { a == b or lines_of(a) == lines_of(b) }
 
 fn lines_of(program: Program) -> List<List<u8>> {
-  program.text().split_where(byte => byte is '\r' | '\n')
+  program.text()
+    .split_where(byte => byte is '\r' | '\n')
     .filter(line => not line.is_empty())
     .map(line => copy line)
 }

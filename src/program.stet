@@ -51,13 +51,15 @@ pub fn Program.wording(self) -> List<List<u8>> {
 }
 
 pub fn Program.has_wording_of(self, other: Program) -> Bool {
-  @tail == other.tail and @mentions.size == other.mentions.size
+  @tail == other.tail
+    and @mentions.size == other.mentions.size
     and every at, mention in @mentions { mention.lead == other.mentions[at].lead }
 }
 
 // Whether `after` is `before` with its program numbers changed as given, and nothing else.
 pub fn is_renumbered(before: Program, after: Program, renumbering: Renumbering) -> Bool {
-  after.tail == before.tail and after.mentions.size == before.mentions.size
+  after.tail == before.tail
+    and after.mentions.size == before.mentions.size
     and every at, was in before.mentions {
       after.mentions[at].lead == was.lead
         and after.mentions[at].number == (renumbering.get(was.number) else was.number)

@@ -1,0 +1,26 @@
+// Reads a folder of programs from the disk.
+import io
+import ./shelf { Shelf }
+import ./tape
+
+// A job's folder may have scans and videos too, so a file's start is tried before the rest is read.
+const sample_bytes = 65_536
+
+// Links aren't followed, since an edit that went home through one could reach other jobs too.
+pub fn read(folder: Path) -> Shelf {
+  var found = Shelf()
+  for entry in io.list(folder) {
+    if shelf.is_ignored(entry.name) { continue }
+    path: Path = "{folder}/{entry.name}"
+    is_wanted = entry.stat.kind == :file and (entry.stat.size <= sample_bytes or has_program(path))
+    found.add(entry.name, if is_wanted { io.read(path) } else { [] })
+  }
+
+  found
+}
+
+fn has_program(path: Path) -> Bool {
+  sample = io.open(path).read_exact(0, sample_bytes) else fail io.error(path, :changed)
+  contents = tape.read(sample)
+  not contents.programs.is_empty() or contents.bad_header_line is not none
+}

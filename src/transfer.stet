@@ -1,0 +1,100 @@
+// The transfer folder on disk, and the ledger that's kept in it.
+//
+// Saving the ledger is the one step that loads or unloads a job. It's saved together with a list of
+// leftovers: files that we wrote, and that no slot accounts for. Every run begins by sweeping those
+// away, which undoes a load that was cut short, or finishes an unload.
+import bytes { Bytes }
+import file_changes
+import io
+import ./folders
+import ./lathe { Lathe, file_name }
+import ./ledger { Ledger }
+import ./numbers { Number }
+import ./refusal { refusal }
+
+// It's only removed while it still has these bytes.
+data Leftover { slot: Number, contents: List<u8> }
+
+data Saved { ledger: Ledger, leftovers: List<Leftover> = [] }
+
+Saved is Bytes { is_saved = true }
+
+// No other run can use the folder while this exists.
+pub type Transfer { folder: Path, lock: io.Lock }
+
+pub fn Transfer.open(folder: Path) -> Transfer {
+  lock = io.lock("{folder}/", wait: 10s) catch io.Error { reason: :busy, .. } {
+    fail refusal("another run is using the transfer folder")
+  }
+
+  transfer = Transfer { folder, lock }
+  saved = transfer.read_saved()
+  if not saved.leftovers.is_empty() { _ = transfer.sweep(saved) }
+  transfer
+}
+
+pub fn Transfer.read(self) -> Lathe {
+  Lathe { ledger: @read_saved().ledger, transfer: folders.read(@folder) }
+}
+
+// `written` lists the slots that `after` has filled.
+pub fn Transfer.load(self, before: Ledger, after: Lathe, written: [Number]) {
+  leftovers = leftovers_of(after, written)
+  io.make_folders("{@folder}/.slots")
+  @save(Saved { ledger: before, leftovers })
+  for file in leftovers {
+    io.save_new(@path_of(file.slot), file.contents) catch failure {
+      // A card that's full shouldn't be left with half a job. If this fails too, the next run
+      // tries.
+      _ = @sweep(Saved { ledger: before, leftovers }) catch _ {}
+      fail failure
+    }
+  }
+
+  @save(Saved { ledger: after.ledger })
+}
+
+fn leftovers_of(lathe: Lathe, slots: [Number]) -> List<Leftover> {
+  slots.map(slot => Leftover { slot, contents: lathe.transfer.files[file_name(slot)].bytes })
+}
+
+// Returns the slots whose files were left, because somebody has changed them.
+fn Transfer.sweep(self, saved: Saved) -> List<Number> {
+  var changed = List<Number>()
+  for leftover in reverse saved.leftovers {
+    if not remove_if_unchanged(@path_of(leftover.slot), leftover.contents) {
+      changed.push(leftover.slot)
+    }
+  }
+
+  _ = file_changes.remove_temps(@folder)
+  io.sync(@folder)  // A run that was killed may have removed a file without syncing.
+  @save(Saved { ledger: saved.ledger })
+  changed
+}
+
+// Returns whether the file is gone.
+fn remove_if_unchanged(path: Path, contents: [u8]) -> Bool {
+  stat = io.stat_no_follow(path) else return true
+  if stat.kind != :file or io.is_open_for_writing(path) == true { return false }
+
+  snapshot = file_changes.snapshot(path)
+  if snapshot.bytes is some(now) and now != contents { return false }
+  snapshot.remove_if_unchanged(path) catch io.Error { reason: :changed, .. } { return false }
+  true
+}
+
+fn Transfer.path_of(self, slot: Number) -> Path { "{@folder}/{file_name(slot)}" }
+
+fn Transfer.ledger_path(self) -> Path { "{@folder}/.slots/ledger" }
+
+fn Transfer.read_saved(self) -> Saved {
+  contents = io.read(@ledger_path()) catch io.Error { reason: :missing, .. } {
+    return Saved { ledger: Ledger() }
+  }
+
+  bytes.try_decode<Saved>(contents)
+    else fail refusal("{@ledger_path().display()} is damaged, or is from a newer version")
+}
+
+fn Transfer.save(self, saved: Saved) { io.save(@ledger_path(), bytes.encode(saved)) }
