@@ -11,6 +11,10 @@ pub type Condition = untouched | edited(Filed) | missing | damaged(reason: Text)
 // A slot's file is named as a Fanuc control names it, so that an edit that's sent back replaces it.
 pub fn file_name(slot: Number) -> Text { label(slot) }
 
+pub fn Lathe.is_slot_file(self, name: Str) -> Bool {
+  numbers.parse(name) is some(slot) and @ledger.slots.has(slot) and name == file_name(slot)
+}
+
 pub fn Lathe.condition(self, slot: Number) -> Condition {
   name = file_name(slot)
   if @transfer.programs.get(slot)?.first_where(filed => filed.file != name) is some(other) {

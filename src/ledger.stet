@@ -47,3 +47,9 @@ pub fn Ledger.add_job(edit self, name: Str, take members: List<Member>, fresh: M
 
   @jobs[name] = members
 }
+
+// Also drops every slot that isn't in `keeping`.
+pub fn Ledger.remove_job(edit self, name: Str, keeping: Set<Number>) {
+  @jobs.retain((other, _) => other != name)
+  @slots.retain((number, _) => keeping.has(number))
+}

@@ -1,0 +1,12 @@
+// Whether an edit may go home.
+
+pub type Answer = accept | decline
+
+pub type Verdict = goes_home | stays | ask
+
+pub table verdict(is_shared: Bool, answer: Answer?) -> Verdict {
+  _     | some(:decline) => :stays
+  _     | some(:accept)  => :goes_home
+  true  | none           => :ask
+  false | none           => :goes_home
+}

@@ -1,0 +1,82 @@
+import ./refusal { Refusal }
+import ./samples { lathe_with, load_text, send }
+
+// The shaft is O0001, O1000 and O2000. The bush is O0002, and shares O1000.
+fn two_jobs() -> Lathe {
+  var lathe = lathe_with([])
+  load_text(edit lathe, "shaft", "O1\nM98 P1000\nM98 P2000\nM30\nO1000\nX1\nM99\nO2000\nX2\nM99")
+  load_text(edit lathe, "bush", "O1\nM98 P30\nM30\nO30\nX1\nM99")
+  lathe
+}
+
+// Returns the slots whose edits go home, those that are released, and those that are set aside.
+fn unload(
+  edit lathe: Lathe,
+  name: Str,
+  answers: [(Number, Answer)] = [],
+) -> (List<Number>, List<Number>, List<Number>) {
+  made = plan(lathe, name, Map.of_pairs(answers))
+  lathe.ledger = made.ledger
+  for slot in made.released { send(edit lathe, label(slot), none) }
+  (made.edits.map(member => member.slot), made.released, made.set_aside)
+}
+
+test "a shared helper goes with the last job that needs it" {
+  var lathe = two_jobs()
+  expect unload(edit lathe, "shaft") == ([], [1, 2000], [])
+  expect unload(edit lathe, "shaft") fails Refusal { message: "shaft isn't loaded" }
+  expect unload(edit lathe, "bush") == ([], [1000, 2], [])
+}
+
+test "an edit to a job's own program goes home unasked, unless it's declined" {
+  var lathe = two_jobs()
+  send(edit lathe, "O2000", "%\nO2000\nX3\nM99\n%")
+  var other = copy lathe
+  expect unload(edit lathe, "shaft") == ([2000], [1, 2000], [])
+  expect unload(edit other, "shaft", [(2000, :decline)]) == ([], [1, 2000], [2000])
+}
+
+test "each job is asked about a shared edit, even the last" {
+  var lathe = two_jobs()
+  send(edit lathe, "O1000", "%\nO1000\nX3\nM99\n%")
+  expect unload(edit lathe, "shaft") fails Unanswered { slot: 1000 }
+  expect unload(edit lathe, "shaft", [(1000, :accept)]) == ([1000], [1, 2000], [])
+  expect unload(edit lathe, "bush") fails Unanswered { slot: 1000 }
+  expect unload(edit lathe, "bush", [(1000, :decline)]) == ([], [1000, 2], [1000])
+}
+
+test "an answer about the wrong number is refused" {
+  var lathe = two_jobs()
+  expect unload(edit lathe, "bush", [(each(30, 1000), :decline)]) fails Refusal { .. }
+}
+
+test "a helper that an edit has begun to call stays until that caller goes" {
+  var lathe = two_jobs()
+  send(edit lathe, "O0002", "%\nO2\nM98 P2000\nM30\n%")
+  send(edit lathe, "O2000", "%\nO2000\nX3\nM99\n%")
+  expect unload(edit lathe, "shaft") fails Unanswered { slot: 2000 }
+  expect unload(edit lathe, "shaft", [(2000, :decline)]) == ([], [1], [])
+  expect unload(edit lathe, "bush", [(2, :decline)]) == ([], [1000, 2000, 2], [2000, 2])
+}
+
+test "a helper that somebody else's file calls stays" {
+  var lathe = two_jobs()
+  send(edit lathe, "trial.nc", "O500\nM98 P2000\nM30")
+  expect unload(edit lathe, "shaft") == ([], [1], [])
+}
+
+test "a damaged file never goes home" {
+  var lathe = two_jobs()
+  (name, text) = each(
+    ("O2000", "%\nO2000\nX"),
+    ("O2000", ""),
+    ("O2000", "%\nO2001\nM99\n%"),
+    ("O2000", "%\nO2000\nM99\nO2001\nM99\n%"),
+    ("O2000", "%\n(NEW INSERT)\nO2000\nX2\nM99\n%"),
+    ("O2000.NC", "%\nO2000\nX3\nM99\n%"),
+  )
+  send(edit lathe, name, text)
+  expect unload(edit lathe, "shaft") fails Refusal { .. }
+  expect unload(edit lathe, "shaft", [(2000, :accept)]) fails Refusal { .. }
+  expect unload(edit lathe, "shaft", [(2000, :decline)]) == ([], [1, 2000], [2000])
+}
