@@ -77,3 +77,23 @@ pub fn Program.renumbered(self, renumbering: Renumbering) -> Program {
 fn Mention.changed_to(self, number: Number) -> Mention {
   Mention { lead: @lead, digits: number.zero_pad(@digits.size).into_bytes(), number }
 }
+
+// Writes each number with the leading zeros that `original` had, so that a P5 which became P1234 on
+// the lathe comes home as P5, and not as P0005.
+pub fn Program.spelled_like(self, original: Program) -> Program {
+  var spellings = Map<(Number, Bool), Deque<List<u8>>>()
+  for mention in original.mentions {
+    spellings.get_or_insert(mention.spelling_key(), Deque()).push_back(mention.digits)
+  }
+
+  var respelled = copy self
+  for edit mention in respelled.mentions {
+    edit unused = spellings.get(mention.spelling_key()) else continue
+    mention.digits = unused.pop_front() else continue
+  }
+
+  respelled
+}
+
+// A number that follows a repeat count needs all four digits, so it can't borrow a short spelling.
+fn Mention.spelling_key(self) -> (Number, Bool) { (@number, @lead.last()?.is_digit() == true) }

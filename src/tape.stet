@@ -111,3 +111,16 @@ pub fn write(program: Program) -> List<u8> {
   newline = if text.contains("\r\n") { "\r\n" } else { "\n" }
   concat(["%", newline, text, newline, "%", newline])
 }
+
+// Puts new programs in place of some that `read` found in this file, and keeps all its other bytes.
+pub fn splice(file: [u8], replacements: [(Found, Program)]) -> List<u8> {
+  var replaced = List<u8>(), done = 0
+  for (found, program) in replacements.sorted_by(((found, _)) => found.start) {
+    replaced.extend(file[done..found.start])
+    replaced.extend(program.text())
+    done = found.end
+  }
+
+  replaced.extend(file[done..])
+  replaced
+}

@@ -1,0 +1,57 @@
+import ./refusal { Refusal }
+import ./samples { lathe_with, load_text, send, shelf_of }
+
+const bush = "%\r\n(BUSH)\r\nO1\r\nM98 P9\r\nM98 P20009\r\nM30\r\n\r\nO9\r\nX9\r\nM99\r\n%\r\n"
+
+// The bush's O1 is O0002 on the lathe, and its O9 is O1000, which it shares.
+fn after_editing(slot: Number, body: Str) -> Lathe {
+  var lathe = lathe_with([])
+  load_text(edit lathe, "shaft", "O1\nM98 P1000\nM30\nO1000\r\nX9\r\nM99")
+  load_text(edit lathe, "bush", bush)
+  send(edit lathe, label(slot), "%\n{body}\n%")
+  lathe
+}
+
+// Returns the bush's files that change, when every edit is accepted.
+fn brought_home(lathe: Lathe, home: [(Str, Str)] = [("all.nc", bush)]) -> List<(Text, Text)> {
+  edits = lathe.ledger.jobs["bush"].filter(member => lathe.condition(member.slot) is :edited(_))
+  plan(lathe, "bush", shelf_of(home), edits).files
+    .map(file => (copy file.name, file.now.utf8_lossy()))
+}
+
+fn refused(lathe: Lathe, home: [(Str, Str)] = [("all.nc", bush)]) -> Text {
+  _ = brought_home(lathe, home) catch Refusal(reason) { return reason.message }
+  "not refused"
+}
+
+test "an edit comes home under the job's numbers, and the rest of its file stays as it was" {
+  lathe = after_editing(2, "O2\r\nM98 P1000\r\nM98 P31000\r\nG65 P9010 X1000\r\nM30")
+  expect brought_home(lathe) == [("all.nc", bush.replace("P20009", "P30009\r\nG65 P9010 X1000"))]
+}
+
+test "two edits can come home to one file" {
+  var lathe = after_editing(2, "O2\nM98 P1000\nM02")
+  send(edit lathe, "O1000", "%\nO1000\nX8\nM99\n%")
+  expect brought_home(lathe)
+    == [("all.nc", "%\r\n(BUSH)\r\nO1\nM98 P9\nM02\r\n\r\nO9\nX8\nM99\r\n%\r\n")]
+}
+
+test "an edit that was made at home isn't overwritten" {
+  lathe = after_editing(1000, "O1000\r\nX8\r\nM99")
+  expect refused(lathe, [("all.nc", bush.replace("X9", "X7"))])
+    .starts_with("bush/all.nc and the lathe's O1000 have both been edited")
+  expect refused(lathe, []) == "bush has no O0009"
+
+  // Neither an edit to another program, nor the same edit, is in the way.
+  other = bush.replace("M30", "M02")
+  expect brought_home(lathe, [("renamed", other)]) == [("renamed", other.replace("X9", "X8"))]
+  same = bush.replace("X9", "X8")
+  expect brought_home(lathe, [("all.nc", same)]) == [("all.nc", same)]
+}
+
+test "an edit whose calls would reach something else at home is refused" {
+  expect refused(after_editing(2, "O2\nM98 P9\nM30")).starts_with("the lathe's O0002 calls O0009")
+  expect refused(after_editing(2, "O2\nM98 P#1\nM30")).starts_with("the lathe's O0002, line 3")
+  expect refused(after_editing(2, "O2\nG65 P9010\nM30"), [("all.nc", bush), ("own", "O9010")])
+    .starts_with("the lathe's O0002 calls O9010")
+}
