@@ -1,13 +1,17 @@
 // Each command reads the folders, makes a plan, and carries it out. It returns what to print.
 import io
 import ./folders
+import ./homecoming { Homecoming }
 import ./job
+import ./lathe { Lathe }
 import ./loading
 import ./numbers { Number, label }
+import ./operator
 import ./refusal { refusal }
 import ./sheet
 import ./shelf { Shelf }
 import ./transfer { Transfer }
+import ./unloading { Answers, Plan, Unanswered }
 
 pub data Places { jobs: Path, transfer: Path }
 
@@ -32,6 +36,66 @@ pub fn load(places: Places, names: [Text], mains: [Number]) -> Text {
 
   transfer.load(before, lathe, written)
   "{sheet.text(lathe)}\n{notes}Send to the lathe: {labels(written)}\n"
+}
+
+// The edits are safe on the disk before the job leaves the ledger. So if this is cut short, the job
+// is either still loaded, and can be unloaded again, or it has all of its edits.
+pub fn unload(places: Places, given: Str, answers: Answers) -> Text {
+  name = job_name(given)
+  transfer = Transfer.open(places.transfer)
+  lathe = transfer.read()
+  plan = plan_with_operator(lathe, name, answers)
+
+  // A job without edits can be unloaded even if its folder has gone.
+  home = if plan.edits.is_empty() { Shelf() } else { read_job(places, name) }
+  arriving = homecoming.plan(lathe, name, home, plan.edits)
+  transfer.require_settled(lathe, plan.edits.map(member => member.slot) + plan.released)
+
+  folders.save_at_home(job_folder(places, name), arriving.files)
+  var report = describe_edits(lathe, name, plan, arriving)
+  for slot in plan.set_aside {
+    report += "The edit to {label(slot)} is set aside in {transfer.set_aside(lathe, slot)}.\n"
+  }
+
+  left = transfer.unload(lathe, plan.ledger, plan.released)
+  for slot in left {
+    report += "{label(slot)} changed at the last moment, so it's left in the transfer folder.\n"
+  }
+
+  report += "{name} is unloaded.\n"
+  removed = plan.released.filter(slot => not left.has(slot))
+  if not removed.is_empty() { report += "Delete from the lathe: {labels(removed)}\n" }
+  report
+}
+
+fn plan_with_operator(lathe: Lathe, name: Str, given: Answers) -> Plan {
+  var answers = copy given
+  loop {
+    return unloading.plan(lathe, name, answers) catch Unanswered(question) {
+      answers[question.slot] = operator.ask(lathe, name, question.slot)
+      continue
+    }
+  }
+}
+
+fn describe_edits(lathe: Lathe, name: Str, plan: Plan, arriving: Homecoming) -> Text {
+  var report = ""
+  for member in arriving.arrivals {
+    report += "{label(member.slot)} came home as {label(member.home)}, in {name}/{member.file}.\n"
+  }
+
+  for member in lathe.ledger.jobs[name] {
+    slot = label(member.slot)
+    match lathe.condition(member.slot) {
+      :missing => report += "{slot} was missing from the transfer folder.\n"
+      :edited(_) | :damaged(_) if plan.ledger.slots.has(member.slot) => {
+        report += "{slot} stays on the lathe with its edit, since others need it.\n"
+      }
+      else => {}
+    }
+  }
+
+  report
 }
 
 pub fn show_sheet(places: Places) -> Text { sheet.text(Transfer.open(places.transfer).read()) }

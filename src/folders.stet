@@ -1,5 +1,7 @@
-// Reads a folder of programs from the disk.
+// Folders of programs on the disk.
+import file_changes
 import io
+import ./homecoming { HomeFile }
 import ./shelf { Shelf }
 import ./tape
 
@@ -23,4 +25,15 @@ fn has_program(path: Path) -> Bool {
   sample = io.open(path).read_exact(0, sample_bytes) else fail io.error(path, :changed)
   contents = tape.read(sample)
   not contents.programs.is_empty() or contents.bad_header_line is not none
+}
+
+// Replaces each file whole, in order, and stops at one that has changed since it was read.
+pub fn save_at_home(folder: Path, files: [HomeFile]) {
+  for file in files {
+    path: Path = "{folder}/{file.name}"
+    if io.is_open_for_writing(path) == true { fail io.error(path, :busy) }
+    snapshot = file_changes.snapshot(path)
+    if snapshot.bytes != file.was { fail io.error(path, :changed) }
+    snapshot.replace_if_unchanged(path, file.now)
+  }
 }

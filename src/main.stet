@@ -1,12 +1,14 @@
 // slots load JOB...
+// slots unload JOB
 // slots sheet
 import cli
 import io
-import printf
 import settings
 import ./commands { Places }
 import ./numbers { Number }
+import ./operator { printable }
 import ./refusal { Refusal }
+import ./unloading { Answers }
 
 // Loads job folders into a lathe's numbered programs, and brings the operator's edits home.
 data Options {
@@ -16,13 +18,19 @@ data Options {
 }
 
 type Command =
-  | load(jobs: Names, Load)  // copy jobs to the transfer folder, and print the sheet
-  | sheet                    // print the numbers of the loaded jobs, and what's been edited
+  | load(jobs: Names, Load)    // copy jobs to the transfer folder, and print the sheet
+  | unload(job: Text, Unload)  // bring a job's edits home, and remove what nobody else needs
+  | sheet                      // print the numbers of the loaded jobs, and what's been edited
 
 type Names = List<Text> where it.size > 0
 
 data Load {
   mains: List<GivenNumber>,  // start from this program, and not from those that nothing calls
+}
+
+data Unload {
+  accepted: List<GivenNumber>,  // take home the edit to this number on the lathe, without asking
+  declined: List<GivenNumber>,  // don't take home the edit to this number on the lathe
 }
 
 // A program's number, with or without its O.
@@ -44,6 +52,24 @@ Options is cli.Cli {
 
 Load is cli.Cli { mains as "--main NUMBER" }
 
+Unload is cli.Cli {
+  accepted as "--accept NUMBER", declined as "--decline NUMBER"
+}
+
+fn Unload.answers(self) -> Answers {
+  var answers: Answers = Map()
+  for given in @accepted { answers[given.number] = :accept }
+  for given in @declined {
+    if answers.get(given.number) == :accept {
+      fail cli.invalid("slots", "a number can't be both accepted and declined")
+    }
+
+    answers[given.number] = :decline
+  }
+
+  answers
+}
+
 fn places(options: Options) -> Places {
   Places {
     jobs: options.jobs?.path()
@@ -64,13 +90,9 @@ fn run(options: Options) -> Text {
 
       commands.load(places(options), names, load.mains.map(given => given.number))
     }
+    :unload(name, unload) => commands.unload(places(options), name, unload.answers())
     :sheet => commands.show_sheet(places(options))
   }
-}
-
-// Names from a disk may have characters that a terminal would act on.
-fn printable(text: Str) -> Text {
-  text.split('\n').map(line => printf.replace_control_chars(line)).join("\n")
 }
 
 fn report(exit_code: u8, message: Str) -> u8 {

@@ -1,6 +1,7 @@
 // These tests run the real main on a simulated machine.
 import server/scenarios {
-  CommandResult, check_all_or_nothing, check_concurrent, read_file, run_command, write_file,
+  CommandResult, becomes_true, check_all_or_nothing, check_concurrent, read_file, run_command,
+  start_command, write_file,
 }
 
 const groove = "(GROOVE)\nG01 X20. F0.1\nM99"
@@ -98,4 +99,66 @@ test "whatever fails, a job is wholly loaded or not at all" with scenarios {
 
 test "two loads at once don't take the same number" with scenarios {
   in_the_shop(() => check_concurrent(line("load shaft"), line("load bush"), busy: ["another run"]))
+}
+
+const deeper_groove = "%\nO1000 (GROOVE)\nG01 X19.5 F0.1\nM99\n%\n"
+
+test "an edit comes home, and the shared helper stays for the other job" with scenarios {
+  in_the_shop(() => {
+    _ = succeed("load shaft bush")
+    write_file("card/O0002", "%\nO0002 (BUSH)\nM98 P41001\nM98 P1000\nM30\n%\n")
+    expect succeed("unload bush") == """
+      O0002 came home as O0001, in bush/main.nc.
+      bush is unloaded.
+      Delete from the lathe: O0002 O1001
+
+      """
+    expect read_file("jobs/bush/main.nc") == "%\nO0001 (BUSH)\nM98 P41000\nM98 P2000\nM30\n%\n"
+    expect read_file("card/O0002") is none and read_file("card/O1000") is not none
+    expect succeed("unload shaft").ends_with("Delete from the lathe: O0001 O1000 O2000\n")
+    expect read_file("card/O1000") is none and read_file("card/readme.txt") is not none
+  })
+}
+
+test "the operator confirms a shared edit for one job, and declines it for the other"
+    with scenarios {
+  in_the_shop(() => {
+    _ = succeed("load shaft bush")
+    write_file("card/O1000", deeper_groove)
+    expect slots("unload bush").exit_code == 1
+    expect slots("unload bush --accept 1000 --decline 1000").exit_code == 2
+    expect succeed("unload bush", input: "maybe\ny\n") == """
+      O1000 is a shared helper, and has been edited:
+      @@ -1,3 +1,3 @@
+       O1000 (GROOVE)
+      -G01 X20. F0.1
+      +G01 X19.5 F0.1
+       M99
+      Take this edit home to bush? [y/n]
+      Take this edit home to bush? [y/n]
+      O1000 came home as O2000, in bush/subs.nc.
+      O1000 stays on the lathe with its edit, since others need it.
+      bush is unloaded.
+      Delete from the lathe: O0002 O1001
+
+      """
+    expect read_file("jobs/bush/subs.nc")?.contains("O2000 (GROOVE)\nG01 X19.5") == true
+
+    expect succeed("unload shaft", input: "n\n").contains("in card/.slots/set-aside/O1000.1.")
+    expect read_file("jobs/shaft/groove.nc") == "%\nO1000 {groove}\n%\n"
+    expect read_file("card/.slots/set-aside/O1000.1") == deeper_groove
+  })
+}
+
+test "a yes doesn't cover an edit that arrives while the operator is deciding" with scenarios {
+  in_the_shop(() => {
+    _ = succeed("load shaft bush")
+    write_file("card/O1000", deeper_groove)
+    process = start_command(line("unload shaft"))
+    expect becomes_true(1s, () => process.stdout().contains("[y/n]"))
+    write_file("card/O1000", deeper_groove.replace("19.5", "19.4"))
+    process.type_text("y\n")
+    expect process.wait_for_exit(1s) == 1
+    expect read_file("jobs/shaft/groove.nc") == "%\nO1000 {groove}\n%\n"
+  })
 }

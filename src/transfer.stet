@@ -54,6 +54,47 @@ pub fn Transfer.load(self, before: Ledger, after: Lathe, written: [Number]) {
   @save(Saved { ledger: after.ledger })
 }
 
+// Refuses if these slots' files are still being written, or anything has changed since `lathe` was
+// read.
+pub fn Transfer.require_settled(self, lathe: Lathe, slots: [Number]) {
+  for slot in slots {
+    if io.is_open_for_writing(@path_of(slot)) == true {
+      fail refusal(
+        "{file_name(slot)} is still being written. Try again when the lathe has finished"
+      )
+    }
+  }
+
+  if folders.read(@folder).files != lathe.transfer.files {
+    fail refusal("the transfer folder has just changed. Try again")
+  }
+}
+
+// Keeps a copy of a slot's file, and returns its path. Doing it again makes no second copy.
+pub fn Transfer.set_aside(self, lathe: Lathe, slot: Number) -> Text {
+  contents = lathe.transfer.files[file_name(slot)].bytes
+  folder: Path = "{@folder}/.slots/set-aside"
+  io.make_folders(folder)
+  var version = 1
+  loop {
+    path: Path = "{folder}/{file_name(slot)}.{version}"
+    if not io.exists(path) or io.read(path) == contents {
+      io.save(path, contents)
+      return path.display()
+    }
+
+    version += 1
+  }
+}
+
+// Returns the released slots whose files were left, because they changed at the last moment.
+pub fn Transfer.unload(self, before: Lathe, after: Ledger, released: [Number]) -> List<Number> {
+  present = released.filter(slot => before.transfer.files.has(file_name(slot)))
+  saved = Saved { ledger: after, leftovers: leftovers_of(before, present) }
+  @save(saved)
+  @sweep(saved)
+}
+
 fn leftovers_of(lathe: Lathe, slots: [Number]) -> List<Leftover> {
   slots.map(slot => Leftover { slot, contents: lathe.transfer.files[file_name(slot)].bytes })
 }

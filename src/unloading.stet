@@ -1,6 +1,6 @@
 // Works out what unloading a job changes. Nothing here touches a file.
 import ./consent { Answer }
-import ./lathe { Lathe }
+import ./lathe { Lathe, file_name }
 import ./ledger { Ledger, Member }
 import ./numbers { Number, label }
 import ./refusal { refusal }
@@ -41,7 +41,7 @@ pub fn plan(lathe: Lathe, name: Str, answers: Answers) -> Plan {
 }
 
 fn has_changes(lathe: Lathe, slot: Number) -> Bool {
-  lathe.condition(slot) is :edited(_) | :damaged(_)
+  lathe.transfer.files.has(file_name(slot)) and lathe.condition(slot) is :edited(_) | :damaged(_)
 }
 
 fn has_edit_for_home(lathe: Lathe, slot: Number, needed: Set<Number>, answers: Answers) -> Bool {

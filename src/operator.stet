@@ -1,0 +1,38 @@
+// Talks to the operator.
+import diff
+import io
+import printf
+import ./consent { Answer }
+import ./lathe { Lathe, lines_of }
+import ./numbers { Number, label }
+import ./program { Program }
+import ./refusal { refusal }
+
+// Names and programs may have characters that a terminal would act on.
+pub fn printable(text: Str) -> Text {
+  text.split('\n').map(line => printf.replace_control_chars(line)).join("\n")
+}
+
+// Shows a slot's edit, and asks whether it goes home to this job. There's no default answer.
+pub fn ask(lathe: Lathe, name: Str, slot: Number) -> Answer {
+  :edited(now) = lathe.condition(slot) else panic("only an edit is asked about")
+  changes = diff.unified(listing(lathe.ledger.slots[slot].loaded), listing(now.found.program), 2)
+  say("{label(slot)} is a shared helper, and has been edited:\n{changes.utf8_lossy()}")
+  loop {
+    say("Take this edit home to {name}? [y/n]\n")
+    reply = io.read_stdin_line(max_line_bytes: 1024)
+      else fail refusal("no answer: give --accept {label(slot)} or --decline {label(slot)}")
+
+    match reply.utf8_lossy().trim().lower_ascii() {
+      "y" | "yes" => return :accept
+      "n" | "no" => return :decline
+      else => {}
+    }
+  }
+}
+
+fn listing(program: Program) -> List<u8> {
+  lines_of(program).flat_map(line => concat([line, "\n"]))
+}
+
+fn say(text: Str) { io.write_stdout(printable(text)) }
