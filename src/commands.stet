@@ -48,8 +48,8 @@ pub fn unload(places: Places, given: Str, answers: Answers) -> Text {
 
   // A job without edits can be unloaded even if its folder has gone.
   home = if plan.edits.is_empty() { Shelf() } else { read_job(places, name) }
-  arriving = homecoming.plan(lathe, name, home, plan.edits)
-  transfer.require_settled(lathe, plan.edits.map(member => member.slot) + plan.released)
+  arriving = homecoming.plan(lathe, name, home, plan.edits, plan.borrowed)
+  transfer.require_settled(lathe, arriving.arrivals.map(member => member.slot) + plan.released)
 
   folders.save_at_home(job_folder(places, name), arriving.files)
   var report = describe_edits(lathe, name, plan, arriving)

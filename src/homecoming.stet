@@ -3,6 +3,7 @@ import ./job
 import ./lathe { Lathe }
 import ./ledger { Member }
 import ./numbers { Number, label }
+import ./placement { NoFreeNumber, Request }
 import ./program { Program, Renumbering, is_renumbered }
 import ./refusal { refusal }
 import ./shelf { Filed, Shelf }
@@ -12,49 +13,106 @@ import ./unloading { how_to_decline }
 // `was` is none for a new file.
 pub data HomeFile { name: Text, was: List<u8>?, now: List<u8> }
 
-// A program that goes home: its number on the lathe, and its number and file in the job.
+// The files have helpers first, so an unload that's cut short leaves no call without its program.
 pub data Homecoming { files: List<HomeFile>, arrivals: List<Member> }
 
-pub fn plan(lathe: Lathe, name: Str, home: Shelf, edits: [Member]) -> Homecoming {
-  home_numbers: Renumbering = Map.of(lathe.ledger.jobs[name], member => (member.slot, member.home))
-  reserved = lathe.ledger.reserved_numbers()
-  var replacements = Map<Text, List<(Found, Program)>>(), arrivals = List<Member>()
+pub fn plan(
+  lathe: Lathe,
+  name: Str,
+  home: Shelf,
+  edits: [Member],
+  borrowed: [Number],
+) -> Homecoming {
+  members = lathe.ledger.jobs[name]
+  var home_numbers: Renumbering = Map.of(members, member => (member.slot, member.home))
+  for slot in edits.map(member => member.slot) + borrowed {
+    require_callees_at_home(lathe, name, home, slot, home_numbers, borrowed)
+  }
 
-  // Helpers go first, so that an unload that's cut short leaves no call without its program.
+  placed = placement.place(request_for(lathe, home, borrowed, home_numbers)) catch NoFreeNumber {
+    fail refusal("{name} has too few free numbers for its new helpers")
+  }
+
+  for slot, number in placed.numbers { home_numbers[slot] = number }
+
+  var files = List<HomeFile>(), arrivals = List<Member>()
+  for slot in reverse borrowed {
+    number = home_numbers[slot]
+    if home.programs.get(number) is some(identical) {
+      arrivals.push(Member { home: number, file: identical[0].file, slot })
+    } else {
+      now = tape.write(lathe.program(slot).renumbered(home_numbers))
+      files.push(HomeFile { name: label(number), was: none, now })
+      arrivals.push(Member { home: number, file: label(number), slot })
+    }
+  }
+
+  var replacements = Map<Text, List<(Found, Program)>>()
   for member in reverse edits {
-    edited = on_lathe(lathe, member.slot)
-    for callee in edited.calls() {
-      if home_numbers.get(callee) is some(number) {
-        _ = job.only_program(name, home, number)
-      } else if not reserved.has(callee) or home.programs.has(callee) {
-        fail refusal("the lathe's {label(member.slot)} calls {label(callee)}, which isn't {name}'s")
-      }
-    }
-
-    Filed { file, found } = job.only_program(name, home, member.home)
-
-    // The second is how an unload that was cut short has left it.
-    if not is_renumbered(lathe.ledger.slots[member.slot].loaded, found.program, home_numbers)
-        and not is_renumbered(edited, found.program, home_numbers) {
-      changed = "{name}/{file} and the lathe's {label(member.slot)} have both been edited"
-      fail refusal("{changed}. {how_to_decline(member.slot)}")
-    }
-
-    arriving = edited.renumbered(home_numbers).spelled_like(found.program)
+    Filed { file, found } = original_of(lathe, name, home, member, home_numbers)
+    arriving = lathe.program(member.slot).renumbered(home_numbers).spelled_like(found.program)
     replacements.get_or_insert(file, []).push((found, arriving))
     arrivals.push(Member { ..member, file })
   }
 
-  files = replacements.map((file, programs) => {
+  for file, programs in replacements {
     was = home.files[file].bytes
-    HomeFile { name: file, was, now: tape.splice(was, programs) }
-  })
+    files.push(HomeFile { name: file, was, now: tape.splice(was, programs) })
+  }
 
   Homecoming { files, arrivals: arrivals.reversed() }
 }
 
-fn on_lathe(lathe: Lathe, number: Number) -> Program {
-  filed = job.only_program("the transfer folder", lathe.transfer, number)
-  job.require_clear_calls("the lathe's {filed.file}", filed)
-  filed.found.program
+fn require_callees_at_home(
+  lathe: Lathe,
+  name: Str,
+  home: Shelf,
+  caller: Number,
+  own_numbers: Renumbering,
+  borrowed: [Number],
+) {
+  for callee in lathe.program(caller).calls() {
+    if own_numbers.get(callee) is some(number) {
+      _ = job.only_program(name, home, number)
+    } else if home.programs.has(callee) and not borrowed.has(callee) {
+      call = "the lathe's {label(caller)} calls {label(callee)} in the lathe's own memory"
+      fail refusal("{call}, but {name} has another program of that number")
+    }
+  }
+}
+
+// A borrowed helper may be one that the job's folder has and wasn't using.
+fn request_for(lathe: Lathe, home: Shelf, borrowed: [Number], own_numbers: Renumbering) -> Request {
+  own = Set.of(own_numbers.values())
+  var offered = Map<Number, Program>()
+  for number, copies in home.programs {
+    if copies is [only] and not own.has(number) { offered[number] = only.found.program }
+  }
+
+  Request {
+    programs: Map.of(borrowed, slot => (slot, lathe.program(slot))),
+    kept_apart: Set(),
+    settled: own_numbers,
+    offered,
+    taken: home.taken().union(own).union(lathe.ledger.reserved_numbers()),
+  }
+}
+
+// The program that an edit replaces. Refuses if it has an edit of its own, which would be lost.
+fn original_of(
+  lathe: Lathe,
+  name: Str,
+  home: Shelf,
+  member: Member,
+  numbers: Renumbering,
+) -> Filed {
+  filed = job.only_program(name, home, member.home)
+  is_as_loaded = is_renumbered(lathe.ledger.slots[member.slot].loaded, filed.found.program, numbers)
+  is_already_home = is_renumbered(lathe.program(member.slot), filed.found.program, numbers)
+  if not is_as_loaded and not is_already_home {
+    conflict = "{name}/{filed.file} and the lathe's {label(member.slot)} have both been edited"
+    fail refusal("{conflict}. {how_to_decline(member.slot)}")
+  }
+
+  filed
 }

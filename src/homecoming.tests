@@ -1,3 +1,4 @@
+import ./consent { Answer }
 import ./refusal { Refusal }
 import ./samples { lathe_with, load_text, send, shelf_of }
 
@@ -14,9 +15,10 @@ fn after_editing(slot: Number, body: Str) -> Lathe {
 
 // Returns the bush's files that change, when every edit is accepted.
 fn brought_home(lathe: Lathe, home: [(Str, Str)] = [("all.nc", bush)]) -> List<(Text, Text)> {
-  edits = lathe.ledger.jobs["bush"].filter(member => lathe.condition(member.slot) is :edited(_))
-  plan(lathe, "bush", shelf_of(home), edits).files
-    .map(file => (copy file.name, file.now.utf8_lossy()))
+  edited = lathe.ledger.slots.keys().filter(slot => lathe.condition(slot) is :edited(_))
+  made = unloading.plan(lathe, "bush", Map.of(edited, slot => (slot, Answer.accept)))
+  files = plan(lathe, "bush", shelf_of(home), made.edits, made.borrowed).files
+  files.map(file => (copy file.name, file.now.utf8_lossy()))
 }
 
 fn refused(lathe: Lathe, home: [(Str, Str)] = [("all.nc", bush)]) -> Text {
@@ -54,4 +56,17 @@ test "an edit whose calls would reach something else at home is refused" {
   expect refused(after_editing(2, "O2\nM98 P#1\nM30")).starts_with("the lathe's O0002, line 3")
   expect refused(after_editing(2, "O2\nG65 P9010\nM30"), [("all.nc", bush), ("own", "O9010")])
     .starts_with("the lathe's O0002 calls O9010")
+}
+
+test "a helper that was written at the lathe comes home first, under a free number" {
+  var lathe = after_editing(2, "O2\nM98 P9\nM30")
+  send(edit lathe, "new.nc", "%\nO0009\nM98 P1000\nM98 P50\nM99\nO0050\nM99\n%")
+  main = "%\r\n(BUSH)\r\nO1\nM98 P10\nM30\r\n\r\nO9\r\nX9\r\nM99\r\n%\r\n"
+  inner = "%\nO0050\nM99\n%\n"
+  outer = "%\nO0010\nM98 P0009\nM98 P50\nM99\n%\n"
+  expect brought_home(lathe) == [("O0050", inner), ("O0010", outer), ("all.nc", main)]
+
+  // A second try, after the first was cut short, finds the helpers that are already there.
+  expect brought_home(lathe, [("all.nc", each(bush, main)), ("O0050", inner), ("O0010", outer)])
+    == [("all.nc", main)]
 }

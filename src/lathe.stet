@@ -1,4 +1,5 @@
 // What's on the lathe now: the transfer folder, read in the light of the ledger.
+import ./job
 import ./ledger { Ledger }
 import ./numbers { Number, label }
 import ./program { Program }
@@ -10,6 +11,13 @@ pub type Condition = untouched | edited(Filed) | missing | damaged(reason: Text)
 
 // A slot's file is named as a Fanuc control names it, so that an edit that's sent back replaces it.
 pub fn file_name(slot: Number) -> Text { label(slot) }
+
+// The program that has this number now. Refuses if that, or where its calls lead, is in doubt.
+pub fn Lathe.program(self, number: Number) -> Program {
+  filed = job.only_program("the transfer folder", @transfer, number)
+  job.require_clear_calls("the lathe's {filed.file}", filed)
+  filed.found.program
+}
 
 pub fn Lathe.is_slot_file(self, name: Str) -> Bool {
   numbers.parse(name) is some(slot) and @ledger.slots.has(slot) and name == file_name(slot)

@@ -13,6 +13,7 @@ pub data Unanswered { slot: Number }
 
 pub data Plan {
   edits: List<Member>,      // The job's programs whose edits go home.
+  borrowed: List<Number>,   // Programs that those have begun to call, which go home with them.
   released: List<Number>,   // The slots that nobody needs any more.
   set_aside: List<Number>,  // Those of them whose changes would otherwise be lost.
   ledger: Ledger,
@@ -32,12 +33,13 @@ pub fn plan(lathe: Lathe, name: Str, answers: Answers) -> Plan {
     if has_edit_for_home(lathe, member.slot, needed, answers) { edits.push(member) }
   }
 
-  saved_at_home = Set.of(edits.map(member => member.slot))
+  borrowed = borrowed_by(lathe, members, edits, answers)
+  saved_at_home = Set.of(edits.map(member => member.slot) + borrowed)
   released = lathe.ledger.slots.keys().filter(slot => not needed.has(slot))
   set_aside = released.filter(slot => has_changes(lathe, slot) and not saved_at_home.has(slot))
   var ledger = copy lathe.ledger
   ledger.remove_job(name, keeping: needed)
-  Plan { edits, released, set_aside, ledger }
+  Plan { edits, borrowed, released, set_aside, ledger }
 }
 
 fn has_changes(lathe: Lathe, slot: Number) -> Bool {
@@ -59,6 +61,50 @@ fn has_edit_for_home(lathe: Lathe, slot: Number, needed: Set<Number>, answers: A
         :stays => false
         :ask => fail Unanswered { slot }
       }
+    }
+  }
+}
+
+// An edit may call a helper that was written at the lathe, or one of another job's. Returns those,
+// and whatever they call in turn, nearest first.
+fn borrowed_by(lathe: Lathe, members: [Member], edits: [Member], answers: Answers) -> List<Number> {
+  var known = lathe.ledger.reserved_numbers(), borrowed = List<Number>()
+  known.extend(members.map(member => member.slot))
+
+  // Each has a program, and the job's edit that led to it.
+  var waiting = Deque<(Number, Number)>()
+  for member in edits { waiting.push_back((member.slot, member.slot)) }
+  while waiting.pop_front() is some((caller, edit_slot)) {
+    for callee in lathe.program(caller).calls() {
+      if known.has(callee) { continue }
+      if obstacle_to_borrowing(lathe, callee, answers) is some(obstacle) {
+        problem = "the lathe's {label(caller)} calls {label(callee)}, {obstacle}"
+        fail refusal("{problem}. {how_to_decline(edit_slot)}")
+      }
+
+      known.add(callee)
+      borrowed.push(callee)
+      waiting.push_back((callee, edit_slot))
+    }
+  }
+
+  borrowed
+}
+
+fn obstacle_to_borrowing(lathe: Lathe, number: Number, answers: Answers) -> Text? {
+  copies = lathe.transfer.programs.get(number) else return "which isn't in the transfer folder"
+  if not lathe.ledger.slots.has(number) {
+    is_whole = copies.all(filed => lathe.transfer.files[filed.file].tape.is_closed)
+    return if is_whole { none } else { "whose file has no closing %, so it may be cut short" }
+  }
+
+  match lathe.condition(number) {
+    :untouched => none
+    :missing | :damaged(_) => "whose file is damaged"
+    :edited(_) => match consent.verdict(is_shared: true, answer: answers.get(number)) {
+      :goes_home => none
+      :stays => "whose edit is declined"
+      :ask => fail Unanswered { slot: number }
     }
   }
 }

@@ -80,3 +80,25 @@ test "a damaged file never goes home" {
   expect unload(edit lathe, "shaft", [(2000, :accept)]) fails Refusal { .. }
   expect unload(edit lathe, "shaft", [(2000, :decline)]) == ([], [1, 2000], [2000])
 }
+
+test "another job's edited helper is only borrowed with the operator's consent" {
+  var lathe = two_jobs()
+  send(edit lathe, "O0002", "%\nO2\nM98 P2000\nM30\n%")
+  expect plan(lathe, "bush", Map()).borrowed == [2000]
+
+  send(edit lathe, "O2000", "%\nO2000\nX3\nM99\n%")
+  expect unload(edit lathe, "bush") fails Unanswered { slot: 2000 }
+  expect unload(edit lathe, "bush", [(2000, :decline)]) fails Refusal { .. }
+  expect plan(lathe, "bush", Map.of_pairs([(2000, :accept)])).borrowed == [2000]
+}
+
+test "a helper that may be cut short isn't borrowed" {
+  var lathe = two_jobs()
+  send(edit lathe, "O0002", "%\nO2\nM98 P2000\nM98 P50\nM30\n%")
+  send(edit lathe, "O0050", "%\nO50\nM99\n%")
+  expect plan(lathe, "bush", Map()).borrowed == [2000, 50]
+
+  name = each("O0050", "O2000")
+  send(edit lathe, name, "%\n{name}\nX")
+  expect unload(edit lathe, "bush") fails Refusal { .. }
+}
