@@ -5,7 +5,7 @@ import ./homecoming { Homecoming }
 import ./job
 import ./lathe { Lathe }
 import ./loading
-import ./numbers { Number, label }
+import ./numbers { Number, Range, label }
 import ./operator
 import ./refusal { refusal }
 import ./sheet
@@ -99,6 +99,19 @@ fn describe_edits(lathe: Lathe, name: Str, plan: Plan, arriving: Homecoming) -> 
 }
 
 pub fn show_sheet(places: Places) -> Text { sheet.text(Transfer.open(places.transfer).read()) }
+
+// Replaces the reserved numbers, if any are given.
+pub fn reserve(places: Places, ranges: [Range]?) -> Text {
+  transfer = Transfer.open(places.transfer)
+  var ledger = transfer.read().ledger
+  if ranges is some(given) {
+    ledger.reserve(given)
+    transfer.save_ledger(ledger)
+  }
+
+  if ledger.reserved.is_empty() { return "No numbers are reserved.\n" }
+  "Reserved for the lathe's own programs: {ledger.reserved.map(range => range.label()).join(" ")}\n"
+}
 
 fn labels(numbers: [Number]) -> Text { numbers.sorted().map(number => label(number)).join(" ") }
 

@@ -1,7 +1,8 @@
 // The record of what's been loaded. A slot is a number on the lathe that this program has filled.
 import bytes { Bytes }
-import ./numbers { Number }
+import ./numbers { Number, Range, label }
 import ./program { Program }
+import ./refusal { refusal }
 
 pub data Slot {
   loaded: Program,  // As it was written to the transfer folder, so that an edit shows.
@@ -12,8 +13,6 @@ pub data Slot {
 
 // One of a job's programs: its number and file at home, and its number on the lathe.
 pub data Member { home: Number, file: Text, slot: Number }
-
-pub data Range { first: Number, last: Number } where first <= last
 
 pub type Ledger {
   pub readonly slots: Map<Number, Slot> = Map(),
@@ -33,6 +32,16 @@ pub fn Ledger.reserved_numbers(self) -> Set<Number> {
   }
 
   numbers
+}
+
+pub fn Ledger.reserve(edit self, ranges: [Range]) {
+  for number, _ in @slots {
+    if ranges.any(range => range.first <= number <= range.last) {
+      fail refusal("{label(number)} is in use. Unload its job before you reserve it")
+    }
+  }
+
+  @reserved = ranges
 }
 
 // A member whose slot is already filled shares it. `fresh` has the slots of the others.

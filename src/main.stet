@@ -1,11 +1,12 @@
 // slots load JOB...
 // slots unload JOB
 // slots sheet
+// slots reserve [RANGE...]
 import cli
 import io
 import settings
 import ./commands { Places }
-import ./numbers { Number }
+import ./numbers { Number, Range }
 import ./operator { printable }
 import ./refusal { Refusal }
 import ./unloading { Answers }
@@ -21,6 +22,8 @@ type Command =
   | load(jobs: Names, Load)    // copy jobs to the transfer folder, and print the sheet
   | unload(job: Text, Unload)  // bring a job's edits home, and remove what nobody else needs
   | sheet                      // print the numbers of the loaded jobs, and what's been edited
+  // show or set the numbers of the lathe's own programs
+  | reserve(ranges: List<GivenRange>, Reserve)
 
 type Names = List<Text> where it.size > 0
 
@@ -31,6 +34,10 @@ data Load {
 data Unload {
   accepted: List<GivenNumber>,  // take home the edit to this number on the lathe, without asking
   declined: List<GivenNumber>,  // don't take home the edit to this number on the lathe
+}
+
+data Reserve {
+  nothing: Bool,  // reserve no numbers at all
 }
 
 // A program's number, with or without its O.
@@ -46,6 +53,18 @@ GivenNumber is FromText {
   fn read(text: Str) -> GivenNumber? { GivenNumber { number: try numbers.parse(text) } }
 }
 
+data GivenRange { range: Range }
+
+GivenRange is Shown {
+  fn text(self) -> Text { @range.label() }
+}
+
+GivenRange is FromText {
+  misfit = "must be a program number, or a range such as 8000-8999"
+
+  fn read(text: Str) -> GivenRange? { GivenRange { range: try numbers.parse_range(text) } }
+}
+
 Options is cli.Cli {
   jobs as "--jobs DIR", transfer as "--transfer DIR", command as "COMMAND"
 }
@@ -55,6 +74,8 @@ Load is cli.Cli { mains as "--main NUMBER" }
 Unload is cli.Cli {
   accepted as "--accept NUMBER", declined as "--decline NUMBER"
 }
+
+Reserve is cli.Cli { nothing as "--nothing" }
 
 fn Unload.answers(self) -> Answers {
   var answers: Answers = Map()
@@ -92,6 +113,15 @@ fn run(options: Options) -> Text {
     }
     :unload(name, unload) => commands.unload(places(options), name, unload.answers())
     :sheet => commands.show_sheet(places(options))
+    :reserve(given, reserve) => {
+      ranges = given.map(each => each.range)
+      if reserve.nothing and not ranges.is_empty() {
+        fail cli.invalid("slots", "--nothing can't go with a range")
+      }
+
+      is_change = reserve.nothing or not ranges.is_empty()
+      commands.reserve(places(options), if is_change { ranges } else { none })
+    }
   }
 }
 

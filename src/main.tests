@@ -162,3 +162,19 @@ test "a yes doesn't cover an edit that arrives while the operator is deciding" w
     expect read_file("jobs/shaft/groove.nc") == "%\nO1000 {groove}\n%\n"
   })
 }
+
+test "reserved numbers are left to the lathe" with scenarios {
+  in_the_shop(() => {
+    expect succeed("reserve") == "Reserved for the lathe's own programs: O9000-O9999\n"
+    expect succeed("reserve 1-20 O500").ends_with(": O0001-O0020 O0500\n")
+    write_file("jobs/shaft/face.nc", "O2000\nM98 P500\nM99")
+    expect succeed("load shaft").ends_with("Send to the lathe: O0021 O1000 O2000\n")
+    expect slots("reserve 1-21") == refused("O0021 is in use. Unload its job before you reserve it")
+    expect slots(each("reserve 9-8", "reserve 5 --nothing")).exit_code == 2
+
+    // The shaft still calls the lathe's O0500, so no job may have that number.
+    expect succeed("reserve --nothing") == "No numbers are reserved.\n"
+    write_file("jobs/nut/main.nc", "O0500\nM30")
+    expect succeed("load nut").ends_with("Send to the lathe: O0501\n")
+  })
+}

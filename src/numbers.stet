@@ -13,6 +13,20 @@ pub fn parse(text: Str) -> Number? {
   Number.of(try digits.parse_digits(10))
 }
 
+pub data Range { first: Number, last: Number } where first <= last
+
+// Reads 8000-8999, or a single number.
+pub fn parse_range(text: Str) -> Range? {
+  (from, to) = text.cut('-')
+  first = try parse(from)
+  last = try parse(to else from)
+  if first <= last { Range { first, last } } else { none }
+}
+
+pub fn Range.label(self) -> Text {
+  if @first == @last { label(@first) } else { "{label(@first)}-{label(@last)}" }
+}
+
 // Returns `wanted` if it's free, or else the next free number, going round to 1 after the highest.
 pub fn first_free(wanted: Number, taken: Set<Number>) -> Number? {
   claim if result is some(free) { not taken.has(free) }
@@ -37,3 +51,5 @@ expect parse(each("42", "0042", "O0042", "o42")) == 42
 expect parse(each("", "O", "0", "10000", "-1", "4 2")) is none
 expect first_free(7, Set.of([7, 8])) == 9
 expect first_free(9999, Set.of([9999, 1])) == 2
+expect parse_range(each("8-9", "O0008-O0009"))?.label() == "O0008-O0009"
+expect parse_range(each("9-8", "8-", "-9", "1-2-3")) is none

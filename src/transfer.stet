@@ -40,7 +40,6 @@ pub fn Transfer.read(self) -> Lathe {
 // `written` lists the slots that `after` has filled.
 pub fn Transfer.load(self, before: Ledger, after: Lathe, written: [Number]) {
   leftovers = leftovers_of(after, written)
-  io.make_folders("{@folder}/.slots")
   @save(Saved { ledger: before, leftovers })
   for file in leftovers {
     io.save_new(@path_of(file.slot), file.contents) catch failure {
@@ -53,6 +52,9 @@ pub fn Transfer.load(self, before: Ledger, after: Lathe, written: [Number]) {
 
   @save(Saved { ledger: after.ledger })
 }
+
+// For a change that writes and removes no programs.
+pub fn Transfer.save_ledger(self, ledger: Ledger) { @save(Saved { ledger }) }
 
 // Refuses if these slots' files are still being written, or anything has changed since `lathe` was
 // read.
@@ -138,4 +140,7 @@ fn Transfer.read_saved(self) -> Saved {
     else fail refusal("{@ledger_path().display()} is damaged, or is from a newer version")
 }
 
-fn Transfer.save(self, saved: Saved) { io.save(@ledger_path(), bytes.encode(saved)) }
+fn Transfer.save(self, saved: Saved) {
+  io.make_folders("{@folder}/.slots")
+  io.save(@ledger_path(), bytes.encode(saved))
+}
