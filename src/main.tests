@@ -1,7 +1,8 @@
 // These tests run the real main on a simulated machine.
+import sim
 import server/scenarios {
-  CommandResult, becomes_true, check_all_or_nothing, check_concurrent, read_file, run_command,
-  start_command, write_file,
+  main_host, CommandResult, becomes_true, check_all_or_nothing, check_concurrent, read_file,
+  run_command, start_command, write_file,
 }
 
 const groove = "(GROOVE)\nG01 X20. F0.1\nM99"
@@ -176,5 +177,78 @@ test "reserved numbers are left to the lathe" with scenarios {
     expect succeed("reserve --nothing") == "No numbers are reserved.\n"
     write_file("jobs/nut/main.nc", "O0500\nM30")
     expect succeed("load nut").ends_with("Send to the lathe: O0501\n")
+  })
+}
+
+// The bush has an edit of its own, a shared one, a declined one, and a helper written at the lathe.
+fn edit_the_bush() {
+  _ = succeed("load shaft bush")
+  write_file("card/O0002", "%\nO0002 (BUSH)\nM98 P31001\nM98 P1000\nM98 P7\nM30\n%\n")
+  write_file("card/O0007", "%\nO0007 (CHAMFER)\nM99\n%\n")
+  write_file("card/O1000", deeper_groove)
+  write_file("card/O1001", "%\nO1001 (TRIAL)\nM99\n%\n")
+}
+
+const unload_bush = "unload bush --accept 1000 --decline 1001"
+
+fn expect_the_bush_at_home() {
+  expect read_file("jobs/bush/main.nc")
+    == "%\nO0001 (BUSH)\nM98 P31000\nM98 P2000\nM98 P7\nM30\n%\n"
+  expect read_file("jobs/bush/subs.nc")
+    == "%\nO1000 (BORE)\nG04 P1000\nM99\n\nO2000 (GROOVE)\nG01 X19.5 F0.1\nM99\n%\n"
+  expect read_file("jobs/bush/O0007") == "%\nO0007 (CHAMFER)\nM99\n%\n"
+  expect read_file("jobs/bush/O0008") is none
+  expect read_file("card/.slots/set-aside/O1001.1") == "%\nO1001 (TRIAL)\nM99\n%\n"
+  expect read_file("card/O0002") is none and read_file("card/O1001") is none
+  expect read_file("card/O1000") == deeper_groove and read_file("card/O0007") is not none
+  expect read_file("jobs/shaft/groove.nc") == "%\nO1000 {groove}\n%\n"
+}
+
+test "whatever fails, a job is still loaded or all of its edits are home" with scenarios {
+  set_time_limit(120s)
+  in_the_shop(() => {
+    edit_the_bush()
+    simulate(() => { _ = slots(unload_bush) })
+    if succeed("sheet").contains("\nbush\n") { _ = succeed(unload_bush) }
+    scenarios.power_loss()
+    expect not succeed("sheet").contains("bush")
+    expect_the_bush_at_home()
+  })
+}
+
+test "an unload and a load at once act as if one came after the other" with scenarios {
+  set_time_limit(120s)
+  in_the_shop(() => {
+    _ = succeed("load shaft")
+    check_concurrent(line("unload shaft"), line("load bush"), busy: ["another run"])
+  })
+}
+
+test "an edit that arrives during an unload isn't removed" with scenarios {
+  set_time_limit(120s)
+  in_the_shop(() => {
+    _ = succeed("load shaft")
+    operation = each(1..=150)
+    (_, sent) = sim.pause_at_file_operation(
+      operation,
+      1m,
+      () => slots("unload shaft"),
+      _ => write_file("card/O1000", deeper_groove),
+    )
+
+    if operation == 150 { expect sent is none }  // So no operation was left out.
+    if sent is not none {
+      expect [read_file("card/O1000"), read_file("jobs/shaft/groove.nc")].has(deeper_groove)
+    }
+  })
+}
+
+test "a card that fills up is left without half a job" with scenarios {
+  in_the_shop(() => {
+    write_file("jobs/shaft/groove.nc", "O1000\n{"G01 X1.\n".repeat(2000)}M99")
+    main_host().edit_disk(disk => { disk.free_bytes = 24_000 })
+    expect slots("load shaft").exit_code == 3
+    expect read_file(each("card/O0001", "card/O1000", "card/O2000")) is none
+    expect succeed("sheet") == "No jobs are loaded.\n"
   })
 }

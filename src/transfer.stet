@@ -105,9 +105,7 @@ fn leftovers_of(lathe: Lathe, slots: [Number]) -> List<Leftover> {
 fn Transfer.sweep(self, saved: Saved) -> List<Number> {
   var changed = List<Number>()
   for leftover in reverse saved.leftovers {
-    if not remove_if_unchanged(@path_of(leftover.slot), leftover.contents) {
-      changed.push(leftover.slot)
-    }
+    if not @remove_if_unchanged(leftover) { changed.push(leftover.slot) }
   }
 
   _ = file_changes.remove_temps(@folder)
@@ -116,15 +114,36 @@ fn Transfer.sweep(self, saved: Saved) -> List<Number> {
   changed
 }
 
-// Returns whether the file is gone.
-fn remove_if_unchanged(path: Path, contents: [u8]) -> Bool {
-  stat = io.stat_no_follow(path) else return true
-  if stat.kind != :file or io.is_open_for_writing(path) == true { return false }
+// Returns whether the file is gone. The lathe takes no lock, and could send an edit between a look
+// and a removal. So the file is moved out of its reach, and the look that counts comes after that.
+fn Transfer.remove_if_unchanged(self, leftover: Leftover) -> Bool {
+  path = @path_of(leftover.slot)
+  leaving: Path = "{@folder}/.slots/{file_name(leftover.slot)}.leaving"
 
-  snapshot = file_changes.snapshot(path)
-  if snapshot.bytes is some(now) and now != contents { return false }
-  snapshot.remove_if_unchanged(path) catch io.Error { reason: :changed, .. } { return false }
-  true
+  // An earlier run stopped halfway. If its sync failed, only making the move again makes it last.
+  if io.exists(leaving) { put_back(leaving, path) }
+
+  if is_unchanged(path, leftover.contents) {
+    io.rename_new(path, leaving)
+    if is_unchanged(leaving, leftover.contents) {
+      io.remove(leaving)
+    } else {
+      put_back(leaving, path)
+    }
+  }
+
+  not io.exists(path)
+}
+
+// If the name is taken, the lathe has sent a later version, which replaces this one as usual.
+fn put_back(leaving: Path, path: Path) {
+  io.rename_new(leaving, path) catch io.Error { reason: :exists, .. } { io.remove(leaving) }
+}
+
+fn is_unchanged(path: Path, contents: [u8]) -> Bool {
+  io.stat_no_follow(path)?.kind == :file
+    and io.is_open_for_writing(path) != true
+    and io.read(path) == contents
 }
 
 fn Transfer.path_of(self, slot: Number) -> Path { "{@folder}/{file_name(slot)}" }
