@@ -4,6 +4,7 @@ import server/scenarios {
   main_host, CommandResult, becomes_true, check_all_or_nothing, check_concurrent, read_file,
   run_command, start_command, write_file,
 }
+import ./model { Drawing, Pick, SheetRow, contents, insert_line, read_sheet, run_through }
 
 const groove = "(GROOVE)\nG01 X20. F0.1\nM99"
 
@@ -250,5 +251,91 @@ test "a card that fills up is left without half a job" with scenarios {
     expect slots("load shaft").exit_code == 3
     expect read_file(each("card/O0001", "card/O1000", "card/O2000")) is none
     expect succeed("sheet") == "No jobs are loaded.\n"
+  })
+}
+
+type Part = axle | boss | cap
+
+type Step =
+  | load_or_unload(Part, confirms: Bool)
+  | change_a_cut(row: u8)
+  | add_a_call(row: u8, helper: u8)
+
+fn sheet_rows() -> List<SheetRow> { read_sheet(succeed("sheet")) }
+
+fn on_the_lathe(rows: [SheetRow], part: Part) -> Text? {
+  main_row = try rows.first_where(row => row.job == part.name and row.is_main)
+  run_through("card", main_row.lathe)
+}
+
+// Loads or unloads one job, and checks the rules that NOTES.md lists.
+fn load_or_unload(part: Part, main_number: Int, confirms: Bool) {
+  home = "jobs/{part.name}"
+  rows = sheet_rows()
+  others = Part.all.filter(other => other != part)
+  others_before = others.map(other => (on_the_lathe(rows, other), contents("jobs/{other.name}")))
+  home_before = contents(home)
+
+  if on_the_lathe(rows, part) is some(as_edited) {
+    outcome = slots("unload {part.name}", input: (if confirms { "y\n" } else { "n\n" }).repeat(40))
+    if not confirms and outcome.stderr.contains("whose edit is declined") {
+      expect contents(home) == home_before and sheet_rows() == rows
+      return
+    }
+
+    expect outcome.exit_code == 0
+    if confirms { expect run_through(home, main_number) == as_edited }
+    for row in rows.filter(row => row.job == part.name and row.is_shared and not confirms) {
+      expect contents(home).get(row.home) == home_before.get(row.home)
+    }
+  } else {
+    _ = succeed("load {part.name}")
+    expect on_the_lathe(sheet_rows(), part) == run_through(home, main_number)
+    expect contents(home) == home_before
+  }
+
+  after = sheet_rows()
+  expect others.map(other => (on_the_lathe(after, other), contents("jobs/{other.name}")))
+    == others_before
+}
+
+test "through any loads, edits and unloads, each job runs what it should" (
+  drawings: [Drawing; 2],
+  cap_shift: Pick,
+  steps: List<Step>,
+) with scenarios {
+  set_time_limit(120s)
+  scenarios.run(main, autostart: false, () => {
+    // The cap is the axle under other numbers, so there's always something to share.
+    all = [copy drawings[0], copy drawings[1], drawings[0].shifted(cap_shift)]
+    write_file("card/O0003", "%\nO0003 (SOMEBODY ELSE'S)\nM30\n%\n")
+    strangers = contents("card")
+    for part in Part.all {
+      all[Int(part)].write_to("jobs/{part.name}")
+      load_or_unload(part, all[Int(part)].main(), confirms: true)
+    }
+
+    for at, step in steps.first_items(10) {
+      rows = sheet_rows()
+      helpers = rows.filter(row => not row.is_main)
+      match step {
+        :load_or_unload(part, confirms) => load_or_unload(part, all[Int(part)].main(), confirms)
+        :change_a_cut(row) => if not rows.is_empty() {
+          insert_line(rows[Int(row) % rows.size].lathe, "G01 Z{at}")
+        }
+        :add_a_call(row, helper) => if not helpers.is_empty() {
+          callee = helpers[Int(helper) % helpers.size].lathe
+          insert_line(rows[Int(row) % rows.size].lathe, "M98 P{callee.zero_pad(4)}")
+        }
+      }
+    }
+
+    for part in Part.all {
+      if on_the_lathe(sheet_rows(), part) is not none {
+        load_or_unload(part, all[Int(part)].main(), confirms: true)
+      }
+    }
+
+    expect contents("card") == strangers
   })
 }
