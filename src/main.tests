@@ -2,7 +2,7 @@
 import sim
 import server/scenarios {
   main_host, CommandResult, becomes_true, check_all_or_nothing, check_concurrent, read_file,
-  run_command, start_command, write_file,
+  read_file_bytes, run_command, start_command, write_file,
 }
 import ./model { Drawing, Pick, SheetRow, contents, insert_line, read_sheet, run_through }
 
@@ -84,11 +84,17 @@ test "if one job is refused, none is loaded" with scenarios {
   })
 }
 
-test "a ledger that can't be read isn't replaced" with scenarios {
+test "a damaged ledger is neither believed nor replaced" (position: u16, is_torn: Bool)
+    with scenarios {
   in_the_shop(() => {
-    write_file("card/.slots/ledger", "torn")
+    _ = succeed("load bush")
+    var damaged = read_file_bytes("card/.slots/ledger") else panic("a load saves the ledger")
+    at = Int(position) % damaged.size
+    if is_torn { damaged.truncate(at) } else { damaged[at] ^= 1 }
+    write_file("card/.slots/ledger", damaged)
     expect slots("load shaft")
       == refused("card/.slots/ledger is damaged, or is from a newer version")
+    expect read_file_bytes("card/.slots/ledger") == damaged
   })
 }
 

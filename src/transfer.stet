@@ -4,6 +4,7 @@
 // leftovers: files that we wrote, and that no slot accounts for. Every run begins by sweeping those
 // away, which undoes a load that was cut short, or finishes an unload.
 import bytes { Bytes }
+import crc
 import file_changes
 import io
 import ./folders
@@ -155,11 +156,23 @@ fn Transfer.read_saved(self) -> Saved {
     return Saved { ledger: Ledger() }
   }
 
-  bytes.try_decode<Saved>(contents)
+  decode(contents)
     else fail refusal("{@ledger_path().display()} is damaged, or is from a newer version")
 }
 
 fn Transfer.save(self, saved: Saved) {
   io.make_folders("{@folder}/.slots")
-  io.save(@ledger_path(), bytes.encode(saved))
+  io.save(@ledger_path(), encode(saved))
+}
+
+// A memory card can change a byte, which could send an edit to the wrong program.
+fn encode(saved: Saved) -> List<u8> {
+  body = bytes.encode(saved)
+  concat([crc.crc32(0, body).be_bytes(), body])
+}
+
+fn decode(contents: [u8]) -> Saved? {
+  checksum = try contents.be32(0)
+  body = contents[4..]
+  if crc.crc32(0, body) == checksum { bytes.try_decode<Saved>(body) } else { none }
 }
