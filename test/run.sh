@@ -1,14 +1,75 @@
 #!/bin/sh
-# Runs the built program, $PROGRAM, on a real disk.
+# Runs the built program, $PROGRAM, against what only a real system has: links, pipes, modes, open
+# files, locks, and names that aren't UTF-8.
 set -eu
 
-export LATHE_JOBS=jobs LATHE_TRANSFER=card
-mkdir -p jobs/shaft jobs/bush card
-printf 'O0001\nM98 P1000\nM30\n' > jobs/shaft/main.nc
-printf 'O1000\nG01 X20.\nM99\n' > jobs/shaft/groove.nc
-printf 'O0001\nM98 P2000\nM30\n' > jobs/bush/main.nc
-printf 'O2000\nG01 X20.\nM99\n' > jobs/bush/groove.nc
+# Runs the program, saves what it prints in the files out and err, and checks its exit code.
+expect_exit() {
+  expected_code=$1
+  shift
+  code=0
+  "$PROGRAM" "$@" > out 2> err < /dev/null || code=$?
+  if [ "$code" != "$expected_code" ]; then
+    echo "$*: expected exit code $expected_code, but got $code: $(cat err)"
+    exit 1
+  fi
+}
 
-"$PROGRAM" load shaft bush > out
-grep -q 'shared with bush' out
-printf '%%\nO0002\nM98 P1000\nM30\n%%\n' | cmp - card/O0002
+expect_text() {
+  grep -qF -- "$2" "$1" || { echo "expected '$2' in $1, but got: $(cat "$1")"; exit 1; }
+}
+
+export LATHE_JOBS=jobs LATHE_TRANSFER=card
+groove=$(printf '\215\141')  # 溝 in Shift JIS
+mkdir -p jobs/田中/shaft jobs/bush card
+printf 'O0001\nM98 P1000\nM30\n' > jobs/田中/shaft/main.nc
+printf 'O1000 (%s)\nG01 X20.\nM99\n' "$groove" > jobs/田中/shaft/groove.nc
+printf 'O0001\nM98 P2000\nM30\n' > jobs/bush/main.nc
+printf 'O2000 (%s)\nG01 X20.\nM99\n' "$groove" > "jobs/bush/$groove.nc"
+chmod 640 "jobs/bush/$groove.nc"
+
+# None of these is read as a program, and the link keeps its number.
+mkfifo jobs/bush/pipe
+truncate -s 64M jobs/bush/video.mp4
+ln -s nowhere card/O0002
+
+# A hard link mustn't carry an edit to a job that wasn't asked.
+mkdir jobs/twin
+ln "jobs/bush/$groove.nc" jobs/twin/groove.nc
+
+expect_exit 0 load 田中/shaft bush
+expect_text out 'shared with 田中/shaft'
+printf '%%\nO0003\nM98 P1000\nM30\n%%\n' | cmp - card/O0003
+
+# A file that's still open for writing holds the unload up, on a disk where Linux can tell.
+printf '%%\nO1000 (%s)\nG01 X19.5\nM99\n%%\n' "$groove" > card/O1000
+exec 3>> card/O1000
+expect_exit 1 unload bush --accept 1000
+expect_text err 'O1000 is still being written'
+exec 3>&-
+
+expect_exit 1 unload bush
+expect_text err 'no answer'
+expect_exit 0 unload bush --accept 1000
+printf 'O2000 (%s)\nG01 X19.5\nM99\n' "$groove" | cmp - "jobs/bush/$groove.nc"
+[ "$(stat -c %a "jobs/bush/$groove.nc")" = 640 ]
+expect_text jobs/twin/groove.nc 'X20.'
+
+# A job that takes no edits home can be unloaded after its folder has gone.
+rm -r jobs/田中
+expect_exit 0 unload 田中/shaft --decline 1000
+expect_text card/.slots/set-aside/O1000.1 'X19.5'
+[ "$(ls card)" = O0002 ]
+
+# Eight runs at once take turns, so each job gets a number of its own.
+for job in 1 2 3 4 5 6 7 8; do
+  mkdir "jobs/$job"
+  printf 'O0001\nG01 X%s.\nM30\n' "$job" > "jobs/$job/main.nc"
+  "$PROGRAM" load "$job" > /dev/null &
+done
+wait
+[ "$(cat card/O000[13-9] | grep G01 | sort -u | wc -l)" = 8 ]
+
+# A transfer folder that's missing may be a card that isn't mounted, so it isn't made.
+expect_exit 3 --transfer unmounted load bush
+[ ! -e unmounted ]
