@@ -50,8 +50,8 @@ pub fn plan(
   var replacements = Map<Text, List<(Found, Program)>>()
   for member in reverse edits {
     Filed { file, found } = original_of(lathe, name, home, member, home_numbers)
-    arriving = lathe.program(member.slot).renumbered(home_numbers).spelled_like(found.program)
-    replacements.get_or_insert(file, []).push((found, arriving))
+    edited = lathe.program(member.slot).renumbered(home_numbers).spelled_like(found.program)
+    replacements.get_or_insert(file, []).push((found, edited))
     arrivals.push(Member { ..member, file })
   }
 
@@ -60,7 +60,27 @@ pub fn plan(
     files.push(HomeFile { name: file, was, now: tape.splice(was, programs) })
   }
 
-  Homecoming { files, arrivals: arrivals.reversed() }
+  arriving = Homecoming { files, arrivals: arrivals.reversed() }
+  if not is_faithful(lathe, home, arriving, home_numbers) {
+    panic("an edit would arrive changed, so nothing is unloaded")
+  }
+
+  arriving
+}
+
+// Checks the plan, going by what the job's files will read back as. Each program that arrives has
+// to be there once, as it is on the lathe apart from its numbers.
+fn is_faithful(lathe: Lathe, home: Shelf, arriving: Homecoming, numbers: Renumbering) -> Bool {
+  var contents = Map<Text, List<u8>>(), after = Shelf()
+  for name, file in home.files { contents[name] = file.bytes }
+  for file in arriving.files { contents[file.name] = file.now }
+  for name, bytes in contents { after.add(name, bytes) }
+
+  arriving.arrivals.all(member => {
+    some([sent]) = lathe.transfer.programs.get(member.slot) else return false
+    some([arrived]) = after.programs.get(member.home) else return false
+    is_renumbered(sent.found.program, arrived.found.program, numbers)
+  })
 }
 
 fn require_callees_at_home(

@@ -70,3 +70,14 @@ test "a helper that was written at the lathe comes home first, under a free numb
   expect brought_home(lathe, [("all.nc", each(bush, main)), ("O0050", inner), ("O0010", outer)])
     == [("all.nc", main)]
 }
+
+test "the check on each unload notices a wrong plan" {
+  lathe = after_editing(1000, "O1000\r\nX8\r\nM99")
+  home = shelf_of([("all.nc", bush)])
+  numbers: Renumbering = Map.of_pairs([(1000, 9)])
+  var arriving = plan(lathe, "bush", home, [lathe.ledger.jobs["bush"][1]], [])
+  expect is_faithful(lathe, home, arriving, numbers)
+
+  arriving.files[0].now = copy each(bush, "O1000\r\nX8\r\nM99").bytes
+  expect not is_faithful(lathe, home, arriving, numbers)
+}

@@ -1,5 +1,6 @@
+import ./numbers { Range }
 import ./refusal { Refusal }
-import ./samples { lathe_with, load_text, send }
+import ./samples { lathe_with, load_text, send, shelf_of }
 
 const shaft = "O1\nM98 P1000\nM30\nO1000\nG01 X1000\nM99"
 
@@ -50,4 +51,24 @@ test "other people's numbers and the lathe's own are left free" {
   var lathe = lathe_with([("warm-up.nc", "O1\nM98 P2\nM30"), ("o0003.txt", "")])
   load_text(edit lathe, "shaft", "O1\nM98 P9000\nM30\nO9000\nM99")
   expect slots_of(lathe, "shaft") == [4, 5]
+}
+
+test "the check on each load notices a wrong plan" {
+  var lathe = lathe_with([])
+  load_text(edit lathe, "shaft", shaft)
+  gathered = job.gather("shaft", shelf_of([("all.nc", shaft)]), [], Set())
+  expect is_faithful(lathe, gathered)
+
+  other = job.gather("shaft", shelf_of([("all.nc", shaft.replace("X1000", "X1001"))]), [], Set())
+  expect not is_faithful(lathe, other)
+  send(edit lathe, each("O0001", "O1000", "copy"), "%\nO1\nM98 P1001\nM30\n%")
+  expect not is_faithful(lathe, gathered)
+}
+
+test "a job that doesn't fit is refused" {
+  var lathe = lathe_with([])
+  lathe.ledger.reserve([Range { first: 2, last: 9999 }])
+  expect load_text(edit lathe, "shaft", shaft) fails Refusal {
+    message: "the lathe has too few free numbers for shaft",
+  }
 }
