@@ -41,6 +41,9 @@ pub fn load(places: Places, names: [Text], mains: [Number]) -> Text {
 // The edits are safe on the disk before the job leaves the ledger. So if this is cut short, the job
 // is either still loaded, and can be unloaded again, or it has all of its edits.
 pub fn unload(places: Places, given: Str, answers: Answers) -> Text {
+  claim before Transfer.unload(_, _, _, _) { folders.save_at_home returned _ }
+  claim before Transfer.unload(_, _, _, _) { Transfer.set_aside never failed }
+
   name = job_name(given)
   transfer = Transfer.open(places.transfer)
   lathe = transfer.read()

@@ -20,6 +20,10 @@ pub type Ledger {
   // The numbers of the programs that stay in the lathe's own memory.
   pub readonly reserved: List<Range> = [Range { first: 9000, last: 9999 }],
 }
+  // No job is left without one of its programs.
+  claim every _, members in @jobs {
+    every member in members { @slots.has(member.slot) }
+  }
 
 pub Ledger is Bytes { is_saved = true }
 
@@ -46,6 +50,16 @@ pub fn Ledger.reserve(edit self, ranges: [Range]) {
 
 // A member whose slot is already filled shares it. `fresh` has the slots of the others.
 pub fn Ledger.add_job(edit self, name: Str, take members: List<Member>, fresh: Map<Number, Slot>) {
+  claim every member in old members {
+    if (old @slots).has(member.slot) { @slots[member.slot].is_shared }
+  }
+
+  claim every number, was in old @slots {
+    @slots.get(number) is some(now)
+      and now.loaded == was.loaded
+      and (now.is_shared or not was.is_shared)
+  }
+
   for member in members {
     if edit @slots.get(member.slot) is some(slot) {
       slot.is_shared = true
@@ -59,6 +73,10 @@ pub fn Ledger.add_job(edit self, name: Str, take members: List<Member>, fresh: M
 
 // Also drops every slot that isn't in `keeping`.
 pub fn Ledger.remove_job(edit self, name: Str, keeping: Set<Number>) {
+  proved require every other, members in @jobs {
+    other == name or every member in members { keeping.has(member.slot) }
+  }
+
   @jobs.retain((other, _) => other != name)
   @slots.retain((number, _) => keeping.has(number))
 }

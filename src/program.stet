@@ -16,12 +16,20 @@ pub fn new_number(renumbering: Renumbering, number: Number) -> Number {
   renumbering.get(number) else number
 }
 
+spec fn joined(mentions: [Mention]) -> [u8] {
+  last = mentions.last() else return []
+  joined(mentions[..mentions.size - 1]) + last.lead + last.digits
+}
+
 // `places` are the header's digits and then those of each call, in order.
 pub fn cut(text: [u8], places: [Digits]) -> Program {
   require places.size >= 1
+  claim joined(result.mentions) + result.tail == text
 
   var mentions = List<Mention>(), done = 0
   for place in places {
+    invariant 0 <= done <= text.size and joined(mentions) == text[..done]
+
     lead = text[done..place.start]
     mentions.push(Mention { lead, digits: text[place.start..place.end], number: place.number })
     done = place.end
@@ -31,8 +39,12 @@ pub fn cut(text: [u8], places: [Digits]) -> Program {
 }
 
 pub fn Program.text(self) -> List<u8> {
+  claim result == joined(@mentions) + @tail
+
   var text = List<u8>()
-  for mention in @mentions {
+  for at, mention in @mentions {
+    invariant text == joined(@mentions[..at])
+
     text.extend(mention.lead)
     text.extend(mention.digits)
   }
@@ -68,6 +80,7 @@ pub fn is_renumbered(before: Program, after: Program, renumbering: Renumbering) 
 
 pub fn Program.renumbered(self, renumbering: Renumbering) -> Program {
   claim is_renumbered(self, result, renumbering)
+  claim every mention in result.mentions { mention.digits.all(byte => byte.is_digit()) }
 
   mentions = @mentions.map(mention => mention.changed_to(new_number(renumbering, mention.number)))
   Program { mentions, tail: @tail }
@@ -81,6 +94,8 @@ fn Mention.changed_to(self, number: Number) -> Mention {
 // Writes each number with the leading zeros that `original` had, so that a P5 which became P1234 on
 // the lathe comes home as P5, and not as P0005.
 pub fn Program.spelled_like(self, original: Program) -> Program {
+  claim is_renumbered(self, result, Map())
+
   var spellings = Map<(Number, Bool), Deque<List<u8>>>()
   for mention in original.mentions {
     spellings.get_or_insert(mention.spelling_key(), Deque()).push_back(mention.digits)

@@ -20,6 +20,50 @@ pub data Plan {
 }
 
 pub fn plan(lathe: Lathe, name: Str, answers: Answers) -> Plan {
+  // An edit to a shared helper goes home only if it's accepted, and a declined edit never does.
+  claim if succeeds {
+    every member in result.edits {
+      lathe.ledger.jobs[name].has(member)
+        and answers.get(member.slot) != :decline
+        and (answers.get(member.slot) == :accept or not lathe.ledger.slots[member.slot].is_shared)
+    }
+  }
+
+  // Nor does one go home unasked with a program that has begun to call it.
+  claim if succeeds {
+    every number in result.borrowed { may_be_borrowed(lathe, number, answers) }
+  }
+
+  // Every edit of the job's goes home unless it's declined.
+  claim if succeeds {
+    every member in lathe.ledger.jobs[name] {
+      if is_edited_and_wanted(lathe, member.slot, answers) { result.edits.has(member) }
+    }
+  }
+
+  // No other job's program is removed.
+  claim if succeeds {
+    every other, members in lathe.ledger.jobs {
+      other == name or every member in members { not result.released.has(member.slot) }
+    }
+  }
+
+  // A file that's removed has no edit, or else its edit is kept somewhere.
+  claim if succeeds {
+    every slot in result.released {
+      not lathe.transfer.files.has(file_name(slot))
+        or lathe.condition(slot) is :untouched | :missing
+        or result.edits.any(member => member.slot == slot)
+        or result.borrowed.has(slot)
+        or result.set_aside.has(slot)
+    }
+  }
+
+  // Only files that we wrote are removed.
+  claim if succeeds {
+    every slot in result.released { lathe.ledger.slots.has(slot) }
+  }
+
   members = lathe.ledger.jobs.get(name) else fail refusal("{name} isn't loaded")
   for slot, _ in answers {
     if not lathe.ledger.slots.has(slot) or lathe.condition(slot) is :untouched | :missing {
@@ -29,7 +73,11 @@ pub fn plan(lathe: Lathe, name: Str, answers: Answers) -> Plan {
 
   needed = needed_without(lathe, name)
   var edits = List<Member>()
-  for member in members {
+  for at, member in members {
+    invariant every done in members[..at] {
+      if is_edited_and_wanted(lathe, done.slot, answers) { edits.has(done) }
+    }
+
     if has_edit_for_home(lathe, member.slot, needed, answers) { edits.push(member) }
   }
 
@@ -40,6 +88,16 @@ pub fn plan(lathe: Lathe, name: Str, answers: Answers) -> Plan {
   var ledger = copy lathe.ledger
   ledger.remove_job(name, keeping: needed)
   Plan { edits, borrowed, released, set_aside, ledger }
+}
+
+spec fn is_edited_and_wanted(lathe: Lathe, slot: Number, answers: Answers) -> Bool {
+  lathe.condition(slot) is :edited(_) and answers.get(slot) != :decline
+}
+
+spec fn may_be_borrowed(lathe: Lathe, number: Number, answers: Answers) -> Bool {
+  not lathe.ledger.slots.has(number)
+    or lathe.condition(number) is :untouched
+    or answers.get(number) == :accept
 }
 
 fn has_changes(lathe: Lathe, slot: Number) -> Bool {
@@ -68,6 +126,10 @@ fn has_edit_for_home(lathe: Lathe, slot: Number, needed: Set<Number>, answers: A
 // An edit may call a helper that was written at the lathe, or one of another job's. Returns those,
 // and whatever they call in turn, nearest first.
 fn borrowed_by(lathe: Lathe, members: [Member], edits: [Member], answers: Answers) -> List<Number> {
+  claim if succeeds {
+    every number in result { may_be_borrowed(lathe, number, answers) }
+  }
+
   var known = lathe.ledger.reserved_numbers(), borrowed = List<Number>()
   known.extend(members.map(member => member.slot))
 
@@ -116,24 +178,43 @@ pub fn how_to_decline(slot: Number) -> Text {
 // The numbers that are still needed once this job has gone: the other jobs' slots, and whatever can
 // be reached from those or from other people's files, going by the calls as they are now.
 fn needed_without(lathe: Lathe, leaving: Str) -> Set<Number> {
-  var waiting = List<Number>()
-  for name, members in lathe.ledger.jobs {
-    if name != leaving { waiting.extend(members.map(member => member.slot)) }
+  claim every name, members in lathe.ledger.jobs {
+    name == leaving or every member in members { result.has(member.slot) }
   }
 
+  var roots = Set<Number>()
+  for name, members in lathe.ledger.jobs {
+    if name != leaving { roots.extend(members.map(member => member.slot)) }
+  }
+
+  with_callees(lathe, roots.union(called_by_strangers(lathe)))
+}
+
+fn called_by_strangers(lathe: Lathe) -> Set<Number> {
+  var called = Set<Number>()
   for name, file in lathe.transfer.files {
     if lathe.is_slot_file(name) { continue }
-    for found in file.tape.programs { waiting.extend(found.program.calls()) }
+    for found in file.tape.programs { called.extend(found.program.calls()) }
   }
 
-  var needed = Set<Number>()
+  called
+}
+
+fn with_callees(lathe: Lathe, roots: Set<Number>) -> Set<Number> {
+  claim result.has_all(roots)
+
+  var reached = copy roots, waiting = roots.keys()
   while waiting.pop() is some(number) {
-    if needed.has(number) { continue }
-    needed.add(number)
-    if lathe.transfer.programs.get(number) is some(copies) {
-      for filed in copies { waiting.extend(filed.found.program.calls()) }
+    invariant reached.has_all(roots)
+
+    copies = lathe.transfer.programs.get(number) else continue
+    for callee in copies.flat_map(filed => filed.found.program.calls()) {
+      invariant reached.has_all(roots)
+
+      if not reached.has(callee) { waiting.push(callee) }
+      reached.add(callee)
     }
   }
 
-  needed
+  reached
 }
