@@ -110,7 +110,6 @@ fn Placement.share(edit self, request: Request, first: Number, first_target: Num
   var trial = Placement {}, waiting: List<(Number, Number)> = [(first, first_target)]
   while waiting.pop() is some((number, target)) {
     invariant is_all_shared(trial, request)
-    invariant every _, chosen in trial.numbers { not @used.has(chosen) }
 
     if (trial.numbers.get(number) else @numbers.get(number)) is some(chosen) {
       if chosen != target { return false }

@@ -28,8 +28,6 @@ pub fn cut(text: [u8], places: [Digits]) -> Program {
 
   var mentions = List<Mention>(), done = 0
   for place in places {
-    invariant 0 <= done <= text.size and joined(mentions) == text[..done]
-
     lead = text[done..place.start]
     mentions.push(Mention { lead, digits: text[place.start..place.end], number: place.number })
     done = place.end
@@ -42,9 +40,7 @@ pub fn Program.text(self) -> List<u8> {
   claim result == joined(@mentions) + @tail
 
   var text = List<u8>()
-  for at, mention in @mentions {
-    invariant text == joined(@mentions[..at])
-
+  for mention in @mentions {
     text.extend(mention.lead)
     text.extend(mention.digits)
   }

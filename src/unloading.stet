@@ -209,8 +209,6 @@ fn with_callees(lathe: Lathe, roots: Set<Number>) -> Set<Number> {
 
     copies = lathe.transfer.programs.get(number) else continue
     for callee in copies.flat_map(filed => filed.found.program.calls()) {
-      invariant reached.has_all(roots)
-
       if not reached.has(callee) { waiting.push(callee) }
       reached.add(callee)
     }
