@@ -5,7 +5,7 @@ import ./homecoming { Homecoming }
 import ./job
 import ./lathe { Lathe }
 import ./loading
-import ./numbers { Number, Range, label }
+import ./numbers { Number, Range, label, labels }
 import ./operator
 import ./refusal { refusal }
 import ./sheet
@@ -55,7 +55,7 @@ pub fn unload(places: Places, given: Str, answers: Answers) -> Text {
   transfer.require_settled(lathe, arriving.arrivals.map(member => member.slot) + plan.released)
 
   folders.save_at_home(job_folder(places, name), arriving.files)
-  var report = describe_edits(lathe, name, plan, arriving)
+  var report = describe_plan(lathe, name, plan, arriving)
   for slot in plan.set_aside {
     report += "The edit to {label(slot)} is set aside in {transfer.set_aside(lathe, slot)}.\n"
   }
@@ -81,7 +81,7 @@ fn plan_with_operator(lathe: Lathe, name: Str, given: Answers) -> Plan {
   }
 }
 
-fn describe_edits(lathe: Lathe, name: Str, plan: Plan, arriving: Homecoming) -> Text {
+fn describe_plan(lathe: Lathe, name: Str, plan: Plan, arriving: Homecoming) -> Text {
   var report = ""
   for member in arriving.arrivals {
     report += "{label(member.slot)} came home as {label(member.home)}, in {name}/{member.file}.\n"
@@ -96,6 +96,11 @@ fn describe_edits(lathe: Lathe, name: Str, plan: Plan, arriving: Homecoming) -> 
       }
       else => {}
     }
+  }
+
+  strays = plan.ledger.strays()
+  if not strays.is_empty() {
+    report += "Kept, since other programs call them: {labels(strays)}\n"
   }
 
   report
@@ -115,8 +120,6 @@ pub fn reserve(places: Places, ranges: [Range]?) -> Text {
   if ledger.reserved.is_empty() { return "No numbers are reserved.\n" }
   "Reserved for the lathe's own programs: {ledger.reserved.map(range => range.label()).join(" ")}\n"
 }
-
-fn labels(numbers: [Number]) -> Text { numbers.sorted().map(number => label(number)).join(" ") }
 
 // A shell completes a folder's name with a slash.
 fn job_name(given: Str) -> Str { given.trim_prefix("./").trim_suffix("/") }

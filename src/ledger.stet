@@ -38,6 +38,13 @@ pub fn Ledger.reserved_numbers(self) -> Set<Number> {
   numbers
 }
 
+// The slots that belong to no job. They were kept because some other program called them.
+pub fn Ledger.strays(self) -> List<Number> {
+  var held = Set<Number>()
+  for _, members in @jobs { held.extend(members.map(member => member.slot)) }
+  @slots.keys().filter(number => not held.has(number))
+}
+
 pub fn Ledger.reserve(edit self, ranges: [Range]) {
   for number, _ in @slots {
     if ranges.any(range => range.first <= number <= range.last) {

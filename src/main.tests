@@ -345,3 +345,18 @@ test "through any loads, edits and unloads, each job runs what it should" (
     expect contents("card") == strangers
   })
 }
+
+test "a helper that somebody else's program calls is kept, and goes once nothing does"
+    with scenarios {
+  in_the_shop(() => {
+    _ = succeed("load shaft")
+    write_file("card/trial.nc", "%\nO0500\nM98 P2000\nM30\n%\n")
+    expect succeed("unload shaft").starts_with("Kept, since other programs call them: O2000\n")
+    expect succeed("sheet") == "No jobs are loaded.\n\nLeft by unloaded jobs: O2000\n"
+
+    scenarios.remove_file("card/trial.nc")
+    _ = succeed("load bush")
+    _ = succeed("unload bush")
+    expect read_file("card/O2000") is none
+  })
+}

@@ -7,6 +7,8 @@ pub type Number = Int where 1 <= it <= highest
 // Writes a number as the lathe shows it, such as O0042.
 pub fn label(number: Number) -> Text { "O{number.zero_pad(4)}" }
 
+pub fn labels(numbers: [Number]) -> Text { numbers.sorted().map(number => label(number)).join(" ") }
+
 // Reads a number as a person writes it: 42, 0042 or O0042.
 pub fn parse(text: Str) -> Number? {
   digits = text.strip_prefix("O") else text.strip_prefix("o") else text

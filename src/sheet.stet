@@ -3,7 +3,7 @@ import printf
 import unicode
 import ./lathe { Lathe }
 import ./ledger { Member }
-import ./numbers { Number, label }
+import ./numbers { Number, label, labels }
 import ./program { Program }
 
 pub fn text(lathe: Lathe) -> Text {
@@ -24,6 +24,8 @@ pub fn text(lathe: Lathe) -> Text {
   }
 
   if sections.is_empty() { sections.push("No jobs are loaded.\n") }
+  strays = lathe.ledger.strays()
+  if not strays.is_empty() { sections.push("Left by unloaded jobs: {labels(strays)}\n") }
   sections.join("\n")
 }
 
