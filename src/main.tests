@@ -360,3 +360,28 @@ test "a helper that somebody else's program calls is kept, and goes once nothing
     expect read_file("card/O2000") is none
   })
 }
+
+test "each declined edit to a number is set aside under a name of its own" with scenarios {
+  in_the_shop(() => {
+    for depth in ["19.5", "19.4"] {
+      _ = succeed("load shaft")
+      write_file("card/O1000", deeper_groove.replace("19.5", depth))
+      _ = succeed("unload shaft --decline 1000")
+    }
+
+    expect read_file("card/.slots/set-aside/O1000.1") == deeper_groove
+    expect read_file("card/.slots/set-aside/O1000.2") == deeper_groove.replace("19.5", "19.4")
+  })
+}
+
+test "a file that's cut short, or missing, leaves the job's own copy alone" with scenarios {
+  in_the_shop(() => {
+    _ = succeed("load shaft")
+    write_file("card/O1000", "%\nO1000 (GROOVE)\nG01 X2")
+    scenarios.remove_file("card/O2000")
+    expect succeed("sheet").contains("CHECK: its file has no closing %")
+    expect slots("unload shaft").stderr.contains("add --decline O1000")
+    expect succeed("unload shaft --decline O1000").starts_with("O2000 was missing")
+    expect read_file("jobs/shaft/groove.nc") == "%\nO1000 {groove}\n%\n"
+  })
+}

@@ -64,3 +64,8 @@ test "the last free number is found, and then there are none" {
   expect place(request).numbers.get(500) == 1
   expect place(Request { ..request, programs: programs_in("O500\nO501") }) fails NoFreeNumber {}
 }
+
+test "calling one helper twice isn't the same as calling two" {
+  expect placed("O1 M98 P2\nM98 P2\nO2 X1", present: "O5 M98 P6\nM98 P7\nO6 X1\nO7 X2")
+    == [(1, 1), (2, 6)]
+}
