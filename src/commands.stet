@@ -106,11 +106,13 @@ fn describe_plan(lathe: Lathe, name: Str, plan: Plan, arriving: Homecoming) -> T
   report
 }
 
-pub fn show_sheet(places: Places) -> Text { sheet.text(Transfer.open(places.transfer).read()) }
+pub fn show_sheet(transfer_folder: Path) -> Text {
+  sheet.text(Transfer.open(transfer_folder).read())
+}
 
 // Replaces the reserved numbers, if any are given.
-pub fn reserve(places: Places, ranges: [Range]?) -> Text {
-  transfer = Transfer.open(places.transfer)
+pub fn reserve(transfer_folder: Path, ranges: [Range]?) -> Text {
+  transfer = Transfer.open(transfer_folder)
   var ledger = transfer.read().ledger
   if ranges is some(given) {
     ledger.reserve(given)
@@ -127,7 +129,8 @@ fn job_name(given: Str) -> Str { given.trim_prefix("./").trim_suffix("/") }
 fn job_folder(places: Places, name: Str) -> Path {
   folder = places.jobs.inside(name)
     else fail refusal("{name} isn't a job's name: give its path below the jobs folder")
-  if io.is_within(folder, places.transfer) { fail refusal("{name} is in the transfer folder") }
+  is_transfer = io.is_within(folder, places.transfer) and io.is_within(places.transfer, folder)
+  if is_transfer { fail refusal("{name} is the transfer folder") }
   folder
 }
 

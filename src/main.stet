@@ -91,15 +91,17 @@ fn Unload.answers(self) -> Answers {
   answers
 }
 
+fn transfer_folder(options: Options) -> Path {
+  options.transfer?.path()
+    else settings.path("LATHE_TRANSFER")
+    else fail cli.invalid("slots", "give --transfer, or set LATHE_TRANSFER")
+}
+
 fn places(options: Options) -> Places {
-  Places {
-    jobs: options.jobs?.path()
-      else settings.path("LATHE_JOBS")
-      else fail cli.invalid("slots", "give --jobs, or set LATHE_JOBS"),
-    transfer: options.transfer?.path()
-      else settings.path("LATHE_TRANSFER")
-      else fail cli.invalid("slots", "give --transfer, or set LATHE_TRANSFER"),
-  }
+  jobs = options.jobs?.path()
+    else settings.path("LATHE_JOBS")
+    else fail cli.invalid("slots", "give --jobs, or set LATHE_JOBS")
+  Places { jobs, transfer: transfer_folder(options) }
 }
 
 fn run(options: Options) -> Text {
@@ -112,7 +114,7 @@ fn run(options: Options) -> Text {
       commands.load(places(options), names, load.mains.map(given => given.number))
     }
     :unload(name, unload) => commands.unload(places(options), name, unload.answers())
-    :sheet => commands.show_sheet(places(options))
+    :sheet => commands.show_sheet(transfer_folder(options))
     :reserve(given, reserve) => {
       ranges = given.map(each => each.range)
       if reserve.nothing and not ranges.is_empty() {
@@ -120,7 +122,7 @@ fn run(options: Options) -> Text {
       }
 
       is_change = reserve.nothing or not ranges.is_empty()
-      commands.reserve(places(options), if is_change { ranges } else { none })
+      commands.reserve(transfer_folder(options), if is_change { ranges } else { none })
     }
   }
 }

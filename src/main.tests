@@ -385,3 +385,12 @@ test "a file that's cut short, or missing, leaves the job's own copy alone" with
     expect read_file("jobs/shaft/groove.nc") == "%\nO1000 {groove}\n%\n"
   })
 }
+
+test "either folder may be inside the other, but the transfer folder isn't a job" with scenarios {
+  in_the_shop(() => {
+    expect run_command("--jobs . --transfer card load card")
+      == refused("card is the transfer folder")
+    expect run_command("--jobs jobs --transfer . load shaft").exit_code == 0
+    expect run_command("--transfer . sheet").stdout.starts_with("shaft\n")
+  })
+}
