@@ -16,3 +16,41 @@
 4. No edit is lost, whether it was made at the lathe or in the job's folder, even if the power fails.
 5. A helper stays on the lathe while anybody needs it, and goes when nobody does.
 6. A file that somebody else put in the transfer folder is never replaced or removed.
+
+## Other rules
+### Reading a job
+- A job is named by its path below the jobs folder. Its subfolders, links, hidden files, and files
+  ending in `~` or `.bak` aren't read.
+- A program is known by its `O1234` or `:1234` line, whatever its file is called. A file may hold
+  several. It's passed over if anything but `%` and comments comes before the first, or if that isn't
+  in its first 64 KiB.
+- Calls are M98, M198, M96, G65, G66 and G66.1, with a P. In `M98 P51234`, the 5 is a repeat count.
+  Comments are never renumbered.
+- A job is refused if a program that it needs is missing or is there twice, if any of its programs
+  has a number outside 1 to 9999, or if a call is unclear: `P#100`, a computed G or M code with a P,
+  a second use of P on the line, G65 with H before P, or a call after `;` or a nested parenthesis.
+- Of the programs that nothing calls, those with M30 or M02 are the mains. If none has one, all are.
+
+### Numbers and sharing
+- A program keeps its number if that's free, and otherwise gets the next free one. A number isn't
+  free if any file in the transfer folder has it, calls it or is named for it.
+- A job's own program with a reserved number is renumbered. A number that's in use can't be reserved.
+- Helpers are identical if their bytes are, comments and line endings included, apart from program
+  numbers, and all that they call is identical too.
+- Mains, twins within one job, edited helpers and other people's files aren't shared.
+- Each program is written between `%` lines to a file named like `O1234`, with no extension.
+- The sheet's title is the comment on the O line. One that isn't UTF-8 is left out.
+
+### Unloading
+- A change of line endings or empty lines alone isn't an edit.
+- A helper that has ever been shared needs a yes from each job, even the last. So does one that
+  another job's edit, or somebody else's file, calls. With no answer, nothing is unloaded.
+- An unload is refused if an edited program has also changed at home, if a file has lost its closing
+  `%` or holds other text, or if a second file has the same number. `--decline` goes on without it.
+- An answer for a number that has no edit is refused, as is an unload while a file is being written.
+- If an edit calls a program that isn't the job's, that goes home too, as a new file with a free
+  number, unless the job has an identical one. If it's another job's and is edited, it needs a yes.
+  A file that the operator added stays in the transfer folder as well.
+- A helper that's kept only because another program calls it goes at the first unload after that ends.
+- An unload that's cut short may have taken some edits home. The job is then still loaded.
+- A run waits up to 10 seconds for another to finish, and then refuses.
