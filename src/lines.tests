@@ -98,3 +98,16 @@ test "a call's digits spell its number" (before: List<u8>, after: List<u8>) {
     expect line[digits.start..digits.end].to_int() == digits.number
   }
 }
+
+test "of all letters and codes, just those that NOTES.md lists are calls" {
+  var calls = List<Text>()
+  for letter in "ABCDEFGHIJKLMNOQRSTUVWXYZ".chars {
+    for whole in 0..1000 {
+      for code in ["{letter}{whole}", "{letter}{whole}.1", "{letter}{whole}.2"] {
+        if meaning("{code} P1000") is :call(_) | :unclear(_) { calls.push(code) }
+      }
+    }
+  }
+
+  expect calls == ["G65", "G66", "G66.1", "M96", "M98", "M198"]
+}

@@ -1,3 +1,5 @@
+import arrays
+import ./dialect { Numbering, Script }
 import ./program { Renumbering }
 
 fn texts(file: [u8]) -> List<Text> {
@@ -74,6 +76,23 @@ test "whatever a file holds, a renumbered program reads back with the same wordi
     expect again.programs.map(each => copy each.program) == [changed]
     expect again.is_closed and not again.has_loose_text
   }
+}
+
+test "however a file is written, its headers and calls are renumbered, and no other byte changes" (
+  script: Script,
+  numbers: [Number; 4],
+) {
+  was: Numbering = each([1, 20, 300, 4000], [98, 65, 9999, 30])
+  now: Numbering = arrays.map(numbers, number => Int(number))
+  file = script.text(was, was)
+  found = read(file).programs
+  expect found.all(each => each.unclear is none)
+  expect found.map(each => each.program.mentions.map(mention => Int(mention.number)))
+    == script.mentions(was)
+
+  renumbering: Renumbering = Map.of([0, 1, 2, 3], at => (Number(was[at]), numbers[at]))
+  replacements = found.map(each => (copy each, each.program.renumbered(renumbering)))
+  expect splice(file, replacements).utf8() == script.text(was, now)
 }
 
 test "any bytes can be read" (bytes: List<u8>) { _ = read(concat(["O1\n", bytes])) }
