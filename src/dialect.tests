@@ -4,18 +4,18 @@
 // With so few numbers, a dimension or a dwell often has the digits of a program.
 pub type Pick = Int where 0 <= it <= 3
 
-table Code | text: Str | takes_count: Bool {
-  subprogram  | "M98"   | true
-  padded      | "M098"  | true
-  external    | "M198"  | true
-  interrupt   | "M96"   | true
-  macro       | "G65"   | false
-  modal       | "G66"   | false
-  every_block | "G66.1" | false
+table Code    | text: Str | takes_count: Bool {
+  subprogram  | "M98"     | true
+  padded      | "M098"    | true
+  external    | "M198"    | true
+  interrupt   | "M96"     | true
+  macro       | "G65"     | false
+  modal       | "G66"     | false
+  every_block | "G66.1"   | false
 }
 
 // In these two tables, $ stands for a number that isn't a call's. These may share a call's line.
-table Word | text: Str {
+table Word  | text: Str {
   sequence  | "N$"
   dimension | "X$"
   decimal   | "Z-$."
@@ -27,7 +27,7 @@ table Word | text: Str {
   title     | "(O$ 溝入れ [;)"
 }
 
-table Plain | text: Str {
+table Plain   | text: Str {
   dwell       | "G04 P$"
   roughing    | "G71 P$ Q$"
   thread      | "G76 P01$ Q100"
@@ -44,16 +44,16 @@ table Plain | text: Str {
 }
 
 pub table Ending | text: Str {
-  unix  | "\n"
-  dos   | "\r\n"
-  mac   | "\r"
-  fanuc | "\n\r\r"
+  unix           | "\n"
+  dos            | "\r\n"
+  mac            | "\r"
+  fanuc          | "\n\r\r"
 }
 
 table Gap | text: Str {
-  space  | " "
-  packed | ""
-  tab    | "\t"
+  space   | " "
+  packed  | ""
+  tab     | "\t"
 }
 
 type Width = Int where 1 <= it <= 5

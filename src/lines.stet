@@ -66,6 +66,11 @@ fn macro_call(line: [u8], code: [Word]) -> Meaning {
     return :unclear(:maybe_macro_a)
   }
 
+  // An M99 here is an argument, but a G never is.
+  if code.any(word => word.letter == 'G' and word.role() is :other_use_of_p) {
+    return :unclear(:contested_p)
+  }
+
   target(line, code, max_count_digits: 0)
 }
 

@@ -18,6 +18,7 @@ test "each way of writing a call" {
     "M96 P<20>",
     "M98 P<20> ; see P5",
     "G65 P<9010> A1000. H2. M98.",
+    "G65 P<30> M99",
     "G66 P<30> X[#1+2]",
     "G66.1 P<30>",
     "G65.0 P0<9010>",
@@ -81,7 +82,7 @@ test "a call that can't be renumbered safely is never passed over" {
   )
   expect meaning(line) == :unclear(:no_number)
   expect meaning(each("M#1 P1000", "G[65] P1000", "M+98 P1000")) == :unclear(:computed_code)
-  expect meaning(each("M98 P1 P2", "G04 P500 M98")) == :unclear(:contested_p)
+  expect meaning(each("M98 P1 P2", "G04 P500 M98", "G04 P500 G65")) == :unclear(:contested_p)
   expect meaning("G65 H80 P120") == :unclear(:maybe_macro_a)
   expect meaning(each("G00 X1.; M98 P5", "(A (B) M98 P5)")) == :unclear(:maybe_comment)
 }

@@ -34,7 +34,7 @@ type Draft {
 // A serial transfer pads with NUL, and frames the text with DC2 and DC4. DOS ends it with Ctrl-Z.
 const padding = ascii_set_where(byte => byte is ' ' | '\t' | 0x00 | 0x12 | 0x14 | 0x1a)
 const line_break = ascii_set("\r\n")
-const decimal_digit = ascii_set("0123456789")
+const digit_or_blank = ascii_set("0123456789 \t")
 const byte_order_mark: [u8; 3] = [0xef, 0xbb, 0xbf]
 
 // Only comments may stand between a % and a program's O. Anything else there ends the search, so
@@ -75,11 +75,12 @@ pub fn read(file: [u8]) -> Tape {
 // An editor shows CR LF as one break, and the LF CR CR that Fanuc controls write as well.
 fn ends_a_line(file: [u8], at: Int) -> Bool { file.get(at) == '\n' }
 
-// A program begins with O1234, or with :1234 in ISO code.
+// A program begins with O1234, or with :1234 in ISO code. The control ignores spaces, so the digits
+// after one are part of the number too.
 fn header_digits(line: [u8]) -> (Size, Size)? {
   if try line.first() is not 'O' | 'o' | ':' { return none }
   start = line.skip(1, padding)
-  end = line.skip(start, decimal_digit)
+  end = start + line[start..line.skip(start, digit_or_blank)].trim_end().size
   if start < end { (start, end) } else { none }
 }
 

@@ -33,6 +33,12 @@ test "a fault is reported with its line" {
     == UnclearLine { line_number: 3, doubt: :no_number }
 }
 
+test "a header with a space among its digits isn't taken for a shorter number" {
+  // The control ignores spaces, so it would file this as O1000, over whatever has that number.
+  expect read(each("O10 00\nM30", ":1\t000\nM30")) == Tape { bad_header_line: 1 }
+  expect read("O 10 (00)\nM30").programs[0].program.number() == 10
+}
+
 test "renumbering changes the header and the calls, and no other 1000" {
   wording = "G01 X1000 Z-1000. F1000\nG04 P1000\nN1000 G71 P1000 Q1000\n(M98 P1000)\nM99 P1000"
   expect renumbered("O1000 (O1000)\nM98 P1000 L1000\nM98 P31000\n{wording}", Map.of_pairs([
@@ -66,7 +72,7 @@ test "whatever a file holds, a renumbered program reads back with the same wordi
   scraps: List<Scrap>,
   renumbering: (Number, Number),
 ) {
-  file = "O1 " + scraps.map(scrap => scrap.text).join("")
+  file = each("O1 ", "O1 G0") + scraps.map(scrap => scrap.text).join("")
   new_numbers: Renumbering = Map.of_pairs([(1, renumbering.0), (2, renumbering.1)])
   for found in read(file).programs {
     expect found.program.text() == file.bytes[found.start..found.end]
