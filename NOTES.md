@@ -45,7 +45,8 @@
 ### Unloading
 - A change of line endings or empty lines alone isn't an edit.
 - A helper that has ever been shared needs a yes from each job, even the last. So does one that
-  another job's edit, or somebody else's file, calls. With no answer, nothing is unloaded.
+  somebody else's file calls, or that another job's edit calls, or called when that job was unloaded.
+  With no answer, nothing is unloaded.
 - An unload is refused if an edited program has also changed at home, if a file has lost its closing
   `%` or holds other text, or if a second file has the same number. `--decline` goes on without it.
 - An answer for a number that has no edit is refused, as is an unload while a file is being written.

@@ -78,6 +78,12 @@ pub fn Ledger.add_job(edit self, name: Str, take members: List<Member>, fresh: M
   @jobs[name] = members
 }
 
+pub fn Ledger.mark_shared(edit self, numbers: Set<Number>) {
+  for number in numbers {
+    if edit @slots.get(number) is some(slot) { slot.is_shared = true }
+  }
+}
+
 // Also drops every slot that isn't in `keeping`.
 pub fn Ledger.remove_job(edit self, name: Str, keeping: Set<Number>) {
   proved require every other, members in @jobs {

@@ -87,6 +87,9 @@ pub fn plan(lathe: Lathe, name: Str, answers: Answers) -> Plan {
   set_aside = released.filter(slot => has_changes(lathe, slot) and not saved_at_home.has(slot))
   var ledger = copy lathe.ledger
   ledger.remove_job(name, keeping: needed)
+
+  // This job's edits may have run other jobs' helpers, and nothing will show that once it has gone.
+  ledger.mark_shared(with_callees(lathe, Set.of(members.map(member => member.slot))))
   Plan { edits, borrowed, released, set_aside, ledger }
 }
 

@@ -59,6 +59,18 @@ test "a helper that an edit has begun to call stays until that caller goes" {
   expect unload(edit lathe, "bush", [(2, :decline)]) == ([], [1000, 2000, 2], [2000, 2])
 }
 
+test "a helper that another job's edit called still needs a yes once that job has gone" {
+  var lathe = two_jobs()
+  send(edit lathe, "O0002", "%\nO2\nM98 P2000\nM30\n%")
+  send(edit lathe, "O2000", "%\nO2000\nX3\nM99\n%")
+  _ = unload(edit lathe, "bush", [each((2000, Answer.accept), (2, Answer.decline))])
+  expect unload(edit lathe, "shaft") fails Unanswered { slot: 2000 }
+
+  // The bush never reached the shaft's main, so that isn't asked about.
+  send(edit lathe, "O0001", "%\nO1\nM30\n%")
+  expect unload(edit lathe, "shaft", [(2000, :decline)]) == ([1], [1, 1000, 2000], [2000])
+}
+
 test "a helper that somebody else's file calls stays" {
   var lathe = two_jobs()
   send(edit lathe, "trial.nc", "O500\nM98 P2000\nM30")
