@@ -210,12 +210,25 @@ fn with_callees(lathe: Lathe, roots: Set<Number>) -> Set<Number> {
   while waiting.pop() is some(number) {
     invariant reached.has_all(roots)
 
-    copies = lathe.transfer.programs.get(number) else continue
-    for callee in copies.flat_map(filed => filed.found.program.calls()) {
+    for callee in callees_of(lathe, number) {
       if not reached.has(callee) { waiting.push(callee) }
       reached.add(callee)
     }
   }
 
   reached
+}
+
+// A slot's file stays or goes whole, so the calls of any other program that's in it count too.
+fn callees_of(lathe: Lathe, number: Number) -> List<Number> {
+  var callees = List<Number>()
+  if lathe.transfer.programs.get(number) is some(copies) {
+    for filed in copies { callees.extend(filed.found.program.calls()) }
+  }
+
+  if lathe.transfer.files.get(file_name(number)) is some(file) {
+    for found in file.tape.programs { callees.extend(found.program.calls()) }
+  }
+
+  callees
 }

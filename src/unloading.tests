@@ -77,6 +77,13 @@ test "a helper that somebody else's file calls stays" {
   expect unload(edit lathe, "shaft") == ([], [1], [])
 }
 
+test "a helper stays for a program that was sent back in another job's file" {
+  var lathe = two_jobs()
+  send(edit lathe, "O0002", each("%\nO2\nM30\nO500\nM98 P2000\n%", "%\nO500\nM98 P2000\n%"))
+  expect unload(edit lathe, "shaft") == ([], [1], [])
+  expect unload(edit lathe, "bush", [(2, :decline)]) == ([], [1000, 2000, 2], [2])
+}
+
 test "a damaged file never goes home" {
   var lathe = two_jobs()
   (name, text) = each(
