@@ -51,7 +51,16 @@ pub fn Program.text(self) -> List<u8> {
 
 pub fn Program.number(self) -> Number { @mentions[0].number }
 
-pub fn Program.calls(self) -> List<Number> { @mentions[1..].map(mention => mention.number) }
+pub spec fn Program.has_call_to(self, callee: Number) -> Bool {
+  opaque
+  any at in 1..@mentions.size { @mentions[at].number == callee }
+}
+
+pub fn Program.calls(self) -> List<Number> {
+  claim every callee: Number { result.has(callee) == @has_call_to(callee) }
+
+  @mentions[1..].map(mention => mention.number)
+}
 
 // Equal for two programs that differ only in program numbers.
 pub fn Program.wording(self) -> List<List<u8>> {

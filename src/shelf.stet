@@ -5,6 +5,26 @@ import ./tape { Found, Tape }
 
 pub data File { bytes: List<u8>, tape: Tape }
 
+pub spec fn File.has_call_to(self, callee: Number) -> Bool {
+  opaque
+  any found in @tape.programs { found.program.has_call_to(callee) }
+}
+
+pub fn File.calls(self) -> List<Number> {
+  claim every callee: Number { result.has(callee) == @has_call_to(callee) }
+
+  var callees = List<Number>()
+  for at, found in @tape.programs {
+    invariant every callee: Number {
+      callees.has(callee) == any done in @tape.programs[..at] { done.program.has_call_to(callee) }
+    }
+
+    callees.extend(found.program.calls())
+  }
+
+  callees
+}
+
 // A program, and the name of the file that it's in.
 pub data Filed { file: Text, found: Found }
 
@@ -36,7 +56,7 @@ pub fn Shelf.taken(self) -> Set<Number> {
   var taken = Set.of(@programs.keys())
   for name, file in @files {
     if numbers.parse(name.cut('.').0) is some(number) { taken.add(number) }
-    for found in file.tape.programs { taken.extend(found.program.calls()) }
+    taken.extend(file.calls())
   }
 
   taken
