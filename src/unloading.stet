@@ -2,6 +2,7 @@
 import ./consent { Answer }
 import ./lathe { Lathe, file_name }
 import ./ledger { Ledger, Member }
+import ./needs { is_enough_without, needed_without, with_callees }
 import ./numbers { Number, label }
 import ./refusal { refusal }
 
@@ -129,41 +130,6 @@ spec fn may_be_borrowed(lathe: Lathe, number: Number, answers: Answers) -> Bool 
     or answers.get(number) == :accept
 }
 
-// Whether everybody but this job has all that they need, if the lathe keeps these numbers.
-spec fn is_enough_without(lathe: Lathe, leaving: Str, kept: Set<Number>) -> Bool {
-  (every name, members in lathe.ledger.jobs {
-    name == leaving or every member in members { kept.has(member.slot) }
-  })
-    and (every callee: Number {
-      if is_called_by_stranger(lathe, callee) { kept.has(callee) }
-    })
-    and has_its_callees(lathe, kept)
-}
-
-spec fn is_called_by_stranger(lathe: Lathe, callee: Number) -> Bool {
-  any name, file in lathe.transfer.files {
-    not lathe.is_slot_file(name) and file.has_call_to(callee)
-  }
-}
-
-spec fn has_its_callees(lathe: Lathe, kept: Set<Number>) -> Bool {
-  every caller in kept { has_callees_of(lathe, caller, kept) }
-}
-
-spec fn has_callees_of(lathe: Lathe, caller: Number, kept: Set<Number>) -> Bool {
-  every callee: Number {
-    if leads_to(lathe, caller, callee) { kept.has(callee) }
-  }
-}
-
-// The call is in a program with the caller's number, or in the file that's named for it.
-spec fn leads_to(lathe: Lathe, caller: Number, callee: Number) -> Bool {
-  opaque
-  (lathe.transfer.programs.get(caller) is some(copies)
-      and any filed in copies { filed.found.program.has_call_to(callee) })
-    or (lathe.transfer.files.get(file_name(caller)) is some(file) and file.has_call_to(callee))
-}
-
 fn has_changes(lathe: Lathe, slot: Number) -> Bool {
   lathe.transfer.files.has(file_name(slot)) and lathe.condition(slot) is :edited(_) | :damaged(_)
 }
@@ -237,85 +203,4 @@ fn obstacle_to_borrowing(lathe: Lathe, number: Number, answers: Answers) -> Text
 
 pub fn how_to_decline(slot: Number) -> Text {
   "To unload without that edit, add --decline {label(slot)}"
-}
-
-// The numbers that are still needed once this job has gone: the other jobs' slots, and whatever can
-// be reached from those or from other people's files, going by the calls as they are now.
-fn needed_without(lathe: Lathe, leaving: Str) -> Set<Number> {
-  claim is_enough_without(lathe, leaving, result)
-  claim every enough: Set<Number> {
-    if is_enough_without(lathe, leaving, enough) { enough.has_all(result) }
-  }
-
-  var roots = Set<Number>()
-  for name, members in lathe.ledger.jobs {
-    if name != leaving { roots.extend(members.map(member => member.slot)) }
-  }
-
-  with_callees(lathe, roots.union(called_by_strangers(lathe)))
-}
-
-fn called_by_strangers(lathe: Lathe) -> Set<Number> {
-  claim every callee: Number { result.has(callee) == is_called_by_stranger(lathe, callee) }
-
-  var called = Set<Number>()
-  for name, file in lathe.transfer.files {
-    if not lathe.is_slot_file(name) { called.extend(file.calls()) }
-  }
-
-  called
-}
-
-fn with_callees(lathe: Lathe, roots: Set<Number>) -> Set<Number> {
-  claim result.has_all(roots) and has_its_callees(lathe, result)
-  claim every enough: Set<Number> {
-    if enough.has_all(roots) and has_its_callees(lathe, enough) { enough.has_all(result) }
-  }
-
-  var reached = copy roots, waiting = roots.keys()
-  while waiting.pop() is some(number) {
-    invariant reached.has_all(roots)
-    invariant every caller in waiting { reached.has(caller) }
-    invariant every caller in reached {
-      waiting.has(caller) or every callee: Number {
-        if leads_to(lathe, caller, callee) { reached.has(callee) }
-      }
-    }
-
-    invariant every enough: Set<Number> {
-      if enough.has_all(roots) and has_its_callees(lathe, enough) { enough.has_all(reached) }
-    }
-
-    callees = callees_of(lathe, number)
-    for at, callee in callees {
-      invariant every done in callees[..at] { reached.has(done) }
-      invariant every caller in reached {
-        caller == number or waiting.has(caller) or has_callees_of(lathe, caller, reached)
-      }
-
-      if not reached.has(callee) { waiting.push(callee) }
-      reached.add(callee)
-    }
-  }
-
-  reached
-}
-
-// A slot's file stays or goes whole, so the calls of any other program that's in it count too.
-fn callees_of(lathe: Lathe, number: Number) -> List<Number> {
-  claim every callee: Number { result.has(callee) == leads_to(lathe, number, callee) }
-
-  var callees = List<Number>()
-  if lathe.transfer.programs.get(number) is some(copies) {
-    for at, filed in copies {
-      invariant every callee: Number {
-        callees.has(callee) == any done in copies[..at] { done.found.program.has_call_to(callee) }
-      }
-
-      callees.extend(filed.found.program.calls())
-    }
-  }
-
-  if lathe.transfer.files.get(file_name(number)) is some(file) { callees.extend(file.calls()) }
-  callees
 }
