@@ -24,6 +24,16 @@ pub type Ledger {
   claim every _, members in @jobs {
     every member in members { @slots.has(member.slot) }
   }
+  claim every method { remembers(old self, self) }
+
+// For as long as a slot is filled, its text as loaded is kept, and so is a mark that it's shared.
+pub spec fn remembers(before: Ledger, after: Ledger) -> Bool {
+  every number, was in before.slots {
+    if after.slots.get(number) is some(now) {
+      now.loaded == was.loaded and (now.is_shared or not was.is_shared)
+    }
+  }
+}
 
 pub Ledger is Bytes { is_saved = true }
 
@@ -79,6 +89,11 @@ pub fn Ledger.add_job(edit self, name: Str, take members: List<Member>, fresh: M
 }
 
 pub fn Ledger.mark_shared(edit self, numbers: Set<Number>) {
+  claim every number: Number { @slots.has(number) == (old @slots).has(number) }
+  claim every number, slot in @slots {
+    slot.is_shared == (numbers.has(number) or (old @slots)[number].is_shared)
+  }
+
   for number in numbers {
     if edit @slots.get(number) is some(slot) { slot.is_shared = true }
   }
@@ -88,6 +103,14 @@ pub fn Ledger.mark_shared(edit self, numbers: Set<Number>) {
 pub fn Ledger.remove_job(edit self, name: Str, keeping: Set<Number>) {
   proved require every other, members in @jobs {
     other == name or every member in members { keeping.has(member.slot) }
+  }
+
+  claim every other: Text {
+    @jobs.get(other) == if other == name { none } else { (old @jobs).get(other) }
+  }
+
+  claim every number: Number {
+    @slots.has(number) == ((old @slots).has(number) and keeping.has(number))
   }
 
   @jobs.retain((other, _) => other != name)

@@ -7,10 +7,14 @@ pub spec fn is_enough_without(lathe: Lathe, leaving: Str, kept: Set<Number>) -> 
   (every name, members in lathe.ledger.jobs {
     name == leaving or every member in members { kept.has(member.slot) }
   })
-    and (every callee: Number {
-      if is_called_by_stranger(lathe, callee) { kept.has(callee) }
-    })
+    and has_strangers_callees(lathe, kept)
     and has_its_callees(lathe, kept)
+}
+
+spec fn has_strangers_callees(lathe: Lathe, kept: Set<Number>) -> Bool {
+  every callee: Number {
+    if is_called_by_stranger(lathe, callee) { kept.has(callee) }
+  }
 }
 
 spec fn is_called_by_stranger(lathe: Lathe, callee: Number) -> Bool {
@@ -19,7 +23,7 @@ spec fn is_called_by_stranger(lathe: Lathe, callee: Number) -> Bool {
   }
 }
 
-spec fn has_its_callees(lathe: Lathe, kept: Set<Number>) -> Bool {
+pub spec fn has_its_callees(lathe: Lathe, kept: Set<Number>) -> Bool {
   every caller in kept { has_callees_of(lathe, caller, kept) }
 }
 
@@ -35,6 +39,36 @@ spec fn leads_to(lathe: Lathe, caller: Number, callee: Number) -> Bool {
   (lathe.transfer.programs.get(caller) is some(copies)
       and any filed in copies { filed.found.program.has_call_to(callee) })
     or (lathe.transfer.files.get(file_name(caller)) is some(file) and file.has_call_to(callee))
+}
+
+// Whether these slots' files can go, and leave no other file that calls one of them.
+pub spec fn breaks_no_call(lathe: Lathe, released: [Number]) -> Bool {
+  opaque
+  every name, file in lathe.transfer.files {
+    (any slot in released { file_name(slot) == name })
+      or every slot in released { not file.has_call_to(slot) }
+  }
+}
+
+pub fn unneeded(lathe: Lathe, needed: Set<Number>) -> List<Number> {
+  claim every slot: Number {
+    result.has(slot) == (lathe.ledger.slots.has(slot) and not needed.has(slot))
+  }
+
+  claim if has_strangers_callees(lathe, needed) and has_its_callees(lathe, needed) {
+    breaks_no_call(lathe, result)
+  }
+
+  prove if has_strangers_callees(lathe, needed) and has_its_callees(lathe, needed) {
+    every name, file in lathe.transfer.files {
+      (lathe.is_slot_file(name) and numbers.parse(name) is some(slot) and not needed.has(slot))
+        or every callee: Number {
+          if file.has_call_to(callee) { needed.has(callee) }
+        }
+    }
+  }
+
+  lathe.ledger.slots.keys().filter(slot => not needed.has(slot))
 }
 
 // The numbers that are still needed once this job has gone: the other jobs' slots, and whatever can

@@ -1,8 +1,10 @@
 // Works out what unloading a job changes. Nothing here touches a file.
 import ./consent { Answer }
 import ./lathe { Lathe, file_name }
-import ./ledger { Ledger, Member }
-import ./needs { is_enough_without, needed_without, with_callees }
+import ./ledger { Ledger, Member, remembers }
+import ./needs {
+  breaks_no_call, has_its_callees, is_enough_without, needed_without, unneeded, with_callees,
+}
 import ./numbers { Number, label }
 import ./refusal { refusal }
 
@@ -30,6 +32,14 @@ pub fn plan(lathe: Lathe, name: Str, answers: Answers) -> Plan {
     }
   }
 
+  // Whatever the marks say, an edit only goes home unasked if its slot is released. By the claims
+  // below, no other job has such a slot, and no file that stays calls it.
+  claim if succeeds {
+    every member in result.edits {
+      answers.get(member.slot) == :accept or result.released.has(member.slot)
+    }
+  }
+
   // Nor does one go home unasked with a program that has begun to call it.
   claim if succeeds {
     every number in result.borrowed { may_be_borrowed(lathe, number, answers) }
@@ -50,12 +60,7 @@ pub fn plan(lathe: Lathe, name: Str, answers: Answers) -> Plan {
   }
 
   // Nor is one that's called from a file that stays.
-  claim if succeeds {
-    every file_in_folder, file in lathe.transfer.files {
-      result.released.any(slot => file_name(slot) == file_in_folder)
-        or every slot in result.released { not file.has_call_to(slot) }
-    }
-  }
+  claim if succeeds { breaks_no_call(lathe, result.released) }
 
   // A slot goes if the others can do without it, even if it's one of a ring that call each other.
   claim if succeeds {
@@ -82,6 +87,32 @@ pub fn plan(lathe: Lathe, name: Str, answers: Answers) -> Plan {
     every slot in result.released { lathe.ledger.slots.has(slot) }
   }
 
+  // Just this job and the released slots leave the ledger, and a shared helper stays marked.
+  claim if succeeds {
+    every other: Text {
+      result.ledger.jobs.get(other)
+        == if other == name { none } else { lathe.ledger.jobs.get(other) }
+    }
+  }
+
+  claim if succeeds {
+    every slot: Number {
+      result.ledger.slots.has(slot)
+        == (lathe.ledger.slots.has(slot) and not result.released.has(slot))
+    }
+  }
+
+  claim if succeeds { remembers(lathe.ledger, result.ledger) }
+
+  // Whatever this job could run is marked as shared if it stays, however far down the call is.
+  claim if succeeds {
+    any reached: Set<Number> {
+      (every member in lathe.ledger.jobs[name] { reached.has(member.slot) })
+        and has_its_callees(lathe, reached)
+        and every number, slot in result.ledger.slots { slot.is_shared or not reached.has(number) }
+    }
+  }
+
   members = lathe.ledger.jobs.get(name) else fail refusal("{name} isn't loaded")
   for slot, _ in answers {
     if not lathe.ledger.slots.has(slot) or lathe.condition(slot) is :untouched | :missing {
@@ -90,17 +121,13 @@ pub fn plan(lathe: Lathe, name: Str, answers: Answers) -> Plan {
   }
 
   needed = needed_without(lathe, name)
-  prove every name_in_folder, file in lathe.transfer.files {
-    (lathe.is_slot_file(name_in_folder)
-        and numbers.parse(name_in_folder) is some(slot)
-        and not needed.has(slot))
-      or every callee: Number {
-        if file.has_call_to(callee) { needed.has(callee) }
-      }
-  }
-
   var edits = List<Member>()
   for at, member in members {
+    invariant every done in edits {
+      answers.get(done.slot) == :accept or not needed.has(done.slot)
+    }
+
+    invariant every done in edits { lathe.ledger.slots.has(done.slot) }
     invariant every done in members[..at] {
       if is_edited_and_wanted(lathe, done.slot, answers) { edits.has(done) }
     }
@@ -110,8 +137,20 @@ pub fn plan(lathe: Lathe, name: Str, answers: Answers) -> Plan {
 
   borrowed = borrowed_by(lathe, members, edits, answers)
   saved_at_home = Set.of(edits.map(member => member.slot) + borrowed)
-  released = lathe.ledger.slots.keys().filter(slot => not needed.has(slot))
+  released = unneeded(lathe, needed)
   set_aside = released.filter(slot => has_changes(lathe, slot) and not saved_at_home.has(slot))
+  prove every slot in released {
+    not has_changes(lathe, slot) or saved_at_home.has(slot) or set_aside.has(slot)
+  }
+
+  prove every slot in saved_at_home {
+    edits.any(member => member.slot == slot) or borrowed.has(slot)
+  }
+
+  prove every member in edits {
+    answers.get(member.slot) == :accept or released.has(member.slot)
+  }
+
   var ledger = copy lathe.ledger
   ledger.remove_job(name, keeping: needed)
 
