@@ -7,6 +7,18 @@ pub type Meaning = call(Digits) | end_of_run | unclear(Doubt) | other
 // A program's number, and where in a text its digits are.
 pub data Digits { number: Number, start: Size, end: Size }
 
+// Whether a control would read these digits as this number. After another digit, it only takes them
+// for the whole number if there are four.
+pub spec fn spells(lead: [u8], digits: [u8], number: Number) -> Bool {
+  digits.parse_digits(10) == some(Int(number))
+    and digits.size <= 4
+    and (digits.size == 4 or lead.size == 0 or not '0' <= lead[lead.size - 1] <= '9')
+}
+
+pub spec fn Digits.is_spelled_in(self, text: [u8]) -> Bool {
+  1 <= @start < @end <= text.size and spells(text[..@start], text[@start..@end], @number)
+}
+
 // Why a line may be a call that can't be renumbered safely.
 pub table Doubt | message: Str {
   no_number     | "the call's P isn't a plain program number from 1 to 9999"
@@ -18,6 +30,12 @@ pub table Doubt | message: Str {
 
 // A letter and the value that follows it, which is line[start..end].
 type Word { letter: u8, start: Size, end: Size, code: Code, may_be_comment: Bool }
+
+spec fn Word.is_in(self, line: [u8]) -> Bool {
+  1 <= @start <= line.size
+    and not '0' <= line[@start - 1] <= '9'
+    and (@letter != 'P' or follows_p(line, @start))
+}
 
 // A value as a G or M code, so G04 is (4, 0) and G66.1 is (66, 1).
 type Code = plain(whole: Int, fraction: Int) | computed | absent
@@ -45,7 +63,19 @@ fn Word.role(self) -> Role {
 
 fn Word.is_call(self) -> Bool { @role() is :macro_call | :subprogram_call }
 
+// Whether a P comes just before this position, but for blanks and then digits.
+spec fn follows_p(line: [u8], start: Int) -> Bool {
+  any p in 0..line.size {
+    line[p] is 'P' | 'p'
+      and p < start <= line.size
+      and every at in p + 1..start { line[at] is ' ' | '\t' | '0'..='9' }
+  }
+}
+
 pub fn meaning(line: [u8]) -> Meaning {
+  // What's taken for a call's number is in a P's value, so it's never an X, a Z or a feed.
+  claim if result is :call(digits) { digits.is_spelled_in(line) and follows_p(line, digits.start) }
+
   all_words = words(line)
   if all_words.any(word => word.may_be_comment and word.is_call()) {
     return :unclear(:maybe_comment)
@@ -62,6 +92,8 @@ pub fn meaning(line: [u8]) -> Meaning {
 }
 
 fn macro_call(line: [u8], code: [Word]) -> Meaning {
+  proved require every word in code { word.is_in(line) }
+
   if code.first_where(word => word.letter is 'H' | 'P')?.letter == 'H' {
     return :unclear(:maybe_macro_a)
   }
@@ -75,6 +107,8 @@ fn macro_call(line: [u8], code: [Word]) -> Meaning {
 }
 
 fn subprogram_call(line: [u8], code: [Word]) -> Meaning {
+  proved require every word in code { word.is_in(line) }
+
   if not code.any(word => word.letter == 'P') {
     // M98 H100 and M98 Q100 stay in this program, and a bare M96 is some function of the machine.
     is_local = code.any(word => word.letter is 'H' | 'Q' or word.code == :plain(96, 0))
@@ -86,6 +120,9 @@ fn subprogram_call(line: [u8], code: [Word]) -> Meaning {
 }
 
 fn target(line: [u8], code: [Word], max_count_digits: Size) -> Meaning {
+  proved require every word in code { word.is_in(line) }
+  claim if result is :call(digits) { digits.is_spelled_in(line) and follows_p(line, digits.start) }
+
   match code.filter(word => word.letter == 'P') {
     [] => :unclear(:no_number)
     [p] => {
@@ -99,6 +136,14 @@ fn target(line: [u8], code: [Word], max_count_digits: Size) -> Meaning {
 // The number is in the last four digits. Any before them are zeros, or else a repeat count, as in
 // M98 P51234, which runs O1234 five times.
 pub fn number_at(line: [u8], start: Size, end: Size, max_count_digits: Size) -> Digits? {
+  proved require 1 <= start <= line.size and not '0' <= line[start - 1] <= '9'
+  claim if result is some(digits) {
+    digits.is_spelled_in(line)
+      and start <= digits.start
+      and digits.end == end
+      and every at in start..end { '0' <= line[at] <= '9' }
+  }
+
   value = try line.slice(start, end)
   if not value.all(byte => byte.is_digit()) { return none }
 
@@ -114,6 +159,8 @@ const in_value = ascii_set("0123456789.+-*/# \t")
 
 // Leaves out comments, whatever is in brackets, and letters with no value, as in GOTO.
 fn words(line: [u8]) -> List<Word> {
+  claim every word in result { word.is_in(line) }
+
   var found = List<Word>(), depth = 0, in_comment = false, may_be_comment = false
   for at, byte in line {
     if in_comment {
@@ -138,6 +185,9 @@ fn words(line: [u8]) -> List<Word> {
 }
 
 fn word_at(line: [u8], at: Size, may_be_comment: Bool) -> Word {
+  proved require at < line.size and line[at].is_letter()
+  claim result.is_in(line)
+
   start = line.skip(at + 1, blank)
   stop = line.skip(start, in_value)
   value = line[start..stop].trim_end()

@@ -1,7 +1,7 @@
 // A program, cut at the digits of its own number and of its calls. All else is its wording, which
 // renumbering carries over without looking at it.
 import ./numbers { Number }
-import ./lines { Digits }
+import ./lines { Digits, spells }
 
 // A program number in the text, and the wording that leads up to it from the one before.
 pub data Mention { lead: List<u8>, digits: List<u8>, number: Number }
@@ -21,10 +21,18 @@ spec fn joined(mentions: [Mention]) -> [u8] {
   joined(mentions[..mentions.size - 1]) + last.lead + last.digits
 }
 
+pub spec fn Program.bytes(self) -> [u8] { joined(@mentions) + @tail }
+
+// Whether the digits in the text are those of the numbers that the program is taken to have.
+pub spec fn Program.is_spelled_right(self) -> Bool {
+  every mention in @mentions { spells(mention.lead, mention.digits, mention.number) }
+}
+
 // `places` are the header's digits and then those of each call, in order.
 pub fn cut(text: [u8], places: [Digits]) -> Program {
   require places.size >= 1
-  claim joined(result.mentions) + result.tail == text
+  claim result.bytes() == text
+  claim if every place in places { place.is_spelled_in(text) } { result.is_spelled_right() }
 
   var mentions = List<Mention>(), done = 0
   for place in places {
@@ -37,7 +45,7 @@ pub fn cut(text: [u8], places: [Digits]) -> Program {
 }
 
 pub fn Program.text(self) -> List<u8> {
-  claim result == joined(@mentions) + @tail
+  claim result == @bytes()
 
   var text = List<u8>()
   for mention in @mentions {
@@ -86,6 +94,7 @@ pub fn is_renumbered(before: Program, after: Program, renumbering: Renumbering) 
 pub fn Program.renumbered(self, renumbering: Renumbering) -> Program {
   claim is_renumbered(self, result, renumbering)
   claim every mention in result.mentions { mention.digits.all(byte => byte.is_digit()) }
+  claim if @is_spelled_right() { result.is_spelled_right() }
 
   mentions = @mentions.map(mention => mention.changed_to(new_number(renumbering, mention.number)))
   Program { mentions, tail: @tail }
@@ -93,21 +102,43 @@ pub fn Program.renumbered(self, renumbering: Renumbering) -> Program {
 
 // Keeps the width, which matters after a repeat count: P51234 has to become P50007, and not P57.
 fn Mention.changed_to(self, number: Number) -> Mention {
+  claim if spells(@lead, @digits, @number) { spells(result.lead, result.digits, number) }
+
+  proof number_reads_back(number, @digits.size)
   Mention { lead: @lead, digits: number.zero_pad(@digits.size).into_bytes(), number }
+}
+
+// The digits that a program has for each `spelling_key`, in order.
+type Spellings = Map<(Number, Bool), Deque<List<u8>>>
+
+spec fn are_right(spellings: Spellings) -> Bool {
+  every key, unused in spellings {
+    every digits in unused {
+      spells([], digits, key.0) and (digits.size == 4 or not key.1)
+    }
+  }
 }
 
 // Writes each number with the leading zeros that `original` had, so that a P5 which became P1234 on
 // the lathe comes home as P5, and not as P0005.
 pub fn Program.spelled_like(self, original: Program) -> Program {
   claim is_renumbered(self, result, Map())
+  claim if @is_spelled_right() and original.is_spelled_right() { result.is_spelled_right() }
 
-  var spellings = Map<(Number, Bool), Deque<List<u8>>>()
+  var spellings: Spellings = Map()
   for mention in original.mentions {
+    invariant if original.is_spelled_right() { are_right(spellings) }
+
     spellings.get_or_insert(mention.spelling_key(), Deque()).push_back(mention.digits)
   }
 
   var respelled = copy self
   for edit mention in respelled.mentions {
+    invariant if original.is_spelled_right() { are_right(spellings) }
+    invariant if @is_spelled_right() and original.is_spelled_right() {
+      respelled.is_spelled_right()
+    }
+
     edit unused = spellings.get(mention.spelling_key()) else continue
     mention.digits = unused.pop_front() else continue
   }

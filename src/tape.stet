@@ -22,6 +22,19 @@ pub data Tape {
   has_loose_text: Bool = false,  // There's text that belongs to no program.
 }
 
+// Each program is the very bytes that the file has at its place, and the places don't overlap.
+pub spec fn Tape.is_read_from(self, file: [u8]) -> Bool {
+  (every found in @programs { found.is_in(file) }) and every later in 0..@programs.size {
+    every earlier in 0..later { @programs[earlier].end <= @programs[later].start }
+  }
+}
+
+spec fn Found.is_in(self, file: [u8]) -> Bool {
+  @start <= @end <= file.size
+    and @program.bytes() == file[@start..@end]
+    and @program.is_spelled_right()
+}
+
 // The program that's being read. Its places count from `start`.
 type Draft {
   start: Size,
@@ -29,6 +42,14 @@ type Draft {
   places: List<Digits>,
   ends_run: Bool = false,
   unclear: UnclearLine? = none,
+}
+
+spec fn Draft.follows(self, tape: Tape, file: [u8]) -> Bool {
+  @is_in(file) and every found in tape.programs { found.end <= @start }
+}
+
+spec fn Draft.is_in(self, file: [u8]) -> Bool {
+  @start <= @end <= file.size and every place in @places { place.is_spelled_in(file[@start..@end]) }
 }
 
 // A serial transfer pads with NUL, and frames the text with DC2 and DC4. DOS ends it with Ctrl-Z.
@@ -40,9 +61,15 @@ const byte_order_mark: [u8; 3] = [0xef, 0xbb, 0xbf]
 // Only comments may stand between a % and a program's O. Anything else there ends the search, so
 // notes and drawings give an empty tape.
 pub fn read(file: [u8]) -> Tape {
+  claim result.is_read_from(file)
+
   var tape = Tape {}, draft: Draft? = none, line_number = 1
   var next = if file.starts_with(byte_order_mark) { byte_order_mark.size } else { 0 }
   while next < file.size {
+    invariant tape.is_read_from(file)
+    invariant every found in tape.programs { found.end <= next }
+    invariant if draft is some(open) { open.end <= next and open.follows(tape, file) }
+
     start = file.skip(next, padding)
     end = start + (file[start..].find_in(line_break) else file.size - start)
     line = file[start..end].trim_chars(padding)
@@ -78,6 +105,10 @@ fn ends_a_line(file: [u8], at: Int) -> Bool { file.get(at) == '\n' }
 // A program begins with O1234, or with :1234 in ISO code. The control ignores spaces, so the digits
 // after one are part of the number too.
 fn header_digits(line: [u8]) -> (Size, Size)? {
+  claim if result is some((start, _)) {
+    1 <= start <= line.size and not '0' <= line[start - 1] <= '9'
+  }
+
   if try line.first() is not 'O' | 'o' | ':' { return none }
   start = line.skip(1, padding)
   end = start + line[start..line.skip(start, digit_or_blank)].trim_end().size
@@ -85,6 +116,16 @@ fn header_digits(line: [u8]) -> (Size, Size)? {
 }
 
 fn Draft.add(edit self, line: [u8], line_start: Size, line_number: Int) {
+  claim @start == old @start and @end == line_start + line.size
+  claim every file: List<u8> {
+    if (old self).is_in(file)
+        and @start <= line_start
+        and old @end <= @end <= file.size
+        and file[line_start..@end] == line {
+      @is_in(file)
+    }
+  }
+
   @end = line_start + line.size
   offset = line_start - @start
   match lines.meaning(line) {
@@ -96,6 +137,12 @@ fn Draft.add(edit self, line: [u8], line_start: Size, line_number: Int) {
 }
 
 fn Tape.finish(edit self, file: [u8], take draft: Draft?) {
+  proved require @is_read_from(file) and if draft is some(open) { open.follows(self, file) }
+  claim @is_read_from(file)
+  claim every found in @programs {
+    (old @programs).has(found) or (old draft is some(open) and found.end == open.end)
+  }
+
   Draft { start, end, places, ends_run, unclear } = take draft else return
   @programs.push(Found {
     program: program.cut(file[start..end], places),
