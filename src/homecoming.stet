@@ -69,18 +69,34 @@ pub fn plan(
 }
 
 // Checks the plan, going by what the job's files will read back as. Each program that arrives has
-// to be there once, as it is on the lathe apart from its numbers.
+// to be there once, as it is on the lathe apart from its numbers, and all others as they were.
 fn is_faithful(lathe: Lathe, home: Shelf, arriving: Homecoming, numbers: Renumbering) -> Bool {
   var contents = Map<Text, List<u8>>(), after = Shelf()
   for name, file in home.files { contents[name] = file.bytes }
   for file in arriving.files { contents[file.name] = file.now }
   for name, bytes in contents { after.add(name, bytes) }
 
+  arriving_numbers = Set.of(arriving.arrivals.map(member => member.home))
+  if programs_besides(after, arriving_numbers) != programs_besides(home, arriving_numbers) {
+    return false
+  }
+
   arriving.arrivals.all(member => {
     some([sent]) = lathe.transfer.programs.get(member.slot) else return false
     some([arrived]) = after.programs.get(member.home) else return false
     is_renumbered(sent.found.program, arrived.found.program, numbers)
   })
+}
+
+fn programs_besides(folder: Shelf, left_out: Set<Number>) -> List<(Text, Program)> {
+  var others = List<(Text, Program)>()
+  for name, file in folder.files {
+    for found in file.tape.programs {
+      if not left_out.has(found.program.number()) { others.push((name, found.program)) }
+    }
+  }
+
+  others
 }
 
 fn require_callees_at_home(

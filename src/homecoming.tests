@@ -80,4 +80,15 @@ test "the check on each unload notices a wrong plan" {
 
   arriving.files[0].now = copy each(bush, "O1000\r\nX8\r\nM99").bytes
   expect not is_faithful(lathe, home, arriving, numbers)
+
+  // The edit arrives, but the main is changed, lost or doubled, or there's a program too many.
+  edited = bush.replace("X9", "X8")
+  wrong = each(
+    edited.replace("P20009", "P30009"),
+    "O9\r\nX8\r\nM99",
+    "{edited}O1\r\nM30",
+    "{edited}O7\r\nM99",
+  )
+  arriving.files[0].now = copy wrong.bytes
+  expect not is_faithful(lathe, home, arriving, numbers)
 }

@@ -155,15 +155,42 @@ fn Tape.finish(edit self, file: [u8], take draft: Draft?) {
 
 // Returns a file that holds just this program, with line endings like the program's own.
 pub fn write(program: Program) -> List<u8> {
+  claim result == "%\n".bytes + program.bytes() + "\n%\n".bytes
+    or result == "%\r\n".bytes + program.bytes() + "\r\n%\r\n".bytes
+
   text = program.text()
   newline = if text.contains("\r\n") { "\r\n" } else { "\n" }
   concat(["%", newline, text, newline, "%", newline])
 }
 
+// The file with each place swapped for its new program, from the last back. It's only that if the
+// places are in order, and don't overlap.
+pub spec fn swapped(file: [u8], replacements: [(Found, Program)]) -> [u8] {
+  (found, program) = replacements.last() else return file
+  if not found.start <= found.end <= file.size { return [] }
+  swapped(file[..found.start], replacements[..replacements.size - 1])
+    + program.bytes()
+    + file[found.end..]
+}
+
 // Puts new programs in place of some that `read` found in this file, and keeps all its other bytes.
 pub fn splice(file: [u8], replacements: [(Found, Program)]) -> List<u8> {
+  require replacements.all(((found, _)) => found.start <= found.end <= file.size)
+  claim any in_order: List<(Found, Program)> {
+    is_permutation(in_order, replacements)
+      and (every at in 1..in_order.size { in_order[at - 1].0.end <= in_order[at].0.start })
+      and result == swapped(file, in_order)
+  }
+
+  in_order = replacements.sorted_by(((found, _)) => found.start)
   var replaced = List<u8>(), done = 0
-  for (found, program) in replacements.sorted_by(((found, _)) => found.start) {
+  for at, (found, program) in in_order {
+    invariant 0 <= done <= file.size and (at == 0 or done == in_order[at - 1].0.end)
+    invariant every later in 1..at { in_order[later - 1].0.end <= in_order[later].0.start }
+    invariant every end in done..=file.size {
+      swapped(file[..end], in_order[..at]) == replaced + file[done..end]
+    }
+
     replaced.extend(file[done..found.start])
     replaced.extend(program.text())
     done = found.end
