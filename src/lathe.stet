@@ -20,6 +20,12 @@ pub fn Lathe.program(self, number: Number) -> Program {
 }
 
 pub fn Lathe.is_slot_file(self, name: Str) -> Bool {
+  claim result == any slot, _ in @ledger.slots { name == file_name(slot) }
+
+  prove every slot: Number { numbers.parse(label(slot)) == slot } by {
+    numbers.label_reads_back(slot)
+  }
+
   numbers.parse(name) is some(slot) and @ledger.slots.has(slot) and name == file_name(slot)
 }
 

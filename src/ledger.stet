@@ -39,7 +39,13 @@ pub Ledger is Bytes { is_saved = true }
 
 pub fn Ledger.new() -> Ledger { Ledger {} }
 
+pub spec fn Ledger.is_reserved(self, number: Number) -> Bool {
+  any range in @reserved { range.first <= number <= range.last }
+}
+
 pub fn Ledger.reserved_numbers(self) -> Set<Number> {
+  claim every number: Number { result.has(number) == @is_reserved(number) }
+
   var numbers = Set<Number>()
   for range in @reserved {
     for number in range.first..=range.last { numbers.add(number) }
@@ -56,6 +62,10 @@ pub fn Ledger.strays(self) -> List<Number> {
 }
 
 pub fn Ledger.reserve(edit self, ranges: [Range]) {
+  claim if succeeds {
+    every number, _ in @slots { not @is_reserved(number) }
+  }
+
   for number, _ in @slots {
     if ranges.any(range => range.first <= number <= range.last) {
       fail refusal("{label(number)} is in use. Unload its job before you reserve it")
@@ -67,6 +77,7 @@ pub fn Ledger.reserve(edit self, ranges: [Range]) {
 
 // A member whose slot is already filled shares it. `fresh` has the slots of the others.
 pub fn Ledger.add_job(edit self, name: Str, take members: List<Member>, fresh: Map<Number, Slot>) {
+  claim @jobs.get(name) == old members
   claim every member in old members {
     if (old @slots).has(member.slot) { @slots[member.slot].is_shared }
   }

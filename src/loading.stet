@@ -12,6 +12,16 @@ import ./tape
 // helpers before their callers.
 pub fn load(edit lathe: Lathe, job: Job) -> List<Number> {
   claim if succeeds { is_faithful(lathe, job) }
+  claim if succeeds {
+    every slot in result { is_vacant(old lathe, slot) }
+  }
+
+  // Any other slot that the job has was filled already, and is now marked as shared.
+  claim if succeeds {
+    every member in lathe.ledger.jobs[job.name] {
+      result.has(member.slot) or lathe.ledger.slots[member.slot].is_shared
+    }
+  }
 
   if lathe.ledger.jobs.has(job.name) { fail refusal("{job.name} is already loaded") }
 
@@ -19,8 +29,16 @@ pub fn load(edit lathe: Lathe, job: Job) -> List<Number> {
     fail refusal("the lathe has too few free numbers for {job.name}")
   }
 
+  prove every _, slot in numbers { lathe.ledger.slots.has(slot) or is_vacant(lathe, slot) }
+
   var members = List<Member>(), fresh = Map<Number, Slot>()
   for home, filed in job.programs {
+    invariant identical(lathe.ledger, old lathe.ledger)
+    invariant every slot, _ in fresh { is_vacant(old lathe, slot) }
+    invariant every member in members {
+      fresh.has(member.slot) or lathe.ledger.slots.has(member.slot)
+    }
+
     slot = numbers[home]
     members.push(Member { home, file: filed.file, slot })
     if not lathe.ledger.slots.has(slot) {
@@ -36,6 +54,14 @@ pub fn load(edit lathe: Lathe, job: Job) -> List<Number> {
   }
 
   fresh.keys().reversed()
+}
+
+// Whether nobody has this number, calls it, or has a file of its name.
+spec fn is_vacant(lathe: Lathe, number: Number) -> Bool {
+  lathe.transfer.is_free(number)
+    and not lathe.ledger.is_reserved(number)
+    and not lathe.ledger.slots.has(number)
+    and every _, slot in lathe.ledger.slots { not slot.loaded.has_call_to(number) }
 }
 
 // Checks the plan, going by what its files read back as. Each of the job's programs has to be on
@@ -59,6 +85,9 @@ fn is_faithful(lathe: Lathe, job: Job) -> Bool {
 
 // Mains aren't shared, so that each job has a number of its own for the operator to run.
 fn request_for(lathe: Lathe, job: Job) -> Request {
+  claim every number: Number { result.taken.has(number) or is_vacant(lathe, number) }
+  claim every number, _ in result.offered { lathe.ledger.slots.has(number) }
+
   var offered = Map<Number, Program>()
   for number, slot in lathe.ledger.slots {
     if not slot.is_main and lathe.condition(number) is :untouched { offered[number] = slot.loaded }
@@ -67,6 +96,17 @@ fn request_for(lathe: Lathe, job: Job) -> Request {
   var taken = lathe.transfer.taken()
   taken.add_all(lathe.ledger.reserved_numbers())
   for number, slot in lathe.ledger.slots {
+    invariant every other: Number {
+      taken.has(other) or (lathe.transfer.is_free(other) and not lathe.ledger.is_reserved(other))
+    }
+
+    invariant every done, done_slot in lathe.ledger.slots {
+      _rest.has(done)
+        or (taken.has(done) and every callee: Number {
+          taken.has(callee) or not done_slot.loaded.has_call_to(callee)
+        })
+    }
+
     // A slot's file may have gone, while the lathe still has the program.
     taken.add(number)
     taken.extend(slot.loaded.calls())

@@ -15,6 +15,12 @@ pub fn parse(text: Str) -> Number? {
   Number.of(try digits.parse_digits(10))
 }
 
+pub proof fn label_reads_back(number: Number) {
+  claim parse(label(number)) == number and not label(number).bytes.has('.')
+
+  number_reads_back(number, 4)
+}
+
 pub data Range { first: Number, last: Number } where first <= last
 
 // Reads 8000-8999, or a single number.

@@ -70,6 +70,13 @@ done
 wait
 [ "$(cat card/O000[13-9] | grep G01 | sort -u | wc -l)" = 8 ]
 
+# Two names in Shift JIS are two files, even if they're printed alike.
+mkdir jobs/names
+printf 'O0100\nM30\n' > "jobs/names/$(printf '\215\141')"
+printf 'O0200\nM30\n' > "jobs/names/$(printf '\216\141')"
+expect_exit 0 load names
+expect_text out 'Send to the lathe: O0100 O0200'
+
 # A transfer folder that's missing may be a card that isn't mounted, so it isn't made.
 expect_exit 3 --transfer unmounted load bush
 [ ! -e unmounted ]
