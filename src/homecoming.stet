@@ -23,6 +23,26 @@ pub fn plan(
   edits: [Member],
   borrowed: [Number],
 ) -> Homecoming {
+  // Nothing is written but the borrowed helpers and the edits.
+  claim if succeeds {
+    every file in result.files {
+      holds_borrowed(lathe, file, borrowed) or holds_edits(lathe, home, file, edits)
+    }
+  }
+
+  // Each of those is among the arrivals, which `is_faithful` checks.
+  claim if succeeds {
+    every member in edits {
+      any arrival in result.arrivals { arrival.slot == member.slot and arrival.home == member.home }
+    }
+  }
+
+  claim if succeeds {
+    every slot in borrowed {
+      any arrival in result.arrivals { arrival.slot == slot }
+    }
+  }
+
   members = lathe.ledger.jobs[name]
   var home_numbers: Renumbering = Map.of(members, member => (member.slot, member.home))
   for slot in edits.map(member => member.slot) + borrowed {
@@ -37,11 +57,15 @@ pub fn plan(
 
   var files = List<HomeFile>(), arrivals = List<Member>()
   for slot in reverse borrowed {
+    invariant every file in files { holds_borrowed(lathe, file, borrowed) }
+
     number = home_numbers[slot]
     if home.programs.get(number) is some(identical) {
       arrivals.push(Member { home: number, file: identical[0].file, slot })
     } else {
-      now = tape.write(lathe.program(slot).renumbered(home_numbers))
+      helper = lathe.program(slot).renumbered(home_numbers)
+      now = tape.write(helper)
+      prove is_copy_of(lathe, slot, helper) and tape.holds_only(now, helper)
       files.push(HomeFile { name: label(number), was: none, now })
       arrivals.push(Member { home: number, file: label(number), slot })
     }
@@ -49,13 +73,25 @@ pub fn plan(
 
   var replacements = Map<Text, List<(Found, Program)>>()
   for member in reverse edits {
+    invariant every file_name, programs in replacements {
+      every (original, program) in programs {
+        is_edit(lathe, home, edits, file_name, original, program)
+      }
+    }
+
     Filed { file, found } = original_of(lathe, name, home, member, home_numbers)
     edited = lathe.program(member.slot).renumbered(home_numbers).spelled_like(found.program)
+    prove is_copy_of(lathe, member.slot, edited)
+    prove is_edit(lathe, home, edits, file, found, edited)
     replacements.get_or_insert(file, []).push((found, edited))
     arrivals.push(Member { ..member, file })
   }
 
   for file, programs in replacements {
+    invariant every done in files {
+      holds_borrowed(lathe, done, borrowed) or holds_edits(lathe, home, done, edits)
+    }
+
     was = home.files[file].bytes
     files.push(HomeFile { name: file, was, now: tape.splice(was, programs) })
   }
@@ -66,6 +102,51 @@ pub fn plan(
   }
 
   arriving
+}
+
+// Whether the file is new, and holds just one of these programs.
+spec fn holds_borrowed(lathe: Lathe, file: HomeFile, borrowed: [Number]) -> Bool {
+  file.was is none and any slot in borrowed {
+    any program: Program {
+      is_copy_of(lathe, slot, program) and tape.holds_only(file.now, program)
+    }
+  }
+}
+
+// Whether the file is one of the job's, with no change but some of these edits.
+spec fn holds_edits(lathe: Lathe, home: Shelf, file: HomeFile, edits: [Member]) -> Bool {
+  home.files.get(file.name) is some(was)
+    and file.was == some(was.bytes)
+    and any replacements: List<(Found, Program)> {
+      tape.is_spliced(was.bytes, replacements, file.now)
+        and every (found, program) in replacements {
+          is_edit(lathe, home, edits, file.name, found, program)
+        }
+    }
+}
+
+// Whether `found` is the original of one of these edits, and `program` is that edit.
+spec fn is_edit(
+  lathe: Lathe,
+  home: Shelf,
+  edits: [Member],
+  file: Str,
+  found: Found,
+  program: Program,
+) -> Bool {
+  any member in edits {
+    home.programs.get(member.home) is some([original])
+      and original.file == file
+      and original.found == found
+      and is_copy_of(lathe, member.slot, program)
+  }
+}
+
+// Whether this is the lathe's program, apart from its program numbers.
+spec fn is_copy_of(lathe: Lathe, slot: Number, program: Program) -> Bool {
+  lathe.transfer.programs.get(slot) is some([sent])
+    and program.has_wording_of(sent.found.program)
+    and program.is_spelled_right()
 }
 
 // Checks the plan, going by what the job's files will read back as. Each program that arrives has
@@ -142,6 +223,10 @@ fn original_of(
   member: Member,
   numbers: Renumbering,
 ) -> Filed {
+  claim if succeeds {
+    home.programs.get(member.home) is some([only]) and only == result
+  }
+
   filed = job.only_program(name, home, member.home)
   is_as_loaded = is_renumbered(lathe.ledger.slots[member.slot].loaded, filed.found.program, numbers)
   is_already_home = is_renumbered(lathe.program(member.slot), filed.found.program, numbers)

@@ -14,6 +14,12 @@ pub fn file_name(slot: Number) -> Text { label(slot) }
 
 // The program that has this number now. Refuses if that, or where its calls lead, is in doubt.
 pub fn Lathe.program(self, number: Number) -> Program {
+  claim if succeeds {
+    @transfer.programs.get(number) is some([only]) and result == only.found.program
+  }
+
+  claim if succeeds { result.is_spelled_right() }
+
   filed = job.only_program("the transfer folder", @transfer, number)
   job.require_clear_calls("the lathe's {filed.file}", filed)
   filed.found.program

@@ -153,19 +153,34 @@ fn Tape.finish(edit self, file: [u8], take draft: Draft?) {
   })
 }
 
+pub spec fn holds_only(file: [u8], program: Program) -> Bool {
+  opaque
+  file == "%\n".bytes + program.bytes() + "\n%\n".bytes
+    or file == "%\r\n".bytes + program.bytes() + "\r\n%\r\n".bytes
+}
+
 // Returns a file that holds just this program, with line endings like the program's own.
 pub fn write(program: Program) -> List<u8> {
-  claim result == "%\n".bytes + program.bytes() + "\n%\n".bytes
-    or result == "%\r\n".bytes + program.bytes() + "\r\n%\r\n".bytes
+  claim holds_only(result, program)
 
   text = program.text()
   newline = if text.contains("\r\n") { "\r\n" } else { "\n" }
   concat(["%", newline, text, newline, "%", newline])
 }
 
+// Whether `after` is `before` with a new program in each of these places, and all else as it was.
+pub spec fn is_spliced(before: [u8], replacements: [(Found, Program)], after: [u8]) -> Bool {
+  opaque
+  any in_order: List<(Found, Program)> {
+    is_permutation(in_order, replacements)
+      and (every at in 1..in_order.size { in_order[at - 1].0.end <= in_order[at].0.start })
+      and after == swapped(before, in_order)
+  }
+}
+
 // The file with each place swapped for its new program, from the last back. It's only that if the
 // places are in order, and don't overlap.
-pub spec fn swapped(file: [u8], replacements: [(Found, Program)]) -> [u8] {
+spec fn swapped(file: [u8], replacements: [(Found, Program)]) -> [u8] {
   (found, program) = replacements.last() else return file
   if not found.start <= found.end <= file.size { return [] }
   swapped(file[..found.start], replacements[..replacements.size - 1])
@@ -176,11 +191,7 @@ pub spec fn swapped(file: [u8], replacements: [(Found, Program)]) -> [u8] {
 // Puts new programs in place of some that `read` found in this file, and keeps all its other bytes.
 pub fn splice(file: [u8], replacements: [(Found, Program)]) -> List<u8> {
   require replacements.all(((found, _)) => found.start <= found.end <= file.size)
-  claim any in_order: List<(Found, Program)> {
-    is_permutation(in_order, replacements)
-      and (every at in 1..in_order.size { in_order[at - 1].0.end <= in_order[at].0.start })
-      and result == swapped(file, in_order)
-  }
+  claim is_spliced(file, replacements, result)
 
   in_order = replacements.sorted_by(((found, _)) => found.start)
   var replaced = List<u8>(), done = 0
