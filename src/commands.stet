@@ -17,6 +17,8 @@ pub data Places { jobs: Path, transfer: Path }
 
 // Loads all of the jobs or none.
 pub fn load(places: Places, names: [Text], mains: [Number]) -> Text {
+  claim never uses files except [files.read, Transfer.open, Transfer.load]
+
   transfer = Transfer.open(places.transfer)
   var lathe = transfer.read(), written = List<Number>(), notes = ""
   before = copy lathe.ledger
@@ -43,6 +45,40 @@ pub fn load(places: Places, names: [Text], mains: [Number]) -> Text {
 pub fn unload(places: Places, given: Str, answers: Answers) -> Text {
   claim before Transfer.unload(_, _, _, _) { folders.save_at_home returned _ }
   claim before Transfer.unload(_, _, _, _) { Transfer.set_aside never failed }
+
+  // What's saved at home is the homecoming of this job's plan, and it goes to this job's folder.
+  claim before homecoming.plan(lathe, name, _, edits, borrowed) {
+    last plan_with_operator(planned_lathe, planned_name, given_answers) returned plan
+      and identical(planned_lathe, lathe)
+      and planned_name == name
+      and name == job_name(given)
+      and identical(given_answers, answers)
+      and edits == plan.edits
+      and borrowed == plan.borrowed
+  }
+
+  claim before folders.save_at_home(folder, files) {
+    (last homecoming.plan returned arriving and files == arriving.files)
+      and last job_folder(_, name) returned found
+      and name == job_name(given)
+      and found == folder
+  }
+
+  // What's removed is what the plan releases, and only once its edits are set aside.
+  claim before Transfer.unload(_, _, ledger, released) {
+    last plan_with_operator returned plan
+      and identical(ledger, plan.ledger)
+      and released == plan.released
+      and every slot in plan.set_aside { Transfer.set_aside(slot: slot) returned _ }
+  }
+
+  claim never uses files except [
+    files.read,
+    Transfer.open,
+    Transfer.set_aside,
+    Transfer.unload,
+    folders.save_at_home,
+  ]
 
   name = job_name(given)
   transfer = Transfer.open(places.transfer)
@@ -72,6 +108,20 @@ pub fn unload(places: Places, given: Str, answers: Answers) -> Text {
 }
 
 fn plan_with_operator(lathe: Lathe, name: Str, given: Answers) -> Plan {
+  // Every yes that the plan gets came from the command line, or from asking about that very slot.
+  claim before unloading.plan(_, _, answers) {
+    every slot, answer in answers {
+      given.get(slot) == answer or operator.ask(name: name, slot: slot) returned answer
+    }
+  }
+
+  claim if succeeds {
+    last unloading.plan(planned_lathe, planned_name, _) returned plan
+      and identical(planned_lathe, lathe)
+      and planned_name == name
+      and identical(plan, result)
+  }
+
   var answers = copy given
   loop {
     return unloading.plan(lathe, name, answers) catch Unanswered(question) {

@@ -29,11 +29,30 @@ fn has_program(path: Path) -> Bool {
 
 // Replaces each file whole, in order, and stops at one that has changed since it was read.
 pub fn save_at_home(folder: Path, files: [HomeFile]) {
+  claim before file_changes.Snapshot.replace_if_unchanged(seen, path, contents, _) {
+    any file in files {
+      path == path_of(folder, file) and seen.bytes == file.was and contents == file.now
+    }
+  }
+
+  claim if succeeds {
+    every file in files {
+      file_changes.Snapshot.replace_if_unchanged(
+        path: path_of(folder, file),
+        data: file.now,
+      ) returned _
+    }
+  }
+
+  claim never uses files except [files.read, file_changes.Snapshot.replace_if_unchanged]
+
   for file in files {
-    path: Path = "{folder}/{file.name}"
+    path = path_of(folder, file)
     if io.is_open_for_writing(path) == true { fail io.error(path, :busy) }
     snapshot = file_changes.snapshot(path)
     if snapshot.bytes != file.was { fail io.error(path, :changed) }
     snapshot.replace_if_unchanged(path, file.now)
   }
 }
+
+fn path_of(folder: Path, file: HomeFile) -> Path { "{folder}/{file.name}" }

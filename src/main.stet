@@ -6,10 +6,25 @@ import cli
 import io
 import settings
 import ./commands { Places }
+import ./folders
 import ./numbers { Number, Range }
 import ./operator { printable }
 import ./refusal { Refusal }
+import ./transfer { Transfer }
 import ./unloading { Answers }
+
+// Only `unload` changes a job's folder, and all other writing is the transfer folder's business.
+claim never uses folders.save_at_home except [commands.unload]
+
+claim never uses files except [
+  files.read,
+  folders.save_at_home,
+  Transfer.open,
+  Transfer.load,
+  Transfer.save_ledger,
+  Transfer.set_aside,
+  Transfer.unload,
+]
 
 // Loads job folders into a lathe's numbered programs, and brings the operator's edits home.
 data Options {

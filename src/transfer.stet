@@ -40,6 +40,9 @@ pub fn Transfer.read(self) -> Lathe {
 
 // `written` lists the slots that `after` has filled.
 pub fn Transfer.load(self, before: Ledger, after: Lathe, written: [Number]) {
+  // No file is replaced but the ledger, since `save_new` refuses a name that's in use.
+  claim never uses files except [io.save_new, Transfer.save, Transfer.sweep]
+
   leftovers = leftovers_of(after, written)
   @save(Saved { ledger: before, leftovers })
   for file in leftovers {
@@ -92,6 +95,12 @@ pub fn Transfer.set_aside(self, lathe: Lathe, slot: Number) -> Text {
 
 // Returns the released slots whose files were left, because they changed at the last moment.
 pub fn Transfer.unload(self, before: Lathe, after: Ledger, released: [Number]) -> List<Number> {
+  // Only released slots are swept away, and only with the bytes that the plan was made from.
+  claim before Transfer.remove_if_unchanged(_, leftover) {
+    released.has(leftover.slot)
+      and before.transfer.files.get(file_name(leftover.slot))?.bytes == some(leftover.contents)
+  }
+
   present = released.filter(slot => before.transfer.files.has(file_name(slot)))
   saved = Saved { ledger: after, leftovers: leftovers_of(before, present) }
   @save(saved)
