@@ -4,7 +4,9 @@ import server/scenarios {
   main_host, CommandResult, becomes_true, check_all_or_nothing, check_concurrent, read_file,
   read_file_bytes, run_command, start_command, write_file,
 }
-import ./model { Drawing, Pick, SheetRow, contents, insert_line, read_sheet, run_through }
+import ./model {
+  Drawing, Form, Layout, SheetRow, contents, insert_line, programs_in, read_sheet, run_through,
+}
 
 const groove = "(GROOVE)\nG01 X20. F0.1\nM99"
 
@@ -265,13 +267,13 @@ type Part = axle | boss | cap
 type Step =
   | load_or_unload(Part, confirms: Bool)
   | change_a_cut(row: u8)
-  | add_a_call(row: u8, helper: u8)
+  | add_a_call(row: u8, helper: u8, Form)
 
 fn sheet_rows() -> List<SheetRow> { read_sheet(succeed("sheet")) }
 
 fn on_the_lathe(rows: [SheetRow], part: Part) -> Text? {
   main_row = try rows.first_where(row => row.job == part.name and row.is_main)
-  run_through("card", main_row.lathe)
+  run_through(programs_in("card"), main_row.lathe)
 }
 
 // Loads or unloads one job, and checks the rules that NOTES.md lists.
@@ -281,6 +283,7 @@ fn load_or_unload(part: Part, main_number: Int, confirms: Bool) {
   others = Part.all.filter(other => other != part)
   others_before = others.map(other => (on_the_lathe(rows, other), contents("jobs/{other.name}")))
   home_before = contents(home)
+  originals = programs_in(home)
 
   if on_the_lathe(rows, part) is some(as_edited) {
     outcome = slots("unload {part.name}", input: (if confirms { "y\n" } else { "n\n" }).repeat(40))
@@ -290,13 +293,16 @@ fn load_or_unload(part: Part, main_number: Int, confirms: Bool) {
     }
 
     expect outcome.exit_code == 0
-    if confirms { expect run_through(home, main_number) == as_edited }
+    if confirms {
+      expect run_through(programs_in(home), main_number) == as_edited
+    }
+
     for row in rows.filter(row => row.job == part.name and row.is_shared and not confirms) {
-      expect contents(home).get(row.home) == home_before.get(row.home)
+      expect programs_in(home).get(row.home) == originals.get(row.home)
     }
   } else {
     _ = succeed("load {part.name}")
-    expect on_the_lathe(sheet_rows(), part) == run_through(home, main_number)
+    expect on_the_lathe(sheet_rows(), part) == run_through(programs_in(home), main_number)
     expect contents(home) == home_before
   }
 
@@ -307,14 +313,14 @@ fn load_or_unload(part: Part, main_number: Int, confirms: Bool) {
 
 test "through any loads, edits and unloads, each job runs what it should" (
   drawings: [Drawing; 2],
-  cap_shift: Pick,
+  cap_layout: Layout,
   steps: List<Step>,
 ) with scenarios {
   set_time_limit(120s)
   scenarios.run(main, autostart: false, () => {
     // The cap is the axle under other numbers, so there's always something to share.
-    all = [copy drawings[0], copy drawings[1], drawings[0].shifted(cap_shift)]
-    write_file("card/O0003", "%\nO0003 (SOMEBODY ELSE'S)\nM30\n%\n")
+    all = [copy drawings[0], copy drawings[1], drawings[0].laid_out(cap_layout)]
+    write_file("card/O0003", "%\nO0003\n(somebody else's)\nM30\n%\n")
     strangers = contents("card")
     for part in Part.all {
       all[Int(part)].write_to("jobs/{part.name}")
@@ -329,9 +335,9 @@ test "through any loads, edits and unloads, each job runs what it should" (
         :change_a_cut(row) => if not rows.is_empty() {
           insert_line(rows[Int(row) % rows.size].lathe, "G01 Z{at}")
         }
-        :add_a_call(row, helper) => if not helpers.is_empty() {
+        :add_a_call(row, helper, form) => if not helpers.is_empty() {
           callee = helpers[Int(helper) % helpers.size].lathe
-          insert_line(rows[Int(row) % rows.size].lathe, "M98 P{callee.zero_pad(4)}")
+          insert_line(rows[Int(row) % rows.size].lathe, form.call(callee, width: 1 + at % 4))
         }
       }
     }

@@ -1,49 +1,112 @@
 // A model of the shop for the generated test in main.tests. It runs programs as a lathe would, and
-// uses none of the real code. Every number has four digits, and a folder has one program to a file.
-import server/scenarios { read_file, write_file }
+// uses none of the real code. The only capital O in one of its files begins a program.
+import server/scenarios { main_host, read_file, write_file }
+import ./dialect { Ending }
 
 // With so few choices, numbers often clash and helpers are often identical.
 pub type Pick = Int where 0 <= it <= 3
 type Cut = rough | finish
 
-type Routine { cut: Cut, calls: List<Pick> }
+// A way to write a call. After a repeat count, the number has to have four digits.
+pub table Form | before: Str      | after: Str  | has_count: Bool {
+  plain        | "M98 P"          | ""          | false
+  repeated     | "M98 P3"         | ""          | true
+  packed       | "n2m98p"         | "l2"        | false
+  external     | "M198 P1"        | ";"         | true
+  macro        | "G65 P"          | " A2. M98"  | false
+  modal        | "(P0002) G66 P " | " (M98 P3)" | false
+}
 
-// The first is the main. The numbers are 1 to 4, starting from `shift`.
-pub type Drawing { routines: [Routine; 4], shift: Pick }
+type Routine { cut: Cut, calls: List<(Pick, Form)> }
 
-// No test has this many programs, so every file's number is below it.
-const number_limit = 40
+// What can differ between two jobs whose helpers are identical. The numbers are 1 to 4, starting
+// from `shift`.
+pub type Layout { shift: Pick, extra_zeros: Pick, is_one_file: Bool }
+
+// The first is the main.
+pub type Drawing { routines: [Routine; 4], ending: Ending, layout: Layout }
 
 pub fn file_name(folder: Str, number: Int) -> Text { "{folder}/O{number.zero_pad(4)}" }
 
-pub fn Drawing.shifted(self, shift: Pick) -> Drawing { Drawing { ..self, shift } }
+pub fn Drawing.laid_out(self, layout: Layout) -> Drawing { Drawing { ..self, layout } }
 
 pub fn Drawing.main(self) -> Int { @number(0) }
 
-fn Drawing.number(self, index: Int) -> Int { (index + @shift) % 4 + 1 }
+fn Drawing.number(self, index: Int) -> Int { (index + @layout.shift) % 4 + 1 }
+
+pub fn Form.call(self, number: Int, width: Int) -> Text {
+  "{@before}{number.zero_pad(if @has_count { 4 } else { width })}{@after}"
+}
+
+fn callee_of(line: Str) -> (Form, Int)? {
+  for form in Form.all {
+    digits = line.strip_prefix(form.before)?.strip_suffix(form.after) else continue
+    if digits.size > 4 or (form.has_count and digits.size < 4) { continue }
+    if digits.parse_digits(10) is some(number) { return (form, number) }
+  }
+
+  none
+}
 
 pub fn Drawing.write_to(self, folder: Str) {
+  width = 1 + @layout.extra_zeros
+  var files = Map<Text, List<Text>>()
   for index, routine in @routines {
+    path = if @layout.is_one_file { "{folder}/all.nc" } else { file_name(folder, @number(index)) }
+    edit lines = files.get_or_insert(path, ["%"])
+    lines.push("O{@number(index).zero_pad(width)}")
+
     // The cuts have the same digits as the programs, to catch a renumbering that goes too far.
-    var text = "%\nO{@number(index).zero_pad(4)}\n"
-    text += if routine.cut == :rough { "G04 P0002\n" } else { "G01 X0003\n" }
-    for callee in routine.calls.first_items(2) {
-      text += "M98 P{@number(callee % 3 + 1).zero_pad(4)}\n"
+    lines.push(if routine.cut == :rough { "G04 P0002" } else { "G01 X0003" })
+    for (callee, form) in routine.calls.first_items(2) {
+      lines.push(form.call(@number(callee % 3 + 1), width))
     }
 
-    text += if index == 0 { "M30\n%\n" } else { "M99\n%\n" }
-    write_file(file_name(folder, @number(index)), text)
+    lines.push(if index == 0 { "M30" } else { "M99" })
   }
+
+  for path, lines in files { write_file(path, (lines + ["%", ""]).join(@ending.text)) }
+}
+
+// A folder's files, by path, apart from those in .slots.
+pub fn contents(folder: Str) -> Map<Text, Text> {
+  paths = main_host().edit_disk(disk => disk.files.keys())
+  var texts = Map<Text, Text>()
+  for path in paths.filter(path => path.starts_with("{folder}/") and not path.contains("/.")) {
+    texts[path] = read_file(path) else panic("it has just been listed")
+  }
+
+  texts
+}
+
+// Each program's text after its O, by number.
+pub type Programs = Map<Int, Text>
+
+pub fn programs_in(folder: Str) -> Programs {
+  var programs: Programs = Map()
+  for _, file in contents(folder) {
+    for text in file.split('O').list()[1..] {
+      number = lines_of(text)[0].to_int() else panic("a number")
+      expect not programs.has(number)
+      programs[number] = text
+    }
+  }
+
+  programs
+}
+
+fn lines_of(text: Str) -> List<Text> {
+  text.replace("\r", "\n").lines().filter(line => line != "" and line != "%").map(line => copy line)
 }
 
 // The lines that running this program goes through, with each call replaced by what it reaches.
-pub fn run_through(folder: Str, number: Int, depth: Int = 5) -> Text {
-  text = read_file(file_name(folder, number)) else return "ALARM: no such program"
-  expect text.starts_with("%\nO{number.zero_pad(4)}\n")
+pub fn run_through(programs: Programs, number: Int, depth: Int = 5) -> Text {
+  text = programs.get(number) else panic("a call reaches no program")
   var seen = ""
-  for line in text.lines()[2..] {
-    if line.strip_prefix("M98 P")?.to_int() is some(callee) {
-      seen += if depth > 0 { "({run_through(folder, callee, depth - 1)})" } else { "()" }
+  for line in lines_of(text)[1..] {
+    if callee_of(line) is some((form, callee)) {
+      reached = if depth > 0 { run_through(programs, callee, depth - 1) } else { "" }
+      seen += "{form.name}({reached})"
     } else {
       seen += "{line};"
     }
@@ -52,21 +115,16 @@ pub fn run_through(folder: Str, number: Int, depth: Int = 5) -> Text {
   seen
 }
 
-pub fn contents(folder: Str) -> Map<Int, Text> {
-  var texts = Map<Int, Text>()
-  for number in 1..number_limit {
-    if read_file(file_name(folder, number)) is some(text) { texts[number] = text }
-  }
-
-  texts
-}
-
 // Plays the operator, who adds a line to a program.
 pub fn insert_line(number: Int, line: Str) {
   path = file_name("card", number)
   text = read_file(path) else panic("the sheet lists only programs that are there")
-  write_file(path, "{text[..8]}{line}\n{text[8..]}")
+  header = text.find('O') else panic("a program")
+  end = text.skip(header + 1, digit)
+  write_file(path, "{text[..end]}\n{line}{text[end..]}")
 }
+
+const digit = ascii_set("0123456789")
 
 pub data SheetRow { job: Text, is_main: Bool, lathe: Int, home: Int, is_shared: Bool }
 
