@@ -5,7 +5,8 @@ import server/scenarios {
   read_file_bytes, run_command, start_command, write_file,
 }
 import ./model {
-  Drawing, Form, Layout, SheetRow, contents, insert_line, programs_in, read_sheet, run_through,
+  Drawing, Form, Layout, SheetRow, contents, file_name, insert_line, reach, programs_in, read_sheet,
+  run_through,
 }
 
 const groove = "(GROOVE)\nG01 X20. F0.1\nM99"
@@ -268,6 +269,19 @@ type Step =
   | load_or_unload(Part, confirms: Bool)
   | change_a_cut(row: u8)
   | add_a_call(row: u8, helper: u8, Form)
+  | call_a_new_helper(row: u8, Form)
+  | try_out(helper: u8?)  // Somebody else's program calls this helper from now on, or none.
+
+// What the test remembers for itself, so that it needn't believe the ledger.
+type Session {
+  mains: List<Int>,                   // At home, by Part.
+  strangers: Map<Int, Text> = Map(),  // The files that somebody else put on the card.
+  edited: Set<Int> = Set(),
+  cuts: List<Text> = [],               // Each is a line that the operator added.
+  run_by_past_jobs: Set<Int> = Set(),  // Those that are still on the card.
+}
+
+const trial_number = 500
 
 fn sheet_rows() -> List<SheetRow> { read_sheet(succeed("sheet")) }
 
@@ -276,79 +290,143 @@ fn on_the_lathe(rows: [SheetRow], part: Part) -> Text? {
   run_through(programs_in("card"), main_row.lathe)
 }
 
+fn Session.put_on_card(edit self, number: Int, body: Str) {
+  @strangers[number] = "%\nO{number}\n{body}\n%\n"
+  write_file(file_name("card", number), @strangers[number])
+}
+
+fn Session.edit_program(edit self, number: Int, line: Str) {
+  insert_line(number, line)
+  @edited.add(number)
+}
+
+fn Session.take_step(edit self, step: Step, at: Int) {
+  rows = sheet_rows().map(row => row.lathe)
+  helpers = sheet_rows().filter(row => not row.is_main).map(row => row.lathe)
+  match step {
+    :load_or_unload(part, confirms) => @load_or_unload(part, confirms)
+    :change_a_cut(row) => if one_of(rows, row) is some(number) {
+      @cuts.push("G01 Z{at}.")
+      @edit_program(number, "G01 Z{at}.")
+    }
+    :add_a_call(row, helper, form) => if one_of(rows, row) is some(caller)
+        and one_of(helpers, helper) is some(callee) {
+      @edit_program(caller, form.call(callee, width: 1 + at % 4))
+    }
+    :call_a_new_helper(row, form) => if one_of(rows, row) is some(caller) {
+      on_card = programs_in("card")
+      var free = 1
+      while on_card.has(free) { free += 1 }
+      @put_on_card(free, "G01 Y{at}.\nM99")
+      @edit_program(caller, form.call(free, width: 1))
+    }
+    :try_out(helper) => {
+      callee = if helper is some(choice) { one_of(helpers, choice) } else { none }
+      @put_on_card(trial_number, if callee is some(number) { "M98 P{number}\nM30" } else { "M30" })
+    }
+  }
+}
+
+fn one_of(numbers: [Int], choice: u8) -> Int? { numbers.get(Int(choice) % max(numbers.size, 1)) }
+
 // Loads or unloads one job, and checks the rules that NOTES.md lists.
-fn load_or_unload(part: Part, main_number: Int, confirms: Bool) {
+fn Session.load_or_unload(edit self, part: Part, confirms: Bool) {
   home = "jobs/{part.name}"
   rows = sheet_rows()
   others = Part.all.filter(other => other != part)
   others_before = others.map(other => (on_the_lathe(rows, other), contents("jobs/{other.name}")))
-  home_before = contents(home)
-  originals = programs_in(home)
 
-  if on_the_lathe(rows, part) is some(as_edited) {
-    outcome = slots("unload {part.name}", input: (if confirms { "y\n" } else { "n\n" }).repeat(40))
-    if not confirms and outcome.stderr.contains("whose edit is declined") {
-      expect contents(home) == home_before and sheet_rows() == rows
-      return
-    }
-
-    expect outcome.exit_code == 0
-    if confirms {
-      expect run_through(programs_in(home), main_number) == as_edited
-    }
-
-    for row in rows.filter(row => row.job == part.name and row.is_shared and not confirms) {
-      expect programs_in(home).get(row.home) == originals.get(row.home)
-    }
+  if on_the_lathe(rows, part) is not none {
+    @unload(part, rows, confirms)
   } else {
+    home_before = contents(home)
     _ = succeed("load {part.name}")
-    expect on_the_lathe(sheet_rows(), part) == run_through(programs_in(home), main_number)
+    expect on_the_lathe(sheet_rows(), part) == run_through(programs_in(home), @mains[Int(part)])
     expect contents(home) == home_before
   }
 
   after = sheet_rows()
   expect others.map(other => (on_the_lathe(after, other), contents("jobs/{other.name}")))
     == others_before
+  for cut in @cuts { expect scenarios.count_files_containing(cut) > 0 }
+  for number, text in @strangers { expect read_file(file_name("card", number)) == text }
+}
+
+fn Session.unload(edit self, part: Part, rows: [SheetRow], confirms: Bool) {
+  home = "jobs/{part.name}"
+  home_before = contents(home)
+  originals = programs_in(home)
+  card = programs_in("card")
+  own = rows.filter(row => row.job == part.name)
+  others = rows.filter(row => row.job != part.name).map(row => row.lathe)
+  needed = reach(card, others + @strangers.keys())
+  as_edited = on_the_lathe(rows, part)
+
+  outcome = slots("unload {part.name}", input: (if confirms { "y\n" } else { "n\n" }).repeat(40))
+  if not confirms and outcome.stderr.contains("whose edit is declined") {
+    expect contents(home) == home_before and sheet_rows() == rows
+    return
+  }
+
+  expect outcome.exit_code == 0
+  now_at_home = programs_in(home)
+  if confirms {
+    expect run_through(now_at_home, @mains[Int(part)]) == as_edited
+  }
+
+  // Just the shared edits are asked about, and all else at home stays the same to the byte.
+  for row in own {
+    is_shared = needed.has(row.lathe) or @run_by_past_jobs.has(row.lathe)
+    is_edited = @edited.has(row.lathe)
+    was_asked = outcome.stdout.contains("O{row.lathe.zero_pad(4)} is a shared helper")
+    expect is_shared or not row.is_shared
+    expect was_asked == (is_edited and is_shared)
+    expect (now_at_home[row.home] != originals[row.home])
+      == (is_edited and (confirms or not is_shared))
+  }
+
+  for number, text in originals {
+    expect now_at_home[number] == text or own.any(row => row.home == number)
+  }
+
+  expect Set.of(programs_in("card").keys()) == needed
+  @edited = @edited.intersection(needed)
+  @run_by_past_jobs =
+    @run_by_past_jobs.union(reach(card, own.map(row => row.lathe))).intersection(needed)
 }
 
 test "through any loads, edits and unloads, each job runs what it should" (
   drawings: [Drawing; 2],
   cap_layout: Layout,
   steps: List<Step>,
+  last_answers: [Bool; 3],
 ) with scenarios {
   set_time_limit(120s)
   scenarios.run(main, autostart: false, () => {
     // The cap is the axle under other numbers, so there's always something to share.
     all = [copy drawings[0], copy drawings[1], drawings[0].laid_out(cap_layout)]
-    write_file("card/O0003", "%\nO0003\n(somebody else's)\nM30\n%\n")
-    strangers = contents("card")
+    var session = Session { mains: all.map(drawing => drawing.main()) }
+    session.put_on_card(3, "(somebody else's)\nM30")
     for part in Part.all {
       all[Int(part)].write_to("jobs/{part.name}")
-      load_or_unload(part, all[Int(part)].main(), confirms: true)
+      session.load_or_unload(part, confirms: true)
     }
 
-    for at, step in steps.first_items(10) {
-      rows = sheet_rows()
-      helpers = rows.filter(row => not row.is_main)
-      match step {
-        :load_or_unload(part, confirms) => load_or_unload(part, all[Int(part)].main(), confirms)
-        :change_a_cut(row) => if not rows.is_empty() {
-          insert_line(rows[Int(row) % rows.size].lathe, "G01 Z{at}")
-        }
-        :add_a_call(row, helper, form) => if not helpers.is_empty() {
-          callee = helpers[Int(helper) % helpers.size].lathe
-          insert_line(rows[Int(row) % rows.size].lathe, form.call(callee, width: 1 + at % 4))
+    for at, step in steps.first_items(10) { session.take_step(step, at) }
+
+    // A no may be refused, if another edit calls the declined one. A yes never is.
+    for confirms in [last_answers, [true; 3]] {
+      for part in Part.all {
+        if on_the_lathe(sheet_rows(), part) is not none {
+          session.load_or_unload(part, confirms[Int(part)])
         }
       }
     }
 
-    for part in Part.all {
-      if on_the_lathe(sheet_rows(), part) is not none {
-        load_or_unload(part, all[Int(part)].main(), confirms: true)
-      }
-    }
-
-    expect contents("card") == strangers
+    // Once the trial calls nothing, the next unload takes away the helpers that it kept.
+    session.take_step(:try_out(none), at: 0)
+    for _ in 0..2 { session.load_or_unload(:axle, confirms: true) }
+    expect contents("card").size == session.strangers.size
   })
 }
 

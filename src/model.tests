@@ -115,6 +115,18 @@ pub fn run_through(programs: Programs, number: Int, depth: Int = 5) -> Text {
   seen
 }
 
+// These programs, and all that running them could reach.
+pub fn reach(programs: Programs, starts: [Int]) -> Set<Int> {
+  var reached = Set.of(starts)
+  for _ in 0..programs.size {
+    for number in reached.keys() {
+      reached.extend(lines_of(programs[number]).filter_map(line => callee_of(line)?.1))
+    }
+  }
+
+  reached
+}
+
 // Plays the operator, who adds a line to a program.
 pub fn insert_line(number: Int, line: Str) {
   path = file_name("card", number)
