@@ -71,6 +71,36 @@ test "a helper that was written at the lathe comes home first, under a free numb
     == [("all.nc", main)]
 }
 
+test "a call that was changed at home is an edit too" {
+  lathe = after_editing(2, "O2\nM98 P1000\nM02")
+  expect refused(lathe, [("all.nc", bush.replace("P20009", "P20008")), ("other", "O8\nM99")])
+    .starts_with("bush/all.nc and the lathe's O0002 have both been edited")
+}
+
+test "an edit doesn't come home to call a helper that's gone from there, or is there twice" {
+  lathe = after_editing(2, "O2\nM98 P1000\nM02")
+  expect refused(lathe, [("all.nc", bush.cut_text("O9").0)]) == "bush has no O0009"
+  expect refused(lathe, [("all.nc", bush), ("copy", "O9\nM99")])
+    == "bush has O0009 more than once, in all.nc and copy"
+}
+
+test "a new helper takes no number at home that's reserved, called or a file's name" {
+  var lathe = after_editing(2, "O2\nM98 P8997\nM30")
+  send(edit lathe, "new.nc", "%\nO8997\nM99\n%")
+  home = [("all.nc", bush), ("spare", "O8997\nM98 P8998\nM99"), ("O8999", "Use soft jaws.")]
+  expect brought_home(lathe, home)[0] == ("O0002", "%\nO0002\nM99\n%\n")
+}
+
+test "a new helper isn't taken for one of the job's own that's being edited" {
+  // The operator keeps the old cut as O0050, and has the changed O1000 call it.
+  var lathe = after_editing(1000, "O1000\r\nM98 P50\r\nX8\r\nM99")
+  send(edit lathe, "O0050", "%\nO50\r\nX9\r\nM99\n%")
+  expect brought_home(lathe) == [
+    ("O0050", "%\r\nO50\r\nX9\r\nM99\r\n%\r\n"),
+    ("all.nc", bush.replace("X9", "M98 P50\r\nX8")),
+  ]
+}
+
 test "the check on each unload notices a wrong plan" {
   lathe = after_editing(1000, "O1000\r\nX8\r\nM99")
   home = shelf_of([("all.nc", bush)])

@@ -47,6 +47,28 @@ test "new line endings aren't an edit" {
   expect lathe.condition(1000) == :untouched
 }
 
+test "any other byte that's added, dropped or changed is noticed" {
+  var lathe = lathe_with([])
+  load_text(edit lathe, "shaft", "O1 (Shaft)\nM98 P2\nG01 X-1.5\nM30\nO2\nM99")
+  loaded = text_of(lathe, "O0001")
+  at = each(2..loaded.size - 3)
+  (dropped, added) = each((1, ""), (1, "t"), (1, "7"), (0, " "), (0, "."), (0, "0"))
+  sent = "{loaded[..at]}{added}{loaded[at + dropped..]}"
+  send(edit lathe, "O0001", sent)
+
+  // A space before the O is only padding.
+  if sent != loaded and not sent.starts_with("%\n O") {
+    expect lathe.condition(1) is :edited(_) | :damaged(_)
+  }
+}
+
+test "a job's main isn't shared as another job's helper" {
+  var lathe = lathe_with([])
+  load_text(edit lathe, "bar", "O1\nX1\nM99")
+  load_text(edit lathe, "shaft", "O5\nM98 P1\nM30\nO1\nX1\nM99")
+  expect slots_of(lathe, "shaft") == [5, 2]
+}
+
 test "other people's numbers and the lathe's own are left free" {
   var lathe = lathe_with([("warm-up.nc", "O1\nM98 P2\nM30"), ("o0003.txt", "")])
   load_text(edit lathe, "shaft", "O1\nM98 P9000\nM30\nO9000\nM99")
