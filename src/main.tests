@@ -87,6 +87,20 @@ test "if one job is refused, none is loaded" with scenarios {
   })
 }
 
+test "a large file is read if a program begins in its first 64 KiB" with scenarios {
+  in_the_shop(() => {
+    comments = "(NOTE)\n".repeat(9000)
+    cuts = "G01 X1.\n".repeat(1000)
+    write_file("jobs/shaft/face.nc", "{comments}O12345\n{cuts}M99")
+    expect slots("load shaft")
+      == refused("shaft/face.nc, line 9001: the program's number isn't from 1 to 9999")
+
+    write_file("jobs/shaft/face.nc", "{comments}O2000\n{cuts}M99")
+    _ = succeed("load shaft")
+    expect read_file("card/O2000") == "%\nO2000\n{cuts}M99\n%\n"
+  })
+}
+
 test "a damaged ledger is neither believed nor replaced" (position: u16, is_torn: Bool)
     with scenarios {
   in_the_shop(() => {
@@ -158,6 +172,24 @@ test "the operator confirms a shared edit for one job, and declines it for the o
     expect succeed("unload shaft", input: "n\n").contains("in card/.slots/set-aside/O1000.1.")
     expect read_file("jobs/shaft/groove.nc") == "%\nO1000 {groove}\n%\n"
     expect read_file("card/.slots/set-aside/O1000.1") == deeper_groove
+  })
+}
+
+test "only y and yes take a shared edit home" with scenarios {
+  in_the_shop(() => {
+    _ = succeed("load shaft bush")
+    write_file("card/O1000", deeper_groove)
+    (reply, exit_code, is_taken) = each(
+      ("y\n", 0, true),
+      (" Yes\r\n", 0, true),
+      ("N\n", 0, false),
+      ("no\ny\n", 0, false),
+      ("\n", 1, false),
+      ("yes and no\n", 1, false),
+    )
+    expect slots("unload shaft", input: reply).exit_code == exit_code
+    expect read_file("jobs/shaft/groove.nc")
+      == if is_taken { deeper_groove } else { "%\nO1000 {groove}\n%\n" }
   })
 }
 
@@ -239,16 +271,19 @@ test "an edit that arrives during an unload isn't removed" with scenarios {
   in_the_shop(() => {
     _ = succeed("load shaft")
     operation = each(1..=150)
+
+    // The second is the same size as the file that it replaces.
+    edited = each(deeper_groove, "%\nO1000 {groove.replace("X20.", "X19.")}\n%\n")
     (_, sent) = sim.pause_at_file_operation(
       operation,
       1m,
       () => slots("unload shaft"),
-      _ => write_file("card/O1000", deeper_groove),
+      _ => write_file("card/O1000", edited),
     )
 
     if operation == 150 { expect sent is none }  // So no operation was left out.
     if sent is not none {
-      expect [read_file("card/O1000"), read_file("jobs/shaft/groove.nc")].has(deeper_groove)
+      expect [read_file("card/O1000"), read_file("jobs/shaft/groove.nc")].has(edited)
     }
   })
 }
