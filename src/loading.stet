@@ -33,7 +33,6 @@ pub fn load(edit lathe: Lathe, job: Job) -> List<Number> {
 
   var members = List<Member>(), fresh = Map<Number, Slot>()
   for home, filed in job.programs {
-    invariant identical(lathe.ledger, old lathe.ledger)
     invariant every slot, _ in fresh { is_vacant(old lathe, slot) }
     invariant every member in members {
       fresh.has(member.slot) or lathe.ledger.slots.has(member.slot)

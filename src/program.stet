@@ -104,7 +104,6 @@ pub fn Program.renumbered(self, renumbering: Renumbering) -> Program {
 fn Mention.changed_to(self, number: Number) -> Mention {
   claim if spells(@lead, @digits, @number) { spells(result.lead, result.digits, number) }
 
-  proof number_reads_back(number, @digits.size)
   Mention { lead: @lead, digits: number.zero_pad(@digits.size).into_bytes(), number }
 }
 

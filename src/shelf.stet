@@ -14,14 +14,7 @@ pub fn File.calls(self) -> List<Number> {
   claim every callee: Number { result.has(callee) == @has_call_to(callee) }
 
   var callees = List<Number>()
-  for at, found in @tape.programs {
-    invariant every callee: Number {
-      callees.has(callee) == any done in @tape.programs[..at] { done.program.has_call_to(callee) }
-    }
-
-    callees.extend(found.program.calls())
-  }
-
+  for found in @tape.programs { callees.extend(found.program.calls()) }
   callees
 }
 

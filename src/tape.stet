@@ -66,7 +66,6 @@ pub fn read(file: [u8]) -> Tape {
   var tape = Tape {}, draft: Draft? = none, line_number = 1
   var next = if file.starts_with(byte_order_mark) { byte_order_mark.size } else { 0 }
   while next < file.size {
-    invariant tape.is_read_from(file)
     invariant every found in tape.programs { found.end <= next }
     invariant if draft is some(open) { open.end <= next and open.follows(tape, file) }
 

@@ -206,7 +206,12 @@ fn borrowed_by(lathe: Lathe, members: [Member], edits: [Member], answers: Answer
   var waiting = Deque<(Number, Number)>()
   for member in edits { waiting.push_back((member.slot, member.slot)) }
   while waiting.pop_front() is some((caller, edit_slot)) {
+    // The proof is found without these, but only by a long search.
+    invariant every number in borrowed { may_be_borrowed(lathe, number, answers) }
+
     for callee in lathe.program(caller).calls() {
+      invariant every number in borrowed { may_be_borrowed(lathe, number, answers) }
+
       if known.has(callee) { continue }
       if obstacle_to_borrowing(lathe, callee, answers) is some(obstacle) {
         problem = "the lathe's {label(caller)} calls {label(callee)}, {obstacle}"
@@ -223,6 +228,8 @@ fn borrowed_by(lathe: Lathe, members: [Member], edits: [Member], answers: Answer
 }
 
 fn obstacle_to_borrowing(lathe: Lathe, number: Number, answers: Answers) -> Text? {
+  claim if succeeds and result is none { may_be_borrowed(lathe, number, answers) }
+
   copies = lathe.transfer.programs.get(number) else return "which isn't in the transfer folder"
   if not lathe.ledger.slots.has(number) {
     is_whole = copies.all(filed => lathe.transfer.files[filed.file].tape.is_closed)
