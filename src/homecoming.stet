@@ -169,11 +169,15 @@ fn is_faithful(lathe: Lathe, home: Shelf, arriving: Homecoming, numbers: Renumbe
   })
 }
 
-fn programs_besides(folder: Shelf, left_out: Set<Number>) -> List<(Text, Program)> {
-  var others = List<(Text, Program)>()
+type Bystander { file: Str, program: read Program }
+
+fn programs_besides(folder: Shelf, left_out: Set<Number>) -> List<Bystander> {
+  var others = List<Bystander>()
   for name, file in folder.files {
     for found in file.tape.programs {
-      if not left_out.has(found.program.number()) { others.push((name, found.program)) }
+      if not left_out.has(found.program.number()) {
+        others.push(Bystander { file: name, program: found.program })
+      }
     }
   }
 
