@@ -68,4 +68,8 @@ test "the last free number is found, and then there are none" {
 test "calling one helper twice isn't the same as calling two" {
   expect placed("O1 M98 P2\nM98 P2\nO2 X1", present: "O5 M98 P6\nM98 P7\nO6 X1\nO7 X2")
     == [(1, 1), (2, 6)]
+
+  // Even if those two are twins, since an edit to one would then reach only one of the calls.
+  expect placed("O1 M98 P2\nM98 P2\nO2 X1", present: "O5 M98 P6\nM98 P7\nO6 X1\nO7 X1")
+    == [(1, 1), (2, 6)]
 }

@@ -48,6 +48,12 @@ expect_exit 1 unload bush --accept 1000
 expect_text err 'O1000 is still being written'
 exec 3>&-
 
+# So does one at home, where an editor may be about to save it.
+exec 3>> "jobs/bush/$groove.nc"
+expect_exit 3 unload bush --accept 1000
+exec 3>&-
+expect_text "jobs/bush/$groove.nc" 'X20.'
+
 expect_exit 1 unload bush
 expect_text err 'no answer'
 expect_exit 0 unload bush --accept 1000
