@@ -206,12 +206,10 @@ fn borrowed_by(lathe: Lathe, members: [Member], edits: [Member], answers: Answer
   var waiting = Deque<(Number, Number)>()
   for member in edits { waiting.push_back((member.slot, member.slot)) }
   while waiting.pop_front() is some((caller, edit_slot)) {
-    // The proof is found without these, but only by a long search.
+    // The proof is found without this, but only by a long search.
     invariant every number in borrowed { may_be_borrowed(lathe, number, answers) }
 
     for callee in lathe.program(caller).calls() {
-      invariant every number in borrowed { may_be_borrowed(lathe, number, answers) }
-
       if known.has(callee) { continue }
       if obstacle_to_borrowing(lathe, callee, answers) is some(obstacle) {
         problem = "the lathe's {label(caller)} calls {label(callee)}, {obstacle}"
