@@ -1,4 +1,3 @@
-import arrays
 import ./dialect { Numbering, Script }
 import ./program { Renumbering }
 
@@ -89,7 +88,7 @@ test "however a file is written, its headers and calls are renumbered, and no ot
   numbers: [Number; 4],
 ) {
   was: Numbering = each([1, 20, 300, 4000], [98, 65, 9999, 30])
-  now: Numbering = arrays.map(numbers, number => Int(number))
+  now: Numbering = [numbers[0], numbers[1], numbers[2], numbers[3]]
   file = script.text(was, was)
   found = read(file).programs
   expect found.all(each => each.unclear is none)
