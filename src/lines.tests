@@ -87,6 +87,12 @@ test "a call that can't be renumbered safely is never passed over" {
   expect meaning(each("G00 X1.; M98 P5", "(A (B) M98 P5)")) == :unclear(:maybe_comment)
 }
 
+test "a call by name isn't read as a call by number, or as a local one" {
+  line = each("M98 <OP10>", "G65 <STEP1> A1.", "M98 <FINISH2>", "M98 \"OP1\"")
+  expect meaning(line) == :unclear(:no_number)
+  expect marked("M98 P5 (<OP10>) ; depth < 3") == "M98 P<5> (<OP10>) ; depth < 3"
+}
+
 test "a comment in Shift JIS hides nothing" {
   // The second bytes of these characters are [ and P.
   line = concat(["(", [u8(0x81), 0x5b, 0x83, 0x50], ") M98 P5"])
