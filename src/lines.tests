@@ -93,6 +93,16 @@ test "a call by name isn't read as a call by number, or as a local one" {
   expect marked("M98 P5 (<OP10>) ; depth < 3") == "M98 P<5> (<OP10>) ; depth < 3"
 }
 
+// Pieces of a name, many of which would mean something outside one.
+const name_parts: List<Text> = ["P", "H", "Q", "O", "G", "M", "1", "98", "0010", "_", "-", ".", " "]
+
+test "whatever a program's name is, a call to it is refused" (parts: List<u8>) {
+  name = parts.map(part => copy name_parts[Int(part) % name_parts.size]).join("")
+  code = each("M98", "M198", "M96", "G65", "G66", "G66.1")
+  quoted = each("<{name}>", "\"{name}\"")
+  expect meaning("{code}{each("", " ")}{quoted}{each("", " L2", " Q10")}") is :unclear(_)
+}
+
 test "a comment in Shift JIS hides nothing" {
   // The second bytes of these characters are [ and P.
   line = concat(["(", [u8(0x81), 0x5b, 0x83, 0x50], ") M98 P5"])
