@@ -27,9 +27,9 @@
 - Calls are M98, M198, M96, G65, G66 and G66.1, with a P. In `M98 P51234`, the 5 is a repeat count.
   Comments are never renumbered.
 - A job is refused if a program that it needs is missing or is there twice, if any of its programs
-  has a number outside 1 to 9999 or with a space in it, or if a call is unclear: `P#100`, a computed
-  G or M code with a P, a second use of P on the line, G65 with H before P, or a call after `;` or a
-  nested parenthesis.
+  has a number outside 1 to 9999 or with a space in it, or if a call is unclear: `P#100`, a name such
+  as `<OP10>`, a computed G or M code with a P, a second use of P on the line, G65 with H before P,
+  or a call after `;` or a nested parenthesis.
 - Of the programs that nothing calls, those with M30 or M02 are the mains. If none has one, all are.
 
 ### Numbers and sharing

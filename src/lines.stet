@@ -28,7 +28,8 @@ pub table Doubt | message: Str {
   maybe_comment | "a call follows a semicolon or a nested parenthesis, so it may be a comment"
 }
 
-// A letter and the value that follows it, which is line[start..end].
+// A letter and the value that follows it, which is line[start..end]. The < or " that opens a
+// program's name is a word too, with no value.
 type Word { letter: u8, start: Size, end: Size, code: Code, may_be_comment: Bool }
 
 spec fn Word.is_in(self, line: [u8]) -> Bool {
@@ -84,7 +85,12 @@ pub fn meaning(line: [u8]) -> Meaning {
   code = all_words.filter(word => not word.may_be_comment)
   has_p = code.any(word => word.letter == 'P')
 
-  // This comes first, because in a macro call an M is only an argument.
+  // The letters of a name aren't addresses, so M98 <OP10> has no P.
+  if code.any(word => word.is_call()) and code.any(word => word.letter is '<' | '"') {
+    return :unclear(:no_number)
+  }
+
+  // This comes next, because in a macro call an M is only an argument.
   if code.any(word => word.role() is :macro_call) { return macro_call(line, code) }
   if code.any(word => word.role() is :subprogram_call) { return subprogram_call(line, code) }
   if has_p and code.any(word => word.role() is :unknown) { return :unclear(:computed_code) }
@@ -174,6 +180,9 @@ fn words(line: [u8]) -> List<Word> {
       ';' => may_be_comment = true
       '[' => depth += 1
       ']' if depth > 0 => depth -= 1
+      '<' | '"' if depth == 0 => {
+        found.push(Word { letter: byte, start: at + 1, end: at + 1, code: :absent, may_be_comment })
+      }
       else => if depth == 0 and byte.is_letter() {
         word = word_at(line, at, may_be_comment)
         if word.code is not :absent { found.push(word) }
