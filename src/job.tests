@@ -43,6 +43,10 @@ test "a job whose calls can't all be followed is refused" {
   expect refused([]) == "shaft has no programs"
 }
 
+test "a program with another's O number in the middle of a line is refused" {
+  expect refused([("a", "O0001;\nM30;O1000;G01 X5.;M99;")]).starts_with("shaft/a, line 2: ")
+}
+
 test "a number is taken by a program, a call or a file's name" {
   folder = shelf_of([("a", "O1\nM98 P2"), ("o0003.nc", ""), ("notes", "O4 is next")])
   expect folder.taken() == Set.of([1, 2, 3, 4])
