@@ -100,4 +100,26 @@ test "however a file is written, its headers and calls are renumbered, and no ot
   expect splice(file, replacements).utf8() == script.text(was, now)
 }
 
+// What may come between two programs, as when files are joined end to end.
+table Joint       | text: Str {
+  line_break      | "\n"
+  end_of_block    | ";"
+  mark            | "%"
+  comment         | "(NEXT)"
+  space           | " "
+  byte_order_mark | "\n\u{feff}"
+}
+
+test "however two programs are joined, the second doesn't pass for part of the first" (
+  joints: List<Joint>,
+  number: Number,
+) {
+  joined = each(Joint.all).text + joints.map(joint => joint.text).join("")
+  second = "{each("O", "o", ":")}{number}{each("\n", ";", " (SUB)\n")}X5."
+  if joined.is_blank() and not joined.contains("\n") { return }  // Then it's all one block.
+
+  first = read("O1\nM30{joined}{second}").programs[0]
+  expect first.unclear is not none or not first.program.text().contains(second)
+}
+
 test "any bytes can be read" (bytes: List<u8>) { _ = read(concat(["O1\n", bytes])) }
