@@ -29,7 +29,8 @@
 - A job is refused if a program that it needs is missing or is there twice, if any of its programs
   has a number outside 1 to 9999 or with a space in it, or if a call is unclear: `P#100`, a name such
   as `<OP10>`, a computed G or M code with a P, a second use of P on the line, G65 with H before P,
-  or a call after `;` or a nested parenthesis.
+  or a call after `;` or a nested parenthesis. So is one with an O number in the middle of a line, as
+  in `M30;O1000;`. An edit with any of those can't go home.
 - Of the programs that nothing calls, those with M30 or M02 are the mains. If none has one, all are.
 
 ### Numbers and sharing

@@ -19,13 +19,14 @@ pub spec fn Digits.is_spelled_in(self, text: [u8]) -> Bool {
   1 <= @start < @end <= text.size and spells(text[..@start], text[@start..@end], @number)
 }
 
-// Why a line may be a call that can't be renumbered safely.
+// Why a line may have a program's number that can't be renumbered safely.
 pub table Doubt | message: Str {
   no_number     | "the call's P isn't a plain program number from 1 to 9999"
   computed_code | "a computed G or M code has a P, so it may be a call"
   contested_p   | "the call shares its line with another use of P"
   maybe_macro_a | "G65 with H before P may be a jump and not a call"
   maybe_comment | "a call follows a semicolon or a nested parenthesis, so it may be a comment"
+  maybe_header  | "another program may begin in the middle of this line"
 }
 
 // A letter and the value that follows it, which is line[start..end]. The < or " that opens a

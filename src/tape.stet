@@ -56,6 +56,7 @@ spec fn Draft.is_in(self, file: [u8]) -> Bool {
 const padding = ascii_set_where(byte => byte is ' ' | '\t' | 0x00 | 0x12 | 0x14 | 0x1a)
 const line_break = ascii_set("\r\n")
 const digit_or_blank = ascii_set("0123456789 \t")
+const block_end = ascii_set(";%(")
 const byte_order_mark: [u8; 3] = [0xef, 0xbb, 0xbf]
 
 // Only comments may stand between a % and a program's O. Anything else there ends the search, so
@@ -114,6 +115,26 @@ fn header_digits(line: [u8]) -> (Size, Size)? {
   if start < end { (start, end) } else { none }
 }
 
+// The programs that a control might take to begin on this line: any O number that stands by itself
+// between semicolons, percent signs and comments.
+fn possible_headers(line: [u8]) -> List<Number> {
+  var numbers = List<Number>(), start = 0
+  while start < line.size {
+    end = start + line[start..].find_in_or_end(block_end)
+    if lone_header(line[start..end]) is some(number) { numbers.push(number) }
+    start = 1 + if line.get(end) == '(' { end + line[end..].find_or_end(')') } else { end }
+  }
+
+  numbers
+}
+
+fn lone_header(block: [u8]) -> Number? {
+  text = (block.strip_prefix(byte_order_mark) else block).trim_chars(padding)
+  (start, end) = try header_digits(text)
+  if end < text.size { return none }
+  Number.of(try text[start..].filter(byte => byte.is_digit()).parse_digits(10))
+}
+
 fn Draft.add(edit self, line: [u8], line_start: Size, line_number: Int) {
   claim @start == old @start and @end == line_start + line.size
   claim every file: List<u8> {
@@ -130,9 +151,17 @@ fn Draft.add(edit self, line: [u8], line_start: Size, line_number: Int) {
   match lines.meaning(line) {
     :call(at) => @places.push(Digits { ..at, start: offset + at.start, end: offset + at.end })
     :end_of_run => @ends_run = true
-    :unclear(doubt) => if @unclear is none { @unclear = UnclearLine { line_number, doubt } }
+    :unclear(doubt) => @note_doubt(line_number, doubt)
     :other => {}
   }
+
+  after_own_letter = if offset == 0 { line[1..] } else { line }
+  if not possible_headers(after_own_letter).is_empty() { @note_doubt(line_number, :maybe_header) }
+}
+
+// Only the first is reported.
+fn Draft.note_doubt(edit self, line_number: Int, doubt: Doubt) {
+  if @unclear is none { @unclear = UnclearLine { line_number, doubt } }
 }
 
 fn Tape.finish(edit self, file: [u8], take draft: Draft?) {
