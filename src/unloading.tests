@@ -77,6 +77,20 @@ test "a helper that somebody else's file calls stays" {
   expect unload(edit lathe, "shaft") == ([], [1], [])
 }
 
+test "a helper stays for a file that couldn't be loaded as a job, but calls it" {
+  var lathe = two_jobs()
+  text = each(
+    "TRIAL\n%\nO0500\nM98 P2000\nM30\n%",
+    "%\nO12345\nM98 P2000\nM30\n%",
+    "%\nM98 P2000\nM30\n%",
+    "O0500;M98 P2000;M30;",
+    "O0500\nM98 P2000.\nM30",
+    "O0500\nG04 P500 M98 P2000\nM30",
+  )
+  send(edit lathe, each("trial.nc", "O0002"), text)
+  expect unload(edit lathe, "shaft") == ([], [1], [])
+}
+
 test "a helper stays for a program that was sent back in another job's file" {
   var lathe = two_jobs()
   send(edit lathe, "O0002", each("%\nO2\nM30\nO500\nM98 P2000\n%", "%\nO500\nM98 P2000\n%"))
