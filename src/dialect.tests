@@ -77,6 +77,23 @@ type Routine { number: Pick, width: Width, is_iso: Bool, lines: List<Line>, is_f
 
 pub type Script { routines: List<Routine>, ending: Ending, has_leader: Bool }
 
+// What can keep a file from being read as a job's would be, though a lathe may still run it.
+pub type Flaw = title | line_noise | long_number | text_between_tapes | one_line
+
+// The file, with these numbers and this flaw.
+pub fn Script.flawed(self, numbers: Numbering, flaw: Flaw) -> Text {
+  text = @text(numbers, numbers)
+  before: List<Text> = match flaw {
+    :title => ["SHAFT REV B", "%"]
+    :line_noise => ["\u{1}\u{7f}?"]
+    :long_number => ["%", "O12345"]
+    :text_between_tapes => ["O7777", "M30", "%", "SECOND SIDE", "%"]
+    :one_line => return "O7777;{text.replace(@ending.text, ";")}"
+  }
+
+  (before + [text]).join(@ending.text)
+}
+
 // The number that each Pick stands for.
 pub type Numbering = [Int; 4]
 
