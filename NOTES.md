@@ -54,7 +54,8 @@
 - If an edit calls a program that isn't the job's, that goes home too, as a new file with a free
   number, unless the job has an identical one. If it's another job's and is edited, it needs a yes.
   A file that the operator added stays in the transfer folder as well.
-- A call keeps its helper on the lathe from any file that stays, even a damaged one.
+- A call keeps its helper on the lathe from any text file that stays, even a damaged one, or one that
+  a job would pass over. On a line that's unclear, each P with a number counts as a call.
 - A helper that's kept only because another program calls it goes at the first unload after that ends.
 - An unload that's cut short may have taken some edits home. The job is then still loaded.
 - A run waits up to 10 seconds for another to finish, and then refuses.

@@ -94,5 +94,5 @@ lathe with every number filled. It hasn't met a real lathe.
 
 **Known limits:** an editor that saves a job's file in the instant between the last look at it and
 its replacement loses that save. On FAT, a power cut during a save can lose that file. Matching
-helpers is slow if look-alikes are nested hundreds deep, which no lathe can run. An unclear call,
+helpers is slow if look-alikes are nested hundreds deep, which no lathe can run. A computed call,
 such as `P#100`, in somebody else's file or another job's edit doesn't keep a helper on the lathe.

@@ -4,6 +4,7 @@ import io
 import ./homecoming { HomeFile }
 import ./shelf { Shelf }
 import ./tape
+import ./traces { Traces }
 
 // A job's folder may have scans and videos too, so a file's start is tried before the rest is read.
 const sample_bytes = 65_536
@@ -24,7 +25,9 @@ pub fn read(folder: Path) -> Shelf {
 fn has_program(path: Path) -> Bool {
   sample = io.open(path).read_exact(0, sample_bytes) else fail io.error(path, :changed)
   contents = tape.read(sample)
-  not contents.programs.is_empty() or contents.bad_header_line is not none
+  not contents.programs.is_empty()
+    or contents.bad_header_line is not none
+    or traces.of(sample) != Traces {}
 }
 
 // Replaces each file whole, in order, and stops at one that has changed since it was read.

@@ -98,6 +98,19 @@ pub fn meaning(line: [u8]) -> Meaning {
   if code.any(word => word.role() is :end_of_run) { :end_of_run } else { :other }
 }
 
+// Where a line is unclear, any of its Ps may be a call's, with or without a repeat count.
+pub fn possible_calls(line: [u8]) -> List<Number> {
+  if not line.has('P') and not line.has('p') { return [] }  // Most lines, so this saves time.
+  match meaning(line) {
+    :call(digits) => [digits.number]
+    :unclear(_) => words(line).filter_map(word => match word.code {
+      :plain(whole, _) if word.letter == 'P' => Number.of(whole % 10_000)
+      else => none
+    })
+    :end_of_run | :other => []
+  }
+}
+
 fn macro_call(line: [u8], code: [Word]) -> Meaning {
   proved require every word in code { word.is_in(line) }
 

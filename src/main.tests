@@ -480,6 +480,15 @@ test "a helper that somebody else's program calls is kept, and goes once nothing
   })
 }
 
+test "a large file's call keeps a helper, but not if it's in a photo" with scenarios {
+  in_the_shop(() => {
+    _ = succeed("load shaft")
+    write_file("card/trial.nc", "TRIAL\nM98 P2000\n{"G01 X1.\n".repeat(9000)}")
+    write_file("card/photo.jpg", "{"\u{1}".repeat(200)}\nM98 P1000\n")
+    expect succeed("unload shaft").starts_with("Kept, since other programs call them: O2000\n")
+  })
+}
+
 test "each declined edit to a number is set aside under a name of its own" with scenarios {
   in_the_shop(() => {
     for depth in ["19.5", "19.4"] {

@@ -2,18 +2,19 @@
 // number in its text, whatever its file is called.
 import ./numbers { Number }
 import ./tape { Found, Tape }
+import ./traces { Traces }
 
-pub data File { bytes: List<u8>, tape: Tape }
+pub data File { bytes: List<u8>, tape: Tape, traces: Traces }
 
 pub spec fn File.has_call_to(self, callee: Number) -> Bool {
   opaque
-  any found in @tape.programs { found.program.has_call_to(callee) }
+  @traces.calls.has(callee) or any found in @tape.programs { found.program.has_call_to(callee) }
 }
 
 pub fn File.calls(self) -> List<Number> {
   claim every callee: Number { result.has(callee) == @has_call_to(callee) }
 
-  var callees = List<Number>()
+  var callees = @traces.calls.keys()
   for found in @tape.programs { callees.extend(found.program.calls()) }
   callees
 }
@@ -74,7 +75,7 @@ pub fn Shelf.add(edit self, name: Str, take bytes: List<u8>) {
     list(edit @programs, Filed { file: name, found })
   }
 
-  @files[name] = File { bytes, tape: contents }
+  @files[name] = File { bytes, tape: contents, traces: traces.of(bytes) }
 }
 
 fn list(edit programs: Map<Number, List<Filed>>, take filed: Filed) {

@@ -1,0 +1,21 @@
+// What a file may hold, going by each line alone. The reader in tape.stet has to be sure, since
+// what it finds is renumbered. This errs the other way, since what it finds is only left alone.
+import ./lines
+import ./numbers { Number }
+
+pub data Traces { calls: Set<Number> = Set() }
+
+const line_break = ascii_set("\r\n")
+
+pub fn of(file: [u8]) -> Traces {
+  var found = Traces {}
+  if is_binary(file) { return found }
+  for line in file.split_in(line_break) { found.calls.extend(lines.possible_calls(line)) }
+  found
+}
+
+// A photo's bytes would sooner or later look like a program's. It has thousands of control codes,
+// where noise on a serial line leaves a few. NUL is a transfer's padding.
+fn is_binary(file: [u8]) -> Bool {
+  file.count(byte => 0 < byte < ' ' and not byte.is_space()) > 100
+}
