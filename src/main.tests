@@ -480,6 +480,29 @@ test "a helper that somebody else's program calls is kept, and goes once nothing
   })
 }
 
+test "a load says so if it passes over a program that has a title above it" with scenarios {
+  in_the_shop(() => {
+    write_file("jobs/shaft/main.nc", "SHAFT\n%\nO0001\nM98 P1000\nM98 P2000\nM30\n%\n")
+    expect succeed("load shaft")
+      .contains("shaft/main.nc may hold O0001, which is passed over, since text comes before it.\n")
+  })
+}
+
+test "a program on the card that has a title above it keeps its number" with scenarios {
+  in_the_shop(() => {
+    write_file("card/warm-up.nc", "WARM UP\n%\nO0001\nM30\n%\n")
+    expect succeed("load shaft").ends_with("Send to the lathe: O0002 O1000 O2000\n")
+  })
+}
+
+test "an edit that's sent back with a title, under another name, isn't overlooked" with scenarios {
+  in_the_shop(() => {
+    _ = succeed("load shaft")
+    write_file("card/O1000.NC", "GROOVE\n{deeper_groove}")
+    expect slots("unload shaft").stderr.contains("O1000.NC holds it too")
+  })
+}
+
 test "a large file's call keeps a helper, but not if it's in a photo" with scenarios {
   in_the_shop(() => {
     _ = succeed("load shaft")
