@@ -1,3 +1,4 @@
+import ./dialect { Flaw, Numbering, Script }
 import ./numbers { Range }
 import ./refusal { Refusal }
 import ./samples { lathe_with, load_text, send, shelf_of }
@@ -92,5 +93,20 @@ test "a job that doesn't fit is refused" {
   lathe.ledger.reserve([Range { first: 2, last: 9999 }])
   expect load_text(edit lathe, "shaft", shaft) fails Refusal {
     message: "the lathe has too few free numbers for shaft",
+  }
+}
+
+test "whatever is wrong with somebody else's file, no number that it has is given out or shared" (
+  script: Script,
+) {
+  numbers: Numbering = [1, 20, 300, 4000]
+  flawed = script.flawed(numbers, each(Flaw.all))
+  job = "O1\nM98 P20\nM98 P300\nM98 P4000\nM30\nO20\nX1\nM99\nO300\nX2\nM99\nO4000\nX3\nM99"
+  var lathe = lathe_with([])
+  if each(false, true) { load_text(edit lathe, "earlier", job) }
+  send(edit lathe, "trial.nc", flawed)
+  load_text(edit lathe, "shaft", job)
+  for mentions in script.mentions(numbers) {
+    expect not slots_of(lathe, "shaft").has(Number(mentions[0]))
   }
 }
