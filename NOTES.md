@@ -22,8 +22,9 @@
 - A job is named by its path below the jobs folder. Its subfolders, links, hidden files, and files
   ending in `~` or `.bak` aren't read.
 - A program is known by its `O1234` or `:1234` line, whatever its file is called. A file may hold
-  several. It's passed over if anything but `%` and comments comes before the first, or if that isn't
-  in its first 64 KiB.
+  several. Any text outside a program, but for `%` and comments in parentheses, ends the reading, and
+  a load names the O numbers that it passes over after that.
+- A file in either folder is ignored if its first 64 KiB have no sign of a program or a call.
 - Calls are M98, M198, M96, G65, G66 and G66.1, with a P. In `M98 P51234`, the 5 is a repeat count.
   Comments are never renumbered.
 - A job is refused if a program that it needs is missing or is there twice, if any of its programs
@@ -35,7 +36,8 @@
 
 ### Numbers and sharing
 - A program keeps its number if that's free, and otherwise gets the next free one. A number isn't
-  free if any file in the transfer folder has it, calls it or is named for it.
+  free if any file in the transfer folder has it, calls it or is named for it. An O number that's
+  alone on its line or between semicolons counts, whatever text is above it.
 - A job's own program with a reserved number is renumbered. A number that's in use can't be reserved.
 - Helpers are identical if their bytes are, comments and line endings included, apart from program
   numbers, and all that they call is identical too.

@@ -2,7 +2,7 @@
 import io
 import ./folders
 import ./homecoming { Homecoming }
-import ./job
+import ./job { Job }
 import ./lathe { Lathe }
 import ./loading
 import ./numbers { Number, Range, label, labels }
@@ -25,19 +25,36 @@ pub fn load(places: Places, names: [Text], mains: [Number]) -> Text {
   reserved = before.reserved_numbers()
   for given in names {
     name = job_name(given)
-    gathered = job.gather(name, read_job(places, name), mains, reserved)
+    home = read_job(places, name)
+    gathered = job.gather(name, home, mains, reserved)
     written.append(loading.load(edit lathe, gathered))
-    if not gathered.resident_calls.is_empty() {
-      notes += "{name} needs the lathe's own {labels(gathered.resident_calls.keys())}.\n"
-    }
-
-    if not gathered.spare.is_empty() {
-      notes += "{name} doesn't call its {labels(gathered.spare)}, so that stays at home.\n"
-    }
+    notes += describe_left_out(gathered, home)
   }
 
   transfer.load(before, lathe, written)
   "{sheet.text(lathe)}\n{notes}Send to the lathe: {labels(written)}\n"
+}
+
+// What the job calls or holds, and doesn't take to the lathe.
+fn describe_left_out(gathered: Job, home: Shelf) -> Text {
+  name = gathered.name
+  var notes = ""
+  if not gathered.resident_calls.is_empty() {
+    notes += "{name} needs the lathe's own {labels(gathered.resident_calls.keys())}.\n"
+  }
+
+  if not gathered.spare.is_empty() {
+    notes += "{name} doesn't call its {labels(gathered.spare)}, so that stays at home.\n"
+  }
+
+  for file_name, file in home.files {
+    numbers = file.passed_over()
+    if numbers.is_empty() { continue }
+    notes += "{name}/{file_name} may hold {labels(numbers)}, which is passed over, "
+    notes += "since text comes before it.\n"
+  }
+
+  notes
 }
 
 // The edits are safe on the disk before the job leaves the ledger. So if this is cut short, the job

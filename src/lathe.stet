@@ -37,9 +37,9 @@ pub fn Lathe.is_slot_file(self, name: Str) -> Bool {
 
 pub fn Lathe.condition(self, slot: Number) -> Condition {
   name = file_name(slot)
-  if @transfer.programs.get(slot)?.first_where(filed => filed.file != name) is some(other) {
+  if @transfer.holders.get(slot)?.first_where(holder => holder != name) is some(other) {
     return :damaged(
-      "{other.file} holds it too. Rename that to {name} if it's the newer, or move it away"
+      "{other} holds it too. Rename that to {name} if it's the newer, or move it away"
     )
   }
 

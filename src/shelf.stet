@@ -19,12 +19,20 @@ pub fn File.calls(self) -> List<Number> {
   callees
 }
 
+// The programs that the file seems to hold, and that weren't read.
+pub fn File.passed_over(self) -> List<Number> {
+  numbers_read = Set.of(@tape.programs.map(found => found.program.number()))
+  @traces.headers.difference(numbers_read).keys()
+}
+
 // A program, and the name of the file that it's in.
 pub data Filed { file: Text, found: Found }
 
 pub type Shelf {
   pub readonly files: Map<Text, File> = Map(),
   pub readonly programs: Map<Number, List<Filed>> = Map(),
+  // The names of the files that have each number, whether its program was read or passed over.
+  pub readonly holders: Map<Number, List<Text>> = Map(),
 }
   claim every _, file in @files { file.tape.is_read_from(file.bytes) }
   // `programs` lists all that the files hold, and nothing else.
@@ -75,7 +83,12 @@ pub fn Shelf.add(edit self, name: Str, take bytes: List<u8>) {
     list(edit @programs, Filed { file: name, found })
   }
 
-  @files[name] = File { bytes, tape: contents, traces: traces.of(bytes) }
+  file = File { bytes, tape: contents, traces: traces.of(bytes) }
+  for number in file.tape.programs.map(found => found.program.number()) + file.passed_over() {
+    @holders.get_or_insert(number, []).push(name)
+  }
+
+  @files[name] = file
 }
 
 fn list(edit programs: Map<Number, List<Filed>>, take filed: Filed) {
@@ -99,6 +112,7 @@ pub spec fn Shelf.is_free(self, number: Number) -> Bool {
   opaque
   not @files.has(numbers.label(number)) and every _, file in @files {
     not file.has_call_to(number)
+      and not file.traces.headers.has(number)
       and every found in file.tape.programs { found.program.number() != number }
   }
 }
@@ -117,12 +131,16 @@ pub fn Shelf.taken(self) -> Set<Number> {
     invariant every number, _ in @programs { taken.has(number) }
     invariant every done, done_file in @files {
       _rest.has(done) or every number: Number {
-        taken.has(number) or (done != numbers.label(number) and not done_file.has_call_to(number))
+        taken.has(number)
+          or (done != numbers.label(number)
+            and not done_file.has_call_to(number)
+            and not done_file.traces.headers.has(number))
       }
     }
 
     if numbers.parse(name.cut('.').0) is some(number) { taken.add(number) }
     taken.extend(file.calls())
+    taken.add_all(file.traces.headers)
   }
 
   taken

@@ -117,7 +117,7 @@ fn header_digits(line: [u8]) -> (Size, Size)? {
 
 // The programs that a control might take to begin on this line: any O number that stands by itself
 // between semicolons, percent signs and comments.
-fn possible_headers(line: [u8]) -> List<Number> {
+pub fn possible_headers(line: [u8]) -> List<Number> {
   var numbers = List<Number>(), start = 0
   while start < line.size {
     end = start + line[start..].find_in_or_end(block_end)

@@ -2,15 +2,20 @@
 // what it finds is renumbered. This errs the other way, since what it finds is only left alone.
 import ./lines
 import ./numbers { Number }
+import ./tape
 
-pub data Traces { calls: Set<Number> = Set() }
+pub data Traces { headers: Set<Number> = Set(), calls: Set<Number> = Set() }
 
 const line_break = ascii_set("\r\n")
 
 pub fn of(file: [u8]) -> Traces {
   var found = Traces {}
   if is_binary(file) { return found }
-  for line in file.split_in(line_break) { found.calls.extend(lines.possible_calls(line)) }
+  for line in file.split_in(line_break) {
+    found.headers.extend(tape.possible_headers(line))
+    found.calls.extend(lines.possible_calls(line))
+  }
+
   found
 }
 
