@@ -525,6 +525,16 @@ test "each declined edit to a number is set aside under a name of its own" with 
   })
 }
 
+test "a large edit that has lost its first lines is set aside whole" with scenarios {
+  in_the_shop(() => {
+    _ = succeed("load shaft")
+    edited = "{"G01 X1.\n".repeat(9000)}M99\n%\n"
+    write_file("card/O1000", edited)
+    _ = succeed("unload shaft --decline 1000")
+    expect read_file("card/.slots/set-aside/O1000.1")?.size == edited.size
+  })
+}
+
 test "a file that's cut short, or missing, leaves the job's own copy alone" with scenarios {
   in_the_shop(() => {
     _ = succeed("load shaft")
