@@ -535,6 +535,19 @@ test "a large edit that has lost its first lines is set aside whole" with scenar
   })
 }
 
+test "whatever a declined file holds, it's set aside to the byte, and then removed" (
+  piece: List<u8>,
+) with scenarios {
+  in_the_shop(() => {
+    _ = succeed("load shaft")
+    sent = concat([piece, "?"]).repeat(each(1, 70_000 / (piece.size + 1) + 1))
+    write_file("card/O1000", sent)
+    _ = succeed("unload shaft --decline 1000")
+    expect read_file_bytes("card/.slots/set-aside/O1000.1") == sent
+    expect read_file_bytes("card/O1000") is none
+  })
+}
+
 test "a file that's cut short, or missing, leaves the job's own copy alone" with scenarios {
   in_the_shop(() => {
     _ = succeed("load shaft")
