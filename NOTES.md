@@ -24,7 +24,8 @@
 - A program is known by its `O1234` or `:1234` line, whatever its file is called. A file may hold
   several. Any text outside a program, but for `%` and comments in parentheses, ends the reading, and
   a load names the O numbers that it passes over after that.
-- A file in either folder is ignored if its first 64 KiB have no sign of a program or a call.
+- A file in either folder is ignored if its first 64 KiB have no sign of a program or a call, unless
+  its whole name is a number, such as `O1234`.
 - Calls are M98, M198, M96, G65, G66 and G66.1, with a P. In `M98 P51234`, the 5 is a repeat count.
   Comments are never renumbered.
 - A job is refused if a program that it needs is missing or is there twice, if any of its programs

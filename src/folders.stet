@@ -2,6 +2,7 @@
 import file_changes
 import io
 import ./homecoming { HomeFile }
+import ./numbers
 import ./shelf { Shelf }
 import ./tape
 import ./traces { Traces }
@@ -15,12 +16,18 @@ pub fn read(folder: Path) -> Shelf {
   for entry in io.list(folder) {
     if shelf.is_ignored(entry.name) { continue }
     path: Path = "{folder}/{entry.name}"
-    is_wanted = entry.stat.kind == :file and (entry.stat.size <= sample_bytes or has_program(path))
+    is_wanted = entry.stat.kind == :file
+      and (entry.stat.size <= sample_bytes
+        or is_named_for_a_number(entry.name)
+        or has_program(path))
     found.add(entry.name, if is_wanted { io.read(path) } else { [] })
   }
 
   found
 }
+
+// Such a file may be a slot's, which has to be set aside whole however damaged it is.
+fn is_named_for_a_number(name: Str) -> Bool { numbers.parse(name) is not none }
 
 fn has_program(path: Path) -> Bool {
   sample = io.open(path).read_exact(0, sample_bytes) else fail io.error(path, :changed)
