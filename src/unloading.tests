@@ -91,6 +91,14 @@ test "a helper stays for a file that couldn't be loaded as a job, but calls it" 
   expect unload(edit lathe, "shaft") == ([], [1], [])
 }
 
+test "a helper stays for one that stays, even if that one's file has left the card" {
+  var lathe = lathe_with([])
+  load_text(edit lathe, "shaft", "O1\nM98 P1000\nM30\nO1000\nM98 P2000\nM99\nO2000\nM99")
+  send(edit lathe, "trial.nc", "O500\nM98 P1000\nM30")
+  send(edit lathe, "O1000", none)
+  expect unload(edit lathe, "shaft") == ([], [1], [])
+}
+
 test "a helper stays for a program that was sent back in another job's file" {
   var lathe = two_jobs()
   send(edit lathe, "O0002", each("%\nO2\nM30\nO500\nM98 P2000\n%", "%\nO500\nM98 P2000\n%"))
