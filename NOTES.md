@@ -59,6 +59,7 @@
   A file that the operator added stays in the transfer folder as well.
 - A call keeps its helper on the lathe from any text file that stays, even a damaged one, or one that
   a job would pass over. On a line that's unclear, each P with a number counts as a call.
+- A helper that stays, and whose file is missing or damaged, keeps all that it called when loaded.
 - A helper that's kept only because another program calls it goes at the first unload after that ends.
 - An unload that's cut short may have taken some edits home. The job is then still loaded.
 - A run waits up to 10 seconds for another to finish, and then refuses.

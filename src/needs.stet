@@ -33,12 +33,16 @@ spec fn has_callees_of(lathe: Lathe, caller: Number, kept: Set<Number>) -> Bool 
   }
 }
 
-// The call is in a program with the caller's number, or in the file that's named for it.
+// The call is in a program with the caller's number, or in the file that's named for it. If that
+// file is missing or damaged, the lathe may still have the program as it was loaded.
 spec fn leads_to(lathe: Lathe, caller: Number, callee: Number) -> Bool {
   opaque
   (lathe.transfer.programs.get(caller) is some(copies)
       and any filed in copies { filed.found.program.has_call_to(callee) })
     or (lathe.transfer.files.get(file_name(caller)) is some(file) and file.has_call_to(callee))
+    or (lathe.ledger.slots.get(caller) is some(slot)
+      and lathe.condition(caller) is :missing | :damaged(_)
+      and slot.loaded.has_call_to(callee))
 }
 
 // Whether these slots' files can go, and leave no other file that calls one of them.
@@ -148,5 +152,10 @@ fn callees_of(lathe: Lathe, number: Number) -> List<Number> {
   }
 
   if lathe.transfer.files.get(file_name(number)) is some(file) { callees.extend(file.calls()) }
+  if lathe.ledger.slots.get(number) is some(slot)
+      and lathe.condition(number) is :missing | :damaged(_) {
+    callees.extend(slot.loaded.calls())
+  }
+
   callees
 }
