@@ -51,6 +51,12 @@ test "an edit that was made at home isn't overwritten" {
   expect brought_home(lathe, [("all.nc", same)]) == [("all.nc", same)]
 }
 
+test "new line endings at home aren't an edit that's in the way" {
+  lathe = after_editing(1000, "O1000\nX8\nM99")
+  home = bush.replace("\r\n", "\n")
+  expect refused(lathe, [("all.nc", home)]) == "not refused"
+}
+
 test "an edit whose calls would reach something else at home is refused" {
   expect refused(after_editing(2, "O2\nM98 P9\nM30")).starts_with("the lathe's O0002 calls O0009")
   expect refused(after_editing(2, "O2\nM98 P#1\nM30")).starts_with("the lathe's O0002, line 3")
