@@ -1,4 +1,5 @@
 import ./consent { Answer }
+import ./dialect { Ending }
 import ./refusal { Refusal }
 import ./samples { lathe_with, load_text, send, shelf_of }
 
@@ -55,6 +56,29 @@ test "new line endings at home aren't an edit that's in the way" {
   lathe = after_editing(1000, "O1000\nX8\nM99")
   home = bush.replace("\r\n", "\n")
   expect refused(lathe, [("all.nc", home)]) == "not refused"
+}
+
+test "however its lines end at home, a program is in the way just if a line has changed" (
+  breaks: [(Ending, Bool); 4],
+) {
+  lathe = after_editing(2, "O2\nM98 P1000\nM02")
+  (lines, is_changed) = each(
+    (["O1", "M98 P9", "M98 P20009", "M30"], false),
+    (["O1", "M98 P9", "M98 P20009", "M30 (X)"], true),
+    (["O1", "M98 P9 ", "M98 P20009", "M30"], true),
+    (["O1", "", "M98 P9", "M30"], true),
+    (["O1", "M98 P9", "", "M98 P20009M30"], true),
+  )
+  var main = ""
+  for at, (ending, has_empty_line) in breaks {
+    main += lines[at] + ending.text.repeat(if has_empty_line { 2 } else { 1 })
+  }
+
+  home = [("main", main[..]), ("sub", "O9\nX9\nM99")]
+  expect refused(lathe, home).contains("have both been edited") == is_changed
+  if not is_changed {
+    expect brought_home(lathe, home)[0].1.starts_with("O1\nM98 P9\nM02")
+  }
 }
 
 test "an edit whose calls would reach something else at home is refused" {
