@@ -47,7 +47,7 @@
 - The sheet's title is the comment on the O line. One that isn't UTF-8 is left out.
 
 ### Unloading
-- A change of line endings or empty lines alone isn't an edit.
+- A change of line endings or empty lines alone isn't an edit, at the lathe or at home.
 - A helper that has ever been shared needs a yes from each job, even the last. So does one that
   somebody else's file calls, or that another job's edit calls, or called when that job was unloaded.
   With no answer, nothing is unloaded.

@@ -232,8 +232,9 @@ fn original_of(
   }
 
   filed = job.only_program(name, home, member.home)
-  is_as_loaded = is_renumbered(lathe.ledger.slots[member.slot].loaded, filed.found.program, numbers)
-  is_already_home = is_renumbered(lathe.program(member.slot), filed.found.program, numbers)
+  at_home = filed.found.program.tidied()
+  is_as_loaded = is_renumbered(lathe.ledger.slots[member.slot].loaded.tidied(), at_home, numbers)
+  is_already_home = is_renumbered(lathe.program(member.slot).tidied(), at_home, numbers)
   if not is_as_loaded and not is_already_home {
     conflict = "{name}/{filed.file} and the lathe's {label(member.slot)} have both been edited"
     fail refusal("{conflict}. {how_to_decline(member.slot)}")

@@ -61,12 +61,4 @@ pub fn Lathe.condition(self, slot: Number) -> Condition {
   }
 }
 
-// A control sends a program back with line endings of its own, which isn't an edit.
-fn has_same_lines(a: Program, b: Program) -> Bool { a == b or lines_of(a) == lines_of(b) }
-
-pub fn lines_of(program: Program) -> List<List<u8>> {
-  program.text()
-    .split_where(byte => byte is '\r' | '\n')
-    .filter(line => not line.is_empty())
-    .map(line => copy line)
-}
+fn has_same_lines(a: Program, b: Program) -> Bool { a == b or a.tidied() == b.tidied() }

@@ -3,7 +3,7 @@ import diff
 import io
 import printf
 import ./consent { Answer }
-import ./lathe { Lathe, lines_of }
+import ./lathe { Lathe }
 import ./numbers { Number, label }
 import ./program { Program }
 import ./refusal { refusal }
@@ -31,8 +31,6 @@ pub fn ask(lathe: Lathe, name: Str, slot: Number) -> Answer {
   }
 }
 
-fn listing(program: Program) -> List<u8> {
-  lines_of(program).flat_map(line => concat([line, "\n"]))
-}
+fn listing(program: Program) -> List<u8> { concat([program.tidied().text(), "\n"]) }
 
 fn say(text: Str) { io.write_stdout(printable(text)) }
