@@ -1,5 +1,6 @@
 import ./consent { Answer }
 import ./dialect { Ending }
+import ./numbers { Range }
 import ./refusal { Refusal }
 import ./samples { lathe_with, load_text, send, shelf_of }
 
@@ -86,6 +87,14 @@ test "an edit whose calls would reach something else at home is refused" {
   expect refused(after_editing(2, "O2\nM98 P#1\nM30")).starts_with("the lathe's O0002, line 3")
   expect refused(after_editing(2, "O2\nG65 P9010\nM30"), [("all.nc", bush), ("own", "O9010")])
     .starts_with("the lathe's O0002 calls O9010")
+}
+
+test "an edit comes home with its call to the lathe's own program, after a change of reserve" {
+  var lathe = lathe_with([])
+  load_text(edit lathe, "bush", "O1\nG65 P9010\nX1\nM30")
+  lathe.ledger.reserve([Range { first: 100, last: 120 }])
+  send(edit lathe, "O0001", "%\nO1\nG65 P9010\nX2\nM30\n%")
+  expect refused(lathe, [("all.nc", "O1\nG65 P9010\nX1\nM30")]) == "not refused"
 }
 
 test "a helper that was written at the lathe comes home first, under a free number" {
