@@ -97,6 +97,22 @@ test "an edit comes home with its call to the lathe's own program, after a chang
   expect refused(lathe, [("all.nc", "O1\nG65 P9010\nX1\nM30")]) == "not refused"
 }
 
+test "whatever is reserved later, a changed cut is all that changes at home" (
+  ranges: List<Range>,
+  resident: Number,
+) {
+  original = "O1\nM98 P2\nM30\nO2\nG65 P{max(resident, 3)}\nX1\nM99"
+  var lathe = lathe_with([])
+  lathe.ledger.reserve([Range { first: 3, last: 9999 }])
+  load_text(edit lathe, "bush", original)
+  lathe.ledger.reserve(ranges.filter(range => range.first > 2))
+
+  // The card may have a backup of the lathe's own program.
+  if each(false, true) { send(edit lathe, "backup", "%\nO{max(resident, 3)}\nM99\n%") }
+  send(edit lathe, "O0002", lathe.transfer.files["O0002"].bytes.utf8_lossy().replace("X1", "X2"))
+  expect brought_home(lathe, [("all.nc", original)]) == [("all.nc", original.replace("X1", "X2"))]
+}
+
 test "a helper that was written at the lathe comes home first, under a free number" {
   var lathe = after_editing(2, "O2\nM98 P9\nM30")
   send(edit lathe, "new.nc", "%\nO0009\nM98 P1000\nM98 P50\nM99\nO0050\nM99\n%")
