@@ -40,6 +40,7 @@
   free if any file in the transfer folder has it, calls it or is named for it. An O number that's
   alone on its line or between semicolons counts, whatever text is above it.
 - A job's own program with a reserved number is renumbered. A number that's in use can't be reserved.
+  A loaded job's calls to the lathe's own programs stay as they are, whatever is reserved later.
 - Helpers are identical if their bytes are, comments and line endings included, apart from program
   numbers, and all that they call is identical too.
 - Mains, twins within one job, edited helpers and other people's files aren't shared.

@@ -200,7 +200,12 @@ fn borrowed_by(lathe: Lathe, members: [Member], edits: [Member], answers: Answer
   }
 
   var known = lathe.ledger.reserved_numbers(), borrowed = List<Number>()
-  known.extend(members.map(member => member.slot))
+  for member in members {
+    known.add(member.slot)
+
+    // These may include a program of the lathe's own whose number is no longer reserved.
+    known.extend(lathe.ledger.slots[member.slot].loaded.calls())
+  }
 
   // Each has a program, and the job's edit that led to it.
   var waiting = Deque<(Number, Number)>()
