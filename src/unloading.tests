@@ -50,6 +50,13 @@ test "an answer about the wrong number is refused" {
   expect unload(edit lathe, "bush", [(each(30, 1000), :decline)]) fails Refusal { .. }
 }
 
+test "a no by the number at home isn't ignored because another job's edit has that number" {
+  var lathe = two_jobs()
+  send(edit lathe, "O0001", "%\nO1\nM02\n%")
+  send(edit lathe, "O0002", "%\nO2\nM02\n%")
+  expect unload(edit lathe, "bush", [(1, :decline)]) fails Refusal { .. }
+}
+
 test "a helper that an edit has begun to call stays until that caller goes" {
   var lathe = two_jobs()
   send(edit lathe, "O0002", "%\nO2\nM98 P2000\nM30\n%")
