@@ -45,6 +45,16 @@ pub fn plan(lathe: Lathe, name: Str, answers: Answers) -> Plan {
     every number in result.borrowed { may_be_borrowed(lathe, number, answers) }
   }
 
+  // An answer is never about a program that this job can't run, since it would go unused.
+  claim if succeeds {
+    every reached: Set<Number> {
+      if (every member in lathe.ledger.jobs[name] { reached.has(member.slot) })
+          and has_its_callees(lathe, reached) {
+        every slot, _ in answers { reached.has(slot) }
+      }
+    }
+  }
+
   // Every edit of the job's goes home unless it's declined.
   claim if succeeds {
     every member in lathe.ledger.jobs[name] {
