@@ -54,7 +54,8 @@
   With no answer, nothing is unloaded.
 - An unload is refused if an edited program has also changed at home, if a file has lost its closing
   `%` or holds other text, or if a second file has the same number. `--decline` goes on without it.
-- An answer for a number that has no edit is refused, as is an unload while a file is being written.
+- An answer is refused if its number has no edit, or is one that the job doesn't use.
+- An unload is refused while the file of a number that it takes home or removes is being written.
 - If an edit calls a program that isn't the job's, that goes home too, as a new file with a free
   number, unless the job has an identical one. If it's another job's and is edited, it needs a yes.
   A file that the operator added stays in the transfer folder as well.

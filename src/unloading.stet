@@ -124,9 +124,14 @@ pub fn plan(lathe: Lathe, name: Str, answers: Answers) -> Plan {
   }
 
   members = lathe.ledger.jobs.get(name) else fail refusal("{name} isn't loaded")
+  within_reach = with_callees(lathe, Set.of(members.map(member => member.slot)))
   for slot, _ in answers {
     if not lathe.ledger.slots.has(slot) or lathe.condition(slot) is :untouched | :missing {
       fail refusal("the lathe's {label(slot)} has no edit to accept or decline")
+    }
+
+    if not within_reach.has(slot) {
+      fail refusal("{name} doesn't use the lathe's {label(slot)}. Give the sheet's LATHE number")
     }
   }
 
@@ -165,7 +170,7 @@ pub fn plan(lathe: Lathe, name: Str, answers: Answers) -> Plan {
   ledger.remove_job(name, keeping: needed)
 
   // This job's edits may have run other jobs' helpers, and nothing will show that once it has gone.
-  ledger.mark_shared(with_callees(lathe, Set.of(members.map(member => member.slot))))
+  ledger.mark_shared(within_reach)
   Plan { edits, borrowed, released, set_aside, ledger }
 }
 
