@@ -21,3 +21,9 @@ test "the sheet gives each job's numbers, and what has happened to them" {
 
     """
 }
+
+test "a later comment isn't the title of a program whose lines end in CR" {
+  var lathe = lathe_with([])
+  load_text(edit lathe, "shaft", "O1\rG00 X1. (ROUGH)\rM30\r")
+  expect not text(lathe).contains("ROUGH")
+}

@@ -32,6 +32,10 @@ test "a fault is reported with its line" {
     == UnclearLine { line_number: 3, doubt: :no_number }
 }
 
+test "lines that end in CR are counted" {
+  expect read("O1\rX1\rM98 P#1\r").programs[0].unclear?.line_number == 3
+}
+
 test "a header with a space among its digits isn't taken for a shorter number" {
   // The control ignores spaces, so it would file this as O1000, over whatever has that number.
   expect read(each("O10 00\nM30", ":1\t000\nM30")) == Tape { bad_header_line: 1 }
