@@ -1,3 +1,5 @@
+import ./dialect { Ending }
+import ./refusal { Refusal }
 import ./samples { lathe_with, load_text, send }
 
 test "the sheet gives each job's numbers, and what has happened to them" {
@@ -26,4 +28,25 @@ test "a later comment isn't the title of a program whose lines end in CR" {
   var lathe = lathe_with([])
   load_text(edit lathe, "shaft", "O1\rG00 X1. (ROUGH)\rM30\r")
   expect not text(lathe).contains("ROUGH")
+}
+
+table Line     | text: Str {
+  empty        | ""
+  comment      | "G00 X1. (ROUGH)"
+  titled       | "O2 (GROOVE)"
+  open_title   | "O3 (FACE"
+  call         | "M98 P2"
+  unclear_call | "M98 P#1"
+  bad_header   | "O12345"
+}
+
+fn printed(file: Str) -> Text {
+  var lathe = lathe_with([])
+  load_text(edit lathe, "shaft", file) catch Refusal(reason) { return reason.message }
+  text(lathe)
+}
+
+test "a job's sheet, or its refusal, is the same with any line ending" (lines: List<Line>) {
+  written = ["O1"] + lines.map(line => copy line.text)
+  expect printed(written.join(each(Ending.all).text)) == printed(written.join("\n"))
 }
