@@ -5,6 +5,7 @@ import ./lathe { Lathe }
 import ./ledger { Member }
 import ./numbers { Number, label, labels }
 import ./program { Program }
+import ./tape
 
 pub fn text(lathe: Lathe) -> Text {
   var holders = Map<Number, List<Text>>()
@@ -52,7 +53,7 @@ fn some_of(names: [Text]) -> Text {
 // The comment on a program's first line. One in Shift JIS can't be shown, and is left out.
 fn title(program: Program) -> Text {
   after_number = if program.mentions.size > 1 { program.mentions[1].lead } else { program.tail }
-  first_line = after_number.cut('\n').0
+  first_line = after_number.cut_in(tape.line_break).0
   comment = first_line.cut('(').1 else return ""
   comment.cut(')').0.trim().utf8() else ""
 }

@@ -54,7 +54,7 @@ spec fn Draft.is_in(self, file: [u8]) -> Bool {
 
 // A serial transfer pads with NUL, and frames the text with DC2 and DC4. DOS ends it with Ctrl-Z.
 const padding = ascii_set_where(byte => byte is ' ' | '\t' | 0x00 | 0x12 | 0x14 | 0x1a)
-const line_break = ascii_set("\r\n")
+pub const line_break = ascii_set("\r\n")
 const digit_or_blank = ascii_set("0123456789 \t")
 const block_end = ascii_set(";%(")
 const byte_order_mark: [u8; 3] = [0xef, 0xbb, 0xbf]
@@ -64,6 +64,7 @@ const byte_order_mark: [u8; 3] = [0xef, 0xbb, 0xbf]
 pub fn read(file: [u8]) -> Tape {
   claim result.is_read_from(file)
 
+  line_end = counted_break(file)
   var tape = Tape {}, draft: Draft? = none, line_number = 1
   var next = if file.starts_with(byte_order_mark) { byte_order_mark.size } else { 0 }
   while next < file.size {
@@ -91,7 +92,7 @@ pub fn read(file: [u8]) -> Tape {
     }
 
     if edit draft is some(open) and not line.is_empty() { open.add(line, start, line_number) }
-    if ends_a_line(file, end) { line_number += 1 }
+    if file.get(end) == line_end { line_number += 1 }
     next = end + 1
   }
 
@@ -99,8 +100,11 @@ pub fn read(file: [u8]) -> Tape {
   tape
 }
 
-// An editor shows CR LF as one break, and the LF CR CR that Fanuc controls write as well.
-fn ends_a_line(file: [u8], at: Int) -> Bool { file.get(at) == '\n' }
+// An editor shows CR LF as one break, and the LF CR CR that Fanuc controls write as well. So a CR
+// only counts in a file that has no LF.
+fn counted_break(file: [u8]) -> u8 {
+  if file.has('\n') { '\n' } else { '\r' }
+}
 
 // A program begins with O1234, or with :1234 in ISO code. The control ignores spaces, so the digits
 // after one are part of the number too.

@@ -6,12 +6,10 @@ import ./tape
 
 pub data Traces { headers: Set<Number> = Set(), calls: Set<Number> = Set() }
 
-const line_break = ascii_set("\r\n")
-
 pub fn of(file: [u8]) -> Traces {
   var found = Traces {}
   if is_binary(file) { return found }
-  for line in file.split_in(line_break) {
+  for line in file.split_in(tape.line_break) {
     found.headers.extend(tape.possible_headers(line))
     found.calls.extend(lines.possible_calls(line))
   }
