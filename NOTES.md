@@ -8,6 +8,16 @@
   that O9000 to O9999 are the maker's, and that the family lists any others with `reserve`.
 - **When is a job that stays loaded asked about a shared edit?** Here, when it's unloaded itself.
   Until then it runs the edited helper, and the sheet says so.
+- **Should an unload keep the original that an edit replaces, or ask first?** Here it does neither,
+  unless the program is shared. Numbers are reused, so if the operator sends back an earlier job's
+  O0001 by mistake, it passes for an edit, and replaces this job's main at home for good.
+- **Should a computed call, such as `M98 P#1`, in a file that stays hold up an unload?** Here it
+  doesn't, so the helper that it reaches can be removed. The alternative is to refuse, or to keep
+  every helper, for as long as such a file is in the transfer folder.
+- **Do the family's files have a title line above the `%`?** Here such a program stays at home, the
+  load says so, and its helpers may be listed as the ones to run. The alternative is to read on.
+- **Does the lathe respell what it sends back,** as `O0001` for `O1`, or without spaces? Here that's
+  an edit, so it goes home, or is asked about if it's shared.
 
 ## Rules that must always hold
 1. Every call reaches the same program text as it did in its own job, apart from renumbering.
@@ -31,8 +41,8 @@
 - A job is refused if a program that it needs is missing or is there twice, if any of its programs
   has a number outside 1 to 9999 or with a space in it, or if a call is unclear: `P#100`, a name such
   as `<OP10>`, a computed G or M code with a P, a second use of P on the line, G65 with H before P,
-  or a call after `;` or a nested parenthesis. So is one with an O number in the middle of a line, as
-  in `M30;O1000;`. An edit with any of those can't go home.
+  or a call after `;` or a nested parenthesis. So is one with an O number by itself in the middle of
+  a line, as in `M30;O1000;`. An edit with an unclear call or such a number can't go home.
 - Of the programs that nothing calls, those with M30 or M02 are the mains. If none has one, all are.
 
 ### Numbers and sharing

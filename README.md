@@ -53,21 +53,21 @@ cut, `slots sheet` shows whether the job is loaded, and the command can be run a
 the finer rules.
 
 ## How sure it is
-**Proved.** Below, a call is what the reader takes for one, and an edit is what's noticed as one.
+**Proved.** Below, a program or a call is what's recognized as one, and so is an edit. Recognizing
+them is only tested.
 - *Numbers.* Each program that's read is exactly the bytes at its place in the file. A call's number
   is taken from the value of a P, so never from an X, a Z or a feed. Renumbering changes only the
   digits of the O number and the calls, and the new digits spell the new number, with all four after
-  a repeat count. Telling a call's P from a dwell's or a comment's, and finding every call, are only
-  tested.
+  a repeat count. Telling a call's P from one in a dwell, a comment or a name is only tested.
 - *Loading.* No two of a job's programs get the same number. A load only plans to fill a number that
   isn't reserved or filled, that no file in the transfer folder has or calls, and whose file name is
   free. Any other number that the job gets is marked as shared, and the mark lasts as long as the
   slot. Reading the folder from the disk is only tested.
 - *Consent.* An edit to a loaded program only goes home without a yes if it's this job's, isn't
   marked as shared, and is being removed from the lathe. A declined edit never does. Each yes came
-  from the command line, or from asking about that number. An unload marks all that the job could run
-  and that stays. Noticing an edit, and reading the command line and the operator's reply, are only
-  tested.
+  from the command line, or from asking about that number. No unload goes ahead with an answer about
+  a program that the job can't run. An unload marks all that the job could run and that stays.
+  Reading the command line and the operator's reply are only tested.
 - *Going home.* If an unload goes ahead, every edit to the job's programs that wasn't declined is in
   its plan. All that it saves in the job's folder is a new file for each helper that the plan borrows,
   and the job's files with the plan's edits in place of their originals and every other byte kept.
@@ -75,9 +75,9 @@ the finer rules.
   Which helpers an edit needs to borrow is only tested.
 - *Removing.* An unload only releases numbers that this program filled, never another loaded job's,
   and never one that's called from a file that it plans to keep. It releases all of them that can't
-  be reached from another job or from somebody else's file. If such a file was edited, it also goes
-  home or is set aside, and both steps succeed before the job is taken off the record. Only released
-  files are then handed over for removal. The removal itself is only tested.
+  be reached from another job or from somebody else's file. If a released file was edited, it goes
+  home or is set aside before the job is taken off the record. Only released files are then handed
+  over for removal. What the set-aside copy holds, and the removal itself, are only tested.
 
 **Checked on every load and unload,** by reading back the planned files before they're written: each
 program that's loaded, or that goes home, is the same as its original apart from renumbering, its
@@ -87,12 +87,14 @@ These checks use the same reader, so they can't see a slip in it.
 **Only tested,** besides what's named above: which programs a job needs, that identical helpers do get
 shared, the number that a borrowed helper gets at home, conflicts with edits made at home, that a
 fair command isn't refused, and what happens on the disk. The reader is tested on generated files
-whose calls are known beforehand, and on every letter with every code up to 999. Generated sessions
-check each rule in NOTES.md against a model of the lathe, with several forms of call, layouts and
-line endings. Other tests have kills, power cuts and disk failures, runs at the same time, and a
-lathe with every number filled. It hasn't met a real lathe.
+whose calls are known beforehand, both sound and flawed, and on every letter with every code up
+to 999. Generated sessions check the six rules in NOTES.md against a model of the lathe, with several
+forms of call, layouts and line endings. Other tests have kills, power cuts and disk failures, runs
+at the same time, and a lathe with every number filled. It hasn't met a real lathe.
 
 **Known limits:** an editor that saves a job's file in the instant between the last look at it and
 its replacement loses that save. On FAT, a power cut during a save can lose that file. Matching
 helpers is slow if look-alikes are nested hundreds deep, which no lathe can run. A computed call,
 such as `P#100`, in somebody else's file or another job's edit doesn't keep a helper on the lathe.
+Whatever is sent back under a job's number passes for its edit, even an earlier job's program, and
+the original that it replaces at home isn't kept.
