@@ -539,7 +539,8 @@ test "whatever a declined file holds, it's set aside to the byte, and then remov
   piece: List<u8>,
 ) with scenarios {
   in_the_shop(() => {
-    _ = succeed("load shaft")
+    // Just O1000 is loaded, since a second copy of another of the job's programs is refused.
+    _ = succeed("load shaft --main 1000")
     sent = concat([piece, "?"]).repeat(each(1, 70_000 / (piece.size + 1) + 1))
     write_file("card/O1000", sent)
     _ = succeed("unload shaft --decline 1000")
