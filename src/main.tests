@@ -569,3 +569,22 @@ test "either folder may be inside the other, but the transfer folder isn't a job
     expect run_command("--transfer . sheet").stdout.starts_with("shaft\n")
   })
 }
+
+test "a job's main can still be had after an earlier job's is sent back by mistake" with scenarios {
+  in_the_shop(() => {
+    shaft = "%\nO0001\nG01 X50.\nM30\n%\n"
+    bush = "%\nO0001\nG01 X30.\nM30\n%\n"
+    write_file("jobs/shaft/main.nc", shaft)
+    _ = succeed("load shaft")
+    write_file("card/O0001", bush)
+    expect succeed("unload shaft") == """
+      O0001 came home as O0001, in shaft/main.nc.
+      The earlier shaft/main.nc is kept as shaft/main.nc.1.bak.
+      shaft is unloaded.
+      Delete from the lathe: O0001
+
+      """
+    expect read_file("jobs/shaft/main.nc") == bush
+    expect read_file("jobs/shaft/main.nc.1.bak") == shaft
+  })
+}
