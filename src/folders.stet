@@ -1,5 +1,6 @@
 // Folders of programs on the disk.
 import file_changes
+import file_details
 import io
 import ./homecoming { HomeFile }
 import ./numbers
@@ -42,6 +43,18 @@ pub fn save_at_home(folder: Path, files: [HomeFile]) {
   claim before file_changes.Snapshot.replace_if_unchanged(seen, path, contents, _) {
     any file in files {
       path == path_of(folder, file) and seen.bytes == file.was and contents == file.now
+    }
+  }
+
+  // No bytes are replaced until a new copy of that file is on the disk, and has read back as them.
+  claim before file_changes.Snapshot.replace_if_unchanged(seen, path, contents, _) {
+    if seen.bytes is some(earlier) and earlier != contents {
+      last file_details.copy_new(from, to, durable) returned _
+        and from == path
+        and durable
+        and last io.read(checked) returned kept
+        and checked == to
+        and kept == earlier
     }
   }
 

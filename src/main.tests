@@ -246,15 +246,26 @@ fn expect_the_bush_at_home() {
   expect read_file("jobs/shaft/groove.nc") == "%\nO1000 {groove}\n%\n"
 }
 
-test "whatever fails, a job is still loaded or all of its edits are home" with scenarios {
+// Each of these files still has its text, or else a copy beside it does.
+fn expect_nothing_lost(originals: Map<Text, Text>) {
+  for path, text in originals {
+    expect ["", ".1.bak", ".2.bak"].any(suffix => read_file("{path}{suffix}") == text)
+  }
+}
+
+test "whatever fails, no original is lost, and a job is still loaded or all of its edits are home"
+    with scenarios {
   set_time_limit(120s)
   in_the_shop(() => {
     edit_the_bush()
+    originals = contents("jobs/bush")
     simulate(() => { _ = slots(unload_bush) })
+    expect_nothing_lost(originals)
     if succeed("sheet").contains("\nbush\n") { _ = succeed(unload_bush) }
     scenarios.power_loss()
     expect not succeed("sheet").contains("bush")
     expect_the_bush_at_home()
+    expect_nothing_lost(originals)
   })
 }
 
@@ -409,6 +420,8 @@ fn Session.unload(edit self, part: Part, rows: [SheetRow], confirms: Bool) {
     expect run_through(now_at_home, @mains[Int(part)]) == as_edited
   }
 
+  expect_copies(part, home_before, outcome.stdout)
+
   // Just the shared edits are asked about, and all else at home stays the same to the byte.
   for row in own {
     is_shared = needed.has(row.lathe) or @run_by_past_jobs.has(row.lathe)
@@ -428,6 +441,28 @@ fn Session.unload(edit self, part: Part, rows: [SheetRow], confirms: Bool) {
   @edited = @edited.intersection(needed)
   @run_by_past_jobs =
     @run_by_past_jobs.union(reach(card, own.map(row => row.lathe))).intersection(needed)
+}
+
+// Each file that has changed is kept under the first free name, and there are no other new copies.
+fn expect_copies(part: Part, before: Map<Text, Text>, report: Str) {
+  after = contents("jobs/{part.name}")
+  var copies = Map<Text, Text>(), lines = List<Text>()
+  for path in before.keys().sorted() {
+    if path.ends_with(".bak") {
+      copies[path] = before[path]
+    } else if after[path] != before[path] {
+      var version = 1
+      while before.has("{path}.{version}.bak") { version += 1 }
+      copies["{path}.{version}.bak"] = before[path]
+      file = path.trim_prefix("jobs/")
+      lines.push("The earlier {file} is kept as {file}.{version}.bak.")
+    }
+  }
+
+  expect Map.of(after.keys().filter(path => path.ends_with(".bak")), path => (path, after[path]))
+    == copies
+  expect report.lines().filter(line => line.starts_with("The earlier")).join("\n")
+    == lines.join("\n")
 }
 
 test "through any loads, edits and unloads, each job runs what it should" (

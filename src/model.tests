@@ -84,7 +84,8 @@ pub type Programs = Map<Int, Text>
 
 pub fn programs_in(folder: Str) -> Programs {
   var programs: Programs = Map()
-  for _, file in contents(folder) {
+  for path, file in contents(folder) {
+    if path.ends_with(".bak") { continue }
     for text in file.split('O').list()[1..] {
       number = lines_of(text)[0].to_int() else panic("a number")
       expect not programs.has(number)
