@@ -8,9 +8,6 @@
   that O9000 to O9999 are the maker's, and that the family lists any others with `reserve`.
 - **When is a job that stays loaded asked about a shared edit?** Here, when it's unloaded itself.
   Until then it runs the edited helper, and the sheet says so.
-- **Should an unload keep the original that an edit replaces, or ask first?** Here it does neither,
-  unless the program is shared. Numbers are reused, so if the operator sends back an earlier job's
-  O0001 by mistake, it passes for an edit, and replaces this job's main at home for good.
 - **Should a computed call, such as `M98 P#1`, in a file that stays hold up an unload?** Here it
   doesn't, so the helper that it reaches can be removed. The alternative is to refuse, or to keep
   every helper, for as long as such a file is in the transfer folder.
@@ -26,6 +23,7 @@
 4. No edit is lost, whether it was made at the lathe or in the job's folder, even if the power fails.
 5. A helper stays on the lathe while anybody needs it, and goes when nobody does.
 6. A file that somebody else put in the transfer folder is never replaced or removed.
+7. Whatever an unload replaces at home can still be had, byte for byte, even if the power fails.
 
 ## Other rules
 ### Reading a job
@@ -73,5 +71,8 @@
   a job would pass over. On a line that's unclear, each P with a number counts as a call.
 - A helper that stays, and whose file is missing or damaged, keeps all that it called when loaded.
 - A helper that's kept only because another program calls it goes at the first unload after that ends.
-- An unload that's cut short may have taken some edits home. The job is then still loaded.
+- A copy has its original's permissions and date. If it can't be saved, the file isn't replaced and
+  the job stays loaded. A refused unload makes no copy, nor does a new or unchanged file.
+- An unload that's cut short may have taken some edits home, and made copies that it doesn't report.
+  The job is then still loaded.
 - A run waits up to 10 seconds for another to finish, and then refuses.

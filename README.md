@@ -47,6 +47,9 @@ slots unload shaft --decline 1000  # The shaft keeps its groove, and the edit is
 Send edits back to the transfer folder before you unload. The record of what's loaded is in
 `.slots/` there, so keep that folder. Edits that went home to nobody are in `.slots/set-aside/`.
 
+Before an unload replaces a file at home, it keeps the whole earlier file beside it, as
+`shaft.nc.1.bak`, with the lowest number that's free. It never replaces or removes these copies.
+
 It exits with 1 if it refuses, having changed nothing, 2 for a wrong command line, 3 if a file can't
 be read or written, and 4 if the work was done but couldn't be reported. After a failure or a power
 cut, `slots sheet` shows whether the job is loaded, and the command can be run again. NOTES.md has
@@ -69,10 +72,14 @@ them is only tested.
   a program that the job can't run. An unload marks all that the job could run and that stays.
   Reading the command line and the operator's reply are only tested.
 - *Going home.* If an unload goes ahead, every edit to the job's programs that wasn't declined is in
-  its plan. All that it saves in the job's folder is a new file for each helper that the plan borrows,
-  and the job's files with the plan's edits in place of their originals and every other byte kept.
-  Each of those programs is the lathe's, apart from program numbers. No other command saves there.
-  Which helpers an edit needs to borrow is only tested.
+  its plan. Besides copies, all that it saves in the job's folder is a new file for each helper that
+  the plan borrows, and the job's files with the plan's edits in place of their originals and every
+  other byte kept. Each of those programs is the lathe's, apart from program numbers. No other
+  command saves there, nor does an unload that's refused. Which helpers an edit needs to borrow is
+  only tested.
+- *Copies.* A file at home isn't changed until a copy of it has been synced under a name that was
+  free. That the copy has the very bytes that are replaced is checked each time, by reading it back.
+  The copy's name, and that later unloads leave it alone, are only tested.
 - *Removing.* An unload only releases numbers that this program filled, never another loaded job's,
   and never one that's called from a file that it plans to keep. It releases all of them that can't
   be reached from another job or from somebody else's file. If a released file was edited, it goes
@@ -88,7 +95,7 @@ These checks use the same reader, so they can't see a slip in it.
 shared, the number that a borrowed helper gets at home, conflicts with edits made at home, that a
 fair command isn't refused, and what happens on the disk. The reader is tested on generated files
 whose calls are known beforehand, both sound and flawed, and on every letter with every code up
-to 999. Generated sessions check the six rules in NOTES.md against a model of the lathe, with several
+to 999. Generated sessions check the rules in NOTES.md against a model of the lathe, with several
 forms of call, layouts and line endings. Other tests have kills, power cuts and disk failures, runs
 at the same time, and a lathe with every number filled. It hasn't met a real lathe.
 
@@ -96,5 +103,5 @@ at the same time, and a lathe with every number filled. It hasn't met a real lat
 its replacement loses that save. On FAT, a power cut during a save can lose that file. Matching
 helpers is slow if look-alikes are nested hundreds deep, which no lathe can run. A computed call,
 such as `P#100`, in somebody else's file or another job's edit doesn't keep a helper on the lathe.
-Whatever is sent back under a job's number passes for its edit, even an earlier job's program, and
-the original that it replaces at home isn't kept.
+Whatever is sent back under a job's number passes for its edit, even an earlier job's program. The
+original is then in the `.bak` copy.

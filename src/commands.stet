@@ -1,13 +1,13 @@
 // Each command reads the folders, makes a plan, and carries it out. It returns what to print.
 import io
-import ./folders
+import ./folders { Backup }
 import ./homecoming { Homecoming }
 import ./job { Job }
 import ./lathe { Lathe }
 import ./loading
 import ./numbers { Number, Range, label, labels }
 import ./operator
-import ./refusal { refusal }
+import ./refusal { Refusal, refusal }
 import ./sheet
 import ./shelf { Shelf }
 import ./transfer { Transfer }
@@ -62,6 +62,7 @@ fn describe_left_out(gathered: Job, home: Shelf) -> Text {
 pub fn unload(places: Places, given: Str, answers: Answers) -> Text {
   claim before Transfer.unload(_, _, _, _) { folders.save_at_home returned _ }
   claim before Transfer.unload(_, _, _, _) { Transfer.set_aside never failed }
+  claim if fails Refusal(_) { folders.save_at_home never called }
 
   // What's saved at home is the homecoming of this job's plan, and it goes to this job's folder.
   claim before homecoming.plan(lathe, name, _, edits, borrowed) {
@@ -107,8 +108,8 @@ pub fn unload(places: Places, given: Str, answers: Answers) -> Text {
   arriving = homecoming.plan(lathe, name, home, plan.edits, plan.borrowed)
   transfer.require_settled(lathe, arriving.arrivals.map(member => member.slot) + plan.released)
 
-  folders.save_at_home(job_folder(places, name), arriving.files)
-  var report = describe_plan(lathe, name, plan, arriving)
+  backups = folders.save_at_home(job_folder(places, name), arriving.files)
+  var report = describe_arrivals(name, arriving, backups) + describe_plan(lathe, name, plan)
   for slot in plan.set_aside {
     report += "The edit to {label(slot)} is set aside in {transfer.set_aside(lathe, slot)}.\n"
   }
@@ -148,12 +149,21 @@ fn plan_with_operator(lathe: Lathe, name: Str, given: Answers) -> Plan {
   }
 }
 
-fn describe_plan(lathe: Lathe, name: Str, plan: Plan, arriving: Homecoming) -> Text {
+fn describe_arrivals(name: Str, arriving: Homecoming, backups: [Backup]) -> Text {
   var report = ""
   for member in arriving.arrivals {
     report += "{label(member.slot)} came home as {label(member.home)}, in {name}/{member.file}.\n"
   }
 
+  for backup in backups.sorted_by(each => each.original[..]) {
+    report += "The earlier {name}/{backup.original} is kept as {name}/{backup.name}.\n"
+  }
+
+  report
+}
+
+fn describe_plan(lathe: Lathe, name: Str, plan: Plan) -> Text {
+  var report = ""
   for member in lathe.ledger.jobs[name] {
     slot = label(member.slot)
     match lathe.condition(member.slot) {

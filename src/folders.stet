@@ -38,8 +38,11 @@ fn has_program(path: Path) -> Bool {
     or traces.of(sample) != Traces {}
 }
 
+// The names of a file that was replaced, and of the copy that has its earlier bytes.
+pub data Backup { original: Text, name: Text }
+
 // Replaces each file whole, in order, and stops at one that has changed since it was read.
-pub fn save_at_home(folder: Path, files: [HomeFile]) {
+pub fn save_at_home(folder: Path, files: [HomeFile]) -> List<Backup> {
   claim before file_changes.Snapshot.replace_if_unchanged(seen, path, contents, _) {
     any file in files {
       path == path_of(folder, file) and seen.bytes == file.was and contents == file.now
@@ -67,14 +70,42 @@ pub fn save_at_home(folder: Path, files: [HomeFile]) {
     }
   }
 
-  claim never uses files except [files.read, file_changes.Snapshot.replace_if_unchanged]
+  claim never uses files except [
+    files.read,
+    file_details.copy_new,
+    file_changes.Snapshot.replace_if_unchanged,
+  ]
 
+  var backups = List<Backup>()
   for file in files {
     path = path_of(folder, file)
     if io.is_open_for_writing(path) == true { fail io.error(path, :busy) }
     snapshot = file_changes.snapshot(path)
     if snapshot.bytes != file.was { fail io.error(path, :changed) }
+    if file.was is some(earlier) and earlier != file.now {
+      backups.push(back_up(folder, file, earlier))
+    }
+
+    // An unchanged file is saved too, since the run that brought its edit may have failed to sync.
     snapshot.replace_if_unchanged(path, file.now)
+  }
+
+  backups
+}
+
+// The copy has the file's permissions and date. It's read back, since an editor takes no lock.
+fn back_up(folder: Path, file: HomeFile, earlier: [u8]) -> Backup {
+  var version = 1
+  loop {
+    name = "{file.name}.{version}.bak"
+    path: Path = "{folder}/{name}"
+    if not io.exists(path) {
+      file_details.copy_new(path_of(folder, file), path)
+      if io.read(path) != earlier { fail io.error(path_of(folder, file), :changed) }
+      return Backup { original: file.name, name }
+    }
+
+    version += 1
   }
 }
 

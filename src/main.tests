@@ -134,6 +134,7 @@ test "an edit comes home, and the shared helper stays for the other job" with sc
     write_file("card/O0002", "%\nO0002 (BUSH)\nM98 P41001\nM98 P1000\nM30\n%\n")
     expect succeed("unload bush") == """
       O0002 came home as O0001, in bush/main.nc.
+      The earlier bush/main.nc is kept as bush/main.nc.1.bak.
       bush is unloaded.
       Delete from the lathe: O0002 O1001
 
@@ -162,6 +163,7 @@ test "the operator confirms a shared edit for one job, and declines it for the o
       Take this edit home to bush? [y/n]
       Take this edit home to bush? [y/n]
       O1000 came home as O2000, in bush/subs.nc.
+      The earlier bush/subs.nc is kept as bush/subs.nc.1.bak.
       O1000 stays on the lathe with its edit, since others need it.
       bush is unloaded.
       Delete from the lathe: O0002 O1001
@@ -621,5 +623,47 @@ test "a job's main can still be had after an earlier job's is sent back by mista
       """
     expect read_file("jobs/shaft/main.nc") == bush
     expect read_file("jobs/shaft/main.nc.1.bak") == shaft
+  })
+}
+
+test "each copy takes the lowest free number, and they're listed by file name" with scenarios {
+  in_the_shop(() => {
+    edit_the_bush()
+    write_file("jobs/bush/main.nc.1.bak", "older")
+    write_file("jobs/bush/main.nc.2.bak/in a folder", "")
+    write_file("jobs/bush/main.nc.4.bak", "older still")
+    expect succeed(unload_bush).starts_with("""
+      O0002 came home as O0001, in bush/main.nc.
+      O1000 came home as O2000, in bush/subs.nc.
+      O0007 came home as O0007, in bush/O0007.
+      The earlier bush/main.nc is kept as bush/main.nc.3.bak.
+      The earlier bush/subs.nc is kept as bush/subs.nc.1.bak.
+      O1000 stays
+      """)
+    expect read_file("jobs/bush/main.nc.1.bak") == "older"
+    expect read_file("jobs/bush/main.nc.4.bak") == "older still"
+  })
+}
+
+test "a file that has its edit already isn't copied" with scenarios {
+  in_the_shop(() => {
+    _ = succeed("load shaft")
+    for path in ["card/O1000", "jobs/shaft/groove.nc"] { write_file(path, deeper_groove) }
+    before = contents("jobs/shaft")
+    expect not succeed("unload shaft").contains("The earlier")
+    expect contents("jobs/shaft") == before
+  })
+}
+
+test "if a copy can't be saved, the file and the job stay as they were" with scenarios {
+  in_the_shop(() => {
+    // The edit would fit on the disk, and the copy doesn't.
+    write_file("jobs/shaft/groove.nc", "O1000 (GROOVE)\n{"G01 X1.\n".repeat(4000)}M99")
+    _ = succeed("load shaft")
+    write_file("card/O1000", deeper_groove)
+    before = contents("jobs/shaft")
+    main_host().edit_disk(disk => { disk.free_bytes = 24_000 })
+    expect slots("unload shaft").exit_code == 3
+    expect contents("jobs/shaft") == before and succeed("sheet").starts_with("shaft\n")
   })
 }

@@ -22,6 +22,7 @@ write_job 1 1 > jobs/first/all.nc
 write_job 1 500 > jobs/second/all.nc
 printf 'O0001\nM30\n' > jobs/extra/main.nc
 cp jobs/first/all.nc first.before
+cp jobs/second/all.nc second.before
 sed 's/^G01 X/G01 Z/' jobs/second/all.nc > second.after
 
 "$PROGRAM" load first second > out
@@ -32,6 +33,7 @@ grep -q 'too few free numbers' err
 sed -i 's/^G01 X/G01 Z/' card/O*
 "$PROGRAM" unload second $(seq -f '--accept=%g' 2 8998) > out
 cmp jobs/second/all.nc second.after
+cmp jobs/second/all.nc.1.bak second.before
 "$PROGRAM" unload first $(seq -f '--decline=%g' 2 8998) > out
 cmp jobs/first/all.nc first.before
 [ -z "$(ls card)" ]

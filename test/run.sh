@@ -2,6 +2,7 @@
 # Runs the built program, $PROGRAM, against what only a real system has: links, pipes, modes, open
 # files, locks, and names that aren't UTF-8.
 set -eu
+umask 022
 
 # Runs the program, saves what it prints in the files out and err, and checks its exit code.
 expect_exit() {
@@ -56,7 +57,15 @@ expect_text "jobs/bush/$groove.nc" 'X20.'
 
 expect_exit 1 unload bush
 expect_text err 'no answer'
+
+# None of those made a copy. A link has taken the first name, and the copy is no more public
+# than its original.
+cp "jobs/bush/$groove.nc" earlier
+ln -s nowhere "jobs/bush/$groove.nc.1.bak"
 expect_exit 0 unload bush --accept 1000
+cmp earlier "jobs/bush/$groove.nc.2.bak"
+[ ! -e "jobs/bush/$groove.nc.3.bak" ]
+[ "$(stat -c %a "jobs/bush/$groove.nc.2.bak")" = 640 ]
 printf 'O2000 (%s)\nG01 X19.5\nM99\n' "$groove" | cmp - "jobs/bush/$groove.nc"
 [ "$(stat -c %a "jobs/bush/$groove.nc")" = 640 ]
 expect_text jobs/twin/groove.nc 'X20.'
