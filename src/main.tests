@@ -667,3 +667,28 @@ test "if a copy can't be saved, the file and the job stay as they were" with sce
     expect contents("jobs/shaft") == before and succeed("sheet").starts_with("shaft\n")
   })
 }
+
+test "a program with another title doesn't go home unasked" with scenarios {
+  in_the_shop(() => {
+    _ = succeed("load shaft")
+    before = contents("jobs/shaft")
+    write_file("card/O0001", "%\nO0001 (BUSH)\nM98 P1000\nM98 P2000\nM30\n%\n")
+    question = """
+      O0001 has a different title, and may be another program:
+      @@ -1,3 +1,3 @@
+      -O0001 (SHAFT)
+      +O0001 (BUSH)
+       M98 P1000
+       M98 P2000
+      Take this edit home to shaft? [y/n]
+
+      """
+    expect slots("unload shaft") == CommandResult {
+      ..refused("no answer: give --accept O0001 or --decline O0001"),
+      stdout: question,
+    }
+
+    expect succeed("unload shaft", input: "n\n").starts_with("{question}The edit to O0001 is set")
+    expect contents("jobs/shaft") == before
+  })
+}
