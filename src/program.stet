@@ -81,6 +81,20 @@ pub fn Program.has_wording_of(self, other: Program) -> Bool {
     and every at, mention in @mentions { mention.lead == other.mentions[at].lead }
 }
 
+// All the comments on the O line, with their parentheses. They're bytes, as they may be Shift JIS.
+pub fn Program.title(self) -> List<u8> {
+  var title = List<u8>(), depth = 0
+  for byte in @text() {
+    if byte is '\r' | '\n' { break }
+    if byte == '(' { depth += 1 }
+    if depth == 0 { continue }
+    title.push(byte)
+    if byte == ')' { depth -= 1 }
+  }
+
+  title
+}
+
 // The program with one LF between its lines, and no empty ones. A control or an editor may save it
 // with line endings of its own, which isn't an edit.
 pub fn Program.tidied(self) -> Program {

@@ -17,18 +17,19 @@ pub fn lathe_with(files: [(Str, Str)]) -> Lathe {
 }
 
 // Loads a job whose folder has one file, named all.nc.
-pub fn load_text(edit lathe: Lathe, name: Str, text: Str) {
-  folder = shelf_of([("all.nc", text)])
+pub fn load_text(edit lathe: Lathe, name: Str, text: [u8]) {
+  var folder = Shelf()
+  folder.add("all.nc", text)
   _ = loading.load(edit lathe, job.gather(name, folder, [], lathe.ledger.reserved_numbers()))
 }
 
 // Plays the operator, who replaces a file in the transfer folder, or removes it.
-pub fn send(edit lathe: Lathe, name: Str, text: Str?) {
+pub fn send(edit lathe: Lathe, name: Str, text: [u8]?) {
   var transfer = Shelf()
   for other, file in lathe.transfer.files {
     if other != name { transfer.add(other, file.bytes) }
   }
 
-  if text is some(sent) { transfer.add(name, copy sent.bytes) }
+  if text is some(sent) { transfer.add(name, sent) }
   lathe.transfer = transfer
 }

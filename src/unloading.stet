@@ -32,6 +32,13 @@ pub fn plan(lathe: Lathe, name: Str, answers: Answers) -> Plan {
     }
   }
 
+  // Whatever goes home unasked has the title that it was loaded with.
+  claim if succeeds {
+    every member in result.edits {
+      answers.get(member.slot) == :accept or keeps_its_title(lathe, member.slot)
+    }
+  }
+
   // Whatever the marks say, an edit only goes home unasked if its slot is released. By the claims
   // below, no other job has such a slot, and no file that stays calls it.
   claim if succeeds {
@@ -176,6 +183,12 @@ pub fn plan(lathe: Lathe, name: Str, answers: Answers) -> Plan {
 
 spec fn is_edited_and_wanted(lathe: Lathe, slot: Number, answers: Answers) -> Bool {
   lathe.condition(slot) is :edited(_) and answers.get(slot) != :decline
+}
+
+spec fn keeps_its_title(lathe: Lathe, slot: Number) -> Bool {
+  lathe.ledger.slots.get(slot) is some(filled)
+    and lathe.condition(slot) is :edited(now)
+    and now.found.program.title() == filled.loaded.title()
 }
 
 spec fn may_be_borrowed(lathe: Lathe, number: Number, answers: Answers) -> Bool {

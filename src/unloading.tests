@@ -1,3 +1,4 @@
+import ./dialect { Ending }
 import ./refusal { Refusal }
 import ./samples { lathe_with, load_text, send }
 
@@ -149,4 +150,54 @@ test "a helper that may be cut short isn't borrowed" {
   name = each("O0050", "O2000")
   send(edit lathe, name, "%\n{name}\nX")
   expect unload(edit lathe, "bush") fails Refusal { .. }
+}
+
+// No two are the same. Each $ is the first byte of a character in Shift JIS.
+table Title      | text: Str {
+  untitled       | ""
+  empty          | "()"
+  plain          | "(SHAFT)"
+  lower_case     | "(shaft)"
+  spaced         | "(SHAFT )"
+  unclosed       | "(SHAFT"
+  first_version  | "(SHAFT) (A)"
+  second_version | "(SHAFT) (B)"
+  first_side     | "(SHAFT (OP) 1)"
+  second_side    | "(SHAFT (OP) 2)"
+  unicode        | "(溝)"
+  first_kanji    | "($a)"
+  second_kanji   | "($b)"
+  third_kanji    | "($$)"
+}
+
+// What stands between a program's number and its title.
+table Lead  | text: Str {
+  nothing   | ""
+  space     | " "
+  semicolon | ";"
+  cut       | " G00 X5. "
+  call      | " M98 P9010 "
+}
+
+fn titled(heading: (Lead, Title, Ending), cut: Str) -> List<u8> {
+  (lead, title, ending) = heading
+  text = "%\nO1{lead.text}{title.text}\n{cut}\nM30\n%".replace("\n", ending.text)
+  text.bytes.map(byte => if byte == '$' { 0x8d } else { byte })
+}
+
+test "an edit to a job's own program needs a yes just if its title has changed" (
+  leads: [Lead; 2],
+  endings: [Ending; 2],
+) {
+  was = each(Title.all)
+  now = each(Title.all)
+  var lathe = lathe_with([])
+  load_text(edit lathe, "shaft", titled((leads[0], was, endings[0]), "X1 (ROUGH)"))
+  send(edit lathe, "O0001", titled((leads[1], now, endings[1]), "X2 (FINISH)"))
+  if was == now {
+    expect unload(edit lathe, "shaft") == ([1], [1], [])
+  } else {
+    expect unload(edit lathe, "shaft") fails Unanswered { slot: 1 }
+    expect unload(edit lathe, "shaft", [(1, :accept)]) == ([1], [1], [])
+  }
 }
