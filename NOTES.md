@@ -24,6 +24,7 @@
 5. A helper stays on the lathe while anybody needs it, and goes when nobody does.
 6. A file that somebody else put in the transfer folder is never replaced or removed.
 7. Whatever an unload replaces at home can still be had, byte for byte, even if the power fails.
+8. An edit with a different title never goes home without a yes.
 
 ## Other rules
 ### Reading a job
@@ -60,6 +61,8 @@
 - A helper that has ever been shared needs a yes from each job, even the last. So does one that
   somebody else's file calls, or that another job's edit calls, or called when that job was unloaded.
   With no answer, nothing is unloaded.
+- An edit has a different title if any byte of any comment in parentheses on its O line differs from
+  when it was loaded. If it's shared too, it's asked about once, for its title.
 - An unload is refused if an edited program has also changed at home, if a file has lost its closing
   `%` or holds other text, or if a second file has the same number. `--decline` goes on without it.
 - An answer is refused if its number has no edit, or is one that the job doesn't use.

@@ -40,7 +40,7 @@ slots unload shaft --decline 1000  # The shaft keeps its groove, and the edit is
 | Command | What it does |
 |-|-|
 | `load JOB...` | Loads all of the jobs, or none. It starts from the programs that nothing calls, or from each `--main NUMBER`. |
-| `unload JOB` | Brings the job's edits home, and asks about each edit to a shared helper. `--accept NUMBER` and `--decline NUMBER` answer beforehand, by the lathe's numbers. |
+| `unload JOB` | Brings the job's edits home, and asks about each one that's to a shared helper or has a different title. `--accept NUMBER` and `--decline NUMBER` answer beforehand, by the lathe's numbers. |
 | `sheet` | Prints the sheet again, with what's been edited. |
 | `reserve [RANGE...]` | Shows or replaces the numbers of programs that stay in the lathe's memory, as in `slots reserve 1-20 9000-9999`. They're never given out, and a job may call them. At first they're 9000-9999, and `--nothing` clears them. |
 
@@ -49,6 +49,11 @@ Send edits back to the transfer folder before you unload. The record of what's l
 
 Before an unload replaces a file at home, it keeps the whole earlier file beside it, as
 `shaft.nc.1.bak`, with the lowest number that's free. It never replaces or removes these copies.
+
+Numbers are reused, and no rule can always tell an edit from another program that was sent back by
+mistake. So an unload asks if the comment on the O line has been changed, added or removed. A wrong
+program with the same title, or with none where the job's had none, still goes home unasked. The
+job's own is then in the copy.
 
 It exits with 1 if it refuses, having changed nothing, 2 for a wrong command line, 3 if a file can't
 be read or written, and 4 if the work was done but couldn't be reported. After a failure or a power
@@ -67,10 +72,11 @@ them is only tested.
   free. Any other number that the job gets is marked as shared, and the mark lasts as long as the
   slot. Reading the folder from the disk is only tested.
 - *Consent.* An edit to a loaded program only goes home without a yes if it's this job's, isn't
-  marked as shared, and is being removed from the lathe. A declined edit never does. Each yes came
-  from the command line, or from asking about that number. No unload goes ahead with an answer about
-  a program that the job can't run. An unload marks all that the job could run and that stays.
-  Reading the command line and the operator's reply are only tested.
+  marked as shared, has the title that it was loaded with, and is being removed from the lathe. A
+  declined edit never does. Each yes came from the command line, or from asking about that number. No
+  unload goes ahead with an answer about a program that the job can't run. An unload marks all that
+  the job could run and that stays. Finding the title, and reading the command line and the
+  operator's reply, are only tested.
 - *Going home.* If an unload goes ahead, every edit to the job's programs that wasn't declined is in
   its plan. Besides copies, all that it saves in the job's folder is a new file for each helper that
   the plan borrows, and the job's files with the plan's edits in place of their originals and every
@@ -103,5 +109,3 @@ at the same time, and a lathe with every number filled. It hasn't met a real lat
 its replacement loses that save. On FAT, a power cut during a save can lose that file. Matching
 helpers is slow if look-alikes are nested hundreds deep, which no lathe can run. A computed call,
 such as `P#100`, in somebody else's file or another job's edit doesn't keep a helper on the lathe.
-Whatever is sent back under a job's number passes for its edit, even an earlier job's program. The
-original is then in the `.bak` copy.

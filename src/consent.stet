@@ -4,7 +4,7 @@ pub type Answer = accept | decline
 
 pub type Verdict = goes_home | stays | ask
 
-pub table verdict(is_shared: Bool, answer: Answer?) -> Verdict {
+pub table verdict(needs_yes: Bool, answer: Answer?) -> Verdict {
   _     | some(:decline) => :stays
   _     | some(:accept)  => :goes_home
   true  | none           => :ask

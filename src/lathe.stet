@@ -61,4 +61,9 @@ pub fn Lathe.condition(self, slot: Number) -> Condition {
   }
 }
 
+// Numbers are reused, so a new title may mean that another program was sent back by mistake.
+pub fn Lathe.is_retitled(self, slot: Number, now: Filed) -> Bool {
+  now.found.program.title() != @ledger.slots[slot].loaded.title()
+}
+
 fn has_same_lines(a: Program, b: Program) -> Bool { a == b or a.tidied() == b.tidied() }

@@ -692,3 +692,13 @@ test "a program with another title doesn't go home unasked" with scenarios {
     expect contents("jobs/shaft") == before
   })
 }
+
+test "a shared helper with another title is asked about once, for its title" with scenarios {
+  in_the_shop(() => {
+    _ = succeed("load shaft bush")
+    write_file("card/O1000", deeper_groove.replace("GROOVE", "DEEP GROOVE"))
+    report = succeed("unload shaft", input: "y\n")
+    expect report.starts_with("O1000 has a different title, and may be another program:\n@@")
+    expect report.count("[y/n]") == 1 and report.contains("O1000 came home")
+  })
+}

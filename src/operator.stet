@@ -17,7 +17,13 @@ pub fn printable(text: Str) -> Text {
 pub fn ask(lathe: Lathe, name: Str, slot: Number) -> Answer {
   :edited(now) = lathe.condition(slot) else panic("only an edit is asked about")
   changes = diff.unified(listing(lathe.ledger.slots[slot].loaded), listing(now.found.program), 2)
-  say("{label(slot)} is a shared helper, and has been edited:\n{changes.utf8_lossy()}")
+  reason = if lathe.is_retitled(slot, now) {
+    "has a different title, and may be another program"
+  } else {
+    "is a shared helper, and has been edited"
+  }
+
+  say("{label(slot)} {reason}:\n{changes.utf8_lossy()}")
   loop {
     say("Take this edit home to {name}? [y/n]\n")
     reply = io.read_stdin_line(max_line_bytes: 1024)

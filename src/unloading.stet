@@ -208,10 +208,10 @@ fn has_edit_for_home(lathe: Lathe, slot: Number, needed: Set<Number>, answers: A
       if answers.get(slot) == :decline { return false }
       fail refusal("the lathe's {label(slot)} can't go home: {reason}. {how_to_decline(slot)}")
     }
-    :edited(_) => {
+    :edited(now) => {
       // An edit elsewhere can make a helper shared too, by calling it.
       is_shared = lathe.ledger.slots[slot].is_shared or needed.has(slot)
-      match consent.verdict(is_shared, answers.get(slot)) {
+      match consent.verdict(is_shared or lathe.is_retitled(slot, now), answers.get(slot)) {
         :goes_home => true
         :stays => false
         :ask => fail Unanswered { slot }
@@ -270,7 +270,7 @@ fn obstacle_to_borrowing(lathe: Lathe, number: Number, answers: Answers) -> Text
   match lathe.condition(number) {
     :untouched => none
     :missing | :damaged(_) => "whose file is damaged"
-    :edited(_) => match consent.verdict(is_shared: true, answer: answers.get(number)) {
+    :edited(_) => match consent.verdict(needs_yes: true, answer: answers.get(number)) {
       :goes_home => none
       :stays => "whose edit is declined"
       :ask => fail Unanswered { slot: number }
