@@ -702,3 +702,17 @@ test "a shared helper with another title is asked about once, for its title" wit
     expect report.count("[y/n]") == 1 and report.contains("O1000 came home")
   })
 }
+
+test "text above a main's first % stays at home, and the main is the one to run" with scenarios {
+  in_the_shop(() => {
+    tape = "%\nO0001 (SHAFT)\nG01 X50.\nM98 P1000\nM30\n%\n"
+    write_file("jobs/shaft/main.nc", "SHAFT for Tanaka\n{tape}")
+    expect read_sheet(succeed("load shaft")).map(row => (row.lathe, row.is_main))
+      == [(1, true), (1000, false)]
+    expect read_file("card/O0001") == tape
+
+    write_file("card/O0001", tape.replace("X50.", "X49."))
+    _ = succeed("unload shaft")
+    expect read_file("jobs/shaft/main.nc") == "SHAFT for Tanaka\n{tape.replace("X50.", "X49.")}"
+  })
+}
