@@ -1,4 +1,4 @@
-import ./dialect { Flaw, Numbering, Script }
+import ./dialect { Ending, Flaw, Numbering, Script }
 import ./numbers { Range }
 import ./refusal { Refusal }
 import ./samples { lathe_with, load_text, send, shelf_of }
@@ -109,4 +109,37 @@ test "whatever is wrong with somebody else's file, no number that it has is give
   for mentions in script.mentions(numbers) {
     expect not slots_of(lathe, "shaft").has(Number(mentions[0]))
   }
+}
+
+// Lines that may stand above a file's first %. None of them is a program.
+table Remark | text: Str {
+  empty      | ""
+  title      | "SHAFT for Tanaka"
+  japanese   | "田中様 シャフト"
+  comment    | "(O0001)"
+  part       | "O-RING groove"
+  about      | "Setup: see O1000\nO1000 is the groove"
+  call       | "M98 P77"
+  unclear    | "M98 P#1"
+  ending     | "M30"
+  percentage | "Feed at 80%"
+}
+
+// The transfer folder's files and the ledger once this is loaded, or else the refusal.
+fn outcome(file: [u8]) -> (Lathe?, Text) {
+  var lathe = lathe_with([])
+  load_text(edit lathe, "shaft", file) catch Refusal(reason) { return (none, reason.message) }
+  (lathe, "")
+}
+
+test "a job loads as if the text above its first % were empty lines" (
+  remarks: List<Remark>,
+  ending: Ending,
+  script: Script,
+) {
+  numbers: Numbering = [1, 20, 300, 4000]
+  tape = "%{ending.text}{each(shaft, script.text(numbers, numbers))}\n"
+  text = remarks.map(remark => "{remark.text}\n").join("")
+  empty_lines = ending.text.repeat(text.count("\n"))
+  expect outcome(text.replace("\n", ending.text) + tape) == outcome(empty_lines + tape)
 }

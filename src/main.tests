@@ -5,8 +5,8 @@ import server/scenarios {
   read_file_bytes, run_command, start_command, write_file,
 }
 import ./model {
-  Drawing, Form, Layout, SheetRow, contents, file_name, insert_line, reach, programs_in, read_sheet,
-  run_through,
+  Drawing, Form, Layout, SheetRow, contents, file_name, insert_line, leader, reach, programs_in,
+  read_sheet, run_through,
 }
 
 const groove = "(GROOVE)\nG01 X20. F0.1\nM99"
@@ -396,6 +396,7 @@ fn Session.load_or_unload(edit self, part: Part, confirms: Bool) {
   after = sheet_rows()
   expect others.map(other => (on_the_lathe(after, other), contents("jobs/{other.name}")))
     == others_before
+  expect contents("card").all((_, text) => not text.contains(leader))
   for cut in @cuts { expect scenarios.count_files_containing(cut) > 0 }
   for number, text in @strangers { expect read_file(file_name("card", number)) == text }
 }
@@ -423,6 +424,7 @@ fn Session.unload(edit self, part: Part, rows: [SheetRow], confirms: Bool) {
   }
 
   expect_copies(part, home_before, outcome.stdout)
+  for path, text in home_before { expect read_file(path)?.cut('%').0 == text.cut('%').0 }
 
   // Just the shared edits are asked about, and all else at home stays the same to the byte.
   for row in own {

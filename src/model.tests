@@ -21,7 +21,10 @@ type Routine { cut: Cut, calls: List<(Pick, Form)> }
 
 // What can differ between two jobs whose helpers are identical. The numbers are 1 to 4, starting
 // from `shift`.
-pub type Layout { shift: Pick, extra_zeros: Pick, is_one_file: Bool }
+pub type Layout { shift: Pick, extra_zeros: Pick, is_one_file: Bool, has_leader: Bool }
+
+// This may stand above the first % of a job's files.
+pub const leader = "For Tanaka, after M98 P2"
 
 // The first is the main.
 pub type Drawing { routines: [Routine; 4], ending: Ending, layout: Layout }
@@ -53,7 +56,7 @@ pub fn Drawing.write_to(self, folder: Str) {
   var files = Map<Text, List<Text>>()
   for index, routine in @routines {
     path = if @layout.is_one_file { "{folder}/all.nc" } else { file_name(folder, @number(index)) }
-    edit lines = files.get_or_insert(path, ["%"])
+    edit lines = files.get_or_insert(path, if @layout.has_leader { [leader, "%"] } else { ["%"] })
     lines.push("O{@number(index).zero_pad(width)}")
 
     // The cuts have the same digits as the programs, to catch a renumbering that goes too far.
