@@ -11,8 +11,6 @@
 - **Should a computed call, such as `M98 P#1`, in a file that stays hold up an unload?** Here it
   doesn't, so the helper that it reaches can be removed. The alternative is to refuse, or to keep
   every helper, for as long as such a file is in the transfer folder.
-- **Do the family's files have a title line above the `%`?** Here such a program stays at home, the
-  load says so, and its helpers may be listed as the ones to run. The alternative is to read on.
 - **Does the lathe respell what it sends back,** as `O0001` for `O1`, or without spaces? Here that's
   an edit, so it goes home, or is asked about if it's shared.
 
@@ -31,8 +29,13 @@
 - A job is named by its path below the jobs folder. Its subfolders, links, hidden files, and files
   ending in `~` or `.bak` aren't read.
 - A program is known by its `O1234` or `:1234` line, whatever its file is called. A file may hold
-  several. Any text outside a program, but for `%` and comments in parentheses, ends the reading, and
-  a load names the O numbers that it passes over after that.
+  several.
+- Text above the first `%` line of a job's file is skipped if it has no program. It never goes to the
+  lathe, and stays in the file when an edit comes home. Below its first line, a remark such as
+  `O1000 is the groove` doesn't count as a program.
+- Any other text outside a program, but for `%` and comments in parentheses, ends the reading, and a
+  load names the O numbers that it passes over after that. In the transfer folder, so does text above
+  the first `%`.
 - A file in either folder is ignored if its first 64 KiB have no sign of a program or a call, unless
   its whole name is a number, such as `O1234`.
 - Calls are M98, M198, M96, G65, G66 and G66.1, with a P. In `M98 P51234`, the 5 is a repeat count.

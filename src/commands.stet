@@ -104,7 +104,7 @@ pub fn unload(places: Places, given: Str, answers: Answers) -> Text {
   plan = plan_with_operator(lathe, name, answers)
 
   // A job without edits can be unloaded even if its folder has gone.
-  home = if plan.edits.is_empty() { Shelf() } else { read_job(places, name) }
+  home = if plan.edits.is_empty() { Shelf(:home) } else { read_job(places, name) }
   arriving = homecoming.plan(lathe, name, home, plan.edits, plan.borrowed)
   transfer.require_settled(lathe, arriving.arrivals.map(member => member.slot) + plan.released)
 
@@ -211,4 +211,4 @@ fn job_folder(places: Places, name: Str) -> Path {
   folder
 }
 
-fn read_job(places: Places, name: Str) -> Shelf { folders.read(job_folder(places, name)) }
+fn read_job(places: Places, name: Str) -> Shelf { folders.read(job_folder(places, name), :home) }

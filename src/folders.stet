@@ -5,22 +5,22 @@ import io
 import ./homecoming { HomeFile }
 import ./numbers
 import ./shelf { Shelf }
-import ./tape
+import ./tape { Place }
 import ./traces { Traces }
 
 // A job's folder may have scans and videos too, so a file's start is tried before the rest is read.
 const sample_bytes = 65_536
 
 // Links aren't followed, since an edit that went home through one could reach other jobs too.
-pub fn read(folder: Path) -> Shelf {
-  var found = Shelf()
+pub fn read(folder: Path, place: Place) -> Shelf {
+  var found = Shelf(place)
   for entry in io.list(folder) {
     if shelf.is_ignored(entry.name) { continue }
     path: Path = "{folder}/{entry.name}"
     is_wanted = entry.stat.kind == :file
       and (entry.stat.size <= sample_bytes
         or is_named_for_a_number(entry.name)
-        or has_program(path))
+        or has_program(path, place))
     found.add(entry.name, if is_wanted { io.read(path) } else { [] })
   }
 
@@ -30,9 +30,9 @@ pub fn read(folder: Path) -> Shelf {
 // Such a file may be a slot's, which has to be set aside whole however damaged it is.
 fn is_named_for_a_number(name: Str) -> Bool { numbers.parse(name) is not none }
 
-fn has_program(path: Path) -> Bool {
+fn has_program(path: Path, place: Place) -> Bool {
   sample = io.open(path).read_exact(0, sample_bytes) else fail io.error(path, :changed)
-  contents = tape.read(sample)
+  contents = tape.read(sample, place)
   not contents.programs.is_empty()
     or contents.bad_header_line is not none
     or traces.of(sample) != Traces {}

@@ -152,7 +152,7 @@ spec fn is_copy_of(lathe: Lathe, slot: Number, program: Program) -> Bool {
 // Checks the plan, going by what the job's files will read back as. Each program that arrives has
 // to be there once, as it is on the lathe apart from its numbers, and all others as they were.
 fn is_faithful(lathe: Lathe, home: Shelf, arriving: Homecoming, numbers: Renumbering) -> Bool {
-  var contents = Map<Text, List<u8>>(), after = Shelf()
+  var contents = Map<Text, List<u8>>(), after = Shelf(:home)
   for name, file in home.files { contents[name] = file.bytes }
   for file in arriving.files { contents[file.name] = file.now }
   for name, bytes in contents { after.add(name, bytes) }

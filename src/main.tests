@@ -89,13 +89,13 @@ test "if one job is refused, none is loaded" with scenarios {
 
 test "a large file is read if a program begins in its first 64 KiB" with scenarios {
   in_the_shop(() => {
-    comments = "(NOTE)\n".repeat(9000)
+    above = each("(NOTE)\n".repeat(9000), "A NOTE\n".repeat(8999) + "%\n")
     cuts = "G01 X1.\n".repeat(1000)
-    write_file("jobs/shaft/face.nc", "{comments}O12345\n{cuts}M99")
+    write_file("jobs/shaft/face.nc", "{above}O12345\n{cuts}M99")
     expect slots("load shaft")
       == refused("shaft/face.nc, line 9001: the program's number isn't from 1 to 9999")
 
-    write_file("jobs/shaft/face.nc", "{comments}O2000\n{cuts}M99")
+    write_file("jobs/shaft/face.nc", "{above}O2000\n{cuts}M99")
     _ = succeed("load shaft")
     expect read_file("card/O2000") == "%\nO2000\n{cuts}M99\n%\n"
   })
@@ -519,9 +519,10 @@ test "a helper that somebody else's program calls is kept, and goes once nothing
   })
 }
 
-test "a load says so if it passes over a program that has a title above it" with scenarios {
+test "a load says so if it passes over a program that has loose text above it" with scenarios {
   in_the_shop(() => {
-    write_file("jobs/shaft/main.nc", "SHAFT\n%\nO0001\nM98 P1000\nM98 P2000\nM30\n%\n")
+    above = each("SHAFT", "%\nSHAFT", "%\nSHAFT\n%")
+    write_file("jobs/shaft/main.nc", "{above}\nO0001\nM98 P1000\nM98 P2000\nM30\n%\n")
     expect succeed("load shaft")
       .contains("shaft/main.nc may hold O0001, which is passed over, since text comes before it.\n")
   })

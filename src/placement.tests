@@ -1,7 +1,7 @@
 import ./tape
 
 fn programs_in(text: Str) -> Map<Number, Program> {
-  Map.of(tape.read(text).programs, found => (found.program.number(), copy found.program))
+  Map.of(tape.read(text, :home).programs, found => (found.program.number(), copy found.program))
 }
 
 // Moves the programs in `arriving` to a folder that has those in `present`.

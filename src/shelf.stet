@@ -1,7 +1,7 @@
 // The programs in one folder, which is a job's or the transfer folder. A program is known by the
 // number in its text, whatever its file is called.
 import ./numbers { Number }
-import ./tape { Found, Tape }
+import ./tape { Found, Place, Tape }
 import ./traces { Traces }
 
 pub data File { bytes: List<u8>, tape: Tape, traces: Traces }
@@ -29,6 +29,7 @@ pub fn File.passed_over(self) -> List<Number> {
 pub data Filed { file: Text, found: Found }
 
 pub type Shelf {
+  place: Place,
   pub readonly files: Map<Text, File> = Map(),
   pub readonly programs: Map<Number, List<Filed>> = Map(),
   // The names of the files that have each number, whether its program was read or passed over.
@@ -52,7 +53,7 @@ spec fn is_listed(programs: Map<Number, List<Filed>>, name: Str, found: Found) -
     and any filed in copies { filed.file == name and filed.found == found }
 }
 
-pub fn Shelf.new() -> Shelf { Shelf {} }
+pub fn Shelf.new(place: Place) -> Shelf { Shelf { place } }
 
 // `bytes` is empty for something that has a name and can't hold programs, such as a folder.
 pub fn Shelf.add(edit self, name: Str, take bytes: List<u8>) {
@@ -62,7 +63,7 @@ pub fn Shelf.add(edit self, name: Str, take bytes: List<u8>) {
     other == name or @files.get(other) == (old @files).get(other)
   }
 
-  contents = tape.read(bytes)
+  contents = tape.read(bytes, @place)
   for at, found in contents.programs {
     invariant every done in contents.programs[..at] { is_listed(@programs, name, done) }
     invariant every other, file in @files {

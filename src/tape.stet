@@ -59,13 +59,16 @@ const digit_or_blank = ascii_set("0123456789 \t")
 const block_end = ascii_set(";%(")
 const byte_order_mark: [u8; 3] = [0xef, 0xbb, 0xbf]
 
+// Where a file is. Only a job's may have a leader, which is text above its first %.
+pub type Place = home | transfer
+
 // Only comments may stand between a % and a program's O. Anything else there ends the search, so
 // notes and drawings give an empty tape.
-pub fn read(file: [u8]) -> Tape {
+pub fn read(file: [u8], place: Place) -> Tape {
   claim result.is_read_from(file)
 
   line_end = counted_break(file)
-  var tape = Tape {}, draft: Draft? = none, line_number = 1
+  var tape = Tape {}, draft: Draft? = none, line_number = 1, leader_end = 0
   var next = if file.starts_with(byte_order_mark) { byte_order_mark.size } else { 0 }
   while next < file.size {
     invariant every found in tape.programs { found.end <= next }
@@ -74,7 +77,9 @@ pub fn read(file: [u8]) -> Tape {
     start = file.skip(next, padding)
     end = start + (file[start..].find_in(line_break) else file.size - start)
     line = file[start..end].trim_chars(padding)
-    if line.starts_with("%") {
+    if start < leader_end {
+      // The lathe skips this, so it's only counted.
+    } else if line.starts_with("%") {
       tape.finish(file, draft.take())
       tape.is_closed = true
     } else if header_digits(line) is some((from, to)) {
@@ -88,7 +93,10 @@ pub fn read(file: [u8]) -> Tape {
       draft = Draft { start, end: start + line.size, places: [header] }
     } else if not line.is_empty() and draft is none {
       tape.has_loose_text = true
-      if not line.starts_with("(") { return tape }
+      if not line.starts_with("(") {
+        if place == :transfer or tape.is_closed { return tape }
+        leader_end = end_of_leader(file) else return tape
+      }
     }
 
     if edit draft is some(open) and not line.is_empty() { open.add(line, start, line_number) }
@@ -98,6 +106,38 @@ pub fn read(file: [u8]) -> Tape {
 
   tape.finish(file, draft)
   tape
+}
+
+// Where the first % line starts, if what's above it is text and has no program.
+fn end_of_leader(file: [u8]) -> Int? {
+  var start = 0
+  for line in file.split_in(line_break) {
+    if line.trim_chars(padding).starts_with("%") {
+      return if is_binary(file[..start]) { none } else { start }
+    }
+
+    if begins_program(line.trim_chars(padding)) { return none }
+    start += line.size + 1
+  }
+
+  none
+}
+
+// Tells a program's first line from a remark such as "O1000 is the groove".
+fn begins_program(line: [u8]) -> Bool {
+  if not possible_headers(line).is_empty() { return true }
+  (_, end) = header_digits(line) else return false
+  match line[end..].trim_start() {
+    [] | ['(' | ';', ..] => true
+    [letter, digit, ..] => letter.is_letter() and digit.is_digit()
+    else => false
+  }
+}
+
+// A photo's bytes would sooner or later look like a program's. It has thousands of control codes,
+// where noise on a serial line leaves a few. NUL is a transfer's padding.
+pub fn is_binary(file: [u8]) -> Bool {
+  file.count(byte => 0 < byte < ' ' and not byte.is_space()) > 100
 }
 
 // An editor shows CR LF as one break, and the LF CR CR that Fanuc controls write as well. So a CR

@@ -2,18 +2,18 @@ import ./dialect { Numbering, Script }
 import ./program { Renumbering }
 
 fn texts(file: [u8]) -> List<Text> {
-  read(file).programs.map(found => found.program.text().utf8_lossy())
+  read(file, :home).programs.map(found => found.program.text().utf8_lossy())
 }
 
 fn renumbered(file: Str, renumbering: Renumbering) -> Text {
-  write(read(file).programs[0].program.renumbered(renumbering)).utf8_lossy()
+  write(read(file, :home).programs[0].program.renumbered(renumbering)).utf8_lossy()
 }
 
 test "a file may hold several programs" {
   file = "%\n(SHAFT)\nO0001 (MAIN)\nM98 P2\nM30\n\n:0002\nM99\n%\n%\n  o3\nM99"
   expect texts(file) == ["O0001 (MAIN)\nM98 P2\nM30", ":0002\nM99", "o3\nM99"]
-  expect read(file).programs.map(found => found.ends_run) == [true, false, false]
-  expect read(file).has_loose_text and not read(file).is_closed
+  expect read(file, :home).programs.map(found => found.ends_run) == [true, false, false]
+  expect read(file, :home).has_loose_text and not read(file, :home).is_closed
 }
 
 test "a transfer's padding and line endings belong to no program" {
@@ -25,21 +25,38 @@ test "notes and drawings hold no programs" {
   expect texts(each("", "Setup:\nO1000 is the main one", "%PDF-1.4\n1 0 obj\n:1", "Offsets")) == []
 }
 
+test "text above the first % is only skipped at home, and only if it has no program" {
+  tape = "%\nO2\nM99\n%"
+  expect texts("SHAFT\n{tape}\nSECOND SIDE\n%\nO3\n%") == ["O2\nM99"]
+  expect read("SHAFT\n{tape}", :transfer) == Tape { has_loose_text: true }
+  expect texts("O1 G00 X1.\nM30\n{tape}") == ["O1 G00 X1.\nM30", "O2\nM99"]
+
+  above = each(
+    "SHAFT\nO1 (A)\nM30",
+    "SHAFT\nO1 G00 X1.\nM30",
+    "SHAFT\nO12345",
+    "SHAFT;O1;M30;",
+    "%\nSHAFT",
+    "\u{1}".repeat(101),
+  )
+  expect texts("{above}\n{tape}") == []
+}
+
 test "a fault is reported with its line" {
-  expect read("%\r\nO1\r\nM30\r\nO12345\r\nM99").bad_header_line == 4
-  expect read("O0000\nM30").bad_header_line == 1
-  expect read("O1\n\nM98 P#1\nM98").programs[0].unclear
+  expect read("%\r\nO1\r\nM30\r\nO12345\r\nM99", :home).bad_header_line == 4
+  expect read("O0000\nM30", :home).bad_header_line == 1
+  expect read("O1\n\nM98 P#1\nM98", :home).programs[0].unclear
     == UnclearLine { line_number: 3, doubt: :no_number }
 }
 
 test "lines that end in CR are counted" {
-  expect read("O1\rX1\rM98 P#1\r").programs[0].unclear?.line_number == 3
+  expect read("O1\rX1\rM98 P#1\r", :home).programs[0].unclear?.line_number == 3
 }
 
 test "a header with a space among its digits isn't taken for a shorter number" {
   // The control ignores spaces, so it would file this as O1000, over whatever has that number.
-  expect read(each("O10 00\nM30", ":1\t000\nM30")) == Tape { bad_header_line: 1 }
-  expect read("O 10 (00)\nM30").programs[0].program.number() == 10
+  expect read(each("O10 00\nM30", ":1\t000\nM30"), :home) == Tape { bad_header_line: 1 }
+  expect read("O 10 (00)\nM30", :home).programs[0].program.number() == 10
 }
 
 test "renumbering changes the header and the calls, and no other 1000" {
@@ -77,11 +94,11 @@ test "whatever a file holds, a renumbered program reads back with the same wordi
 ) {
   file = each("O1 ", "O1 G0") + scraps.map(scrap => scrap.text).join("")
   new_numbers: Renumbering = Map.of_pairs([(1, renumbering.0), (2, renumbering.1)])
-  for found in read(file).programs {
+  for found in read(file, :home).programs {
     expect found.program.text() == file.bytes[found.start..found.end]
 
     changed = found.program.renumbered(new_numbers)
-    again = read(write(changed))
+    again = read(write(changed), :transfer)
     expect again.programs.map(each => copy each.program) == [changed]
     expect again.is_closed and not again.has_loose_text
   }
@@ -94,7 +111,7 @@ test "however a file is written, its headers and calls are renumbered, and no ot
   was: Numbering = each([1, 20, 300, 4000], [98, 65, 9999, 30])
   now: Numbering = [numbers[0], numbers[1], numbers[2], numbers[3]]
   file = script.text(was, was)
-  found = read(file).programs
+  found = read(file, :home).programs
   expect found.all(each => each.unclear is none)
   expect found.map(each => each.program.mentions.map(mention => Int(mention.number)))
     == script.mentions(was)
@@ -122,8 +139,8 @@ test "however two programs are joined, the second doesn't pass for part of the f
   second = "{each("O", "o", ":")}{number}{each("\n", ";", " (SUB)\n")}X5."
   if joined.is_blank() and not joined.contains("\n") { return }  // Then it's all one block.
 
-  first = read("O1\nM30{joined}{second}").programs[0]
+  first = read("O1\nM30{joined}{second}", :home).programs[0]
   expect first.unclear is not none or not first.program.text().contains(second)
 }
 
-test "any bytes can be read" (bytes: List<u8>) { _ = read(concat(["O1\n", bytes])) }
+test "any bytes can be read" (bytes: List<u8>) { _ = read(concat(["O1\n", bytes]), :home) }

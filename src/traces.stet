@@ -8,17 +8,11 @@ pub data Traces { headers: Set<Number> = Set(), calls: Set<Number> = Set() }
 
 pub fn of(file: [u8]) -> Traces {
   var found = Traces {}
-  if is_binary(file) { return found }
+  if tape.is_binary(file) { return found }
   for line in file.split_in(tape.line_break) {
     found.headers.extend(tape.possible_headers(line))
     found.calls.extend(lines.possible_calls(line))
   }
 
   found
-}
-
-// A photo's bytes would sooner or later look like a program's. It has thousands of control codes,
-// where noise on a serial line leaves a few. NUL is a transfer's padding.
-fn is_binary(file: [u8]) -> Bool {
-  file.count(byte => 0 < byte < ' ' and not byte.is_space()) > 100
 }

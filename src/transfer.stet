@@ -35,7 +35,7 @@ pub fn Transfer.open(folder: Path) -> Transfer {
 }
 
 pub fn Transfer.read(self) -> Lathe {
-  Lathe { ledger: @read_saved().ledger, transfer: folders.read(@folder) }
+  Lathe { ledger: @read_saved().ledger, transfer: folders.read(@folder, :transfer) }
 }
 
 // `written` lists the slots that `after` has filled.
@@ -71,7 +71,7 @@ pub fn Transfer.require_settled(self, lathe: Lathe, slots: [Number]) {
     }
   }
 
-  if folders.read(@folder).files != lathe.transfer.files {
+  if folders.read(@folder, :transfer).files != lathe.transfer.files {
     fail refusal("the transfer folder has just changed. Try again")
   }
 }
