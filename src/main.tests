@@ -719,3 +719,21 @@ test "text above a main's first % stays at home, and the main is the one to run"
     expect read_file("jobs/shaft/main.nc") == "SHAFT for Tanaka\n{tape.replace("X50.", "X49.")}"
   })
 }
+
+test "no helper is removed while the operator's program has a computed call" with scenarios {
+  in_the_shop(() => {
+    _ = succeed("load shaft bush")
+    write_file("card/O0500", "%\nO0500\n#1=1000\nM98 P#1\nM30\n%\n")
+    expect succeed("unload bush") == """
+      O0500 has a computed call, so no helper is removed.
+      Kept, since other programs call them: O1001
+      bush is unloaded.
+      Delete from the lathe: O0002
+
+      """
+
+    write_file("card/O0500", "%\nO0500\n#1=1000\nG04 P#1\n(M98 P#1)\nM30\n%\n")
+    expect succeed("unload shaft")
+      == "shaft is unloaded.\nDelete from the lathe: O0001 O1000 O1001 O2000\n"
+  })
+}
