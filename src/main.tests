@@ -319,6 +319,7 @@ type Step =
   | add_a_call(row: u8, helper: u8, Form)
   | call_a_new_helper(row: u8, Form)
   | try_out(helper: u8?)  // Somebody else's program calls this helper from now on, or none.
+  | try_a_computed_call
 
 // What the test remembers for itself, so that it needn't believe the ledger.
 type Session {
@@ -372,6 +373,7 @@ fn Session.take_step(edit self, step: Step, at: Int) {
       callee = if helper is some(choice) { one_of(helpers, choice) } else { none }
       @put_on_card(trial_number, if callee is some(number) { "M98 P{number}\nM30" } else { "M30" })
     }
+    :try_a_computed_call => @put_on_card(trial_number, "M98 P#1\nM30")
   }
 }
 
@@ -408,7 +410,10 @@ fn Session.unload(edit self, part: Part, rows: [SheetRow], confirms: Bool) {
   card = programs_in("card")
   own = rows.filter(row => row.job == part.name)
   others = rows.filter(row => row.job != part.name).map(row => row.lathe)
-  needed = reach(card, others + @strangers.keys())
+  helpers = card.keys().filter(number => not rows.any(row => row.is_main and row.lathe == number))
+  called = reach(card, others + @strangers.keys())
+  is_computed = @strangers.any((_, text) => text.contains("P#1"))
+  needed = if is_computed { called.union(Set.of(helpers)) } else { called }
   as_edited = on_the_lathe(rows, part)
 
   outcome = slots("unload {part.name}", input: (if confirms { "y\n" } else { "n\n" }).repeat(40))
@@ -442,6 +447,7 @@ fn Session.unload(edit self, part: Part, rows: [SheetRow], confirms: Bool) {
   }
 
   expect Set.of(programs_in("card").keys()) == needed
+  expect outcome.stdout.contains("O0500 has a computed call") == (needed != called)
   @edited = @edited.intersection(needed)
   @run_by_past_jobs =
     @run_by_past_jobs.union(reach(card, own.map(row => row.lathe))).intersection(needed)

@@ -1,4 +1,4 @@
-import ./dialect { Ending }
+import ./dialect { Ending, Flaw, Numbering, Script }
 import ./refusal { Refusal }
 import ./samples { lathe_with, load_text, send }
 
@@ -200,4 +200,54 @@ test "an edit to a job's own program needs a yes just if its title has changed" 
     expect unload(edit lathe, "shaft") fails Unanswered { slot: 1 }
     expect unload(edit lathe, "shaft", [(1, :accept)]) == ([1], [1], [])
   }
+}
+
+// What may follow a P, when its value isn't known until the program runs.
+table Formula | text: Str {
+  variable    | "#1"
+  spaced      | " #100"
+  negated     | "-#1"
+  indirect    | "#[#1]"
+  named       | "#<GROOVE>"
+  bracketed   | "[1000+#1]"
+  constant    | "[2000]"
+  offset      | "1000+#1"
+  product     | "1000*2"
+}
+
+// Lines that have a formula, or an unclear call, and no computed call. $ stands for the formula.
+const near_misses: List<Text> = [
+  "G04 P$",
+  "M99 P$",
+  "(M98 P$)",
+  "G65 P9010 X$",
+  "M98 P9010 L$",
+  "M98 P9010.",
+  "M98 <OP-10>",
+]
+
+test "a file that stays keeps every helper, and no main, just if it has a computed call" (
+  script: Script,
+  flaw: Flaw?,
+  formula: Formula,
+  is_packed: Bool,
+) {
+  numbers: Numbering = [7, 20, 300, 4000]
+  rest = if flaw is some(fault) {
+    script.flawed(numbers, fault)
+  } else {
+    script.text(numbers, numbers)
+  }
+
+  calls = ["M98", "M198", "M96", "G65", "G66", "G66.1", "M#2", "M01;M98"].map(code => "{code} P$")
+  form = each(calls + near_misses)
+  line = "N10 {form.replace("$", formula.text)}"
+
+  // The file is somebody else's, the other job's main, or the helper that the jobs share.
+  var lathe = two_jobs()
+  name = each("trial.nc", "O0002", "O1000")
+  written = if is_packed { line.replace(" ", "").lower_ascii() } else { line }
+  send(edit lathe, name, "{rest}\n{written}\nM30")
+  answers: List<(Number, Answer)> = if name == "O1000" { [(1000, :decline)] } else { [] }
+  expect unload(edit lathe, "shaft", answers).1 == if calls.has(form) { [1] } else { [1, 2000] }
 }
