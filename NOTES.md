@@ -8,9 +8,6 @@
   that O9000 to O9999 are the maker's, and that the family lists any others with `reserve`.
 - **When is a job that stays loaded asked about a shared edit?** Here, when it's unloaded itself.
   Until then it runs the edited helper, and the sheet says so.
-- **Should a computed call, such as `M98 P#1`, in a file that stays hold up an unload?** Here it
-  doesn't, so the helper that it reaches can be removed. The alternative is to refuse, or to keep
-  every helper, for as long as such a file is in the transfer folder.
 - **Does the lathe respell what it sends back,** as `O0001` for `O1`, or without spaces? Here that's
   an edit, so it goes home, or is asked about if it's shared.
 
@@ -23,6 +20,7 @@
 6. A file that somebody else put in the transfer folder is never replaced or removed.
 7. Whatever an unload replaces at home can still be had, byte for byte, even if the power fails.
 8. An edit with a different title never goes home without a yes.
+9. A helper stays while a computed call in a file that stays could reach it.
 
 ## Other rules
 ### Reading a job
@@ -75,6 +73,9 @@
   A file that the operator added stays in the transfer folder as well.
 - A call keeps its helper on the lathe from any text file that stays, even a damaged one, or one that
   a job would pass over. On a line that's unclear, each P with a number counts as a call.
+- While a file that stays has a call whose P is a variable or an expression, an unload removes no
+  helper, and each counts as called by somebody else. On a line that's unclear, any such P counts.
+  Mains go as usual. If this keeps a helper that would otherwise go, the unload names each such file.
 - A helper that stays, and whose file is missing or damaged, keeps all that it called when loaded.
 - A helper that's kept only because another program calls it goes at the first unload after that ends.
 - A copy has its original's permissions and date. If it can't be saved, the file isn't replaced and

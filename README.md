@@ -87,10 +87,11 @@ them is only tested.
   free. That the copy has the very bytes that are replaced is checked each time, by reading it back.
   The copy's name, and that later unloads leave it alone, are only tested.
 - *Removing.* An unload only releases numbers that this program filled, never another loaded job's,
-  and never one that's called from a file that it plans to keep. It releases all of them that can't
-  be reached from another job or from somebody else's file. If a released file was edited, it goes
-  home or is set aside before the job is taken off the record. Only released files are then handed
-  over for removal. What the set-aside copy holds, and the removal itself, are only tested.
+  and never one that's called from a file that it plans to keep. If such a file has a computed call, such
+  as `M98 P#1`, it releases no helper. It releases all of them that can't be reached in those ways
+  from another job or from somebody else's file. If a released file was edited, it goes home or is
+  set aside before the job is taken off the record. Only released files are then handed over for
+  removal. What the set-aside copy holds, and the removal itself, are only tested.
 
 **Checked on every load and unload,** by reading back the planned files before they're written: each
 program that's loaded, or that goes home, is the same as its original apart from renumbering, its
@@ -107,5 +108,4 @@ at the same time, and a lathe with every number filled. It hasn't met a real lat
 
 **Known limits:** an editor that saves a job's file in the instant between the last look at it and
 its replacement loses that save. On FAT, a power cut during a save can lose that file. Matching
-helpers is slow if look-alikes are nested hundreds deep, which no lathe can run. A computed call,
-such as `P#100`, in somebody else's file or another job's edit doesn't keep a helper on the lathe.
+helpers is slow if look-alikes are nested hundreds deep, which no lathe can run.

@@ -175,6 +175,10 @@ fn describe_plan(lathe: Lathe, name: Str, plan: Plan) -> Text {
     }
   }
 
+  for file in plan.computed_callers {
+    report += "{file} has a computed call, so no helper is removed.\n"
+  }
+
   strays = plan.ledger.strays()
   if not strays.is_empty() {
     report += "Kept, since other programs call them: {labels(strays)}\n"

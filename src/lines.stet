@@ -98,17 +98,30 @@ pub fn meaning(line: [u8]) -> Meaning {
   if code.any(word => word.role() is :end_of_run) { :end_of_run } else { :other }
 }
 
+// A computed call's P is a variable or an expression, so it may reach any program.
+pub type Callee = numbered(Number) | computed
+
 // Where a line is unclear, any of its Ps may be a call's, with or without a repeat count.
-pub fn possible_calls(line: [u8]) -> List<Number> {
+pub fn possible_calls(line: [u8]) -> List<Callee> {
   if not line.has('P') and not line.has('p') { return [] }  // Most lines, so this saves time.
   match meaning(line) {
-    :call(digits) => [digits.number]
-    :unclear(_) => words(line).filter_map(word => match word.code {
-      :plain(whole, _) if word.letter == 'P' => Number.of(whole % 10_000)
-      else => none
-    })
+    :call(digits) => [:numbered(digits.number)]
+    :unclear(_) => words(line).filter(word => word.letter == 'P').flat_map(p => callees(line, p))
     :end_of_run | :other => []
   }
+}
+
+// P1000+#1 is both. A minus sign alone makes no expression, as in the name <OP-10>.
+fn callees(line: [u8], p: Word) -> List<Callee> {
+  var found = List<Callee>()
+  if p.code is :plain(whole, _) and Number.of(whole % 10_000) is some(number) {
+    found.push(:numbered(number))
+  }
+
+  value = line[p.start..p.end]
+  has_operator = (value.strip_prefix("-") else value).find_in(in_expression) is not none
+  if has_operator or line.get(line.skip(p.end, blank)) == '[' { found.push(:computed) }
+  found
 }
 
 fn macro_call(line: [u8], code: [Word]) -> Meaning {
@@ -176,6 +189,7 @@ pub fn number_at(line: [u8], start: Size, end: Size, max_count_digits: Size) -> 
 const blank = ascii_set(" \t")
 const decimal_digit = ascii_set("0123456789")
 const in_value = ascii_set("0123456789.+-*/# \t")
+const in_expression = ascii_set("+-*/#")
 
 // Leaves out comments, whatever is in brackets, and letters with no value, as in GOTO.
 fn words(line: [u8]) -> List<Word> {

@@ -558,6 +558,14 @@ test "a large file's call keeps a helper, but not if it's in a photo" with scena
   })
 }
 
+test "a large file's computed call keeps the helpers" with scenarios {
+  in_the_shop(() => {
+    _ = succeed("load shaft")
+    write_file("card/trial.nc", "TRIAL\nM98 P#1\n{"G01 X1.\n".repeat(9000)}")
+    expect succeed("unload shaft").starts_with("trial.nc has a computed call")
+  })
+}
+
 test "each declined edit to a number is set aside under a name of its own" with scenarios {
   in_the_shop(() => {
     for depth in ["19.5", "19.4"] {

@@ -4,6 +4,22 @@ import ./numbers { Number }
 
 // Whether everybody but this job has all that they need, if the lathe keeps these numbers.
 pub spec fn is_enough_without(lathe: Lathe, leaving: Str, kept: Set<Number>) -> Bool {
+  has_all_by_number(lathe, leaving, kept) and covers_computed_calls(lathe, kept)
+}
+
+spec fn covers_computed_calls(lathe: Lathe, kept: Set<Number>) -> Bool {
+  (every number, slot in lathe.ledger.slots { slot.is_main or kept.has(number) })
+    or every name, _ in lathe.transfer.files { not is_computed_caller(lathe, name, kept) }
+}
+
+// Whether the file has a computed call, and stays if the lathe keeps these numbers.
+spec fn is_computed_caller(lathe: Lathe, name: Str, kept: Set<Number>) -> Bool {
+  lathe.transfer.files.get(name) is some(file)
+    and file.has_computed_call()
+    and every slot, _ in lathe.ledger.slots { name != file_name(slot) or kept.has(slot) }
+}
+
+spec fn has_all_by_number(lathe: Lathe, leaving: Str, kept: Set<Number>) -> Bool {
   (every name, members in lathe.ledger.jobs {
     name == leaving or every member in members { kept.has(member.slot) }
   })
@@ -54,6 +70,16 @@ pub spec fn breaks_no_call(lathe: Lathe, released: [Number]) -> Bool {
   }
 }
 
+// Whether these slots' files can go, and leave no computed call with a helper fewer to reach.
+pub spec fn breaks_no_computed_call(lathe: Lathe, released: [Number]) -> Bool {
+  opaque
+  every name, file in lathe.transfer.files {
+    not file.has_computed_call()
+      or (any slot in released { file_name(slot) == name })
+      or every slot in released { lathe.ledger.slots.get(slot)?.is_main == true }
+  }
+}
+
 pub fn unneeded(lathe: Lathe, needed: Set<Number>) -> List<Number> {
   claim every slot: Number {
     result.has(slot) == (lathe.ledger.slots.has(slot) and not needed.has(slot))
@@ -62,6 +88,8 @@ pub fn unneeded(lathe: Lathe, needed: Set<Number>) -> List<Number> {
   claim if has_strangers_callees(lathe, needed) and has_its_callees(lathe, needed) {
     breaks_no_call(lathe, result)
   }
+
+  claim if covers_computed_calls(lathe, needed) { breaks_no_computed_call(lathe, result) }
 
   prove if has_strangers_callees(lathe, needed) and has_its_callees(lathe, needed) {
     every name, file in lathe.transfer.files {
@@ -75,12 +103,57 @@ pub fn unneeded(lathe: Lathe, needed: Set<Number>) -> List<Number> {
   lathe.ledger.slots.keys().filter(slot => not needed.has(slot))
 }
 
-// The numbers that are still needed once this job has gone: the other jobs' slots, and whatever can
-// be reached from those or from other people's files, going by the calls as they are now.
+// The numbers that are still needed once this job has gone. A computed call needs every helper.
 pub fn needed_without(lathe: Lathe, leaving: Str) -> Set<Number> {
   claim is_enough_without(lathe, leaving, result)
   claim every enough: Set<Number> {
     if is_enough_without(lathe, leaving, enough) { enough.has_all(result) }
+  }
+
+  by_number = needed_by_number(lathe, leaving)
+  callers = computed_callers(lathe, by_number)
+  if callers.is_empty() { return by_number }
+
+  // That file stays in any case, so no set is enough without the helpers.
+  prove every enough: Set<Number> {
+    if is_enough_without(lathe, leaving, enough) { is_computed_caller(lathe, callers[0], enough) }
+  }
+
+  helpers = lathe.ledger.slots.keys().filter(number => not lathe.ledger.slots[number].is_main)
+  with_callees(lathe, by_number.union(Set.of(helpers)))
+}
+
+// The files whose computed calls are why these numbers are needed. There are none if it would be
+// the same numbers anyway.
+pub fn files_to_blame(lathe: Lathe, leaving: Str, needed: Set<Number>) -> List<Text> {
+  callers = computed_callers(lathe, needed)
+  if callers.is_empty() or needed == needed_by_number(lathe, leaving) {
+    []
+  } else {
+    callers.sorted()
+  }
+}
+
+fn computed_callers(lathe: Lathe, kept: Set<Number>) -> List<Text> {
+  claim every name: Text { result.has(name) == is_computed_caller(lathe, name, kept) }
+
+  var callers = List<Text>()
+  for name, file in lathe.transfer.files {
+    if not file.has_computed_call() { continue }
+    if not lathe.is_slot_file(name) or (numbers.parse(name) is some(slot) and kept.has(slot)) {
+      callers.push(name)
+    }
+  }
+
+  callers
+}
+
+// The other jobs' slots, and whatever can be reached from those or from other people's files, going
+// by the numbers in the calls as they are now.
+fn needed_by_number(lathe: Lathe, leaving: Str) -> Set<Number> {
+  claim has_all_by_number(lathe, leaving, result)
+  claim every enough: Set<Number> {
+    if has_all_by_number(lathe, leaving, enough) { enough.has_all(result) }
   }
 
   var roots = Set<Number>()

@@ -19,6 +19,10 @@ pub fn File.calls(self) -> List<Number> {
   callees
 }
 
+pub fn File.has_computed_call(self) -> Bool {
+  @traces.has_computed_call or @tape.programs.any(found => found.has_computed_call)
+}
+
 // The programs that the file seems to hold, and that weren't read.
 pub fn File.passed_over(self) -> List<Number> {
   numbers_read = Set.of(@tape.programs.map(found => found.program.number()))

@@ -10,6 +10,7 @@ pub data Found {
   start: Size,
   end: Size,
   ends_run: Bool,  // It has an M30 or an M02.
+  has_computed_call: Bool,
   unclear: UnclearLine?,
 }
 
@@ -41,6 +42,7 @@ type Draft {
   end: Size,
   places: List<Digits>,
   ends_run: Bool = false,
+  has_computed_call: Bool = false,
   unclear: UnclearLine? = none,
 }
 
@@ -195,7 +197,10 @@ fn Draft.add(edit self, line: [u8], line_start: Size, line_number: Int) {
   match lines.meaning(line) {
     :call(at) => @places.push(Digits { ..at, start: offset + at.start, end: offset + at.end })
     :end_of_run => @ends_run = true
-    :unclear(doubt) => @note_doubt(line_number, doubt)
+    :unclear(doubt) => {
+      @note_doubt(line_number, doubt)
+      if lines.possible_calls(line).has(:computed) { @has_computed_call = true }
+    }
     :other => {}
   }
 
@@ -215,12 +220,13 @@ fn Tape.finish(edit self, file: [u8], take draft: Draft?) {
     (old @programs).has(found) or (old draft is some(open) and found.end == open.end)
   }
 
-  Draft { start, end, places, ends_run, unclear } = take draft else return
+  Draft { start, end, places, ends_run, has_computed_call, unclear } = take draft else return
   @programs.push(Found {
     program: program.cut(file[start..end], places),
     start,
     end,
     ends_run,
+    has_computed_call,
     unclear,
   })
 }

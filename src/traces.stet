@@ -4,14 +4,23 @@ import ./lines
 import ./numbers { Number }
 import ./tape
 
-pub data Traces { headers: Set<Number> = Set(), calls: Set<Number> = Set() }
+pub data Traces {
+  headers: Set<Number> = Set(),
+  calls: Set<Number> = Set(),
+  has_computed_call: Bool = false,
+}
 
 pub fn of(file: [u8]) -> Traces {
   var found = Traces {}
   if tape.is_binary(file) { return found }
   for line in file.split_in(tape.line_break) {
     found.headers.extend(tape.possible_headers(line))
-    found.calls.extend(lines.possible_calls(line))
+    for callee in lines.possible_calls(line) {
+      match callee {
+        :numbered(number) => found.calls.add(number)
+        :computed => found.has_computed_call = true
+      }
+    }
   }
 
   found

@@ -3,7 +3,8 @@ import ./consent { Answer }
 import ./lathe { Lathe, file_name }
 import ./ledger { Ledger, Member, remembers }
 import ./needs {
-  breaks_no_call, has_its_callees, is_enough_without, needed_without, unneeded, with_callees,
+  breaks_no_call, breaks_no_computed_call, files_to_blame, has_its_callees, is_enough_without,
+  needed_without, unneeded, with_callees,
 }
 import ./numbers { Number, label }
 import ./refusal { refusal }
@@ -15,10 +16,11 @@ pub type Answers = Map<Number, Answer>
 pub data Unanswered { slot: Number }
 
 pub data Plan {
-  edits: List<Member>,      // The job's programs whose edits go home.
-  borrowed: List<Number>,   // Programs that those have begun to call, which go home with them.
-  released: List<Number>,   // The slots that nobody needs any more.
-  set_aside: List<Number>,  // Those of them whose changes would otherwise be lost.
+  edits: List<Member>,           // The job's programs whose edits go home.
+  borrowed: List<Number>,        // Programs that those have begun to call, which go home with them.
+  released: List<Number>,        // The slots that nobody needs any more.
+  set_aside: List<Number>,       // Those of them whose changes would otherwise be lost.
+  computed_callers: List<Text>,  // The files that keep helpers which would otherwise be released.
   ledger: Ledger,
 }
 
@@ -78,6 +80,9 @@ pub fn plan(lathe: Lathe, name: Str, answers: Answers) -> Plan {
 
   // Nor is one that's called from a file that stays.
   claim if succeeds { breaks_no_call(lathe, result.released) }
+
+  // Nor is any helper, if a file that stays has a computed call.
+  claim if succeeds { breaks_no_computed_call(lathe, result.released) }
 
   // A slot goes if the others can do without it, even if it's one of a ring that call each other.
   claim if succeeds {
@@ -178,7 +183,8 @@ pub fn plan(lathe: Lathe, name: Str, answers: Answers) -> Plan {
 
   // This job's edits may have run other jobs' helpers, and nothing will show that once it has gone.
   ledger.mark_shared(within_reach)
-  Plan { edits, borrowed, released, set_aside, ledger }
+  computed_callers = files_to_blame(lathe, name, needed)
+  Plan { edits, borrowed, released, set_aside, computed_callers, ledger }
 }
 
 spec fn is_edited_and_wanted(lathe: Lathe, slot: Number, answers: Answers) -> Bool {

@@ -251,3 +251,34 @@ test "a file that stays keeps every helper, and no main, just if it has a comput
   answers: List<(Number, Answer)> = if name == "O1000" { [(1000, :decline)] } else { [] }
   expect unload(edit lathe, "shaft", answers).1 == if calls.has(form) { [1] } else { [1, 2000] }
 }
+
+test "a computed call keeps nothing if its own file goes, or is only kept by that call" {
+  var lathe = two_jobs()
+  slot: Number = each(1, 2000)
+  send(edit lathe, label(slot), "%\nO{slot}\nM98 P#1\nM99\n%")
+  expect unload(edit lathe, "shaft", [(slot, :decline)]) == ([], [1, 2000], [slot])
+}
+
+test "a helper that a computed call keeps needs a yes, and keeps a main that it calls" {
+  var lathe = two_jobs()
+  send(edit lathe, "trial.nc", "O500\nM98 P#1\nM30")
+  send(edit lathe, "O2000", "%\nO2000\nM98 P1\nM99\n%")
+  expect unload(edit lathe, "shaft") fails Unanswered { slot: 2000 }
+  expect unload(edit lathe, "shaft", [(2000, :accept)]) == ([2000], [], [])
+}
+
+test "a computed call counts in a program that's full of control codes" {
+  var lathe = two_jobs()
+  send(edit lathe, "trial.nc", "O500\nM98 <A>\nM98 P#1\nM30\n{"\u{1}".repeat(200)}")
+  expect unload(edit lathe, "shaft") == ([], [1], [])
+}
+
+test "the files with computed calls are named in order, if they keep a helper that would go" {
+  var lathe = two_jobs()
+  for name in ["trial.nc", "O2000", "O0500", "O0001"] { send(edit lathe, name, "M98 P#1") }
+  answers: Answers = Map.of_pairs([(1, :decline), (2000, :decline)])
+  expect plan(lathe, "shaft", answers).computed_callers == ["O0500", "O2000", "trial.nc"]
+
+  send(edit lathe, "trial.nc", "M98 P#1\nM98 P2000")
+  expect plan(lathe, "shaft", answers).computed_callers == []
+}
