@@ -1,4 +1,5 @@
 // These tests run the real main on a simulated machine.
+import file_details
 import sim
 import server/scenarios {
   main_host, CommandResult, becomes_true, check_all_or_nothing, check_concurrent, read_file,
@@ -749,5 +750,28 @@ test "no helper is removed while the operator's program has a computed call" wit
     write_file("card/O0500", "%\nO0500\n#1=1000\nG04 P#1\n(M98 P#1)\nM30\n%\n")
     expect succeed("unload shaft")
       == "shaft is unloaded.\nDelete from the lathe: O0001 O1000 O1001 O2000\n"
+  })
+}
+
+fn replace_with_link(name: Str, target: Path) {
+  scenarios.remove_file("card/{name}")
+  main_host().edit_disk(disk => {
+    with Fs, Disk, FileInfo, FileControl = edit disk {
+      file_details.make_symlink(target, "card/{name}")
+    }
+  })
+}
+
+test "a link in place of a helper is left, and isn't reported as an edit" with scenarios {
+  in_the_shop(() => {
+    _ = succeed("load shaft")
+    replace_with_link("O1000", "readme.txt")
+    expect succeed("unload shaft --decline 1000") == """
+      O1000 isn't an ordinary file, so it's left in the transfer folder.
+      shaft is unloaded.
+      Delete from the lathe: O0001 O2000
+
+      """
+    expect read_file("card/.slots/set-aside/O1000.1") is none
   })
 }
