@@ -1,5 +1,6 @@
 // These tests run the real main on a simulated machine.
 import file_details
+import io
 import sim
 import server/scenarios {
   main_host, CommandResult, becomes_true, check_all_or_nothing, check_concurrent, read_file,
@@ -773,5 +774,51 @@ test "a link in place of a helper is left, and isn't reported as an edit" with s
 
       """
     expect read_file("card/.slots/set-aside/O1000.1") is none
+  })
+}
+
+type StandIn = link_to_a_program | dangling_link | link_to_a_folder | folder | pipe
+
+fn StandIn.take_the_place_of(self, name: Str) {
+  scenarios.remove_file("card/{name}")
+  match self {
+    :link_to_a_program => replace_with_link(name, "../jobs/shaft/groove.nc")
+    :dangling_link => replace_with_link(name, "nowhere")
+    :link_to_a_folder => replace_with_link(name, "../jobs")
+    :folder => write_file("card/{name}/inside", "")
+    :pipe => main_host().edit_disk(disk => {
+      with Fs, Disk, FileInfo, FileControl = edit disk {
+        file_details.make_pipe("card/{name}", 0o644)
+      }
+    })
+  }
+}
+
+fn stat_on_card(name: Str) -> io.Stat? {
+  main_host().edit_disk(disk => {
+    with Fs, Disk, FileInfo, FileControl = edit disk { io.stat_no_follow("card/{name}") }
+  })
+}
+
+test "whatever stands in for a program's file, an unload leaves it, and says just that"
+    with scenarios {
+  in_the_shop(() => {
+    _ = succeed("load shaft bush")
+
+    // These are the main, a shared helper, the job's own, and one that the bush left behind.
+    name = each("O0001", "O1000", "O2000", "O1001")
+    if name == "O1001" {
+      write_file("card/trial.nc", "M98 P1001")
+      _ = succeed("unload bush")
+      scenarios.remove_file("card/trial.nc")
+    }
+
+    each(StandIn.all).take_the_place_of(name)
+    before = stat_on_card(name)
+    report = succeed(if name == "O1001" { "unload shaft" } else { "unload shaft --decline {name}" })
+    expect report.lines().filter(line => line.contains(name)).join("\n")
+      == "{name} isn't an ordinary file, so it's left in the transfer folder."
+    expect before is not none and stat_on_card(name) == before
+    expect read_file("card/.slots/set-aside/{name}.1") is none
   })
 }
