@@ -66,6 +66,9 @@
   when it was loaded. If it's shared too, it's asked about once, for its title.
 - An unload is refused if an edited program has also changed at home, if a file has lost its closing
   `%` or holds other text, or if a second file has the same number. `--decline` goes on without it.
+- A link, a folder or a pipe in place of a job's file in the transfer folder needs `--decline` too.
+  It's left there, even if the helper is shared. Nothing is set aside, and the operator isn't told to
+  delete that number.
 - An answer is refused if its number has no edit, or is one that the job doesn't use.
 - An unload is refused while the file of a number that it takes home or removes is being written.
 - If an edit calls a program that isn't the job's, that goes home too, as a new file with a free

@@ -91,7 +91,7 @@ them is only tested.
   as `M98 P#1`, it releases no helper. It releases all of them that can't be reached in those ways
   from another job or from somebody else's file. If a released file was edited, it goes home or is
   set aside before the job is taken off the record. Only released files are then handed over for
-  removal. What the set-aside copy holds, and the removal itself, are only tested.
+  removal. A link or a folder is neither set aside nor handed over. What the set-aside copy holds, and the removal itself, are only tested.
 
 **Checked on every load and unload,** by reading back the planned files before they're written: each
 program that's loaded, or that goes home, is the same as its original apart from renumbering, its

@@ -114,13 +114,17 @@ pub fn unload(places: Places, given: Str, answers: Answers) -> Text {
     report += "The edit to {label(slot)} is set aside in {transfer.set_aside(lathe, slot)}.\n"
   }
 
+  for slot in plan.released {
+    if lathe.has_stand_in(slot) { report += describe_stand_in(slot) }
+  }
+
   left = transfer.unload(lathe, plan.ledger, plan.released)
   for slot in left {
     report += "{label(slot)} changed at the last moment, so it's left in the transfer folder.\n"
   }
 
   report += "{name} is unloaded.\n"
-  removed = plan.released.filter(slot => not left.has(slot))
+  removed = plan.released.filter(slot => not left.has(slot) and not lathe.has_stand_in(slot))
   if not removed.is_empty() { report += "Delete from the lathe: {labels(removed)}\n" }
   report
 }
@@ -169,7 +173,11 @@ fn describe_plan(lathe: Lathe, name: Str, plan: Plan) -> Text {
     match lathe.condition(member.slot) {
       :missing => report += "{slot} was missing from the transfer folder.\n"
       :edited(_) | :damaged(_) if plan.ledger.slots.has(member.slot) => {
-        report += "{slot} stays on the lathe with its edit, since others need it.\n"
+        report += if lathe.has_stand_in(member.slot) {
+          describe_stand_in(member.slot)
+        } else {
+          "{slot} stays on the lathe with its edit, since others need it.\n"
+        }
       }
       else => {}
     }
@@ -185,6 +193,10 @@ fn describe_plan(lathe: Lathe, name: Str, plan: Plan) -> Text {
   }
 
   report
+}
+
+fn describe_stand_in(slot: Number) -> Text {
+  "{label(slot)} isn't an ordinary file, so it's left in the transfer folder.\n"
 }
 
 pub fn show_sheet(transfer_folder: Path) -> Text {

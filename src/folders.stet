@@ -17,11 +17,12 @@ pub fn read(folder: Path, place: Place) -> Shelf {
   for entry in io.list(folder) {
     if shelf.is_ignored(entry.name) { continue }
     path: Path = "{folder}/{entry.name}"
-    is_wanted = entry.stat.kind == :file
+    is_ordinary = entry.stat.kind == :file
+    is_wanted = is_ordinary
       and (entry.stat.size <= sample_bytes
         or is_named_for_a_number(entry.name)
         or has_program(path, place))
-    found.add(entry.name, if is_wanted { io.read(path) } else { [] })
+    found.add(entry.name, if is_wanted { io.read(path) } else { [] }, is_ordinary)
   }
 
   found

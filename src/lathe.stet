@@ -35,6 +35,15 @@ pub fn Lathe.is_slot_file(self, name: Str) -> Bool {
   numbers.parse(name) is some(slot) and @ledger.slots.has(slot) and name == file_name(slot)
 }
 
+pub fn Lathe.has_ordinary_file(self, slot: Number) -> Bool {
+  @transfer.files.get(file_name(slot))?.is_ordinary == true
+}
+
+// Whether a link, a folder or the like has the name of this slot's file.
+pub fn Lathe.has_stand_in(self, slot: Number) -> Bool {
+  @transfer.files.get(file_name(slot))?.is_ordinary == false
+}
+
 pub fn Lathe.condition(self, slot: Number) -> Condition {
   name = file_name(slot)
   if @transfer.holders.get(slot)?.first_where(holder => holder != name) is some(other) {

@@ -4,7 +4,8 @@ import ./numbers { Number }
 import ./tape { Found, Place, Tape }
 import ./traces { Traces }
 
-pub data File { bytes: List<u8>, tape: Tape, traces: Traces }
+// A link, a folder or a pipe isn't ordinary. It has a name, and no bytes.
+pub data File { bytes: List<u8>, tape: Tape, traces: Traces, is_ordinary: Bool }
 
 pub spec fn File.has_call_to(self, callee: Number) -> Bool {
   opaque
@@ -60,7 +61,7 @@ spec fn is_listed(programs: Map<Number, List<Filed>>, name: Str, found: Found) -
 pub fn Shelf.new(place: Place) -> Shelf { Shelf { place } }
 
 // `bytes` is empty for something that has a name and can't hold programs, such as a folder.
-pub fn Shelf.add(edit self, name: Str, take bytes: List<u8>) {
+pub fn Shelf.add(edit self, name: Str, take bytes: List<u8>, is_ordinary: Bool = true) {
   require not @files.has(name)
   claim @files.get(name) is some(file) and file.bytes == old bytes
   claim every other: Text {
@@ -88,7 +89,7 @@ pub fn Shelf.add(edit self, name: Str, take bytes: List<u8>) {
     list(edit @programs, Filed { file: name, found })
   }
 
-  file = File { bytes, tape: contents, traces: traces.of(bytes) }
+  file = File { bytes, tape: contents, traces: traces.of(bytes), is_ordinary }
   for number in file.tape.programs.map(found => found.program.number()) + file.passed_over() {
     @holders.get_or_insert(number, []).push(name)
   }

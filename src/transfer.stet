@@ -95,13 +95,15 @@ pub fn Transfer.set_aside(self, lathe: Lathe, slot: Number) -> Text {
 
 // Returns the released slots whose files were left, because they changed at the last moment.
 pub fn Transfer.unload(self, before: Lathe, after: Ledger, released: [Number]) -> List<Number> {
-  // Only released slots are swept away, and only with the bytes that the plan was made from.
+  // Only released slots' ordinary files are swept away, and only with the bytes that the plan was
+  // made from.
   claim before Transfer.remove_if_unchanged(_, leftover) {
     released.has(leftover.slot)
+      and before.has_ordinary_file(leftover.slot)
       and before.transfer.files.get(file_name(leftover.slot))?.bytes == some(leftover.contents)
   }
 
-  present = released.filter(slot => before.transfer.files.has(file_name(slot)))
+  present = released.filter(slot => before.has_ordinary_file(slot))
   saved = Saved { ledger: after, leftovers: leftovers_of(before, present) }
   @save(saved)
   @sweep(saved)

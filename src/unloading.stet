@@ -1,6 +1,6 @@
 // Works out what unloading a job changes. Nothing here touches a file.
 import ./consent { Answer }
-import ./lathe { Lathe, file_name }
+import ./lathe { Lathe }
 import ./ledger { Ledger, Member, remembers }
 import ./needs {
   breaks_no_call, breaks_no_computed_call, files_to_blame, has_its_callees, is_enough_without,
@@ -96,12 +96,17 @@ pub fn plan(lathe: Lathe, name: Str, answers: Answers) -> Plan {
   // A file that's removed has no edit, or else its edit is kept somewhere.
   claim if succeeds {
     every slot in result.released {
-      not lathe.transfer.files.has(file_name(slot))
+      not lathe.has_ordinary_file(slot)
         or lathe.condition(slot) is :untouched | :missing
         or result.edits.any(member => member.slot == slot)
         or result.borrowed.has(slot)
         or result.set_aside.has(slot)
     }
+  }
+
+  // There's nothing to copy in a link or a folder.
+  claim if succeeds {
+    every slot in result.set_aside { lathe.has_ordinary_file(slot) }
   }
 
   // Only files that we wrote are removed.
@@ -204,7 +209,7 @@ spec fn may_be_borrowed(lathe: Lathe, number: Number, answers: Answers) -> Bool 
 }
 
 fn has_changes(lathe: Lathe, slot: Number) -> Bool {
-  lathe.transfer.files.has(file_name(slot)) and lathe.condition(slot) is :edited(_) | :damaged(_)
+  lathe.has_ordinary_file(slot) and lathe.condition(slot) is :edited(_) | :damaged(_)
 }
 
 fn has_edit_for_home(lathe: Lathe, slot: Number, needed: Set<Number>, answers: Answers) -> Bool {

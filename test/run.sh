@@ -92,6 +92,20 @@ printf 'O0200\nM30\n' > "jobs/names/$(printf '\216\141')"
 expect_exit 0 load names
 expect_text out 'Send to the lathe: O0100 O0200'
 
+# A link or a pipe in a program's place is left, wherever it leads, and nothing is set aside.
+rm card/O0100 card/O0200
+ln -s ../earlier card/O0100
+mkfifo card/O0200
+expect_exit 0 unload names --decline 100 --decline 200
+for number in O0100 O0200; do
+  echo "$number isn't an ordinary file, so it's left in the transfer folder."
+done > expected
+echo 'names is unloaded.' >> expected
+cmp expected out
+[ -L card/O0100 ]
+[ -p card/O0200 ]
+[ "$(ls card/.slots/set-aside)" = O1000.1 ]
+
 # A transfer folder that's missing may be a card that isn't mounted, so it isn't made.
 expect_exit 3 --transfer unmounted load bush
 [ ! -e unmounted ]
