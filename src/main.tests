@@ -822,3 +822,73 @@ test "whatever stands in for a program's file, an unload leaves it, and says jus
     expect read_file("card/.slots/set-aside/{name}.1") is none
   })
 }
+
+test "a day with a wrong program, a titled file and a computed call" with scenarios {
+  scenarios.run(main, autostart: false, () => {
+    shaft = "%\nO0001 (SHAFT)\nG01 X50.\nM98 P1000\nM30\n%\n"
+    write_file("card/.keep", "")
+    write_file("jobs/shaft/shaft.nc", "SHAFT for Tanaka\n{shaft}")
+    write_file("jobs/shaft/groove.nc", "%\nO1000 (GROOVE)\nG01 X20.\nM99\n%\n")
+    write_file("jobs/bush/bush.nc", "%\nO0001 (BUSH)\nG01 X30.\nM30\n%\n")
+    sheet = """
+      shaft
+                LATHE  HOME   FILE       TITLE   NOTES
+        run     O0001  O0001  shaft.nc   SHAFT
+        helper  O1000  O1000  groove.nc  GROOVE
+
+      bush
+             LATHE  HOME   FILE     TITLE  NOTES
+        run  O0002  O0001  bush.nc  BUSH
+
+      Send to the lathe: O0001 O0002 O1000
+
+      """
+    expect succeed("load shaft bush") == sheet
+
+    write_file("card/O0001", shaft.replace("SHAFT", "FLANGE"))
+    unanswered = slots("unload shaft")
+    expect unanswered.exit_code == 1 and unanswered.stderr.contains("--accept")
+    expect unanswered.stdout == """
+      O0001 has a different title, and may be another program:
+      @@ -1,3 +1,3 @@
+      -O0001 (SHAFT)
+      +O0001 (FLANGE)
+       G01 X50.
+       M98 P1000
+      Take this edit home to shaft? [y/n]
+
+      """
+    expect succeed("unload shaft --accept 1") == """
+      O0001 came home as O0001, in shaft/shaft.nc.
+      The earlier shaft/shaft.nc is kept as shaft/shaft.nc.1.bak.
+      shaft is unloaded.
+      Delete from the lathe: O0001 O1000
+
+      """
+    expect read_file("jobs/shaft/shaft.nc.1.bak") == "SHAFT for Tanaka\n{shaft}"
+
+    write_file("card/O0002", "%\nO0002 (BUSH)\nG01 X29.9\nM30\n%\n")
+    write_file("jobs/bush/bush.nc.1.bak", "older\n")
+    write_file("jobs/bush/bush.nc.3.bak", "older still\n")
+    expect succeed("unload bush") == """
+      O0002 came home as O0001, in bush/bush.nc.
+      The earlier bush/bush.nc is kept as bush/bush.nc.2.bak.
+      bush is unloaded.
+      Delete from the lathe: O0002
+
+      """
+
+    write_file("card/O0500", "%\nO0500\n#1=1000\nM98 P#1\nM30\n%\n")
+    expect succeed("load shaft bush") == sheet.replace("SHAFT", "FLANGE")
+    expect succeed("unload shaft") == """
+      O0500 has a computed call, so no helper is removed.
+      Kept, since other programs call them: O1000
+      shaft is unloaded.
+      Delete from the lathe: O0001
+
+      """
+
+    write_file("card/O0500", "%\nO0500\n#1=1000\nG04 P#1\n(M98 P#1)\nM30\n%\n")
+    expect succeed("unload bush") == "bush is unloaded.\nDelete from the lathe: O0002 O1000\n"
+  })
+}
