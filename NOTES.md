@@ -1,15 +1,10 @@
 # Notes
 
 ## Open questions
-- **Which control does the lathe have?** SPEC.md doesn't say. This assumes Fanuc-style programs,
-  numbered O0001 to O9999. An Okuma's `CALL O…`, or five-digit numbers, would need src/lines.stet
-  and src/numbers.stet changed.
-- **What's in the lathe's memory besides the transfer folder?** The program can't see it. It assumes
-  that O9000 to O9999 are the maker's, and that the family lists any others with `reserve`.
-- **When is a job that stays loaded asked about a shared edit?** Here, when it's unloaded itself.
-  Until then it runs the edited helper, and the sheet says so.
-- **Does the lathe respell what it sends back,** as `O0001` for `O1`, or without spaces? Here that's
-  an edit, so it goes home, or is asked about if it's shared.
+- **Should a link in place of a job's program need `--decline`?** Here it does, as any damaged file
+  does, since the lathe may have an edit that was never sent back.
+- **Is a computed P on an unclear line a computed call?** Here it is, as in `G65 H01 P#100` or
+  `G04 P#1;M98 P1000`. That may keep helpers that nobody needs, and never removes one that's in use.
 
 ## Rules that must always hold
 1. Every call reaches the same program text as it did in its own job, apart from renumbering.
@@ -24,12 +19,13 @@
 
 ## Other rules
 ### Reading a job
+- The control is Fanuc-style, with programs numbered O0001 to O9999.
 - A job is named by its path below the jobs folder. Its subfolders, links, hidden files, and files
   ending in `~` or `.bak` aren't read.
 - A program is known by its `O1234` or `:1234` line, whatever its file is called. A file may hold
   several.
-- Text above the first `%` line of a job's file is skipped if it has no program. It never goes to the
-  lathe, and stays in the file when an edit comes home. Below its first line, a remark such as
+- Text above the first `%` line of a job's file is skipped if it has no program. It never goes to
+  the lathe, and stays in the file when an edit comes home. Below its first line, a remark such as
   `O1000 is the groove` doesn't count as a program.
 - Any other text outside a program, but for `%` and comments in parentheses, ends the reading, and a
   load names the O numbers that it passes over after that. In the transfer folder, so does text above
@@ -46,6 +42,7 @@
 - Of the programs that nothing calls, those with M30 or M02 are the mains. If none has one, all are.
 
 ### Numbers and sharing
+- O9000 to O9999 are the maker's, unless `reserve` says otherwise.
 - A program keeps its number if that's free, and otherwise gets the next free one. A number isn't
   free if any file in the transfer folder has it, calls it or is named for it. An O number that's
   alone on its line or between semicolons counts, whatever text is above it.
@@ -58,7 +55,10 @@
 - The sheet's title is the comment on the O line. One that isn't UTF-8 is left out.
 
 ### Unloading
-- A change of line endings or empty lines alone isn't an edit, at the lathe or at home.
+- A change of line endings or empty lines alone isn't an edit, at the lathe or at home. A program that
+  the lathe has respelled, as `O0001` for `O1` or without spaces, is one.
+- Each job is asked about a shared edit when it's itself unloaded. Until then it runs the edited
+  helper, and the sheet says so.
 - A helper that has ever been shared needs a yes from each job, even the last. So does one that
   somebody else's file calls, or that another job's edit calls, or called when that job was unloaded.
   With no answer, nothing is unloaded.

@@ -87,11 +87,12 @@ them is only tested.
   free. That the copy has the very bytes that are replaced is checked each time, by reading it back.
   The copy's name, and that later unloads leave it alone, are only tested.
 - *Removing.* An unload only releases numbers that this program filled, never another loaded job's,
-  and never one that's called from a file that it plans to keep. If such a file has a computed call, such
-  as `M98 P#1`, it releases no helper. It releases all of them that can't be reached in those ways
-  from another job or from somebody else's file. If a released file was edited, it goes home or is
-  set aside before the job is taken off the record. Only released files are then handed over for
-  removal. A link or a folder is neither set aside nor handed over. What the set-aside copy holds, and the removal itself, are only tested.
+  and never one that's called from a file that it plans to keep. If such a file has a computed call,
+  such as `M98 P#1`, it releases no helper. It releases all of them that can't be reached in those
+  ways from another job or from somebody else's file. If a released file was edited, it goes home or
+  is set aside before the job is taken off the record. Only released files are then handed over for
+  removal. What's been read as a link or a folder is neither set aside nor handed over. What the
+  set-aside copy holds, and the removal itself, are only tested.
 
 **Checked on every load and unload,** by reading back the planned files before they're written: each
 program that's loaded, or that goes home, is the same as its original apart from renumbering, its
@@ -102,10 +103,12 @@ These checks use the same reader, so they can't see a slip in it.
 shared, the number that a borrowed helper gets at home, conflicts with edits made at home, that a
 fair command isn't refused, and what happens on the disk. The reader is tested on generated files
 whose calls are known beforehand, both sound and flawed, and on every letter with every code up
-to 999. Generated sessions check the rules in NOTES.md against a model of the lathe, with several
-forms of call, layouts and line endings. Other tests have kills, power cuts and disk failures, runs
-at the same time, and a lathe with every number filled. It hasn't met a real lathe.
+to 999. Generated sessions check the rules in NOTES.md, but for the one on titles, against a model of
+the lathe, with several forms of call, layouts and line endings. Other tests have changed titles,
+kills, power cuts and disk failures, runs at the same time, and a lathe with every number filled. It
+hasn't met a real lathe.
 
 **Known limits:** an editor that saves a job's file in the instant between the last look at it and
-its replacement loses that save. On FAT, a power cut during a save can lose that file. Matching
+its replacement loses that save. On FAT, a power cut during a save can lose that file. Its copy then
+has the earlier text, but a file that had its edit already is saved again without a copy. Matching
 helpers is slow if look-alikes are nested hundreds deep, which no lathe can run.
