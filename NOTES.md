@@ -1,10 +1,12 @@
 # Notes
 
 ## Open questions
-- **Should a link in place of a job's program need `--decline`?** Here it does, as any damaged file
-  does, since the lathe may have an edit that was never sent back.
-- **Is a computed P on an unclear line a computed call?** Here it is, as in `G65 H01 P#100` or
-  `G04 P#1;M98 P1000`. That may keep helpers that nobody needs, and never removes one that's in use.
+- **Is text after a `;` a comment, for respelling?** Here only parentheses make one, so a change to
+  nothing but the spaces in `; rough cut` isn't an edit.
+- **Does respelling change the file of one of the operator's own programs?** Here any changed byte
+  does, so a later receive refuses to update it. Moving the file away clears that.
+- **Should the empty lines at home beside a changed or removed line stay?** Here they're as the lathe
+  has them, so a control that drops empty lines drops those.
 
 ## Rules that must always hold
 1. Every call reaches the same program text as it did in its own job, apart from renumbering.
@@ -12,10 +14,14 @@
 3. An edit to a shared helper goes home only to the jobs that the operator confirms.
 4. No edit is lost, whether it was made at the lathe or in the job's folder, even if the power fails.
 5. A helper stays on the lathe while anybody needs it, and goes when nobody does.
-6. A file that somebody else put in the transfer folder is never replaced or removed.
+6. A file that somebody else put in the transfer folder is never replaced or removed, except
+   that a receive moves the files that it's given, and may update one that an earlier receive wrote.
 7. Whatever an unload replaces at home can still be had, byte for byte, even if the power fails.
 8. An edit with a different title never goes home without a yes.
 9. A helper stays while a computed call in a file that stays could reach it.
+10. Receiving loses no edit, and nothing that the lathe sent, even if the power fails partway.
+11. A real change is never taken for respelling.
+12. What goes home is the lathe's program, apart from renumbering and respelling.
 
 ## Other rules
 ### Reading a job
@@ -50,13 +56,47 @@
   A loaded job's calls to the lathe's own programs stay as they are, whatever is reserved later.
 - Helpers are identical if their bytes are, comments and line endings included, apart from program
   numbers, and all that they call is identical too.
-- Mains, twins within one job, edited helpers and other people's files aren't shared.
+- Mains, twins within one job, edited helpers and other people's files aren't shared. A helper that's
+  been respelled at the lathe is, going by its bytes as loaded.
 - Each program is written between `%` lines to a file named like `O1234`, with no extension.
 - The sheet's title is the comment on the O line. One that isn't UTF-8 is left out.
 
+### Respelling
+- Respelling isn't an edit, at the lathe or at home. It's a difference only in line endings, empty
+  lines, spaces and tabs outside comments, or leading zeros of program numbers and called numbers.
+- `G1` for `G01` is an edit. So are `:1` for `O1`, and a change to the zeros of a repeat count, or of
+  a P that isn't a call's.
+- A comment lasts until all of its parentheses are closed, or else to the end of its line.
+- When an edit goes home, unchanged lines keep their bytes there, as do the empty lines between two of
+  them. A line that's added there goes above those empty lines, unless the lathe has it below one.
+- Other lines keep the lathe's spacing, and end as that program's first line does at home.
+- The question about an edit marks only real changes, and shows other lines as loaded. It leaves out
+  empty lines.
+
+### Receiving
+- Each program goes unaltered into its own file. Of copies that differ only in spelling, the first is
+  used. Only an unload takes edits home.
+- A reserved or declined number is passed over. One whose program the transfer folder already has
+  outside the named files, but for respelling, is unchanged.
+- Otherwise a loaded number's file is replaced or restored, and an edited or damaged one is set aside
+  first. What's in a damaged file that's being replaced doesn't count as being there already.
+- Any other number is the operator's own, and its file counts as somebody else's. While that has the
+  bytes that a receive wrote, a later one may update it, whatever its title, and sets it aside first.
+- Last, each named file that's directly in the transfer folder moves to `.slots/received/`, under the
+  lowest free number. A link stands for the file that it leads to, and a file that's named twice
+  moves once. One that changes at the last moment is left, and the receive says so.
+- A receive is refused if a named file has no program, no closing `%`, text outside its programs or a
+  number outside 1 to 9999. A comment above its first program is such text, as is any on a `%` line.
+- So it is if a named file is in the transfer folder under a name like `O0001`, if that or a file to
+  be replaced is being written, or if an answer is about a number that the files lack.
+- Unless the number is passed over, it's also refused if two copies differ beyond respelling, if
+  somebody else's file would be replaced, if another file has a different or unreadable program of
+  that number, if a link or a folder is in the way, or if an update's title differs from the loaded
+  one without `--accept`. That `--accept` doesn't answer the unload's question.
+- A receive that's cut short may have updated some numbers, and set aside files that it doesn't
+  report. No named file has moved unless all the numbers are done.
+
 ### Unloading
-- A change of line endings or empty lines alone isn't an edit, at the lathe or at home. A program that
-  the lathe has respelled, as `O0001` for `O1` or without spaces, is one.
 - Each job is asked about a shared edit when it's itself unloaded. Until then it runs the edited
   helper, and the sheet says so.
 - A helper that has ever been shared needs a yes from each job, even the last. So does one that
@@ -72,8 +112,8 @@
 - An answer is refused if its number has no edit, or is one that the job doesn't use.
 - An unload is refused while the file of a number that it takes home or removes is being written.
 - If an edit calls a program that isn't the job's, that goes home too, as a new file with a free
-  number, unless the job has an identical one. If it's another job's and is edited, it needs a yes.
-  A file that the operator added stays in the transfer folder as well.
+  number, unless the job has one that's identical but for respelling. If it's another job's and is
+  edited, it needs a yes. A file that the operator added stays in the transfer folder as well.
 - A call keeps its helper on the lathe from any text file that stays, even a damaged one, or one that
   a job would pass over. On a line that's unclear, each P with a number counts as a call.
 - While a file that stays has a call whose P is a variable or an expression, an unload removes no
