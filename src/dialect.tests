@@ -94,6 +94,24 @@ pub fn Script.flawed(self, numbers: Numbering, flaw: Flaw) -> Text {
   (before + [text]).join(@ending.text)
 }
 
+// The same programs, with the other's line endings, and with its blanks and zeros where it has any.
+pub fn Script.spelled_like(self, other: Script) -> Script {
+  models = other.routines.flat_map(routine => copy routine.lines)
+  var script = Script { ..self, ending: other.ending }
+  for edit routine in script.routines {
+    routine.width = other.routines.first()?.width else 4
+    for at, model in models.first_items(routine.lines.size) {
+      edit line = routine.lines[at]
+      if line.action is not :plain(:commented, _) { line.gap = model.gap }
+      if line.action is :call(call) and model.action is :call(like) {
+        line.action = :call(Call { ..call, width: like.width, is_spaced: like.is_spaced })
+      }
+    }
+  }
+
+  script
+}
+
 // The number that each Pick stands for.
 pub type Numbering = [Int; 4]
 

@@ -7,6 +7,7 @@ import ./placement { NoFreeNumber, Request }
 import ./program { Program, Renumbering, is_renumbered }
 import ./refusal { refusal }
 import ./shelf { Filed, Shelf }
+import ./spelling
 import ./tape { Found }
 import ./unloading { how_to_decline }
 
@@ -232,13 +233,17 @@ fn original_of(
   }
 
   filed = job.only_program(name, home, member.home)
-  at_home = filed.found.program.tidied()
-  is_as_loaded = is_renumbered(lathe.ledger.slots[member.slot].loaded.tidied(), at_home, numbers)
-  is_already_home = is_renumbered(lathe.program(member.slot).tidied(), at_home, numbers)
+  at_home = filed.found.program
+  is_as_loaded = is_same_at_home(lathe.ledger.slots[member.slot].loaded, at_home, numbers)
+  is_already_home = is_same_at_home(lathe.program(member.slot), at_home, numbers)
   if not is_as_loaded and not is_already_home {
     conflict = "{name}/{filed.file} and the lathe's {label(member.slot)} have both been edited"
     fail refusal("{conflict}. {how_to_decline(member.slot)}")
   }
 
   filed
+}
+
+fn is_same_at_home(on_lathe: Program, at_home: Program, numbers: Renumbering) -> Bool {
+  spelling.is_same(on_lathe.renumbered(numbers), at_home)
 }

@@ -66,7 +66,8 @@ test "however its lines end at home, a program is in the way just if a line has 
   (lines, is_changed) = each(
     (["O1", "M98 P9", "M98 P20009", "M30"], false),
     (["O1", "M98 P9", "M98 P20009", "M30 (X)"], true),
-    (["O1", "M98 P9 ", "M98 P20009", "M30"], true),
+    (["O0001", "M98P0009 ", "\tM98 P20009", "M30"], false),
+    (["O1", "M98 P9", "M98 P29", "M30"], true),
     (["O1", "", "M98 P9", "M30"], true),
     (["O1", "M98 P9", "", "M98 P20009M30"], true),
   )
@@ -78,7 +79,8 @@ test "however its lines end at home, a program is in the way just if a line has 
   home = [("main", main[..]), ("sub", "O9\nX9\nM99")]
   expect refused(lathe, home).contains("have both been edited") == is_changed
   if not is_changed {
-    expect brought_home(lathe, home)[0].1.starts_with("O1\nM98 P9\nM02")
+    edited = if lines[0] == "O1" { "O1\nM98 P9\nM02" } else { "O0001\nM98 P0009\nM02" }
+    expect brought_home(lathe, home)[0].1.starts_with(edited)
   }
 }
 

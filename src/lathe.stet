@@ -4,6 +4,7 @@ import ./ledger { Ledger }
 import ./numbers { Number, label }
 import ./program { Program }
 import ./shelf { Filed, Shelf }
+import ./spelling
 
 pub data Lathe { ledger: Ledger, transfer: Shelf }
 
@@ -63,7 +64,7 @@ pub fn Lathe.condition(self, slot: Number) -> Condition {
     return :damaged("its file has text outside the program")
   }
 
-  if has_same_lines(found.program, @ledger.slots[slot].loaded) {
+  if spelling.is_same(found.program, @ledger.slots[slot].loaded) {
     :untouched
   } else {
     :edited(Filed { file: name, found })
@@ -74,5 +75,3 @@ pub fn Lathe.condition(self, slot: Number) -> Condition {
 pub fn Lathe.is_retitled(self, slot: Number, now: Filed) -> Bool {
   now.found.program.title() != @ledger.slots[slot].loaded.title()
 }
-
-fn has_same_lines(a: Program, b: Program) -> Bool { a == b or a.tidied() == b.tidied() }

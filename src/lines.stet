@@ -186,7 +186,7 @@ pub fn number_at(line: [u8], start: Size, end: Size, max_count_digits: Size) -> 
   Digits { number, start: number_start, end }
 }
 
-const blank = ascii_set(" \t")
+pub const blank = ascii_set(" \t")
 const decimal_digit = ascii_set("0123456789")
 const in_value = ascii_set("0123456789.+-*/# \t")
 const in_expression = ascii_set("+-*/#")

@@ -48,7 +48,15 @@ test "new line endings aren't an edit" {
   expect lathe.condition(1000) == :untouched
 }
 
-test "any other byte that's added, dropped or changed is noticed" {
+test "a helper that's been respelled at the lathe is still shared" {
+  var lathe = lathe_with([])
+  load_text(edit lathe, "shaft", shaft)
+  send(edit lathe, "O1000", "%\r\nO1000\r\nG01X1000\r\n\r\nM99\r\n%")
+  load_text(edit lathe, "copy", shaft)
+  expect slots_of(lathe, "copy") == [2, 1000]
+}
+
+test "a byte that's added, dropped or changed is noticed, unless that's a respelling" {
   var lathe = lathe_with([])
   load_text(edit lathe, "shaft", "O1 (Shaft)\nM98 P2\nG01 X-1.5\nM30\nO2\nM99")
   loaded = text_of(lathe, "O0001")
@@ -57,8 +65,11 @@ test "any other byte that's added, dropped or changed is noticed" {
   sent = "{loaded[..at]}{added}{loaded[at + dropped..]}"
   send(edit lathe, "O0001", sent)
 
-  // A space before the O is only padding.
-  if sent != loaded and not sent.starts_with("%\n O") {
+  is_respacing = sent.replace(" ", "") == loaded.replace(" ", "") and sent.contains("(Shaft)")
+  is_padding = sent == loaded.replace("O1", "O01") or sent == loaded.replace("P2", "P02")
+  if is_respacing or is_padding {
+    expect lathe.condition(1) is :untouched
+  } else {
     expect lathe.condition(1) is :edited(_) | :damaged(_)
   }
 }

@@ -150,7 +150,7 @@ fn counted_break(file: [u8]) -> u8 {
 
 // A program begins with O1234, or with :1234 in ISO code. The control ignores spaces, so the digits
 // after one are part of the number too.
-fn header_digits(line: [u8]) -> (Size, Size)? {
+pub fn header_digits(line: [u8]) -> (Size, Size)? {
   claim if result is some((start, _)) {
     1 <= start <= line.size and not '0' <= line[start - 1] <= '9'
   }
