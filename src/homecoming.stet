@@ -4,11 +4,11 @@ import ./lathe { Lathe }
 import ./ledger { Member }
 import ./numbers { Number, label }
 import ./placement { NoFreeNumber, Request }
-import ./program { Program, Renumbering, is_renumbered }
+import ./program { Program, Renumbering }
 import ./refusal { refusal }
 import ./shelf { Filed, Shelf }
 import ./spelling
-import ./tape { Found }
+import ./tape { Replacement }
 import ./unloading { how_to_decline }
 
 // `was` is none for a new file.
@@ -72,19 +72,20 @@ pub fn plan(
     }
   }
 
-  var replacements = Map<Text, List<(Found, Program)>>()
+  var replacements = Map<Text, List<Replacement>>()
   for member in reverse edits {
     invariant every file_name, programs in replacements {
-      every (original, program) in programs {
-        is_edit(lathe, home, edits, file_name, original, program)
-      }
+      every replacement in programs { is_edit(lathe, home, edits, file_name, replacement) }
     }
 
     Filed { file, found } = original_of(lathe, name, home, member, home_numbers)
     edited = lathe.program(member.slot).renumbered(home_numbers).spelled_like(found.program)
     prove is_copy_of(lathe, member.slot, edited)
-    prove is_edit(lathe, home, edits, file, found, edited)
-    replacements.get_or_insert(file, []).push((found, edited))
+    was = home.files[file].bytes
+    (start, end) = spelling.whole_lines(was, found)
+    replacement = Replacement { start, end, text: spelling.laid_out_like(edited, was[start..end]) }
+    prove is_edit(lathe, home, edits, file, replacement)
+    replacements.get_or_insert(file, []).push(replacement)
     arrivals.push(Member { ..member, file })
   }
 
@@ -118,28 +119,30 @@ spec fn holds_borrowed(lathe: Lathe, file: HomeFile, borrowed: [Number]) -> Bool
 spec fn holds_edits(lathe: Lathe, home: Shelf, file: HomeFile, edits: [Member]) -> Bool {
   home.files.get(file.name) is some(was)
     and file.was == some(was.bytes)
-    and any replacements: List<(Found, Program)> {
-      tape.is_spliced(was.bytes, replacements, file.now)
-        and every (found, program) in replacements {
-          is_edit(lathe, home, edits, file.name, found, program)
-        }
+    and any replacements: List<Replacement> {
+      tape.is_spliced(was.bytes, replacements, file.now) and every replacement in replacements {
+        is_edit(lathe, home, edits, file.name, replacement)
+      }
     }
 }
 
-// Whether `found` is the original of one of these edits, and `program` is that edit.
+// Whether this replaces just the original of one of these edits, and with a spelling of that edit.
 spec fn is_edit(
   lathe: Lathe,
   home: Shelf,
   edits: [Member],
   file: Str,
-  found: Found,
-  program: Program,
+  replacement: Replacement,
 ) -> Bool {
   any member in edits {
     home.programs.get(member.home) is some([original])
       and original.file == file
-      and original.found == found
-      and is_copy_of(lathe, member.slot, program)
+      and home.files.get(file) is some(was)
+      and spelling.holds_just(was.bytes, replacement.start, replacement.end, original.found)
+      and any program: Program {
+        is_copy_of(lathe, member.slot, program)
+          and spelling.is_spelling_of(replacement.text, program)
+      }
   }
 }
 
@@ -151,7 +154,8 @@ spec fn is_copy_of(lathe: Lathe, slot: Number, program: Program) -> Bool {
 }
 
 // Checks the plan, going by what the job's files will read back as. Each program that arrives has
-// to be there once, as it is on the lathe apart from its numbers, and all others as they were.
+// to be there once, as it is on the lathe apart from its numbers and its spelling, and all others
+// as they were.
 fn is_faithful(lathe: Lathe, home: Shelf, arriving: Homecoming, numbers: Renumbering) -> Bool {
   var contents = Map<Text, List<u8>>(), after = Shelf(:home)
   for name, file in home.files { contents[name] = file.bytes }
@@ -166,7 +170,7 @@ fn is_faithful(lathe: Lathe, home: Shelf, arriving: Homecoming, numbers: Renumbe
   arriving.arrivals.all(member => {
     some([sent]) = lathe.transfer.programs.get(member.slot) else return false
     some([arrived]) = after.programs.get(member.home) else return false
-    is_renumbered(sent.found.program, arrived.found.program, numbers)
+    is_same_at_home(sent.found.program, arrived.found.program, numbers)
   })
 }
 

@@ -37,7 +37,22 @@ test "two edits can come home to one file" {
   var lathe = after_editing(2, "O2\nM98 P1000\nM02")
   send(edit lathe, "O1000", "%\nO1000\nX8\nM99\n%")
   expect brought_home(lathe)
-    == [("all.nc", "%\r\n(BUSH)\r\nO1\nM98 P9\nM02\r\n\r\nO9\nX8\nM99\r\n%\r\n")]
+    == [("all.nc", "%\r\n(BUSH)\r\nO1\r\nM98 P9\r\nM02\r\n\r\nO9\r\nX8\r\nM99\r\n%\r\n")]
+}
+
+test "a squashed edit changes just its own line at home, and nothing if it's there already" {
+  lathe = after_editing(2, "O0002\nM98P1000\nM98P21000\nG01X5.\nM30")
+  edited = bush.replace("M30", "G01X5.\r\nM30")
+  expect brought_home(lathe) == [("all.nc", edited)]
+  respelled = edited.replace("G01X5.", "G01 X5.\r\n")
+  expect brought_home(lathe, [("all.nc", respelled)]) == [("all.nc", respelled)]
+}
+
+test "blanks before a program's first line and after its last stay with those lines" {
+  lathe = after_editing(1000, "O1000\nX9\nM99\n(END)")
+  home = bush.replace("O9", " \tO9").replace("M99", "M99  ")
+  expect brought_home(lathe, [("all.nc", home)])
+    == [("all.nc", home.replace("M99  ", "M99  \r\n(END)"))]
 }
 
 test "an edit that was made at home isn't overwritten" {
@@ -79,8 +94,8 @@ test "however its lines end at home, a program is in the way just if a line has 
   home = [("main", main[..]), ("sub", "O9\nX9\nM99")]
   expect refused(lathe, home).contains("have both been edited") == is_changed
   if not is_changed {
-    edited = if lines[0] == "O1" { "O1\nM98 P9\nM02" } else { "O0001\nM98 P0009\nM02" }
-    expect brought_home(lathe, home)[0].1.starts_with(edited)
+    kept = main.cut_text(lines[1]).0 + lines[1] + breaks[1].0.text
+    expect brought_home(lathe, home)[0].1.starts_with("{kept}M02{breaks[0].0.text}")
   }
 }
 
@@ -118,7 +133,7 @@ test "whatever is reserved later, a changed cut is all that changes at home" (
 test "a helper that was written at the lathe comes home first, under a free number" {
   var lathe = after_editing(2, "O2\nM98 P9\nM30")
   send(edit lathe, "new.nc", "%\nO0009\nM98 P1000\nM98 P50\nM99\nO0050\nM99\n%")
-  main = "%\r\n(BUSH)\r\nO1\nM98 P10\nM30\r\n\r\nO9\r\nX9\r\nM99\r\n%\r\n"
+  main = "%\r\n(BUSH)\r\nO1\r\nM98 P10\r\nM30\r\n\r\nO9\r\nX9\r\nM99\r\n%\r\n"
   inner = "%\nO0050\nM99\n%\n"
   outer = "%\nO0010\nM98 P0009\nM98 P50\nM99\n%\n"
   expect brought_home(lathe) == [("O0050", inner), ("O0010", outer), ("all.nc", main)]

@@ -1,9 +1,10 @@
 // Tells an edit from a respelling, which is what a control does to any program that passes through
 // it. That changes only line endings, empty lines, blanks outside comments, and the leading zeros
 // of program numbers.
+import diff
 import ./lines { blank }
 import ./program { Program }
-import ./tape { line_break }
+import ./tape { Found, line_break }
 
 pub fn is_same(a: Program, b: Program) -> Bool {
   if a == b { return true }  // Most programs, so this saves time.
@@ -70,6 +71,8 @@ const blank_or_break = ascii_set(" \t\r\n")
 
 // A program's text begins and ends with a line that isn't empty.
 fn lines_of(text: [u8]) -> List<Line> {
+  claim is_split_into(text, result)
+
   var found = List<Line>(), start = 0
   while start < text.size {
     end = start + text[start..].find_in_or_end(line_break)
@@ -86,4 +89,131 @@ fn leading_empty_lines(text: [u8]) -> [u8] {
   empty = text[..text.skip(0, blank_or_break)]
   last_break = empty.find_last_where(byte => line_break.has(byte)) else return []
   empty[..last_break + 1]
+}
+
+// Whether file[start..end] is this program, with only blanks and line breaks around it.
+pub spec fn holds_just(file: [u8], start: Size, end: Size, found: Found) -> Bool {
+  start <= found.start <= found.end <= end <= file.size
+    and is_empty_space(file[start..found.start])
+    and is_empty_space(file[found.end..end])
+}
+
+spec fn is_empty_space(text: [u8]) -> Bool {
+  every byte in text { byte is ' ' | '\t' | '\r' | '\n' }
+}
+
+// Where a program is in its file, with the indentation of its first line and the end of its last.
+pub fn whole_lines(file: [u8], found: Found) -> (Size, Size) {
+  require found.start <= found.end <= file.size
+  claim holds_just(file, result.0, result.1, found)
+
+  var start = found.start
+  while start > 0 and blank.has(file[start - 1]) { start -= 1 }
+  end = file.skip(found.end, blank)
+  (start, end + ending_at(file[end..]).text.size)
+}
+
+// Whether the text has each of the program's lines in turn, however that's spelled, and nothing
+// else.
+pub spec fn is_spelling_of(text: [u8], program: Program) -> Bool {
+  opaque
+  any sent: List<Line> {
+    is_split_into(program.bytes(), sent) and any written: List<Line> {
+      is_split_into(text, written) and has_same_lines(written, sent)
+    }
+  }
+}
+
+spec fn has_same_lines(a: [Line], b: [Line]) -> Bool {
+  a.size == b.size and every at, line in a { is_same_line(line.text, b[at].text) }
+}
+
+// Whether the text is these lines, with a line break and nothing but empty space between them.
+spec fn is_split_into(text: [u8], all: [Line]) -> Bool {
+  text == joined(all) and every at, line in all {
+    is_empty_space(line.gap)
+      and (every byte in line.text { byte is not '\r' | '\n' })
+      and (line.ending != :missing or at == all.size - 1)
+  }
+}
+
+spec fn joined(all: [Line]) -> [u8] {
+  last = all.last() else return []
+  joined(all[..all.size - 1]) + last.text + last.ending.text.bytes + last.gap
+}
+
+// The program's text, with the bytes that `model` has for each line that the two have in common.
+// The other lines take the model's line endings.
+pub fn laid_out_like(program: Program, model: [u8]) -> List<u8> {
+  claim is_spelling_of(result, program)
+
+  sent = lines_of(program.text())
+  known = lines_of(model)
+  newline: Ending = if known is [first, ..] and first.ending != :missing {
+    first.ending
+  } else {
+    :unix
+  }
+
+  line_end = tape.counted_break(program.text())
+  var laid_out = sent.map(line => Line {
+    ..line,
+    ending: newline,
+    gap: with_endings(line.gap, line_end, newline),
+  })
+
+  // A file needn't end with a line ending, and doesn't get one.
+  if known.last()?.ending == :missing and edit laid_out.last() is some(last) {
+    last.ending = :missing
+  }
+
+  var previous: (Size, Size)? = none
+  for (from, to) in common_lines(known, sent) {
+    laid_out[to].text = known[from].text
+    if known[from].ending != :missing { laid_out[to].ending = known[from].ending }
+    if previous is some((from_above, to_above)) and from_above + 1 == from {
+      keep_gap(edit laid_out[to_above..to], known[from_above].gap)
+    }
+
+    previous = (from, to)
+  }
+
+  join(laid_out)
+}
+
+// The positions of the lines that are the same in both, in order.
+fn common_lines(a: [Line], b: [Line]) -> List<(Size, Size)> {
+  changes = diff.items(a.map(line => plain_line(line.text)), b.map(line => plain_line(line.text)))
+  changes.filter_map(change => if change is :same(in_a, in_b) { (in_a, in_b) } else { none })
+}
+
+// `run` is an unchanged line, and any that have been added between it and the next. `gap` is what
+// was between those two.
+fn keep_gap(edit run: [Line], gap: [u8]) {
+  if run.size > 1 and gap.is_empty() { return }
+  at = run.find_where(line => not line.gap.is_empty()) else run.size - 1
+  run[at].gap = gap
+}
+
+fn with_endings(empty_lines: [u8], line_end: u8, ending: Ending) -> List<u8> {
+  var changed = List<u8>()
+  for byte in empty_lines {
+    if byte == line_end { changed.extend(ending.text) }
+    if blank.has(byte) { changed.push(byte) }
+  }
+
+  changed
+}
+
+fn join(all: [Line]) -> List<u8> {
+  claim result == joined(all)
+
+  var text = List<u8>()
+  for line in all {
+    text.extend(line.text)
+    text.extend(line.ending.text)
+    text.extend(line.gap)
+  }
+
+  text
 }

@@ -74,3 +74,51 @@ test "a program is the same just if it's written from the same description" (
   other = tape.read(script.text(other_numbers, other_numbers), :home).programs
   for at, found in was { expect not is_same(found.program, other[at].program) }
 }
+
+fn laid_out(sent: Str, model: Str) -> Text { laid_out_like(program_of(sent), model).utf8_lossy() }
+
+test "unchanged lines keep their bytes, and others take the model's line endings" {
+  model = "O1 (A)\r\n  G00 X1. \n \r\n\r\nM98 P5\r\nG01 X2.\r\nM30\r\n"
+  sent = "O0001(A)\nG00X1.\nM98P0005\n\nG01X2.\nG01 X3.F1\nM30".replace("\n", each(endings))
+  expect laid_out(sent, model) == model.replace("M30", "G01 X3.F1\r\nM30")
+}
+
+const endings: List<Text> = ["\n", "\r\n", "\r", "\n\r\r", "\r\r\n"]
+
+test "which empty lines there are afterwards" {
+  // Each / ends a line.
+  (model, sent, expected) = each(
+    ("O1/A//B/", "O1/A/B", "O1/A//B/"),
+    ("O1/A/B/", "O1//A//B", "O1/A/B/"),
+    ("O1/A//B/", "O1/A/N/B", "O1/A/N//B/"),
+    ("O1/A//B/", "O1/A//N/B", "O1/A//N/B/"),
+    ("O1/A///B/", "O1/A/N//N/B", "O1/A/N///N/B/"),
+    ("O1/A/B/", "O1/A//N//B", "O1/A//N//B/"),
+    ("O1/A//B/", "O1/N/B", "O1/N/B/"),
+    ("O1/A//B/", "O1/N/ /B", "O1/N/ /B/"),
+    ("O1/A//B/", "O1/A", "O1/A/"),
+    ("O1/A//B", "O1/A/B/N", "O1/A//B/N"),
+    ("O1/", "O1/N", "O1/N/"),
+  )
+  at_home = each(endings)
+  expect laid_out(sent.replace("/", each(endings)), model.replace("/", at_home))
+    == expected.replace("/", at_home)
+}
+
+test "however two programs differ, one that's laid out like the other is only respelled" (
+  a: Script,
+  b: Script,
+) {
+  numbers: Numbering = [1, 20, 300, 4000]
+  file = a.text(numbers, numbers)
+  others = tape.read(b.text(numbers, numbers), :home).programs
+  respelled = tape.read(a.spelled_like(b).text(numbers, numbers), :home).programs
+  for at, found in tape.read(file, :home).programs {
+    (start, end) = whole_lines(file, found)
+    model = file.bytes[start..end]
+    expect laid_out_like(respelled[at].program, model) == model
+    for other in others {
+      expect is_same(program_of(laid_out_like(other.program, model)), other.program)
+    }
+  }
+}

@@ -144,7 +144,7 @@ pub fn is_binary(file: [u8]) -> Bool {
 
 // An editor shows CR LF as one break, and the LF CR CR that Fanuc controls write as well. So a CR
 // only counts in a file that has no LF.
-fn counted_break(file: [u8]) -> u8 {
+pub fn counted_break(file: [u8]) -> u8 {
   if file.has('\n') { '\n' } else { '\r' }
 }
 
@@ -246,43 +246,44 @@ pub fn write(program: Program) -> List<u8> {
   concat(["%", newline, text, newline, "%", newline])
 }
 
-// Whether `after` is `before` with a new program in each of these places, and all else as it was.
-pub spec fn is_spliced(before: [u8], replacements: [(Found, Program)], after: [u8]) -> Bool {
+// New bytes for file[start..end].
+pub data Replacement { start: Size, end: Size, text: List<u8> }
+
+// Whether `after` is `before` with new bytes in each of these places, and all else as it was.
+pub spec fn is_spliced(before: [u8], replacements: [Replacement], after: [u8]) -> Bool {
   opaque
-  any in_order: List<(Found, Program)> {
+  any in_order: List<Replacement> {
     is_permutation(in_order, replacements)
-      and (every at in 1..in_order.size { in_order[at - 1].0.end <= in_order[at].0.start })
+      and (every at in 1..in_order.size { in_order[at - 1].end <= in_order[at].start })
       and after == swapped(before, in_order)
   }
 }
 
-// The file with each place swapped for its new program, from the last back. It's only that if the
+// The file with each place swapped for its new bytes, from the last back. It's only that if the
 // places are in order, and don't overlap.
-spec fn swapped(file: [u8], replacements: [(Found, Program)]) -> [u8] {
-  (found, program) = replacements.last() else return file
-  if not found.start <= found.end <= file.size { return [] }
-  swapped(file[..found.start], replacements[..replacements.size - 1])
-    + program.bytes()
-    + file[found.end..]
+spec fn swapped(file: [u8], replacements: [Replacement]) -> [u8] {
+  last = replacements.last() else return file
+  if not last.start <= last.end <= file.size { return [] }
+  swapped(file[..last.start], replacements[..replacements.size - 1]) + last.text + file[last.end..]
 }
 
-// Puts new programs in place of some that `read` found in this file, and keeps all its other bytes.
-pub fn splice(file: [u8], replacements: [(Found, Program)]) -> List<u8> {
-  require replacements.all(((found, _)) => found.start <= found.end <= file.size)
+// Makes these replacements in the file, and keeps all its other bytes.
+pub fn splice(file: [u8], replacements: [Replacement]) -> List<u8> {
+  require replacements.all(each => each.start <= each.end <= file.size)
   claim is_spliced(file, replacements, result)
 
-  in_order = replacements.sorted_by(((found, _)) => found.start)
+  in_order = replacements.sorted_by(each => each.start)
   var replaced = List<u8>(), done = 0
-  for at, (found, program) in in_order {
-    invariant 0 <= done <= file.size and (at == 0 or done == in_order[at - 1].0.end)
-    invariant every later in 1..at { in_order[later - 1].0.end <= in_order[later].0.start }
+  for at, replacement in in_order {
+    invariant 0 <= done <= file.size and (at == 0 or done == in_order[at - 1].end)
+    invariant every later in 1..at { in_order[later - 1].end <= in_order[later].start }
     invariant every end in done..=file.size {
       swapped(file[..end], in_order[..at]) == replaced + file[done..end]
     }
 
-    replaced.extend(file[done..found.start])
-    replaced.extend(program.text())
-    done = found.end
+    replaced.extend(file[done..replacement.start])
+    replaced.extend(replacement.text)
+    done = replacement.end
   }
 
   replaced.extend(file[done..])

@@ -117,7 +117,12 @@ test "however a file is written, its headers and calls are renumbered, and no ot
     == script.mentions(was)
 
   renumbering: Renumbering = Map.of([0, 1, 2, 3], at => (Number(was[at]), numbers[at]))
-  replacements = found.map(each => (copy each, each.program.renumbered(renumbering)))
+  replacements = found.map(each => Replacement {
+    start: each.start,
+    end: each.end,
+    text: each.program.renumbered(renumbering).text(),
+  })
+
   expect splice(file, replacements).utf8() == script.text(was, now)
 }
 
