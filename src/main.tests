@@ -179,6 +179,27 @@ test "the operator confirms a shared edit for one job, and declines it for the o
   })
 }
 
+test "a question marks only real changes, and shows the other lines as loaded" with scenarios {
+  in_the_shop(() => {
+    write_file("jobs/shaft/main.nc", "O1 (SHAFT)\r\n \r\nM98 P1000\r\nG01 X5.\r\nG00 X9.\r\nM30")
+    _ = succeed("load shaft")
+    write_file("card/O0001", "%\nO0001(AXLE)\nM98P1000\nG1X5.\n\nG00X9.\nM30\n%\n")
+    expect slots("unload shaft").stdout == """
+      O0001 has a different title, and may be another program:
+      @@ -1,5 +1,5 @@
+      -O1 (SHAFT)
+      +O0001(AXLE)
+       M98 P1000
+      -G01 X5.
+      +G1X5.
+       G00 X9.
+       M30
+      Take this edit home to shaft? [y/n]
+
+      """
+  })
+}
+
 test "only y and yes take a shared edit home" with scenarios {
   in_the_shop(() => {
     _ = succeed("load shaft bush")

@@ -5,8 +5,8 @@ import printf
 import ./consent { Answer }
 import ./lathe { Lathe }
 import ./numbers { Number, label }
-import ./program { Program }
 import ./refusal { refusal }
+import ./spelling
 
 // Names and programs may have characters that a terminal would act on.
 pub fn printable(text: Str) -> Text {
@@ -16,7 +16,9 @@ pub fn printable(text: Str) -> Text {
 // Shows a slot's edit, and asks whether it goes home to this job. There's no default answer.
 pub fn ask(lathe: Lathe, name: Str, slot: Number) -> Answer {
   :edited(now) = lathe.condition(slot) else panic("only an edit is asked about")
-  changes = diff.unified(listing(lathe.ledger.slots[slot].loaded), listing(now.found.program), 2)
+  loaded = lathe.ledger.slots[slot].loaded.text()
+  edited = spelling.laid_out_like(now.found.program, loaded)
+  changes = diff.unified(spelling.listing(loaded), spelling.listing(edited), 2)
   reason = if lathe.is_retitled(slot, now) {
     "has a different title, and may be another program"
   } else {
@@ -36,7 +38,5 @@ pub fn ask(lathe: Lathe, name: Str, slot: Number) -> Answer {
     }
   }
 }
-
-fn listing(program: Program) -> List<u8> { concat([program.tidied().text(), "\n"]) }
 
 fn say(text: Str) { io.write_stdout(printable(text)) }

@@ -95,26 +95,6 @@ pub fn Program.title(self) -> List<u8> {
   title
 }
 
-// The program with one LF between its lines, and no empty ones. A control or an editor may save it
-// with line endings of its own, which isn't an edit.
-pub fn Program.tidied(self) -> Program {
-  mentions = @mentions.map(mention => Mention { ..mention, lead: tidy(mention.lead) })
-  Program { mentions, tail: tidy(@tail) }
-}
-
-fn tidy(text: [u8]) -> List<u8> {
-  var tidied = List<u8>()
-  for byte in text {
-    if byte is not '\r' | '\n' {
-      tidied.push(byte)
-    } else if tidied.last() != '\n' {
-      tidied.push('\n')
-    }
-  }
-
-  tidied
-}
-
 // Whether `after` is `before` with its program numbers changed as given, and nothing else.
 pub fn is_renumbered(before: Program, after: Program, renumbering: Renumbering) -> Bool {
   after.tail == before.tail

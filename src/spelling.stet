@@ -217,3 +217,8 @@ fn join(all: [Line]) -> List<u8> {
 
   text
 }
+
+// A program's text with an LF after each line, and no empty ones.
+pub fn listing(text: [u8]) -> List<u8> {
+  join(lines_of(text).map(line => Line { text: line.text, ending: :unix, gap: [] }))
+}
