@@ -207,16 +207,19 @@ fn require_callees_at_home(
   }
 }
 
-// A borrowed helper may be one that the job's folder has and wasn't using.
+// A borrowed helper may be one that the job's folder has and wasn't using, though the control has
+// respelled it.
 fn request_for(lathe: Lathe, home: Shelf, borrowed: [Number], own_numbers: Renumbering) -> Request {
   own = Set.of(own_numbers.values())
   var offered = Map<Number, Program>()
   for number, copies in home.programs {
-    if copies is [only] and not own.has(number) { offered[number] = only.found.program }
+    if not borrowed.is_empty() and copies is [only] and not own.has(number) {
+      offered[number] = spelling.plain(only.found.program)
+    }
   }
 
   Request {
-    programs: Map.of(borrowed, slot => (slot, lathe.program(slot))),
+    programs: Map.of(borrowed, slot => (slot, spelling.plain(lathe.program(slot)))),
     kept_apart: Set(),
     settled: own_numbers,
     offered,

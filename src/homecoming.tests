@@ -143,6 +143,17 @@ test "a helper that was written at the lathe comes home first, under a free numb
     == [("all.nc", main)]
 }
 
+test "a helper that the job has already doesn't come home again for being respelled" {
+  var lathe = after_editing(2, "O2\nM98 P50\nM30")
+  send(edit lathe, "O0050", "%\nO0050(A B)\nG01X5.\nM98P1000\nM99\n%")
+  spare = "O7 (A B)\r\nG01 X5.\r\n\r\nM98 P00009\r\nM99"
+  main = bush.replace("M98 P9\r\nM98 P20009", "M98 P07")
+  expect brought_home(lathe, [("all.nc", bush), ("spare", spare)]) == [("all.nc", main)]
+
+  other = spare.replace("G01", "G1")
+  expect brought_home(lathe, [("all.nc", bush), ("spare", other)])[0].0 == "O0050"
+}
+
 test "a call that was changed at home is an edit too" {
   lathe = after_editing(2, "O2\nM98 P1000\nM02")
   expect refused(lathe, [("all.nc", bush.replace("P20009", "P20008")), ("other", "O8\nM99")])

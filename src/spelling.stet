@@ -14,14 +14,20 @@ pub fn is_same(a: Program, b: Program) -> Bool {
     and every at, line in a_lines { is_same_line(line.text, b_lines[at].text) }
 }
 
+// The shortest way to spell a program, which is the same for all of its respellings.
+pub fn plain(program: Program) -> Program {
+  text = lines_of(program.text()).map(line => plain_line(line.text)).join("\n")
+  tape.read(text, :home).programs[0].program
+}
+
 fn is_same_line(a: [u8], b: [u8]) -> Bool { a == b or plain_line(a) == plain_line(b) }
 
 // The shortest way to spell a line. The blanks go first, since the control reads P10 00 as P1000.
 fn plain_line(line: [u8]) -> List<u8> {
-  var plain = without_blanks(line)
-  if start_of_call(plain) is some(start) { drop_zeros(edit plain, start) }
-  if tape.header_digits(plain) is some((start, _)) { drop_zeros(edit plain, start) }
-  plain
+  var packed = without_blanks(line)
+  if start_of_call(packed) is some(start) { drop_zeros(edit packed, start) }
+  if tape.header_digits(packed) is some((start, _)) { drop_zeros(edit packed, start) }
+  packed
 }
 
 // Controls differ on whether comments nest, so one lasts until all its parentheses are closed.

@@ -67,7 +67,11 @@ test "a program is the same just if it's written from the same description" (
   was = tape.read(script.text(numbers, numbers), :home).programs
   now = tape.read(script.spelled_like(restyled).text(numbers, numbers), :home).programs
   expect now.size == was.size
-  for at, found in was { expect is_same(found.program, now[at].program) }
+  for at, found in was {
+    expect is_same(found.program, now[at].program)
+    expect plain(found.program) == plain(now[at].program)
+    expect plain(found.program).calls() == found.program.calls()
+  }
 
   // These differ from the first in zeros alone.
   other_numbers: Numbering = [10, 2, 30, 400]
