@@ -110,6 +110,21 @@ pub fn read(file: [u8], place: Place) -> Tape {
   tape
 }
 
+// Whether the file has nothing around these programs but % marks, line breaks and padding.
+pub fn Tape.has_only_programs(self, file: [u8]) -> Bool {
+  var done = if file.starts_with(byte_order_mark) { byte_order_mark.size } else { 0 }
+  for found in @programs {
+    if not is_framing(file[done..found.start]) { return false }
+    done = found.end
+  }
+
+  is_framing(file[done..])
+}
+
+fn is_framing(text: [u8]) -> Bool {
+  text.all(byte => byte == '%' or line_break.has(byte) or padding.has(byte))
+}
+
 // Where the first % line starts, if what's above it is text and has no program.
 fn end_of_leader(file: [u8]) -> Int? {
   var start = 0
