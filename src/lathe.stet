@@ -53,6 +53,12 @@ pub fn Lathe.condition(self, slot: Number) -> Condition {
     )
   }
 
+  @file_condition(slot)
+}
+
+// Goes by the slot's own file, whatever the others hold.
+pub fn Lathe.file_condition(self, slot: Number) -> Condition {
+  name = file_name(slot)
   file = @transfer.files.get(name) else return :missing
   [found] = file.tape.programs else return :damaged("its file doesn't hold exactly one program")
   if found.program.number() != slot { return :damaged("its file holds another program") }

@@ -1,0 +1,125 @@
+// Works out what receiving a control's programs changes. Nothing here touches a file.
+import ./delivery { Delivery }
+import ./lathe { Lathe, file_name }
+import ./numbers { Number, label }
+import ./program { Program }
+import ./refusal { refusal }
+import ./shelf { Filed }
+import ./spelling
+import ./tape
+import ./unloading { Answers }
+
+// What's to be in a number's file. `was` is none if there's no such file.
+pub data Write { number: Number, was: List<u8>?, now: List<u8>, sets_aside: Bool }
+
+// Each list is in order of number.
+pub data Plan {
+  writes: List<Write> = [],
+  unchanged: List<Number> = [],
+  passed_over: List<Number> = [],
+}
+
+// `lathe` is without the files that the delivery came in.
+pub fn plan(lathe: Lathe, delivery: Delivery, answers: Answers) -> Plan {
+  for number, _ in answers {
+    if not delivery.has(number) {
+      fail refusal("the files have no {label(number)} to accept or decline")
+    }
+  }
+
+  reserved = lathe.ledger.reserved_numbers()
+  numbers = delivery.keys().sorted()
+  wanted = Set.of(numbers.filter(number => {
+    not reserved.has(number) and answers.get(number) != :decline
+  }))
+
+  // A damaged file may have other numbers' programs, which it won't once it has been replaced.
+  mended = wanted.keys().filter(number => needs_mending(lathe, number))
+  going = Set.of(mended.map(number => file_name(number)))
+
+  var made = Plan {}
+  for number in numbers {
+    if not wanted.has(number) {
+      made.passed_over.push(number)
+      continue
+    }
+
+    sent = only_version(number, delivery[number])
+    if is_there_already(lathe, number, sent, going) and not going.has(file_name(number)) {
+      made.unchanged.push(number)
+    } else {
+      made.writes.push(write_for(lathe, number, sent, answers))
+    }
+  }
+
+  made
+}
+
+// Whether this slot's file is damaged, and nobody else's has the number.
+fn needs_mending(lathe: Lathe, number: Number) -> Bool {
+  lathe.ledger.slots.has(number)
+    and lathe.file_condition(number) is :damaged(_)
+    and lathe.transfer.holders.get(number)?.all(holder => lathe.is_slot_file(holder)) != false
+}
+
+fn only_version(number: Number, copies: [Filed]) -> Program {
+  first = copies[0]
+  for other in copies {
+    if not spelling.is_same(first.found.program, other.found.program) {
+      problem = "{label(number)} is in {first.file}, and again in {other.file} with a difference"
+      fail refusal("{problem}. {how_to_pass_over(number)}")
+    }
+  }
+
+  first.found.program
+}
+
+// Refuses if a file that will stay has another program of this number, or one that can't be read.
+fn is_there_already(lathe: Lathe, number: Number, sent: Program, going: Set<Text>) -> Bool {
+  holders = lathe.transfer.holders.get(number) else return false
+  var is_there = false
+  for holder in holders {
+    if going.has(holder) { continue }
+    if holds_only_the_same(lathe, holder, number, sent) {
+      is_there = true
+    } else if holder != file_name(number) or not lathe.ledger.slots.has(number) {
+      problem = "the transfer folder's {holder} holds a different {label(number)}"
+      fail refusal("{problem}. Move it away. {how_to_pass_over(number)}")
+    }
+  }
+
+  is_there
+}
+
+fn holds_only_the_same(lathe: Lathe, file: Str, number: Number, sent: Program) -> Bool {
+  copies = lathe.transfer.programs.get(number) else return false
+  copies.any(filed => filed.file == file)
+    and copies.all(filed => filed.file != file or spelling.is_same(filed.found.program, sent))
+}
+
+fn write_for(lathe: Lathe, number: Number, sent: Program, answers: Answers) -> Write {
+  name = file_name(number)
+  if lathe.has_stand_in(number) {
+    fail refusal("the transfer folder's {name} isn't an ordinary file. {how_to_pass_over(number)}")
+  }
+
+  was: List<u8>? = lathe.transfer.files.get(name)?.bytes
+  now = tape.write(sent)
+  slot = lathe.ledger.slots.get(number) else {
+    if was is not none {
+      problem = "the transfer folder's {name} is somebody else's, and would be replaced"
+      fail refusal("{problem}. Move it away. {how_to_pass_over(number)}")
+    }
+
+    return Write { number, was, now, sets_aside: false }
+  }
+
+  if sent.title() != slot.loaded.title() and answers.get(number) != :accept {
+    problem = "{label(number)} has a different title, and may be another program"
+    fail refusal("{problem}: give --accept {label(number)} or --decline {label(number)}")
+  }
+
+  Write { number, was, now, sets_aside: lathe.file_condition(number) is :edited(_) | :damaged(_) }
+}
+
+fn how_to_pass_over(number: Number) -> Text { "To receive the rest, add --decline {label(number)}" }
