@@ -1,5 +1,6 @@
 // Each command reads the folders, makes a plan, and carries it out. It returns what to print.
 import io
+import ./delivery { Delivery }
 import ./folders { Backup }
 import ./homecoming { Homecoming }
 import ./job { Job }
@@ -7,10 +8,11 @@ import ./lathe { Lathe }
 import ./loading
 import ./numbers { Number, Range, label, labels }
 import ./operator
+import ./receiving
 import ./refusal { Refusal, refusal }
 import ./sheet
 import ./shelf { Shelf }
-import ./transfer { Transfer }
+import ./transfer { Transfer, require_finished }
 import ./unloading { Answers, Plan, Unanswered }
 
 pub data Places { jobs: Path, transfer: Path }
@@ -197,6 +199,36 @@ fn describe_plan(lathe: Lathe, name: Str, plan: Plan) -> Text {
 
 fn describe_stand_in(slot: Number) -> Text {
   "{label(slot)} isn't an ordinary file, so it's left in the transfer folder.\n"
+}
+
+// Each number's file changes in one step, so if this is cut short, it can be run again.
+pub fn receive(transfer_folder: Path, files: [Path], answers: Answers) -> Text {
+  transfer = Transfer.open(transfer_folder)
+  var sent: Delivery = Map()
+  for file in files {
+    require_finished(file, file.display())
+    delivery.add(edit sent, file.display(), io.read(file))
+  }
+
+  lathe = transfer.read()
+  plan = receiving.plan(lathe, sent, answers)
+  transfer.require_settled(lathe, plan.writes.map(write => write.number))
+
+  var report = ""
+  for write in plan.writes {
+    number = label(write.number)
+    is_new = write.was is none and not lathe.ledger.slots.has(write.number)
+    report += if is_new { "{number} is new.\n" } else { "{number} is updated.\n" }
+    if write.sets_aside {
+      report += "The earlier {number} is set aside in {transfer.set_aside(lathe, write.number)}.\n"
+    }
+
+    transfer.put(write)
+  }
+
+  if not plan.unchanged.is_empty() { report += "Unchanged: {labels(plan.unchanged)}\n" }
+  if not plan.passed_over.is_empty() { report += "Passed over: {labels(plan.passed_over)}\n" }
+  report
 }
 
 pub fn show_sheet(transfer_folder: Path) -> Text {

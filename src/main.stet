@@ -1,5 +1,6 @@
 // slots load JOB...
 // slots unload JOB
+// slots receive FILE...
 // slots sheet
 // slots reserve [RANGE...]
 import cli
@@ -21,6 +22,7 @@ claim never uses files except [
   folders.save_at_home,
   Transfer.open,
   Transfer.load,
+  Transfer.put,
   Transfer.save_ledger,
   Transfer.set_aside,
   Transfer.unload,
@@ -34,13 +36,15 @@ data Options {
 }
 
 type Command =
-  | load(jobs: Names, Load)    // copy jobs to the transfer folder, and print the sheet
-  | unload(job: Text, Unload)  // bring a job's edits home, and remove what nobody else needs
-  | sheet                      // print the numbers of the loaded jobs, and what's been edited
+  | load(jobs: Names, Load)         // copy jobs to the transfer folder, and print the sheet
+  | unload(job: Text, Unload)       // bring a job's edits home, and remove what nobody else needs
+  | receive(files: Files, Receive)  // put the programs that the lathe sent into their own files
+  | sheet                           // print the numbers of the loaded jobs, and what's been edited
   // show or set the numbers of the lathe's own programs
   | reserve(ranges: List<GivenRange>, Reserve)
 
 type Names = List<Text> where it.size > 0
+type Files = List<cli.File> where it.size > 0
 
 data Load {
   mains: List<GivenNumber>,  // start from this program, and not from those that nothing calls
@@ -49,6 +53,11 @@ data Load {
 data Unload {
   accepted: List<GivenNumber>,  // take home the edit to this number on the lathe, without asking
   declined: List<GivenNumber>,  // don't take home the edit to this number on the lathe
+}
+
+data Receive {
+  accepted: List<GivenNumber>,  // update this number even if its title has changed
+  declined: List<GivenNumber>,  // pass over this number
 }
 
 data Reserve {
@@ -90,12 +99,16 @@ Unload is cli.Cli {
   accepted as "--accept NUMBER", declined as "--decline NUMBER"
 }
 
+Receive is cli.Cli {
+  accepted as "--accept NUMBER", declined as "--decline NUMBER"
+}
+
 Reserve is cli.Cli { nothing as "--nothing" }
 
-fn Unload.answers(self) -> Answers {
+fn answers_of(accepted: [GivenNumber], declined: [GivenNumber]) -> Answers {
   var answers: Answers = Map()
-  for given in @accepted { answers[given.number] = :accept }
-  for given in @declined {
+  for given in accepted { answers[given.number] = :accept }
+  for given in declined {
     if answers.get(given.number) == :accept {
       fail cli.invalid("slots", "a number can't be both accepted and declined")
     }
@@ -128,7 +141,14 @@ fn run(options: Options) -> Text {
 
       commands.load(places(options), names, load.mains.map(given => given.number))
     }
-    :unload(name, unload) => commands.unload(places(options), name, unload.answers())
+    :unload(name, unload) => {
+      commands.unload(places(options), name, answers_of(unload.accepted, unload.declined))
+    }
+    :receive(files, receive) => commands.receive(
+      transfer_folder(options),
+      files.map(file => file.path()),
+      answers_of(receive.accepted, receive.declined),
+    )
     :sheet => commands.show_sheet(transfer_folder(options))
     :reserve(given, reserve) => {
       ranges = given.map(each => each.range)

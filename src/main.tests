@@ -913,3 +913,103 @@ test "a day with a wrong program, a titled file and a computed call" with scenar
     expect succeed("unload bush") == "bush is unloaded.\nDelete from the lathe: O0002 O1000\n"
   })
 }
+
+const squashed_groove = "O1000(GROOVE)\nG01X19.5F0.1\nM99"
+
+fn tape_of(programs: Str) -> Text { "%\n{programs}\n%\n" }
+
+test "each program that's received gets its own file, and no job's folder is needed"
+    with scenarios {
+  in_the_shop(() => {
+    _ = succeed("load shaft")
+    write_file("card/O1000", deeper_groove.replace("19.5", "19.6"))
+    scenarios.remove_file("card/O2000")
+    before = (contents("jobs"), read_file("card/O0001"))
+    memory = tape_of("O9001\nM99\n{squashed_groove}\nO0001(SHAFT)\nM98P1000\nM98P2000\nM30")
+    write_file("usb/ALL-PROG.TXT", memory)
+    write_file("usb/two.nc", "%\r\n:7 (A)\r\n\r\nM99\r\n\r\nO2000(FACE)\r\nM99\r\n%")
+    expect run_command("--transfer card receive usb/ALL-PROG.TXT usb/two.nc").stdout == """
+      O0007 is new.
+      O1000 is updated.
+      The earlier O1000 is set aside in card/.slots/set-aside/O1000.1.
+      O2000 is updated.
+      Unchanged: O0001
+      Passed over: O9001
+
+      """
+    expect read_file("card/O0007") == "%\r\n:7 (A)\r\n\r\nM99\r\n%\r\n"
+    expect read_file("card/O1000") == tape_of(squashed_groove)
+    expect read_file("card/.slots/set-aside/O1000.1") == deeper_groove.replace("19.5", "19.6")
+    expect read_file("usb/ALL-PROG.TXT") == memory and read_file("card/O9001") is none
+    expect (contents("jobs"), read_file("card/O0001")) == before
+  })
+}
+
+fn all_files() -> Map<Text, List<u8>> { main_host().edit_disk(disk => copy disk.files) }
+
+test "a receive that's refused changes nothing, and names the file or the number" with scenarios {
+  in_the_shop(() => {
+    _ = succeed("load shaft")
+    write_file("usb/first.nc", tape_of("O0007\nM99\n{squashed_groove}"))
+    write_file("usb/cut.nc", "%\nO0008\nG01X")
+    write_file("usb/face.nc", tape_of("O2000(OTHER)\nM99"))
+    write_file("usb/other.nc", deeper_groove.replace("19.5", "19.4"))
+    before = all_files()
+    (arguments, exit_code, named) = each(
+      ("usb/cut.nc", 1, "usb/cut.nc"),
+      ("usb/face.nc", 1, "--accept O2000"),
+      ("usb/other.nc", 1, "O1000"),
+      ("--decline 8", 1, "O0008"),
+      ("--accept 7 --decline 7", 2, "both"),
+      ("usb/missing.nc", 3, "usb/missing.nc"),
+    )
+    outcome = slots("receive usb/first.nc {arguments}")
+    expect outcome.exit_code == exit_code and outcome.stderr.contains(named)
+    expect outcome.stdout == "" and all_files() == before
+  })
+}
+
+test "a receive writes neither through a link nor over a folder" with scenarios {
+  in_the_shop(() => {
+    _ = succeed("load shaft")
+    name = each("O1000", "O0007")
+    write_file("card/{name}", "")
+    each(StandIn.all).take_the_place_of(name)
+    write_file("usb/all.nc", tape_of("O0007\nM99\n{squashed_groove}"))
+    before = all_files()
+    expect slots("receive usb/all.nc").stderr.contains("{name} isn't an ordinary file")
+    expect all_files() == before
+    expect succeed("receive usb/all.nc --decline {name}").ends_with("Passed over: {name}\n")
+  })
+}
+
+test "a title that a receive accepted is still asked about by the unload" with scenarios {
+  in_the_shop(() => {
+    _ = succeed("load shaft")
+    main_host().edit_disk(disk => { disk.supports_swaps = each(true, false) })
+    write_file("usb/face.nc", tape_of("O2000(OTHER)\nM99"))
+    expect succeed("receive usb/face.nc --accept 2000") == "O2000 is updated.\n"
+    expect slots("unload shaft").stdout.starts_with("O2000 has a different title")
+  })
+}
+
+test "an edit that arrives during a receive isn't replaced" with scenarios {
+  set_time_limit(120s)
+  in_the_shop(() => {
+    _ = succeed("load shaft --main 1000")
+    write_file("usb/O1000.NC", tape_of(squashed_groove))
+    operation = each(1..=120)
+    late = "%\nO1000 {groove.replace("X20.", "X19.")}\n%\n"
+    (_, sent) = sim.pause_at_file_operation(
+      operation,
+      1m,
+      () => slots("receive usb/O1000.NC"),
+      _ => write_file("card/O1000", late),
+    )
+
+    if operation == 120 { expect sent is none }  // So no operation was left out.
+    if sent is not none {
+      expect [read_file("card/O1000"), read_file("card/.slots/set-aside/O1000.1")].has(late)
+    }
+  })
+}

@@ -11,6 +11,7 @@ import ./folders
 import ./lathe { Lathe, file_name }
 import ./ledger { Ledger }
 import ./numbers { Number }
+import ./receiving { Write }
 import ./refusal { refusal }
 
 // It's only removed while it still has these bytes.
@@ -63,16 +64,47 @@ pub fn Transfer.save_ledger(self, ledger: Ledger) { @save(Saved { ledger }) }
 // Refuses if these slots' files are still being written, or anything has changed since `lathe` was
 // read.
 pub fn Transfer.require_settled(self, lathe: Lathe, slots: [Number]) {
-  for slot in slots {
-    if io.is_open_for_writing(@path_of(slot)) == true {
-      fail refusal(
-        "{file_name(slot)} is still being written. Try again when the lathe has finished"
-      )
-    }
-  }
-
+  for slot in slots { require_finished(@path_of(slot), file_name(slot)) }
   if folders.read(@folder, :transfer).files != lathe.transfer.files {
     fail refusal("the transfer folder has just changed. Try again")
+  }
+}
+
+pub fn require_finished(file: Path, name: Str) {
+  if io.is_open_for_writing(file) == true {
+    fail refusal("{name} is still being written. Try again when the lathe has finished")
+  }
+}
+
+// Writes a number's file in one step, and fails if that isn't as the plan found it. The lathe takes
+// no lock, and could send an edit between a look and a replacement. So the earlier file is swapped
+// out of its reach, and the look that counts comes after that.
+pub fn Transfer.put(self, write: Write) {
+  path = @path_of(write.number)
+  was = write.was else return io.save_new(path, write.now)
+
+  // What a run that was cut short has left here may be such an edit, so it's never reused.
+  spare = free_path("{@folder}/.slots/swapped", file_name(write.number))
+  io.stage(path, write.now, at: spare)
+  if is_unchanged(path, was) {
+    // Some disks can't swap, and there the first look has to do.
+    if not io.swap(spare, path) { return io.rename(spare, path) }
+    if is_unchanged(spare, was) { return io.remove(spare) }
+    _ = io.swap(spare, path)
+  }
+
+  if is_unchanged(spare, write.now) { io.remove(spare) }
+  fail io.error(path, :changed)
+}
+
+// Makes the folder, and returns NAME.N there, with the lowest number that's free.
+fn free_path(folder: Path, name: Str) -> Path {
+  io.make_folders(folder)
+  var version = 1
+  loop {
+    path: Path = "{folder}/{name}.{version}"
+    if not io.exists(path) { return path }
+    version += 1
   }
 }
 
