@@ -4,7 +4,7 @@ import ./delivery { Delivery }
 import ./folders { Backup }
 import ./homecoming { Homecoming }
 import ./job { Job }
-import ./lathe { Lathe }
+import ./lathe { Lathe, is_file_name }
 import ./loading
 import ./numbers { Number, Range, label, labels }
 import ./operator
@@ -201,18 +201,14 @@ fn describe_stand_in(slot: Number) -> Text {
   "{label(slot)} isn't an ordinary file, so it's left in the transfer folder.\n"
 }
 
-// Each number's file changes in one step, so if this is cut short, it can be run again.
+// Each number's file changes in one step, and the named files move last. So if this is cut short,
+// it can be run again.
 pub fn receive(transfer_folder: Path, files: [Path], answers: Answers) -> Text {
   transfer = Transfer.open(transfer_folder)
-  var sent: Delivery = Map()
-  for file in files {
-    require_finished(file, file.display())
-    delivery.add(edit sent, file.display(), io.read(file))
-  }
-
-  lathe = transfer.read()
+  (sent, moving) = read_named(transfer, files)
+  lathe = transfer.read(left_out: moving.keys())
   plan = receiving.plan(lathe, sent, answers)
-  transfer.require_settled(lathe, plan.writes.map(write => write.number))
+  transfer.require_settled(lathe, plan.writes.map(write => write.number), moving.keys())
 
   var report = ""
   for write in plan.writes {
@@ -228,7 +224,33 @@ pub fn receive(transfer_folder: Path, files: [Path], answers: Answers) -> Text {
 
   if not plan.unchanged.is_empty() { report += "Unchanged: {labels(plan.unchanged)}\n" }
   if not plan.passed_over.is_empty() { report += "Passed over: {labels(plan.passed_over)}\n" }
+  for name, contents in moving {
+    report += if transfer.put_away(name, contents) is some(path) {
+      "{name} is moved to {path}.\n"
+    } else {
+      "{name} changed at the last moment, so it's left in the transfer folder.\n"
+    }
+  }
+
   report
+}
+
+// Returns the files' programs, and the bytes of those that are directly in the transfer folder.
+fn read_named(transfer: Transfer, files: [Path]) -> (Delivery, Map<Text, List<u8>>) {
+  var sent: Delivery = Map(), moving = Map<Text, List<u8>>()
+  for at, name_there in transfer.names_of(files) {
+    shown = files[at].display()
+    if name_there is some(name) and is_file_name(name) {
+      fail refusal("{shown} has the name of a program's own file. Rename it to receive it")
+    }
+
+    require_finished(files[at], shown)
+    contents = io.read(files[at])
+    delivery.add(edit sent, shown, contents)
+    if name_there is some(name) { moving[name] = contents }
+  }
+
+  (sent, moving)
 }
 
 pub fn show_sheet(transfer_folder: Path) -> Text {

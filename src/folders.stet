@@ -12,10 +12,11 @@ import ./traces { Traces }
 const sample_bytes = 65_536
 
 // Links aren't followed, since an edit that went home through one could reach other jobs too.
-pub fn read(folder: Path, place: Place) -> Shelf {
+pub fn read(folder: Path, place: Place, left_out: [Text] = []) -> Shelf {
+  skipped = Set.of(left_out)
   var found = Shelf(place)
   for entry in io.list(folder) {
-    if shelf.is_ignored(entry.name) { continue }
+    if shelf.is_ignored(entry.name) or skipped.has(entry.name) { continue }
     path: Path = "{folder}/{entry.name}"
     is_ordinary = entry.stat.kind == :file
     is_wanted = is_ordinary

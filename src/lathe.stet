@@ -13,6 +13,10 @@ pub type Condition = untouched | edited(Filed) | missing | damaged(reason: Text)
 // A slot's file is named as a Fanuc control names it, so that an edit that's sent back replaces it.
 pub fn file_name(slot: Number) -> Text { label(slot) }
 
+pub fn is_file_name(name: Str) -> Bool {
+  numbers.parse(name) is some(slot) and name == file_name(slot)
+}
+
 // The program that has this number now. Refuses if that, or where its calls lead, is in doubt.
 pub fn Lathe.program(self, number: Number) -> Program {
   claim if succeeds {

@@ -23,6 +23,7 @@ claim never uses files except [
   Transfer.open,
   Transfer.load,
   Transfer.put,
+  Transfer.put_away,
   Transfer.save_ledger,
   Transfer.set_aside,
   Transfer.unload,

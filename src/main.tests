@@ -950,7 +950,7 @@ fn all_files() -> Map<Text, List<u8>> { main_host().edit_disk(disk => copy disk.
 test "a receive that's refused changes nothing, and names the file or the number" with scenarios {
   in_the_shop(() => {
     _ = succeed("load shaft")
-    write_file("usb/first.nc", tape_of("O0007\nM99\n{squashed_groove}"))
+    write_file("card/first.nc", tape_of("O0007\nM99\n{squashed_groove}"))
     write_file("usb/cut.nc", "%\nO0008\nG01X")
     write_file("usb/face.nc", tape_of("O2000(OTHER)\nM99"))
     write_file("usb/other.nc", deeper_groove.replace("19.5", "19.4"))
@@ -959,11 +959,12 @@ test "a receive that's refused changes nothing, and names the file or the number
       ("usb/cut.nc", 1, "usb/cut.nc"),
       ("usb/face.nc", 1, "--accept O2000"),
       ("usb/other.nc", 1, "O1000"),
+      ("card/O2000", 1, "card/O2000"),
       ("--decline 8", 1, "O0008"),
       ("--accept 7 --decline 7", 2, "both"),
       ("usb/missing.nc", 3, "usb/missing.nc"),
     )
-    outcome = slots("receive usb/first.nc {arguments}")
+    outcome = slots("receive card/first.nc {arguments}")
     expect outcome.exit_code == exit_code and outcome.stderr.contains(named)
     expect outcome.stdout == "" and all_files() == before
   })
@@ -1010,6 +1011,60 @@ test "an edit that arrives during a receive isn't replaced" with scenarios {
     if operation == 120 { expect sent is none }  // So no operation was left out.
     if sent is not none {
       expect [read_file("card/O1000"), read_file("card/.slots/set-aside/O1000.1")].has(late)
+    }
+  })
+}
+
+test "named files that are directly in the transfer folder move, in the order given"
+    with scenarios {
+  in_the_shop(() => {
+    _ = succeed("load shaft")
+    sent = "\0\0%\r\n{squashed_groove}\r\n%\u{14}"
+    paths = ["card/z.nc", "card/sub/O1000", "usb/z.nc", "card/a.bak", "card/.hidden"]
+    for path in paths { write_file(path, sent) }
+    write_file("card/.slots/received/z.nc.1", sent)
+    write_file("card/.slots/received/z.nc.3", "older")
+    expect succeed("receive {paths.join(" ")} usb/../card/z.nc") == """
+      O1000 is updated.
+      z.nc is moved to card/.slots/received/z.nc.2.
+      a.bak is moved to card/.slots/received/a.bak.1.
+      .hidden is moved to card/.slots/received/.hidden.1.
+
+      """
+    expect paths.map(path => read_file(path) == sent) == [false, true, true, false, false]
+    expect read_file("card/.slots/received/z.nc.2") == sent
+    expect succeed("unload shaft").starts_with("O1000 came home")
+  })
+}
+
+test "a file in the transfer folder is known by a link to it, or in another case" with scenarios {
+  in_the_shop(() => {
+    _ = succeed("load shaft")
+    write_file("card/ALL-PROG.TXT", tape_of(squashed_groove))
+    write_file("card/latest", "")
+    replace_with_link("latest", "ALL-PROG.TXT")
+    main_host().edit_disk(disk => { disk.ignores_case = true })
+    expect succeed("receive card/{each("latest", "all-prog.txt")}")
+      == "O1000 is updated.\nALL-PROG.TXT is moved to card/.slots/received/ALL-PROG.TXT.1.\n"
+  })
+}
+
+test "a named file that's sent again during a receive is either received or left" with scenarios {
+  set_time_limit(120s)
+  in_the_shop(() => {
+    write_file("card/ALL", tape_of("O0007\nX1\nM99"))
+    operation = each(1..=120)
+    late = tape_of("O0007\nX2\nM99")
+    (_, sent) = sim.pause_at_file_operation(
+      operation,
+      1m,
+      () => slots("receive card/ALL"),
+      _ => write_file("card/ALL", late),
+    )
+
+    if operation == 120 { expect sent is none }  // So no operation was left out.
+    if sent is not none {
+      expect [read_file("card/O0007"), read_file("card/ALL")].has(late)
     }
   })
 }

@@ -35,8 +35,29 @@ pub fn Transfer.open(folder: Path) -> Transfer {
   transfer
 }
 
-pub fn Transfer.read(self) -> Lathe {
-  Lathe { ledger: @read_saved().ledger, transfer: folders.read(@folder, :transfer) }
+pub fn Transfer.read(self, left_out: [Text] = []) -> Lathe {
+  Lathe { ledger: @read_saved().ledger, transfer: folders.read(@folder, :transfer, left_out) }
+}
+
+// The name that each file has here, if it's directly in the folder, however its path is spelled.
+pub fn Transfer.names_of(self, files: [Path]) -> List<Text?> {
+  var names = Map<(Int, Int), List<Text>>()
+  for entry in io.list(@folder) {
+    if entry.stat.kind != :file { continue }
+    names.get_or_insert((entry.stat.device, entry.stat.inode), []).push(entry.name)
+  }
+
+  files.map(file => {
+    stat = try io.stat(file)
+    copy try (try names.get((stat.device, stat.inode))).first_where(name => @leads_to(file, name))
+  })
+}
+
+// A hard link is another file. A memory card takes all-prog.txt for ALL-PROG.TXT.
+fn Transfer.leads_to(self, file: Path, name: Str) -> Bool {
+  if io.is_within(file, "{@folder}/{name}") { return true }
+  given = file.name()?.bytes.utf8() else return false
+  given.equals_no_case_ascii(name) and io.is_within(file, "{@folder}/{given}")
 }
 
 // `written` lists the slots that `after` has filled.
@@ -63,9 +84,9 @@ pub fn Transfer.save_ledger(self, ledger: Ledger) { @save(Saved { ledger }) }
 
 // Refuses if these slots' files are still being written, or anything has changed since `lathe` was
 // read.
-pub fn Transfer.require_settled(self, lathe: Lathe, slots: [Number]) {
+pub fn Transfer.require_settled(self, lathe: Lathe, slots: [Number], left_out: [Text] = []) {
   for slot in slots { require_finished(@path_of(slot), file_name(slot)) }
-  if folders.read(@folder, :transfer).files != lathe.transfer.files {
+  if folders.read(@folder, :transfer, left_out).files != lathe.transfer.files {
     fail refusal("the transfer folder has just changed. Try again")
   }
 }
@@ -95,6 +116,20 @@ pub fn Transfer.put(self, write: Write) {
 
   if is_unchanged(spare, write.now) { io.remove(spare) }
   fail io.error(path, :changed)
+}
+
+// Moves a file that has been received, and returns its new path. One that no longer has these
+// contents is left, so that what's new in it can be received too.
+pub fn Transfer.put_away(self, name: Str, contents: [u8]) -> Text? {
+  path: Path = "{@folder}/{name}"
+  if not is_unchanged(path, contents) { return none }
+  kept = free_path("{@folder}/.slots/received", name)
+  io.rename_new(path, kept)
+  if is_unchanged(kept, contents) { return kept.display() }
+
+  // If the lathe has sent yet another, that one is left, and this one stays where it's been moved.
+  io.rename_new(kept, path) catch io.Error { reason: :exists, .. } {}
+  none
 }
 
 // Makes the folder, and returns NAME.N there, with the lowest number that's free.
