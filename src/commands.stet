@@ -210,6 +210,9 @@ pub fn receive(transfer_folder: Path, files: [Path], answers: Answers) -> Text {
   plan = receiving.plan(lathe, sent, answers)
   transfer.require_settled(lathe, plan.writes.map(write => write.number), moving.keys())
 
+  ledgers = receiving.ledgers_around(lathe, plan.writes)
+  if ledgers is some((before, _)) { transfer.save_ledger(before) }
+
   var report = ""
   for write in plan.writes {
     number = label(write.number)
@@ -222,6 +225,7 @@ pub fn receive(transfer_folder: Path, files: [Path], answers: Answers) -> Text {
     transfer.put(write)
   }
 
+  if ledgers is some((_, after)) { transfer.save_ledger(after) }
   if not plan.unchanged.is_empty() { report += "Unchanged: {labels(plan.unchanged)}\n" }
   if not plan.passed_over.is_empty() { report += "Passed over: {labels(plan.passed_over)}\n" }
   for name, contents in moving {

@@ -49,6 +49,12 @@ pub fn Lathe.has_stand_in(self, slot: Number) -> Bool {
   @transfer.files.get(file_name(slot))?.is_ordinary == false
 }
 
+// Whether a receive wrote this number's file, and nobody has changed it since.
+pub fn Lathe.is_as_received(self, number: Number) -> Bool {
+  file = @transfer.files.get(file_name(number)) else return false
+  @ledger.received.get(number)?.has(file.bytes) == true
+}
+
 pub fn Lathe.condition(self, slot: Number) -> Condition {
   name = file_name(slot)
   if @transfer.holders.get(slot)?.first_where(holder => holder != name) is some(other) {

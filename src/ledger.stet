@@ -19,6 +19,9 @@ pub type Ledger {
   pub readonly jobs: Map<Text, List<Member>> = Map(),
   // The numbers of the programs that stay in the lathe's own memory.
   pub readonly reserved: List<Range> = [Range { first: 9000, last: 9999 }],
+  // What a receive wrote to the file of each of the operator's own numbers. While it's replacing
+  // one, both versions are here, since a power cut may leave either.
+  pub readonly received: Map<Number, List<List<u8>>> = Map(),
 }
   // No job is left without one of its programs.
   claim every _, members in @jobs {
@@ -73,6 +76,10 @@ pub fn Ledger.reserve(edit self, ranges: [Range]) {
   }
 
   @reserved = ranges
+}
+
+pub fn Ledger.note_received(edit self, number: Number, take versions: List<List<u8>>) {
+  @received[number] = versions
 }
 
 // A member whose slot is already filled shares it. `fresh` has the slots of the others.

@@ -1068,3 +1068,40 @@ test "a named file that's sent again during a receive is either received or left
     }
   })
 }
+
+fn receive_text(programs: Str) -> CommandResult {
+  write_file("usb/ALL-PROG.TXT", tape_of(programs))
+  slots("receive usb/ALL-PROG.TXT")
+}
+
+test "the operator's own program is updated, until somebody changes its file" with scenarios {
+  in_the_shop(() => {
+    expect receive_text("O0500(A)\nX1\nM99").stdout == "O0500 is new.\n"
+    _ = succeed("load shaft")
+    _ = succeed("unload shaft")
+    expect receive_text("O500 (A)\nX 1\nM99").stdout == "Unchanged: O0500\n"
+    expect receive_text("O0500(B)\nX2\nM99").stdout
+      == "O0500 is updated.\nThe earlier O0500 is set aside in card/.slots/set-aside/O0500.1.\n"
+    first = tape_of("O0500(A)\nX1\nM99")
+    expect read_file("card/.slots/set-aside/O0500.1") == first
+
+    changed = each(first, tape_of("O0500(B)\nX3\nM99"), tape_of("O0500 (B)\nX2\nM99"), "")
+    write_file("card/O0500", changed)
+    outcome = receive_text("O0500(B)\nX4\nM99")
+    expect outcome.exit_code == 1 and outcome.stderr.contains("O0500")
+    expect read_file("card/O0500") == changed
+
+    scenarios.remove_file("card/O0500")
+    expect receive_text("O0500(B)\nX4\nM99").stdout == "O0500 is new.\n"
+  })
+}
+
+test "the operator's own program keeps its number and its helpers" with scenarios {
+  in_the_shop(() => {
+    _ = succeed("load shaft")
+    expect receive_text("O0002\nM98P2000\nM30").stdout == "O0002 is new.\n"
+    expect succeed("load bush").ends_with("Send to the lathe: O0003 O1001\n")
+    expect succeed("unload shaft").starts_with("Kept, since other programs call them: O2000\n")
+    expect read_file("card/O0002") == tape_of("O0002\nM98P2000\nM30")
+  })
+}

@@ -1,6 +1,7 @@
 // Works out what receiving a control's programs changes. Nothing here touches a file.
 import ./delivery { Delivery }
 import ./lathe { Lathe, file_name }
+import ./ledger { Ledger }
 import ./numbers { Number, label }
 import ./program { Program }
 import ./refusal { refusal }
@@ -82,13 +83,17 @@ fn is_there_already(lathe: Lathe, number: Number, sent: Program, going: Set<Text
     if going.has(holder) { continue }
     if holds_only_the_same(lathe, holder, number, sent) {
       is_there = true
-    } else if holder != file_name(number) or not lathe.ledger.slots.has(number) {
+    } else if holder != file_name(number) or not may_replace(lathe, number) {
       problem = "the transfer folder's {holder} holds a different {label(number)}"
       fail refusal("{problem}. Move it away. {how_to_pass_over(number)}")
     }
   }
 
   is_there
+}
+
+fn may_replace(lathe: Lathe, number: Number) -> Bool {
+  lathe.ledger.slots.has(number) or lathe.is_as_received(number)
 }
 
 fn holds_only_the_same(lathe: Lathe, file: Str, number: Number, sent: Program) -> Bool {
@@ -104,15 +109,14 @@ fn write_for(lathe: Lathe, number: Number, sent: Program, answers: Answers) -> W
   }
 
   was: List<u8>? = lathe.transfer.files.get(name)?.bytes
-  now = tape.write(sent)
-  slot = lathe.ledger.slots.get(number) else {
-    if was is not none {
-      problem = "the transfer folder's {name} is somebody else's, and would be replaced"
-      fail refusal("{problem}. Move it away. {how_to_pass_over(number)}")
-    }
-
-    return Write { number, was, now, sets_aside: false }
+  if was is not none and not may_replace(lathe, number) {
+    problem = "the transfer folder's {name} is somebody else's, and would be replaced"
+    fail refusal("{problem}. Move it away. {how_to_pass_over(number)}")
   }
+
+  now = tape.write(sent)
+  slot = lathe.ledger.slots.get(number)
+    else return Write { number, was, now, sets_aside: was is not none }
 
   if sent.title() != slot.loaded.title() and answers.get(number) != :accept {
     problem = "{label(number)} has a different title, and may be another program"
@@ -120,6 +124,23 @@ fn write_for(lathe: Lathe, number: Number, sent: Program, answers: Answers) -> W
   }
 
   Write { number, was, now, sets_aside: lathe.file_condition(number) is :edited(_) | :damaged(_) }
+}
+
+// The ledgers to save before these writes and after them, if any is to the operator's own file.
+pub fn ledgers_around(lathe: Lathe, writes: [Write]) -> (Ledger, Ledger)? {
+  own = writes.filter(write => not lathe.ledger.slots.has(write.number))
+  if own.is_empty() { return none }
+
+  var before = copy lathe.ledger, after = copy lathe.ledger
+  for write in own {
+    before.note_received(
+      write.number,
+      if write.was is some(was) { [was, write.now] } else { [write.now] },
+    )
+    after.note_received(write.number, [write.now])
+  }
+
+  (before, after)
 }
 
 fn how_to_pass_over(number: Number) -> Text { "To receive the rest, add --decline {label(number)}" }

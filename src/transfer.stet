@@ -79,7 +79,7 @@ pub fn Transfer.load(self, before: Ledger, after: Lathe, written: [Number]) {
   @save(Saved { ledger: after.ledger })
 }
 
-// For a change that writes and removes no programs.
+// For a change that fills and releases no slots.
 pub fn Transfer.save_ledger(self, ledger: Ledger) { @save(Saved { ledger }) }
 
 // Refuses if these slots' files are still being written, or anything has changed since `lathe` was
