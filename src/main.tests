@@ -1105,3 +1105,116 @@ test "the operator's own program keeps its number and its helpers" with scenario
     expect read_file("card/O0002") == tape_of("O0002\nM98P2000\nM30")
   })
 }
+
+test "a day on which the control sends its whole memory, without spaces" with scenarios {
+  scenarios.run(main, autostart: false, () => {
+    shaft = "%\nO0001 (SHAFT)\nG00 X52. Z2.\n\nG96 S180\nG01 X50. F0.2\nM98 P1000\nM30\n%\n"
+    write_file("card/.keep", "")
+    write_file("jobs/shaft/shaft.nc", shaft.replace("\n", "\r\n"))
+    write_file("jobs/shaft/groove.nc", "%\nO1000 (GROOVE)\nG01 X20.\nM99\n%\n")
+    write_file(
+      "jobs/bush/bush.nc",
+      "%\nO1 (BUSH)\nG01 X30.\nM98 P2000\nM30\nO2000 (GROOVE)\nG01 X20.\nM99\n%\n",
+    )
+    bush = contents("jobs/bush")
+    expect succeed("load shaft bush") == """
+      shaft
+                LATHE  HOME   FILE       TITLE   NOTES
+        run     O0001  O0001  shaft.nc   SHAFT
+        helper  O1000  O1000  groove.nc  GROOVE  shared with bush
+
+      bush
+                LATHE  HOME   FILE     TITLE   NOTES
+        run     O0002  O0001  bush.nc  BUSH
+        helper  O1000  O2000  bush.nc  GROOVE  shared with shaft
+
+      Send to the lathe: O0001 O0002 O1000
+
+      """
+
+    memory = tape_of(
+      [
+        "O0001(SHAFT)\nG00X52.Z2.\nG96S180\nG01X49.98F0.2\nM98P500\nM98P1000\nM30",
+        "O0002(BUSH)\nG01X30.\nM98P1000\nM30",
+        "O0500(CHAMFER)\nG01U1.W-0.5\nM99",
+        "O1000(GROOVE)\nG01X20.\nM99",
+        "O9001(PROBE)\nG65P#100\nM99",
+      ].join("\n\n")
+    )
+    write_file("card/ALL-PROG.TXT", memory)
+    expect succeed("receive card/ALL-PROG.TXT") == """
+      O0001 is updated.
+      O0500 is new.
+      Unchanged: O0002 O1000
+      Passed over: O9001
+      ALL-PROG.TXT is moved to card/.slots/received/ALL-PROG.TXT.1.
+
+      """
+
+    write_file("card/O0002", "%\r\nO0002(BUSH)\r\nG01X30.\r\nM98P1000\r\nM30\r\n%\r\n")
+    expect succeed("sheet") == """
+      shaft
+                LATHE  HOME   FILE       TITLE   NOTES
+        run     O0001  O0001  shaft.nc   SHAFT   EDITED
+        helper  O1000  O1000  groove.nc  GROOVE  shared with bush
+
+      bush
+                LATHE  HOME   FILE     TITLE   NOTES
+        run     O0002  O0001  bush.nc  BUSH
+        helper  O1000  O2000  bush.nc  GROOVE  shared with shaft
+
+      """
+
+    later = memory
+      .replace("49.98", "49.97")
+      .replace("BUSH", "FLANGE")
+      .replace("W-0.5", "W-0.6")
+      .replace("X20.", "X19.5")
+    write_file("card/ALL-PROG.TXT", later)
+    retitled = slots("receive card/ALL-PROG.TXT")
+    expect retitled.exit_code == 1 and retitled.stdout == "" and retitled.stderr.contains("O0002")
+    expect succeed("receive card/ALL-PROG.TXT --decline 2") == """
+      O0001 is updated.
+      The earlier O0001 is set aside in card/.slots/set-aside/O0001.1.
+      O0500 is updated.
+      The earlier O0500 is set aside in card/.slots/set-aside/O0500.1.
+      O1000 is updated.
+      Passed over: O0002 O9001
+      ALL-PROG.TXT is moved to card/.slots/received/ALL-PROG.TXT.2.
+
+      """
+    expect succeed("unload shaft", input: "y\n") == """
+      O1000 is a shared helper, and has been edited:
+      @@ -1,3 +1,3 @@
+       O1000 (GROOVE)
+      -G01 X20.
+      +G01X19.5
+       M99
+      Take this edit home to shaft? [y/n]
+      O0001 came home as O0001, in shaft/shaft.nc.
+      O1000 came home as O1000, in shaft/groove.nc.
+      O0500 came home as O0500, in shaft/O0500.
+      The earlier shaft/groove.nc is kept as shaft/groove.nc.1.bak.
+      The earlier shaft/shaft.nc is kept as shaft/shaft.nc.1.bak.
+      O1000 stays on the lathe with its edit, since others need it.
+      shaft is unloaded.
+      Delete from the lathe: O0001
+
+      """
+    expect succeed("unload bush --decline 1000") == """
+      The edit to O1000 is set aside in card/.slots/set-aside/O1000.1.
+      bush is unloaded.
+      Delete from the lathe: O0002 O1000
+
+      """
+
+    edited = shaft.replace("G01 X50. F0.2", "G01X49.97F0.2\nM98P500")
+    expect read_file("jobs/shaft/shaft.nc") == edited.replace("\n", "\r\n")
+    expect contents("jobs/bush") == bush
+
+    write_file("card/trial.nc", "%\nO0600 (TRIAL)\nG01 X10.\nM30\n%\n")
+    write_file("usb/O0600.NC", "%\nO0600(TRIAL)\nG1X10.\nM30\n%\n")
+    clash = slots("receive usb/O0600.NC")
+    expect clash.exit_code == 1 and clash.stdout == "" and clash.stderr.contains("trial.nc")
+  })
+}
