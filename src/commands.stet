@@ -225,6 +225,7 @@ pub fn receive(transfer_folder: Path, files: [Path], answers: Answers) -> Text {
     transfer.put(write)
   }
 
+  transfer.sync()
   if ledgers is some((_, after)) { transfer.save_ledger(after) }
   if not plan.unchanged.is_empty() { report += "Unchanged: {labels(plan.unchanged)}\n" }
   if not plan.passed_over.is_empty() { report += "Passed over: {labels(plan.passed_over)}\n" }

@@ -26,6 +26,7 @@ claim never uses files except [
   Transfer.put_away,
   Transfer.save_ledger,
   Transfer.set_aside,
+  Transfer.sync,
   Transfer.unload,
 ]
 

@@ -1218,3 +1218,54 @@ test "a day on which the control sends its whole memory, without spaces" with sc
     expect clash.exit_code == 1 and clash.stdout == "" and clash.stderr.contains("trial.nc")
   })
 }
+
+test "whatever fails, a receive loses no edit and nothing that was sent, and can be run again"
+    with scenarios {
+  set_time_limit(120s)
+  in_the_shop(() => {
+    _ = succeed("load shaft")
+    _ = receive_text("O0500\nX1\nM99")
+    write_file("card/O1000", deeper_groove)
+
+    // These replace an untouched file, a new one, the operator's own, and an edited one.
+    programs = ["O0001(SHAFT)\nM30", "O0007\nM99", "O0500\nX2\nM99", "O1000(GROOVE)\nX3\nM99"]
+    memory = tape_of(programs.join("\n") + "\nO9001\nM99")
+    path = each("card/ALL", "usb/ALL")
+    write_file(path, memory)
+    earlier = contents("card")
+
+    simulate(() => { _ = slots("receive {path}") })
+    expect [read_file(path), read_file("card/.slots/received/ALL.1")].has(memory)
+    for program in programs {
+      file = "card/{program[..5]}"
+      expect read_file(file) == tape_of(program) or read_file(file) == earlier.get(file)
+    }
+
+    if read_file(path) is not none { _ = succeed("receive {path}") }
+    scenarios.power_loss()
+    for program in programs { expect read_file("card/{program[..5]}") == tape_of(program) }
+    for name in ["O0500", "O1000"] {
+      expect read_file("card/.slots/set-aside/{name}.1") == earlier["card/{name}"]
+    }
+
+    expect [read_file(path), read_file("card/.slots/received/ALL.1")].has(memory)
+
+    // If the sync of its move failed, the power cut may have put the named file back.
+    if read_file("card/ALL") is not none {
+      expect succeed("receive card/ALL").starts_with("Unchanged")
+    }
+
+    expect receive_text("O0007\nX4\nM99\nO0500\nX4\nM99").exit_code == 0
+  })
+}
+
+test "a receive and another run at once act as if one came after the other" with scenarios {
+  set_time_limit(120s)
+  in_the_shop(() => {
+    _ = succeed("load shaft --main 1000")
+    write_file("card/first.nc", tape_of("O0001\nX1\nM99\n{squashed_groove}"))
+    write_file("usb/second.nc", tape_of("O0001\nX2\nM99"))
+    other = each("receive usb/second.nc", "load bush", "unload shaft")
+    check_concurrent(line("receive card/first.nc"), line(other), busy: ["another run"])
+  })
+}

@@ -102,14 +102,14 @@ pub fn require_finished(file: Path, name: Str) {
 // out of its reach, and the look that counts comes after that.
 pub fn Transfer.put(self, write: Write) {
   path = @path_of(write.number)
-  was = write.was else return io.save_new(path, write.now)
+  was = write.was else return create(path, write.now)
 
   // What a run that was cut short has left here may be such an edit, so it's never reused.
   spare = free_path("{@folder}/.slots/swapped", file_name(write.number))
   io.stage(path, write.now, at: spare)
   if is_unchanged(path, was) {
     // Some disks can't swap, and there the first look has to do.
-    if not io.swap(spare, path) { return io.rename(spare, path) }
+    if not swap_in(spare, path, write.now) { return io.rename(spare, path) }
     if is_unchanged(spare, was) { return io.remove(spare) }
     _ = io.swap(spare, path)
   }
@@ -117,6 +117,25 @@ pub fn Transfer.put(self, write: Write) {
   if is_unchanged(spare, write.now) { io.remove(spare) }
   fail io.error(path, :changed)
 }
+
+// A change whose sync has failed may not last, and the next run would take it for unchanged. So
+// these two undo it.
+fn create(path: Path, contents: [u8]) {
+  io.save_new(path, contents) catch failure {
+    if failure.reason is not :exists and is_unchanged(path, contents) { io.remove(path) }
+    fail failure
+  }
+}
+
+fn swap_in(spare: Path, path: Path, contents: [u8]) -> Bool {
+  io.swap(spare, path) catch failure {
+    if is_unchanged(path, contents) { _ = io.swap(spare, path) }
+    fail failure
+  }
+}
+
+// A run that was killed may have written a file without syncing its name.
+pub fn Transfer.sync(self) { io.sync(@folder) }
 
 // Moves a file that has been received, and returns its new path. One that no longer has these
 // contents is left, so that what's new in it can be received too.
