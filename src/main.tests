@@ -7,8 +7,8 @@ import server/scenarios {
   read_file_bytes, run_command, start_command, write_file,
 }
 import ./model {
-  Drawing, Form, Layout, SheetRow, contents, file_name, insert_line, leader, reach, programs_in,
-  read_sheet, run_through,
+  Drawing, Form, Layout, SheetRow, as_sent, lines_as_written, contents, file_name, insert_line,
+  leader, reach, programs_in, read_sheet, run_through,
 }
 
 const groove = "(GROOVE)\nG01 X20. F0.1\nM99"
@@ -343,6 +343,8 @@ type Step =
   | call_a_new_helper(row: u8, Form)
   | try_out(helper: u8?)  // Somebody else's program calls this helper from now on, or none.
   | try_a_computed_call
+  | respell(row: u8)
+  | send_the_memory(changed_row: u8?)
 
 // What the test remembers for itself, so that it needn't believe the ledger.
 type Session {
@@ -397,7 +399,35 @@ fn Session.take_step(edit self, step: Step, at: Int) {
       @put_on_card(trial_number, if callee is some(number) { "M98 P{number}\nM30" } else { "M30" })
     }
     :try_a_computed_call => @put_on_card(trial_number, "M98 P#1\nM30")
+    :respell(row) => if one_of(rows, row) is some(number) {
+      write_file(file_name("card", number), tape_of(as_sent(number, programs_in("card")[number])))
+    }
+    :send_the_memory(row) => {
+      @send_the_memory(if row is some(choice) { one_of(rows, choice) } else { none }, "G01Z{at}.")
+    }
   }
+}
+
+// The control sends all of its programs, of which one may have this new cut.
+fn Session.send_the_memory(edit self, changed: Int?, cut: Str) {
+  programs = programs_in("card")
+  var expected = contents("card"), sent = List<Text>(), was_edited = false
+  for number, text in programs {
+    if number != changed {
+      sent.push(as_sent(number, text))
+      continue
+    }
+
+    sent.push(as_sent(number, text, [cut]))
+    expected[file_name("card", number)] = tape_of(as_sent(number, text, [cut]))
+    was_edited = @edited.has(number)
+    @edited.add(number)
+    @cuts.push(cut)
+  }
+
+  write_file("card/ALL-PROG.TXT", tape_of(sent.join("\n\n")))
+  report = succeed("receive card/ALL-PROG.TXT")
+  expect contents("card") == expected and report.contains("is set aside") == was_edited
 }
 
 fn one_of(numbers: [Int], choice: u8) -> Int? { numbers.get(Int(choice) % max(numbers.size, 1)) }
@@ -422,7 +452,11 @@ fn Session.load_or_unload(edit self, part: Part, confirms: Bool) {
   expect others.map(other => (on_the_lathe(after, other), contents("jobs/{other.name}")))
     == others_before
   expect contents("card").all((_, text) => not text.contains(leader))
-  for cut in @cuts { expect scenarios.count_files_containing(cut) > 0 }
+  for cut in @cuts {
+    // The control may have respelled it.
+    expect [copy cut, cut.replace(" ", "")].any(text => scenarios.count_files_containing(text) > 0)
+  }
+
   for number, text in @strangers { expect read_file(file_name("card", number)) == text }
 }
 
@@ -467,6 +501,14 @@ fn Session.unload(edit self, part: Part, rows: [SheetRow], confirms: Bool) {
 
   for number, text in originals {
     expect now_at_home[number] == text or own.any(row => row.home == number)
+
+    // The operator only adds lines, so each that was there still is, as it was spelled.
+    var awaited = lines_as_written(text)
+    for line in reverse lines_as_written(now_at_home[number]) {
+      if awaited.last() == line { _ = awaited.pop() }
+    }
+
+    expect awaited == []
   }
 
   expect Set.of(programs_in("card").keys()) == needed

@@ -43,7 +43,8 @@ pub fn Form.call(self, number: Int, width: Int) -> Text {
 
 fn callee_of(line: Str) -> (Form, Int)? {
   for form in Form.all {
-    digits = line.strip_prefix(form.before)?.strip_suffix(form.after) else continue
+    digits =
+      line.strip_prefix(squashed(form.before))?.strip_suffix(squashed(form.after)) else continue
     if digits.size > 4 or (form.has_count and digits.size < 4) { continue }
     if digits.parse_digits(10) is some(number) { return (form, number) }
   }
@@ -99,8 +100,24 @@ pub fn programs_in(folder: Str) -> Programs {
   programs
 }
 
-fn lines_of(text: Str) -> List<Text> {
+pub fn lines_as_written(text: Str) -> List<Text> {
   text.replace("\r", "\n").lines().filter(line => line != "" and line != "%").map(line => copy line)
+}
+
+fn lines_of(text: Str) -> List<Text> { lines_as_written(squashed(text)) }
+
+// Only two of the model's comments have a space.
+fn squashed(text: Str) -> Text {
+  text.replace(" ", "").replace("(M98P3)", "(M98 P3)").replace("somebodyelse", "somebody else")
+}
+
+// A program as the control sends it: without spaces, and with four digits in each number.
+pub fn as_sent(number: Int, text: Str, added: [Text] = []) -> Text {
+  body = lines_of(text)[1..].map(line => {
+    if callee_of(line) is some((form, callee)) { squashed(form.call(callee, 4)) } else { copy line }
+  })
+
+  (["O{number.zero_pad(4)}"] + added + body).join("\n")
 }
 
 // The lines that running this program goes through, with each call replaced by what it reaches.
