@@ -1,5 +1,5 @@
 #!/bin/sh
-# Fills every free number on the lathe, edits every program, and unloads it all again.
+# Fills every free number on the lathe, receives an edit to every program, and unloads it all.
 set -eu
 
 export LATHE_JOBS=jobs LATHE_TRANSFER=card
@@ -23,14 +23,17 @@ write_job 1 500 > jobs/second/all.nc
 printf 'O0001\nM30\n' > jobs/extra/main.nc
 cp jobs/first/all.nc first.before
 cp jobs/second/all.nc second.before
-sed 's/^G01 X/G01 Z/' jobs/second/all.nc > second.after
+sed 's/^G01 X/G01Z/' jobs/second/all.nc > second.after
 
 "$PROGRAM" load first second > out
 [ "$(ls card | wc -l)" = 8999 ]
 if "$PROGRAM" load extra 2> err; then exit 1; fi
 grep -q 'too few free numbers' err
 
-sed -i 's/^G01 X/G01 Z/' card/O*
+{ echo %; cat card/O* | sed '/^%/d; s/ //g; s/^G01X/G01Z/'; echo %; } > card/ALL-PROG.TXT
+"$PROGRAM" receive card/ALL-PROG.TXT > out
+[ "$(grep -c 'is updated' out)" = 8997 ]
+grep -qx 'Unchanged: O0001 O8999' out
 "$PROGRAM" unload second $(seq -f '--accept=%g' 2 8998) > out
 cmp jobs/second/all.nc second.after
 cmp jobs/second/all.nc.1.bak second.before

@@ -106,6 +106,33 @@ cmp expected out
 [ -p card/O0200 ]
 [ "$(ls card/.slots/set-aside)" = O1000.1 ]
 
+# A receive waits for a named file, or one that it would replace, that's still open for writing.
+mkdir usb
+ln -s card mounted
+printf '%%\nO0500(%s)\nX1\nM99\n%%\n' "$groove" > usb/O0500.NC
+expect_exit 0 receive usb/O0500.NC
+chmod 640 card/O0500
+sed 's/X1/X2/' usb/O0500.NC | tee sent > "card/$groove.NC"
+for open_file in "card/$groove.NC" card/O0500; do
+  exec 3>> "$open_file"
+  expect_exit 1 receive "card/$groove.NC"
+  expect_text err 'is still being written'
+  exec 3>&-
+  cmp usb/O0500.NC card/O0500
+done
+
+# A hard link elsewhere is another file, so the one on the card is somebody else's, and stays.
+ln "card/$groove.NC" "usb/$groove.NC"
+expect_exit 0 receive "usb/$groove.NC"
+expect_text out 'Unchanged: O0500'
+
+# The card may be reached by another path, and a file that's updated keeps its permissions.
+expect_exit 0 receive "$PWD/mounted/$groove.NC"
+cmp sent card/O0500
+cmp sent "card/.slots/received/$groove.NC.1"
+[ ! -e "card/$groove.NC" ]
+[ "$(stat -c %a card/O0500)" = 640 ]
+
 # A transfer folder that's missing may be a card that isn't mounted, so it isn't made.
 expect_exit 3 --transfer unmounted load bush
 [ ! -e unmounted ]
