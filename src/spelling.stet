@@ -8,15 +8,20 @@ import ./tape { Found, line_break }
 
 pub fn is_same(a: Program, b: Program) -> Bool {
   if a == b { return true }  // Most programs, so this saves time.
-  a_lines = lines_of(a.text())
-  b_lines = lines_of(b.text())
-  a_lines.size == b_lines.size
-    and every at, line in a_lines { is_same_line(line.text, b_lines[at].text) }
+  a_text = a.text()
+  b_text = b.text()
+  a_lines = filled_lines(a_text)
+  b_lines = filled_lines(b_text)
+  a_lines.size == b_lines.size and every at, line in a_lines { is_same_line(line, b_lines[at]) }
+}
+
+fn filled_lines(text: [u8]) -> List<[u8]> {
+  text.split_in(line_break).filter(line => line.skip(0, blank) < line.size)
 }
 
 // The shortest way to spell a program, which is the same for all of its respellings.
 pub fn plain(program: Program) -> Program {
-  text = lines_of(program.text()).map(line => plain_line(line.text)).join("\n")
+  text = filled_lines(program.text()).map(line => plain_line(line)).join("\n")
   tape.read(text, :home).programs[0].program
 }
 
@@ -153,7 +158,7 @@ spec fn joined(all: [Line]) -> [u8] {
 pub fn laid_out_like(program: Program, model: [u8]) -> List<u8> {
   claim is_spelling_of(result, program)
 
-  sent = lines_of(program.text())
+  text = program.text()
   known = lines_of(model)
   newline: Ending = if known is [first, ..] and first.ending != :missing {
     first.ending
@@ -161,12 +166,12 @@ pub fn laid_out_like(program: Program, model: [u8]) -> List<u8> {
     :unix
   }
 
-  line_end = tape.counted_break(program.text())
-  var laid_out = sent.map(line => Line {
-    ..line,
-    ending: newline,
-    gap: with_endings(line.gap, line_end, newline),
-  })
+  line_end = tape.counted_break(text)
+  var laid_out = lines_of(text)
+  for edit line in laid_out {
+    line.ending = newline
+    line.gap = with_endings(line.gap, line_end, newline)
+  }
 
   // A file needn't end with a line ending, and doesn't get one.
   if known.last()?.ending == :missing and edit laid_out.last() is some(last) {
@@ -174,7 +179,7 @@ pub fn laid_out_like(program: Program, model: [u8]) -> List<u8> {
   }
 
   var previous: (Size, Size)? = none
-  for (from, to) in common_lines(known, sent) {
+  for (from, to) in common_lines(known, laid_out) {
     laid_out[to].text = known[from].text
     if known[from].ending != :missing { laid_out[to].ending = known[from].ending }
     if previous is some((from_above, to_above)) and from_above + 1 == from {
@@ -225,6 +230,4 @@ fn join(all: [Line]) -> List<u8> {
 }
 
 // A program's text with an LF after each line, and no empty ones.
-pub fn listing(text: [u8]) -> List<u8> {
-  join(lines_of(text).map(line => Line { text: line.text, ending: :unix, gap: [] }))
-}
+pub fn listing(text: [u8]) -> List<u8> { concat([filled_lines(text).join("\n"), "\n"]) }
