@@ -25,21 +25,70 @@ pub fn plain(program: Program) -> Program {
   tape.read(text, :home).programs[0].program
 }
 
-fn is_same_line(a: [u8], b: [u8]) -> Bool { a == b or plain_line(a) == plain_line(b) }
+fn is_same_line(a: [u8], b: [u8]) -> Bool {
+  claim result == (plain_line(a) == plain_line(b))
+
+  a == b or plain_line(a) == plain_line(b)
+}
 
 // The shortest way to spell a line. The blanks go first, since the control reads P10 00 as P1000.
 fn plain_line(line: [u8]) -> List<u8> {
+  // No byte is overlooked but blanks outside comments, and zeros that lead a P's or the O's number.
+  claim any between: List<u8> {
+    drops_only_zeros(code_and_comments(line), between) and drops_only_zeros(between, result)
+  }
+
   var packed = without_blanks(line)
+  spec before = packed
   if start_of_call(packed) is some(start) { drop_zeros(edit packed, start) }
+  spec between = packed
+  prove drops_only_zeros(before, between)
   if tape.header_digits(packed) is some((start, _)) { drop_zeros(edit packed, start) }
+  prove drops_only_zeros(between, packed)
   packed
+}
+
+spec fn drops_only_zeros(before: [u8], after: [u8]) -> Bool {
+  after == before or any start in 1..before.size {
+    begins_a_number(before, start) and any end in start..before.size {
+      (every at in start..end { before[at] == '0' })
+        and before[end] is '0'..='9'
+        and after == before[..start] + before[end..]
+    }
+  }
+}
+
+// Whether this position follows a P, or else the line's opening O and any padding.
+spec fn begins_a_number(line: [u8], start: Int) -> Bool {
+  1 <= start <= line.size
+    and (line[start - 1] is 'P' | 'p'
+      or (line[0] is 'O' | 'o' | ':' and every at in 1..start { line[at] <= ' ' }))
+}
+
+spec fn code_and_comments(line: [u8]) -> [u8] {
+  last = line.last() else return []
+  rest = line[..line.size - 1]
+  code_and_comments(rest)
+    + if last is ' ' | '\t' and open_comments(rest) == 0 { [] } else { [last] }
+}
+
+spec fn open_comments(line: [u8]) -> Int {
+  claim result >= 0
+
+  last = line.last() else return 0
+  open = open_comments(line[..line.size - 1])
+  if last == '(' { open + 1 } else if last == ')' { max(open - 1, 0) } else { open }
 }
 
 // Controls differ on whether comments nest, so one lasts until all its parentheses are closed.
 fn without_blanks(line: [u8]) -> List<u8> {
+  claim result == code_and_comments(line)
+
   var packed = List<u8>(), depth = 0
   packed.reserve(line.size)
-  for byte in line {
+  for at, byte in line {
+    invariant packed == code_and_comments(line[..at]) and depth == open_comments(line[..at])
+
     if depth > 0 or not blank.has(byte) { packed.push(byte) }
     if byte == '(' { depth += 1 }
     if byte == ')' and depth > 0 { depth -= 1 }
@@ -57,6 +106,8 @@ fn start_of_call(packed: [u8]) -> Size? {
 }
 
 fn drop_zeros(edit line: List<u8>, start: Size) {
+  claim if begins_a_number(old line, start) { drops_only_zeros(old line, line) }
+
   end = line.skip(start, "0")
   if line.get(end)?.is_digit() == true { line.remove_range(start, end) }
 }
@@ -72,11 +123,16 @@ table Ending | text: Str {
 }
 
 fn ending_at(rest: [u8]) -> Ending {
+  claim rest.starts_with(result.text)
+  claim result != :missing or rest.size == 0 or rest[0] is not '\r' | '\n'
+
   Ending.all.first_where(ending => rest.starts_with(ending.text)) else :missing
 }
 
 // A line that isn't empty. `gap` is the empty lines that follow it.
 type Line { text: List<u8>, ending: Ending, gap: List<u8> }
+  claim every byte in @text { byte is not '\r' | '\n' }
+  claim is_empty_space(@gap)
 
 const blank_or_break = ascii_set(" \t\r\n")
 
@@ -86,6 +142,10 @@ fn lines_of(text: [u8]) -> List<Line> {
 
   var found = List<Line>(), start = 0
   while start < text.size {
+    invariant 0 <= start <= text.size and joined(found) == text[..start]
+    invariant are_apart(found)
+      and (start == text.size or every line in found { line.ending != :missing })
+
     end = start + text[start..].find_in_or_end(line_break)
     ending = ending_at(text[end..])
     gap = leading_empty_lines(text[end + ending.text.size..])
@@ -97,6 +157,8 @@ fn lines_of(text: [u8]) -> List<Line> {
 }
 
 fn leading_empty_lines(text: [u8]) -> [u8] {
+  claim text.starts_with(result) and is_empty_space(result)
+
   empty = text[..text.skip(0, blank_or_break)]
   last_break = empty.find_last_where(byte => line_break.has(byte)) else return []
   empty[..last_break + 1]
@@ -140,12 +202,10 @@ spec fn has_same_lines(a: [Line], b: [Line]) -> Bool {
 }
 
 // Whether the text is these lines, with a line break and nothing but empty space between them.
-spec fn is_split_into(text: [u8], all: [Line]) -> Bool {
-  text == joined(all) and every at, line in all {
-    is_empty_space(line.gap)
-      and (every byte in line.text { byte is not '\r' | '\n' })
-      and (line.ending != :missing or at == all.size - 1)
-  }
+spec fn is_split_into(text: [u8], all: [Line]) -> Bool { text == joined(all) and are_apart(all) }
+
+spec fn are_apart(all: [Line]) -> Bool {
+  every at, line in all { line.ending != :missing or at == all.size - 1 }
 }
 
 spec fn joined(all: [Line]) -> [u8] {
@@ -168,7 +228,11 @@ pub fn laid_out_like(program: Program, model: [u8]) -> List<u8> {
 
   line_end = tape.counted_break(text)
   var laid_out = lines_of(text)
-  for edit line in laid_out {
+  spec sent = laid_out
+  for at, edit line in laid_out {
+    invariant has_same_lines(laid_out, sent)
+    invariant every done in laid_out[..at] { done.ending != :missing }
+
     line.ending = newline
     line.gap = with_endings(line.gap, line_end, newline)
   }
@@ -180,33 +244,50 @@ pub fn laid_out_like(program: Program, model: [u8]) -> List<u8> {
 
   var previous: (Size, Size)? = none
   for (from, to) in common_lines(known, laid_out) {
+    invariant has_same_lines(laid_out, sent) and are_apart(laid_out)
+
     laid_out[to].text = known[from].text
     if known[from].ending != :missing { laid_out[to].ending = known[from].ending }
     if previous is some((from_above, to_above)) and from_above + 1 == from {
-      keep_gap(edit laid_out[to_above..to], known[from_above].gap)
+      gap = known[from_above].gap
+      if place_for(gap, laid_out[to_above..to]) is some(at) { laid_out[to_above + at].gap = gap }
     }
 
     previous = (from, to)
   }
 
-  join(laid_out)
+  laid_out_text = join(laid_out)
+  prove is_split_into(program.bytes(), sent) and is_split_into(laid_out_text, laid_out)
+  laid_out_text
 }
 
 // The positions of the lines that are the same in both, in order.
 fn common_lines(a: [Line], b: [Line]) -> List<(Size, Size)> {
-  changes = diff.items(a.map(line => plain_line(line.text)), b.map(line => plain_line(line.text)))
-  changes.filter_map(change => if change is :same(in_a, in_b) { (in_a, in_b) } else { none })
+  claim every (in_a, in_b) in result {
+    in_a < a.size and in_b < b.size and is_same_line(a[in_a].text, b[in_b].text)
+  }
+
+  a_plain = a.map(line => plain_line(line.text))
+  b_plain = b.map(line => plain_line(line.text))
+  var common = List<(Size, Size)>()
+  for change in diff.items(a_plain, b_plain) {
+    // The diff isn't proved, so it only proposes.
+    if change is :same(in_a, in_b) and a_plain[in_a] == b_plain[in_b] { common.push((in_a, in_b)) }
+  }
+
+  common
 }
 
 // `run` is an unchanged line, and any that have been added between it and the next. `gap` is what
-// was between those two.
-fn keep_gap(edit run: [Line], gap: [u8]) {
-  if run.size > 1 and gap.is_empty() { return }
-  at = run.find_where(line => not line.gap.is_empty()) else run.size - 1
-  run[at].gap = gap
+// was between those two. Returns the line that it should follow now.
+fn place_for(gap: [u8], run: [Line]) -> Int? {
+  if run.size > 1 and gap.is_empty() { return none }
+  run.find_where(line => not line.gap.is_empty()) else run.size - 1
 }
 
 fn with_endings(empty_lines: [u8], line_end: u8, ending: Ending) -> List<u8> {
+  claim is_empty_space(result)
+
   var changed = List<u8>()
   for byte in empty_lines {
     if byte == line_end { changed.extend(ending.text) }
