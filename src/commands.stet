@@ -204,6 +204,40 @@ fn describe_stand_in(slot: Number) -> Text {
 // Each number's file changes in one step, and the named files move last. So if this is cut short,
 // it can be run again.
 pub fn receive(transfer_folder: Path, files: [Path], answers: Answers) -> Text {
+  // Only what the plan has is written, and only once the earlier file is set aside.
+  claim before Transfer.put(_, write) {
+    last receiving.plan returned plan
+      and plan.writes.has(write)
+      and (not write.sets_aside or Transfer.set_aside(slot: write.number) returned _)
+  }
+
+  claim before Transfer.put_away(_, _, _) {
+    last receiving.plan returned plan
+      and every write in plan.writes { Transfer.put(write: write) returned _ }
+  }
+
+  claim if succeeds {
+    last receiving.plan returned plan
+      and every write in plan.writes { Transfer.put(write: write) returned _ }
+  }
+
+  claim if fails Refusal(_) {
+    Transfer.put never called
+      and Transfer.put_away never called
+      and Transfer.set_aside never called
+      and Transfer.save_ledger never called
+  }
+
+  claim never uses files except [
+    files.read,
+    Transfer.open,
+    Transfer.put,
+    Transfer.put_away,
+    Transfer.save_ledger,
+    Transfer.set_aside,
+    Transfer.sync,
+  ]
+
   transfer = Transfer.open(transfer_folder)
   (sent, moving) = read_named(transfer, files)
   lathe = transfer.read(left_out: moving.keys())

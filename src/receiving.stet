@@ -22,6 +22,42 @@ pub data Plan {
 
 // `lathe` is without the files that the delivery came in.
 pub fn plan(lathe: Lathe, delivery: Delivery, answers: Answers) -> Plan {
+  // Just the reserved and declined numbers are passed over, and nothing is written for them.
+  claim if succeeds {
+    every number, _ in delivery {
+      result.passed_over.has(number) == is_passed_over(lathe, number, answers)
+    }
+  }
+
+  claim if succeeds {
+    every write in result.writes {
+      delivery.has(write.number) and not is_passed_over(lathe, write.number, answers)
+    }
+  }
+
+  // Any other program is written just as it came, unless the folder has it already.
+  claim if succeeds {
+    every number, _ in delivery {
+      is_passed_over(lathe, number, answers)
+        or (result.unchanged.has(number) and is_on_hand(lathe, delivery, number))
+        or any write in result.writes { write.number == number }
+    }
+  }
+
+  claim if succeeds {
+    every write in result.writes {
+      delivery.get(write.number) is some([first, ..])
+        and is_fair(lathe, write, first.found.program, answers)
+    }
+  }
+
+  // No version is dropped in favor of another.
+  claim if succeeds {
+    every number, copies in delivery {
+      is_passed_over(lathe, number, answers) or are_the_same(copies)
+    }
+  }
+
   for number, _ in answers {
     if not delivery.has(number) {
       fail refusal("the files have no {label(number)} to accept or decline")
@@ -38,8 +74,23 @@ pub fn plan(lathe: Lathe, delivery: Delivery, answers: Answers) -> Plan {
   mended = wanted.keys().filter(number => needs_mending(lathe, number))
   going = Set.of(mended.map(number => file_name(number)))
 
+  prove every number, _ in delivery {
+    numbers.has(number) and wanted.has(number) == not is_passed_over(lathe, number, answers)
+  }
+
   var made = Plan {}
-  for number in numbers {
+  for at, number in numbers {
+    invariant every done in made.passed_over { not wanted.has(done) }
+    invariant every done in numbers[..at] { wanted.has(done) or made.passed_over.has(done) }
+    invariant every done in numbers[..at] { not wanted.has(done) or are_the_same(delivery[done]) }
+    invariant every done in numbers[..at] {
+      not wanted.has(done)
+        or made.unchanged.has(done)
+        or any write in made.writes { write.number == done }
+    }
+
+    invariant every done in made.unchanged { is_on_hand(lathe, delivery, done) }
+
     if not wanted.has(number) {
       made.passed_over.push(number)
       continue
@@ -56,6 +107,52 @@ pub fn plan(lathe: Lathe, delivery: Delivery, answers: Answers) -> Plan {
   made
 }
 
+spec fn is_passed_over(lathe: Lathe, number: Number, answers: Answers) -> Bool {
+  lathe.ledger.is_reserved(number) or answers.get(number) == :decline
+}
+
+spec fn has_a_spelling_of(lathe: Lathe, number: Number, sent: Program) -> Bool {
+  opaque
+  lathe.transfer.programs.get(number) is some(copies)
+    and any filed in copies { spelling.is_same(filed.found.program, sent) }
+}
+
+spec fn is_on_hand(lathe: Lathe, delivery: Delivery, number: Number) -> Bool {
+  delivery.get(number) is some([first, ..])
+    and has_a_spelling_of(lathe, number, first.found.program)
+}
+
+spec fn are_the_same(copies: [Filed]) -> Bool {
+  opaque
+  every other in copies {
+    spelling.is_same(copies[0].found.program, other.found.program)
+  }
+}
+
+// Whether this writes just the program, loses nothing, and needs no yes that it hasn't got.
+spec fn is_fair(lathe: Lathe, write: Write, sent: Program, answers: Answers) -> Bool {
+  opaque
+  tape.holds_only(write.now, sent)
+    and loses_nothing(lathe, write)
+    and if lathe.ledger.slots.get(write.number) is some(slot) {
+      sent.title() == slot.loaded.title() or answers.get(write.number) == :accept
+    }
+}
+
+// Only a file that a load or a receive wrote is replaced. It's set aside, unless it's as loaded.
+spec fn loses_nothing(lathe: Lathe, write: Write) -> Bool {
+  file = lathe.transfer.files.get(file_name(write.number)) else return write.was is none
+  file.is_ordinary
+    and write.was == some(file.bytes)
+    and if lathe.ledger.slots.has(write.number) {
+      write.sets_aside or lathe.file_condition(write.number) is :untouched
+    } else {
+      write.sets_aside
+        and lathe.ledger.received.get(write.number) is some(written)
+        and written.has(file.bytes)
+    }
+}
+
 // Whether this slot's file is damaged, and nobody else's has the number.
 fn needs_mending(lathe: Lathe, number: Number) -> Bool {
   lathe.ledger.slots.has(number)
@@ -64,6 +161,10 @@ fn needs_mending(lathe: Lathe, number: Number) -> Bool {
 }
 
 fn only_version(number: Number, copies: [Filed]) -> Program {
+  claim if succeeds {
+    copies is [first, ..] and result == first.found.program and are_the_same(copies)
+  }
+
   first = copies[0]
   for other in copies {
     if not spelling.is_same(first.found.program, other.found.program) {
@@ -77,6 +178,8 @@ fn only_version(number: Number, copies: [Filed]) -> Program {
 
 // Refuses if a file that will stay has another program of this number, or one that can't be read.
 fn is_there_already(lathe: Lathe, number: Number, sent: Program, going: Set<Text>) -> Bool {
+  claim if succeeds and result { has_a_spelling_of(lathe, number, sent) }
+
   holders = lathe.transfer.holders.get(number) else return false
   var is_there = false
   for holder in holders {
@@ -103,6 +206,10 @@ fn holds_only_the_same(lathe: Lathe, file: Str, number: Number, sent: Program) -
 }
 
 fn write_for(lathe: Lathe, number: Number, sent: Program, answers: Answers) -> Write {
+  claim if succeeds {
+    result.number == number and is_fair(lathe, result, sent, answers)
+  }
+
   name = file_name(number)
   if lathe.has_stand_in(number) {
     fail refusal("the transfer folder's {name} isn't an ordinary file. {how_to_pass_over(number)}")

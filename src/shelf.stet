@@ -53,7 +53,7 @@ pub type Shelf {
     }
   }
 
-spec fn is_listed(programs: Map<Number, List<Filed>>, name: Str, found: Found) -> Bool {
+pub spec fn is_listed(programs: Map<Number, List<Filed>>, name: Str, found: Found) -> Bool {
   programs.get(found.program.number()) is some(copies)
     and any filed in copies { filed.file == name and filed.found == found }
 }
@@ -97,7 +97,7 @@ pub fn Shelf.add(edit self, name: Str, take bytes: List<u8>, is_ordinary: Bool =
   @files[name] = file
 }
 
-fn list(edit programs: Map<Number, List<Filed>>, take filed: Filed) {
+pub fn list(edit programs: Map<Number, List<Filed>>, take filed: Filed) {
   claim is_listed(programs, old filed.file, old filed.found)
   claim every name: Text {
     every found: Found {

@@ -112,6 +112,15 @@ pub fn read(file: [u8], place: Place) -> Tape {
 
 // Whether the file has nothing around these programs but % marks, line breaks and padding.
 pub fn Tape.has_only_programs(self, file: [u8]) -> Bool {
+  claim if result {
+    every at, byte in file {
+      byte <= ' '
+        or byte == '%'
+        or (at < 3 and byte == byte_order_mark[at])
+        or any found in @programs { found.start <= at < found.end }
+    }
+  }
+
   var done = if file.starts_with(byte_order_mark) { byte_order_mark.size } else { 0 }
   for found in @programs {
     if not is_framing(file[done..found.start]) { return false }

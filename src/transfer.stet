@@ -140,6 +140,9 @@ pub fn Transfer.sync(self) { io.sync(@folder) }
 // Moves a file that has been received, and returns its new path. One that no longer has these
 // contents is left, so that what's new in it can be received too.
 pub fn Transfer.put_away(self, name: Str, contents: [u8]) -> Text? {
+  // Nothing is removed or replaced, since `rename_new` refuses a name that's in use.
+  claim never uses files except [files.read, io.make_folders, io.rename_new]
+
   path: Path = "{@folder}/{name}"
   if not is_unchanged(path, contents) { return none }
   kept = free_path("{@folder}/.slots/received", name)
