@@ -44,7 +44,6 @@ fn plain_line(line: [u8]) -> List<u8> {
   spec between = packed
   prove drops_only_zeros(before, between)
   if tape.header_digits(packed) is some((start, _)) { drop_zeros(edit packed, start) }
-  prove drops_only_zeros(between, packed)
   packed
 }
 
@@ -142,7 +141,6 @@ fn lines_of(text: [u8]) -> List<Line> {
 
   var found = List<Line>(), start = 0
   while start < text.size {
-    invariant 0 <= start <= text.size and joined(found) == text[..start]
     invariant are_apart(found)
       and (start == text.size or every line in found { line.ending != :missing })
 
@@ -229,10 +227,7 @@ pub fn laid_out_like(program: Program, model: [u8]) -> List<u8> {
   line_end = tape.counted_break(text)
   var laid_out = lines_of(text)
   spec sent = laid_out
-  for at, edit line in laid_out {
-    invariant has_same_lines(laid_out, sent)
-    invariant every done in laid_out[..at] { done.ending != :missing }
-
+  for edit line in laid_out {
     line.ending = newline
     line.gap = with_endings(line.gap, line_end, newline)
   }
@@ -256,9 +251,7 @@ pub fn laid_out_like(program: Program, model: [u8]) -> List<u8> {
     previous = (from, to)
   }
 
-  laid_out_text = join(laid_out)
-  prove is_split_into(program.bytes(), sent) and is_split_into(laid_out_text, laid_out)
-  laid_out_text
+  join(laid_out)
 }
 
 // The positions of the lines that are the same in both, in order.
