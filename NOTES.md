@@ -93,6 +93,7 @@
   somebody else's file would be replaced, if another file has a different or unreadable program of
   that number, if a link or a folder is in the way, or if an update's title differs from the loaded
   one without `--accept`. That `--accept` doesn't answer the unload's question.
+- A number's file that changes at the last moment is left, and the receive fails there.
 - A receive that's cut short may have updated some numbers, and set aside files that it doesn't
   report. No named file has moved unless all the numbers are done.
 

@@ -41,11 +41,29 @@ slots unload shaft --decline 1000  # The shaft keeps its groove, and the edit is
 |-|-|
 | `load JOB...` | Loads all of the jobs, or none. It starts from the programs that nothing calls, or from each `--main NUMBER`. |
 | `unload JOB` | Brings the job's edits home, and asks about each one that's to a shared helper or has a different title. `--accept NUMBER` and `--decline NUMBER` answer beforehand, by the lathe's numbers. |
+| `receive FILE...` | Puts each program in these files from the control into its own file in the transfer folder. `--decline NUMBER` passes one over, and `--accept NUMBER` lets in an update with a different title. It needs no jobs folder. |
 | `sheet` | Prints the sheet again, with what's been edited. |
 | `reserve [RANGE...]` | Shows or replaces the numbers of programs that stay in the lathe's memory, as in `slots reserve 1-20 9000-9999`. They're never given out, and a job may call them. At first they're 9000-9999, and `--nothing` clears them. |
 
-Send edits back to the transfer folder before you unload. The record of what's loaded is in
-`.slots/` there, so keep that folder. Edits that went home to nobody are in `.slots/set-aside/`.
+Send edits back to the transfer folder before you unload. If the control sends its whole memory, or
+names the file its own way, receive that first:
+```sh
+slots load shaft > /dev/null
+printf '%%\nO0001(SHAFT)\nM98P1000\nM30\nO1000(GROOVE)\nG01X19.4\nM99\n%%\n' > card/ALL-PROG.TXT
+slots receive card/ALL-PROG.TXT
+```
+```text
+O1000 is updated.
+Unchanged: O0001
+ALL-PROG.TXT is moved to card/.slots/received/ALL-PROG.TXT.1.
+```
+Respelling isn't an edit. That's a difference only in line endings, empty lines, spaces and tabs
+outside comments, or leading zeros of program numbers and called numbers. When an edit goes home, its
+unchanged lines keep their bytes there.
+
+The record of what's loaded is in `.slots/` in the transfer folder, so keep that. Edits that went home
+to nobody, and those that a receive replaced, are in `.slots/set-aside/`. A receive that's cut short
+may leave a version of a program in `.slots/swapped/`.
 
 Before an unload replaces a file at home, it keeps the whole earlier file beside it, as
 `shaft.nc.1.bak`, with the lowest number that's free. It never replaces or removes these copies.
@@ -57,8 +75,8 @@ job's own is then in the copy.
 
 It exits with 1 if it refuses, having changed nothing, 2 for a wrong command line, 3 if a file can't
 be read or written, and 4 if the work was done but couldn't be reported. After a failure or a power
-cut, `slots sheet` shows whether the job is loaded, and the command can be run again. NOTES.md has
-the finer rules.
+cut, `slots sheet` shows whether the job is loaded, and the command can be run again. Give a
+receive just the files that it hasn't moved. NOTES.md has the finer rules.
 
 ## How sure it is
 **Proved.** Below, a program or a call is what's recognized as one, and so is an edit. Recognizing
@@ -67,10 +85,24 @@ them is only tested.
   is taken from the value of a P, so never from an X, a Z or a feed. Renumbering changes only the
   digits of the O number and the calls, and the new digits spell the new number, with all four after
   a repeat count. Telling a call's P from one in a dwell, a comment or a name is only tested.
+- *Respelling.* Two lines only count as the same if they differ in nothing but spaces and tabs outside
+  parentheses, and zeros that lead the digits after a P or the line's opening O. So no digit of an X,
+  a Z, a feed or a G code is overlooked. That the P is a call's, and that two programs are compared
+  line for line, are only tested.
 - *Loading.* No two of a job's programs get the same number. A load only plans to fill a number that
   isn't reserved or filled, that no file in the transfer folder has or calls, and whose file name is
   free. Any other number that the job gets is marked as shared, and the mark lasts as long as the
   slot. Reading the folder from the disk is only tested.
+- *Receiving.* A named file is only accepted if it has nothing outside its programs but `%` marks,
+  spaces, control codes and a byte-order mark, and then none of its programs is left out. In the
+  plan, just the reserved and declined numbers are passed over. Each other number's copies are the
+  same but for respelling, and the first is written unaltered, unless the transfer folder has it. The
+  plan replaces only an ordinary file that's a loaded number's, or has bytes that the record says a
+  receive wrote. It gives a loaded number a different title only with a yes. A file that isn't as it
+  was loaded is set aside before it's replaced, and no named file moves until all of the plan is
+  written. A receive that's refused does none of that. Passing the files' programs to the plan, that
+  an unchanged program's file isn't one that's replaced, clashes with other people's files, and the
+  writing and moving themselves are only tested.
 - *Consent.* An edit to a loaded program only goes home without a yes if it's this job's, isn't
   marked as shared, has the title that it was loaded with, and is being removed from the lathe. A
   declined edit never does. Each yes came from the command line, or from asking about that number. No
@@ -79,10 +111,10 @@ them is only tested.
   operator's reply, are only tested.
 - *Going home.* If an unload goes ahead, every edit to the job's programs that wasn't declined is in
   its plan. Besides copies, all that it saves in the job's folder is a new file for each helper that
-  the plan borrows, and the job's files with the plan's edits in place of their originals and every
-  other byte kept. Each of those programs is the lathe's, apart from program numbers. No other
-  command saves there, nor does an unload that's refused. Which helpers an edit needs to borrow is
-  only tested.
+  the plan borrows, and the job's files with the plan's edits in place of their originals' lines and
+  every other byte kept. Each of those programs is the lathe's, line for line, apart from program
+  numbers and respelling. No other command saves there, nor does an unload that's refused. Which
+  helpers an edit needs to borrow, and that unchanged lines keep their bytes, are only tested.
 - *Copies.* A file at home isn't changed until a copy of it has been synced under a name that was
   free. That the copy has the very bytes that are replaced is checked each time, by reading it back.
   The copy's name, and that later unloads leave it alone, are only tested.
@@ -95,20 +127,25 @@ them is only tested.
   set-aside copy holds, and the removal itself, are only tested.
 
 **Checked on every load and unload,** by reading back the planned files before they're written: each
-program that's loaded, or that goes home, is the same as its original apart from renumbering, its
-calls follow the programs that they reached, and the job's other programs at home are unchanged.
-These checks use the same reader, so they can't see a slip in it.
+program that's loaded, or that goes home, is the same as its original apart from renumbering (and
+respelling, if it goes home), its calls follow the programs that they reached, and the job's other
+programs at home are unchanged. These checks use the same reader and the same test for respelling,
+so they can't see a slip in those.
 
 **Only tested,** besides what's named above: which programs a job needs, that identical helpers do get
 shared, the number that a borrowed helper gets at home, conflicts with edits made at home, that a
 fair command isn't refused, and what happens on the disk. The reader is tested on generated files
 whose calls are known beforehand, both sound and flawed, and on every letter with every code up
 to 999. Generated sessions check the rules in NOTES.md, but for the one on titles, against a model of
-the lathe, with several forms of call, layouts and line endings. Other tests have changed titles,
-kills, power cuts and disk failures, runs at the same time, and a lathe with every number filled. It
-hasn't met a real lathe.
+the lathe, with several forms of call, layouts and line endings, and a control that respells programs
+and sends its memory. Other tests have changed titles, kills, power cuts and disk failures, runs at
+the same time, and a lathe with every number filled. It hasn't met a real lathe.
 
 **Known limits:** an editor that saves a job's file in the instant between the last look at it and
 its replacement loses that save. On FAT, a power cut during a save can lose that file. Its copy then
 has the earlier text, but a file that had its edit already is saved again without a copy. Matching
-helpers is slow if look-alikes are nested hundreds deep, which no lathe can run.
+helpers is slow if look-alikes are nested hundreds deep, which no lathe can run. On a disk that
+can't swap two files, such as exFAT, a receive loses an edit that the lathe writes to a number's own
+file in the instant before that's replaced. An edit of over 500 lines may take some unchanged ones
+home as the lathe spells them. Once a receive has written one of the operator's own programs, older
+versions of `slots` can't read the record.
