@@ -94,15 +94,15 @@ them is only tested.
   free. Any other number that the job gets is marked as shared, and the mark lasts as long as the
   slot. Reading the folder from the disk is only tested.
 - *Receiving.* A named file is only accepted if it has nothing outside its programs but `%` marks,
-  spaces, control codes and a byte-order mark, and then none of its programs is left out. In the
-  plan, just the reserved and declined numbers are passed over. Each other number's copies are the
-  same but for respelling, and the first is written unaltered, unless the transfer folder has it. The
-  plan replaces only an ordinary file that's a loaded number's, or has bytes that the record says a
-  receive wrote. It gives a loaded number a different title only with a yes. A file that isn't as it
-  was loaded is set aside before it's replaced, and no named file moves until all of the plan is
-  written. A receive that's refused does none of that. Passing the files' programs to the plan, that
-  an unchanged program's file isn't one that's replaced, clashes with other people's files, and the
-  writing and moving themselves are only tested.
+  spaces, control codes and a byte-order mark, and then none of its programs is left out. In the plan,
+  just the reserved and declined numbers are passed over. Each other number's copies are the same but
+  for respelling, and the first is written unaltered, unless the transfer folder has it. The plan
+  replaces only an ordinary file that's a loaded number's, or has bytes that the record says a receive
+  wrote. It gives a loaded number a different title only with a yes. Unless a file has just what was
+  loaded, but for respelling, it's set aside before it's replaced, and no named file moves until all
+  of the plan is written. A receive that's refused does none of that. Passing the files' programs to
+  the plan, that an unchanged program's file isn't one that's replaced, clashes with other people's
+  files, and the writing and moving themselves are only tested.
 - *Consent.* An edit to a loaded program only goes home without a yes if it's this job's, isn't
   marked as shared, has the title that it was loaded with, and is being removed from the lathe. A
   declined edit never does. Each yes came from the command line, or from asking about that number. No
