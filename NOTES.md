@@ -1,19 +1,23 @@
 # Notes
 
 ## Open questions
-- **Is text after a `;` a comment, for respelling?** Here only parentheses make one, so a change to
-  nothing but the spaces in `; rough cut` isn't an edit.
-- **Does respelling change the file of one of the operator's own programs?** Here any changed byte
-  does, so a later receive refuses to update it. Moving the file away clears that.
-- **Should the empty lines at home beside a changed or removed line stay?** Here they're as the lathe
-  has them, so a control that drops empty lines drops those.
+- **Should a refresh replace a program that's been edited at the lathe too?** The ticket says that
+  each changed program is written, and rule 4 that no edit is lost. Here it refuses. It could set the
+  edit aside, but the lathe would then cut without the operator's correction.
+- **Should a refresh change a helper that another job uses?** Under the sheet's number, that would
+  break rule 1 for the other job. Here it refuses, even if that job's folder has the same change.
+- **Should it change a helper that only the operator's own program shares?** Here it does, since that
+  program has no job whose text it could keep.
+- **What if the lathe sends a program back as it was before a refresh?** Here that's an edit like any
+  other, so an unload takes it home, and the office's change is then only in the `.bak` copy.
 
 ## Rules that must always hold
 1. Every call reaches the same program text as it did in its own job, apart from renumbering.
 2. Dimensions and other numbers in a program are never altered.
 3. An edit to a shared helper goes home only to the jobs that the operator confirms.
 4. No edit is lost, whether it was made at the lathe or in the job's folder, even if the power fails.
-5. A helper stays on the lathe while anybody needs it, and goes when nobody does.
+5. A helper stays on the lathe while anybody needs it, and goes when nobody does. One that a refresh
+   leaves uncalled stays until its job is unloaded.
 6. A file that somebody else put in the transfer folder is never replaced or removed, except
    that a receive moves the files that it's given, and may update one that an earlier receive wrote.
 7. Whatever an unload replaces at home can still be had, byte for byte, even if the power fails.
@@ -22,6 +26,9 @@
 10. Receiving loses no edit, and nothing that the lathe sent, even if the power fails partway.
 11. A real change is never taken for respelling.
 12. What goes home is the lathe's program, apart from renumbering and respelling.
+13. A refreshed program is the folder's, apart from renumbering.
+14. A refresh never changes the job's folder.
+15. A refresh that refuses changes nothing.
 
 ## Other rules
 ### Reading a job
@@ -66,12 +73,33 @@
   lines, spaces and tabs outside comments, or leading zeros of program numbers and called numbers.
 - `G1` for `G01` is an edit. So are `:1` for `O1`, and a change to the zeros of a repeat count, or of
   a P that isn't a call's.
-- A comment lasts until all of its parentheses are closed, or else to the end of its line.
+- A comment lasts until all of its parentheses are closed, or else to the end of its line. Text after
+  a `;` isn't one.
 - When an edit goes home, unchanged lines keep their bytes there, as do the empty lines between two of
   them. A line that's added there goes above those empty lines, unless the lathe has it below one.
-- Other lines keep the lathe's spacing, and end as that program's first line does at home.
+- Other lines keep the lathe's spacing, and end as that program's first line does at home. The empty
+  lines beside a changed or removed line are as the lathe has them.
 - The question about an edit marks only real changes, and shows other lines as loaded. It leaves out
   empty lines.
+
+### Refreshing
+- Each of the job's loaded programs is looked up in its folder by its home number. One that differs
+  from how it was loaded, beyond respelling, is written under the sheet's number, even if its file in
+  the transfer folder is missing. The others are left as they are, with any edits.
+- It then counts as loaded that way, with its new title and file. A helper that has ever been shared
+  still needs a yes for later edits. A program that has only moved keeps its old file on the sheet.
+- A refresh is refused if the job isn't loaded, or if one of its loaded programs is missing from the
+  folder, is there twice or has an unclear call. The folder's other programs aren't checked.
+- So it is if a changed program calls one that's neither loaded for this job nor the lathe's own. The
+  lathe's own are those that are reserved, or that the job calls in the lathe's memory already, unless
+  the folder now has a program of that number.
+- So it is if another job has a changed program too, or can reach it through an edit's call, or if a
+  helper that an unloaded job left can reach it.
+- So it is if a changed program's file in the transfer folder is being written, is damaged, isn't an
+  ordinary file or has a second copy, or has an edit other than the folder's very change. Moving that
+  file away clears the way.
+- A refresh that's cut short is undone, by the next run if need be. A file that somebody has changed
+  in the meantime is left.
 
 ### Receiving
 - Each program goes unaltered into its own file. Of copies that differ only in spelling, the first is
@@ -82,6 +110,7 @@
   first. What's in a damaged file that's being replaced doesn't count as being there already.
 - Any other number is the operator's own, and its file counts as somebody else's. While that has the
   bytes that a receive wrote, a later one may update it, whatever its title, and sets it aside first.
+  Any changed byte ends that, even a respelling.
 - Last, each named file that's directly in the transfer folder moves to `.slots/received/`, under the
   lowest free number. A link stands for the file that it leads to, and a file that's named twice
   moves once. One that changes at the last moment is left, and the receive says so.
