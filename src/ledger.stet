@@ -27,9 +27,10 @@ pub type Ledger {
   claim every _, members in @jobs {
     every member in members { @slots.has(member.slot) }
   }
-  claim every method { remembers(old self, self) }
+  claim every method except [refresh] { remembers(old self, self) }
 
 // For as long as a slot is filled, its text as loaded is kept, and so is a mark that it's shared.
+// Only a refresh changes the text.
 pub spec fn remembers(before: Ledger, after: Ledger) -> Bool {
   every number, was in before.slots {
     if after.slots.get(number) is some(now) {
@@ -55,6 +56,10 @@ pub fn Ledger.reserved_numbers(self) -> Set<Number> {
   }
 
   numbers
+}
+
+pub fn Ledger.members_of(self, name: Str) -> [Member] {
+  @jobs.get(name) else fail refusal("{name} isn't loaded")
 }
 
 // The slots that belong to no job. They were kept because some other program called them.
@@ -104,6 +109,13 @@ pub fn Ledger.add_job(edit self, name: Str, take members: List<Member>, fresh: M
   }
 
   @jobs[name] = members
+}
+
+// The job's program at this position counts as having been loaded with this text, from this file.
+pub fn Ledger.refresh(edit self, name: Str, at: Size, file: Str, take loaded: Program) {
+  edit member = @jobs[name][at]
+  member.file = file
+  @slots[member.slot].loaded = loaded
 }
 
 pub fn Ledger.mark_shared(edit self, numbers: Set<Number>) {

@@ -140,7 +140,7 @@ pub fn plan(lathe: Lathe, name: Str, answers: Answers) -> Plan {
     }
   }
 
-  members = lathe.ledger.jobs.get(name) else fail refusal("{name} isn't loaded")
+  members = lathe.ledger.members_of(name)
   within_reach = with_callees(lathe, Set.of(members.map(member => member.slot)))
   for slot, _ in answers {
     if not lathe.ledger.slots.has(slot) or lathe.condition(slot) is :untouched | :missing {

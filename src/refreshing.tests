@@ -1,0 +1,105 @@
+import ./dialect { Numbering, Script }
+import ./numbers { Range }
+import ./refusal { Refusal }
+import ./samples { lathe_with, load_text, send, shelf_of }
+
+const bush = "O1 (BUSH)\nM98 P5\nM30\nO5 (BORE)\nG01 X12.\nM99"
+
+// The bush's O1 and O5 are the lathe's O2 and O6.
+fn with_bush(text: Str = bush) -> Lathe {
+  var lathe = lathe_with([])
+  load_text(edit lathe, "shaft", "O1\nM98 P5\nM30\nO5\nG01 X20.\nM99")
+  load_text(edit lathe, "bush", text)
+  lathe
+}
+
+// The files that are written once the bush's folder has this text, or else the refusal.
+fn outcome(lathe: Lathe, text: Str) -> Text {
+  made = plan(lathe, "bush", shelf_of([("all.nc", text)])) catch Refusal(reason) {
+    return reason.message
+  }
+
+  made.changes.map(change => change.write.now.utf8_lossy()).join("")
+}
+
+test "just the changed programs are written, under their numbers on the lathe" {
+  expect outcome(with_bush(), bush.replace("X12.", "X5")) == "%\nO6 (BORE)\nG01 X5\nM99\n%\n"
+  expect outcome(with_bush(), bush.replace("M98 P5", "G04 P5\nM98 P30005"))
+    == "%\nO2 (BUSH)\nG04 P5\nM98 P30006\nM30\n%\n"
+}
+
+test "respelling is no change, and nor is a program that the job has gained" {
+  respelled = "%\r\nO0005(BORE)\r\n\r\nG01X12.\r\nM99\r\nO01(BUSH)\r\nM98P005\r\nM30\r\n%"
+  expect outcome(with_bush(), each(bush, respelled, "{bush}\nO7\nM98 P#1\nO7\nM99")) == ""
+}
+
+test "the changes are in order of lathe number" {
+  var lathe = lathe_with([("trial.nc", "O1\nM30")])
+  load_text(edit lathe, "bush", "O1\nX1\nM98 P2\nM30\nO2\nX1\nM99")
+  expect outcome(lathe, "O1\nX2\nM98 P2\nM30\nO2\nX2\nM99")
+    == "%\nO2\nX2\nM99\n%\n%\nO3\nX2\nM98 P2\nM30\n%\n"
+}
+
+test "the ledger is as if the job had been loaded that way, and keeps an uncalled helper" {
+  changed = "O1 (BUSH B)\nG01 X1.\nM98 P5\nM30\nO5 (BORE B)\nM99"
+  expect plan(with_bush(), "bush", shelf_of([("all.nc", changed)])).ledger
+    == with_bush(changed).ledger
+
+  moved = shelf_of([("main.nc", "O1\nM30"), ("bore.nc", "O5 (BORE)\nG01 X12.\nM99")])
+  expect plan(with_bush(), "bush", moved).ledger.jobs["bush"]
+    == [Member { home: 1, file: "main.nc", slot: 2 }, Member { home: 5, file: "all.nc", slot: 6 }]
+}
+
+test "a program that's missing, is there twice or has an unclear call is refused" {
+  expect outcome(with_bush(), "O1\nM30") == "bush has no O0005"
+  expect outcome(with_bush(), "{bush}\nO5\nM99").starts_with("bush has O0005 more than once")
+  expect outcome(with_bush(), "{bush}\nM98 P#1").starts_with("O0005 in bush/all.nc, line 7: ")
+  expect outcome(lathe_with([]), bush) == "bush isn't loaded"
+}
+
+test "a call to anything but the job's loaded programs and the lathe's own is refused" {
+  var lathe = with_bush()
+  send(edit lathe, "O0500", "%\nO500\nM99\n%")
+
+  // O6 is the lathe's number for the very helper that this call used to reach.
+  (callee, gained): (Number, Str) =
+    each((6, ""), (7, ""), (500, ""), (7, "\nO7\nM99"), (9010, "\nO9010\nM99"))
+  expect outcome(lathe, bush.replace("P5", "P{callee}") + gained)
+    == "O0001 in bush/all.nc calls {label(callee)}, which isn't loaded for bush. {how_to_reload}"
+}
+
+test "the lathe's own programs may be called, even one that's no longer reserved" {
+  var lathe = with_bush("O1\nG65 P9010\nM30")
+  lathe.ledger.reserve([Range { first: 8000, last: 8000 }])
+  calls = "G65 P8000\nG65 P9010\nM30"
+  expect outcome(lathe, "O1\n{calls}") == "%\nO2\n{calls}\n%\n"
+  expect outcome(lathe, "O1\nG65 P9011\nM30").contains("calls O9011")
+}
+
+test "a job's own program with a reserved number is called by its number on the lathe" {
+  lathe = with_bush("O1\nM98 P9000\nM30\nO9000\nM99")
+  expect outcome(lathe, "O1\nX1\nM98 P9000\nM30\nO9000\nM99") == "%\nO2\nX1\nM98 P0003\nM30\n%\n"
+}
+
+test "however a program is written, only its number and its calls change" (script: Script) {
+  homes: Numbering = [1, 20, 300, 4000]
+  var lathe = lathe_with([("trial.nc", "O1\nO20\nO300\nO4000")])
+  earlier = homes.map(number => "O{number} (EARLIER)\nM30")
+  load_text(edit lathe, "bush", earlier.join("\n"))
+
+  // The script may have a number twice, so its programs go into the folder one at a time.
+  at_home = tape.read(script.text(homes, homes), :home).programs
+  expected = tape.read(script.text(homes, [2, 21, 301, 4001]), :home).programs
+  for at, found in at_home {
+    others = homes.filter(number => number != found.program.number())
+    kept = others.map(number => "O{number} (EARLIER)\nM30\n").join("")
+    expect outcome(lathe, kept + found.program.text().utf8_lossy()).bytes
+      == tape.write(expected[at].program)
+  }
+}
+
+test "the check on each refresh notices a wrong file" {
+  loaded = with_bush().ledger.slots[2].loaded
+  expect reads_back_as("%\nO2 (BUSH)\nM98 P6\nM30\n%\n", loaded)
+  expect not reads_back_as(each("", "O2 (BUSH)\nM98 P5\nM30", "O2 (BUSH)\nM98 P6\nM30\nO3"), loaded)
+}
