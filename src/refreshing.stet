@@ -2,6 +2,7 @@
 import ./job
 import ./lathe { Lathe, file_name }
 import ./ledger { Ledger, Member }
+import ./needs { with_callees }
 import ./numbers { Number, label }
 import ./program { Program, Renumbering }
 import ./receiving { Write }
@@ -23,6 +24,7 @@ pub fn plan(lathe: Lathe, name: Str, home: Shelf) -> Plan {
   to_lathe: Renumbering = Map.of(members, member => (member.home, member.slot))
   to_home: Renumbering = Map.of(members, member => (member.slot, member.home))
   residents = residents_for(lathe, members, home)
+  others = used_by_others(lathe, name)
 
   var changes = List<Change>(), ledger = copy lathe.ledger
   for at, member in members {
@@ -44,7 +46,13 @@ pub fn plan(lathe: Lathe, name: Str, home: Shelf) -> Plan {
       }
     }
 
+    if others.has(member.slot) {
+      problem = "{subject} has changed, but another job's program uses the lathe's"
+      fail refusal("{problem} {label(member.slot)} too. {how_to_reload}")
+    }
+
     program = at_home.renumbered(to_lathe)
+    require_no_other_edit(lathe, member.slot, program, subject)
     changes.push(Change { source: filed.file, write: write_for(lathe, member.slot, program) })
     ledger.refresh(name, at, filed.file, program)
   }
@@ -62,6 +70,30 @@ fn residents_for(lathe: Lathe, members: [Member], home: Shelf) -> Set<Number> {
 
   residents.retain(number => not lathe.ledger.slots.has(number) and not home.programs.has(number))
   residents
+}
+
+// All that other jobs' programs can reach. That includes the helpers that unloaded jobs have left.
+fn used_by_others(lathe: Lathe, name: Str) -> Set<Number> {
+  var roots = Set.of(lathe.ledger.strays())
+  for other, members in lathe.ledger.jobs {
+    if other != name { roots.extend(members.map(member => member.slot)) }
+  }
+
+  with_callees(lathe, roots)
+}
+
+// Refuses if replacing the slot's file with this program could lose an edit.
+fn require_no_other_edit(lathe: Lathe, slot: Number, program: Program, subject: Str) {
+  match lathe.condition(slot) {
+    :untouched | :missing => {}
+    :edited(now) => if not spelling.is_same(now.found.program, program) {
+      conflict = "{subject} and the lathe's {label(slot)} have both been edited"
+      advice =
+        "Copy that edit into the job's file, and move {label(slot)} out of the transfer folder"
+      fail refusal("{conflict}. {advice}")
+    }
+    :damaged(reason) => fail refusal("{subject} can't replace the lathe's {label(slot)}: {reason}")
+  }
 }
 
 fn write_for(lathe: Lathe, slot: Number, program: Program) -> Write {

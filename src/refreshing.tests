@@ -2,6 +2,7 @@ import ./dialect { Numbering, Script }
 import ./numbers { Range }
 import ./refusal { Refusal }
 import ./samples { lathe_with, load_text, send, shelf_of }
+import ./unloading
 
 const bush = "O1 (BUSH)\nM98 P5\nM30\nO5 (BORE)\nG01 X12.\nM99"
 
@@ -79,6 +80,65 @@ test "the lathe's own programs may be called, even one that's no longer reserved
 test "a job's own program with a reserved number is called by its number on the lathe" {
   lathe = with_bush("O1\nM98 P9000\nM30\nO9000\nM99")
   expect outcome(lathe, "O1\nX1\nM98 P9000\nM30\nO9000\nM99") == "%\nO2\nX1\nM98 P0003\nM30\n%\n"
+}
+
+const wider = bush.replace("X12.", "X13.")
+const wider_file = "%\nO6 (BORE)\nG01 X13.\nM99\n%\n"
+
+const in_use = "O0005 in bush/all.nc has changed, but another job's program uses the lathe's O0006"
+
+fn unload(edit lathe: Lathe, name: Str) {
+  made = unloading.plan(lathe, name, Map())
+  for slot in made.released { send(edit lathe, file_name(slot), none) }
+  lathe.ledger = made.ledger
+}
+
+test "a helper isn't changed while another job shares it, though the main may be" {
+  var lathe = with_bush()
+  load_text(edit lathe, "copy", bush)
+  expect outcome(lathe, wider).starts_with(in_use)
+  expect outcome(lathe, bush.replace("M30", "M02")) == "%\nO2 (BUSH)\nM98 P6\nM02\n%\n"
+
+  unload(edit lathe, "copy")
+  expect outcome(lathe, wider) == wider_file
+  expect plan(lathe, "bush", shelf_of([("all.nc", wider)])).ledger.slots[6].is_shared
+}
+
+test "nor while another job's edit reaches it, though the operator's own program may" {
+  var lathe = with_bush()
+  send(edit lathe, "O0500", "%\nO500\nM98 P6\nM98 P#1\nM99\n%")
+  expect outcome(lathe, wider) == wider_file
+
+  send(edit lathe, "O0005", "%\nO5\nM98 P{each(6, 500)}\nM99\n%")
+  expect outcome(lathe, wider).starts_with(in_use)
+}
+
+test "nor while a helper that an unloaded job left calls it" {
+  var lathe = with_bush()
+  load_text(edit lathe, "nut", "O1\nM98 P40\nM30\nO40\nM98 P5\nM99\nO5 (BORE)\nG01 X12.\nM99")
+  send(edit lathe, "trial.nc", "M98 P40")
+  unload(edit lathe, "nut")
+  expect outcome(lathe, wider).starts_with(in_use)
+}
+
+test "a file is replaced only if it has no edit, or has just the folder's change" {
+  conflict = "O0005 in bush/all.nc and the lathe's O0006 have both been edited"
+  damage = "O0005 in bush/all.nc can't replace the lathe's O0006: "
+  (name, file, expected): (Str, Str?, Str) = each(
+    ("O0006", none, wider_file),
+    ("O0006", "%\r\nO0006(BORE)\r\nG01X12.\r\nM99\r\n%", wider_file),
+    ("O0006", "%\nO0006(BORE)\nG01X13.\nM99\n%", wider_file),
+    ("O0006", "%\nO6 (BORE)\nG01 X11.9\nM99\n%", conflict),
+    ("O0006", "%\nO6 (BORE)\nG01 X1", damage),
+    ("O0006", "", damage),
+    ("O0006.NC", "%\nO6 (BORE)\nG01 X11.9\nM99\n%", damage),
+  )
+  var lathe = with_bush()
+  send(edit lathe, name, file?.bytes)
+  expect outcome(lathe, wider).starts_with(expected)
+
+  // That file is in nobody's way if its program hasn't changed at home.
+  expect outcome(lathe, bush.replace("M30", "M02")) == "%\nO2 (BUSH)\nM98 P6\nM02\n%\n"
 }
 
 test "however a program is written, only its number and its calls change" (script: Script) {
