@@ -9,6 +9,7 @@ import ./loading
 import ./numbers { Number, Range, label, labels }
 import ./operator
 import ./receiving
+import ./refreshing
 import ./refusal { Refusal, refusal }
 import ./sheet
 import ./shelf { Shelf }
@@ -57,6 +58,26 @@ fn describe_left_out(gathered: Job, home: Shelf) -> Text {
   }
 
   notes
+}
+
+pub fn refresh(places: Places, given: Str) -> Text {
+  name = job_name(given)
+  transfer = Transfer.open(places.transfer)
+  lathe = transfer.read()
+  _ = lathe.ledger.members_of(name)  // A job that isn't loaded may have no folder to read.
+  plan = refreshing.plan(lathe, name, read_job(places, name))
+  if plan.changes.is_empty() { return "{name} is up to date.\n" }
+
+  slots = plan.changes.map(change => change.write.number)
+  transfer.require_settled(lathe, slots)
+  transfer.refresh(plan.ledger, plan.changes.map(change => copy change.write))
+
+  var report = ""
+  for change in plan.changes {
+    report += "{label(change.write.number)} is refreshed from {name}/{change.source}.\n"
+  }
+
+  "{report}Send to the lathe: {labels(slots)}\n"
 }
 
 // The edits are safe on the disk before the job leaves the ledger. So if this is cut short, the job

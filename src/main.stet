@@ -1,4 +1,5 @@
 // slots load JOB...
+// slots refresh JOB
 // slots unload JOB
 // slots receive FILE...
 // slots sheet
@@ -24,6 +25,7 @@ claim never uses files except [
   Transfer.load,
   Transfer.put,
   Transfer.put_away,
+  Transfer.refresh,
   Transfer.save_ledger,
   Transfer.set_aside,
   Transfer.sync,
@@ -39,6 +41,7 @@ data Options {
 
 type Command =
   | load(jobs: Names, Load)         // copy jobs to the transfer folder, and print the sheet
+  | refresh(job: Text)              // copy a loaded job's changed programs, under the same numbers
   | unload(job: Text, Unload)       // bring a job's edits home, and remove what nobody else needs
   | receive(files: Files, Receive)  // put the programs that the lathe sent into their own files
   | sheet                           // print the numbers of the loaded jobs, and what's been edited
@@ -143,6 +146,7 @@ fn run(options: Options) -> Text {
 
       commands.load(places(options), names, load.mains.map(given => given.number))
     }
+    :refresh(name) => commands.refresh(places(options), name)
     :unload(name, unload) => {
       commands.unload(places(options), name, answers_of(unload.accepted, unload.declined))
     }

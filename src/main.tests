@@ -1311,3 +1311,146 @@ test "a receive and another run at once act as if one came after the other" with
     check_concurrent(line("receive card/first.nc"), line(other), busy: ["another run"])
   })
 }
+
+test "a day on which the office corrects a job that's loaded" with scenarios {
+  scenarios.run(main, autostart: false, () => {
+    write_file("card/.keep", "")
+    write_file("jobs/shaft/shaft.nc", tape_of("O0001 (SHAFT)\nG01 X50. F0.2\nM98 P1000\nM30"))
+    write_file("jobs/shaft/groove.nc", tape_of("O1000 (GROOVE)\nG01 X20.\nM99"))
+    write_file("jobs/bush/bush.nc", tape_of("O0001 (BUSH)\nG01 X30. F0.2\nM98 P1000\nM30"))
+    write_file("jobs/bush/bore.nc", tape_of("O1000 (BORE)\nG01 X12.\nM99"))
+    shaft_sheet = """
+      shaft
+                LATHE  HOME   FILE       TITLE   NOTES
+        run     O0001  O0001  shaft.nc   SHAFT
+        helper  O1000  O1000  groove.nc  GROOVE
+
+      """
+    expect succeed("load shaft bush") == """
+      {shaft_sheet}
+      bush
+                LATHE  HOME   FILE     TITLE  NOTES
+        run     O0002  O0001  bush.nc  BUSH
+        helper  O1001  O1000  bore.nc  BORE
+
+      Send to the lathe: O0001 O0002 O1000 O1001
+
+      """
+
+    write_file("jobs/bush/bush.nc", "%\r\nO1 (BUSH)\r\n\r\nG01X30.F0.2\r\nM98P1000\r\nM30\r\n%\r\n")
+    respelled = all_files()
+    expect succeed("refresh bush") == "bush is up to date.\n" and all_files() == respelled
+
+    revised = tape_of("O0001 (BUSH REV B)\nG01 X30. F0.15\nG04 P1000\nM98 P21000\nM30")
+    write_file("jobs/bush/bush.nc", revised)
+    write_file("jobs/bush/bore.nc", tape_of("O1000 (BORE)\nG01 X12.02\nM99"))
+    expect succeed("refresh bush") == """
+      O0002 is refreshed from bush/bush.nc.
+      O1001 is refreshed from bush/bore.nc.
+      Send to the lathe: O0002 O1001
+
+      """
+    expect succeed("sheet") == """
+      {shaft_sheet}
+      bush
+                LATHE  HOME   FILE     TITLE       NOTES
+        run     O0002  O0001  bush.nc  BUSH REV B
+        helper  O1001  O1000  bore.nc  BORE
+
+      """
+
+    shaft = tape_of("O0001 (SHAFT)\nG01 X50. F0.2\nM98 P1000\nM98 P2000\nM30")
+    write_file("jobs/shaft/shaft.nc", shaft)
+    write_file("jobs/shaft/groove.nc", tape_of("O1000 (GROOVE)\nG01 X19.8\nM99"))
+    write_file("jobs/shaft/chamfer.nc", tape_of("O2000 (CHAMFER)\nG01 U1. W-0.5\nM99"))
+    problem = "O0001 in shaft/shaft.nc calls O2000, which isn't loaded for shaft"
+    expect slots("refresh shaft")
+      == refused("{problem}. To send it, unload the job and load it again")
+
+    bush = "O0002(BUSH REV B)\nG01X30.F0.15\nG04P1000\nM98P21001\nM30"
+    memory = [
+      "O0001(SHAFT)\nG01X50.F0.2\nM98P1000\nM30",
+      bush,
+      "O1000(GROOVE)\nG01X20.\nM99",
+      "O1001(BORE)\nG01X12.02\nM99",
+    ]
+    expect receive_text(memory.join("\n\n")).stdout == "Unchanged: O0001 O0002 O1000 O1001\n"
+
+    write_file("card/O0002", tape_of(bush.replace("X30.", "X29.98")))
+    expect succeed("unload bush") == """
+      O0002 came home as O0001, in bush/bush.nc.
+      The earlier bush/bush.nc is kept as bush/bush.nc.1.bak.
+      bush is unloaded.
+      Delete from the lathe: O0002 O1001
+
+      """
+    expect read_file("jobs/bush/bush.nc") == revised.replace("G01 X30. F0.15", "G01X29.98F0.15")
+    expect slots("refresh bush") == refused("bush isn't loaded")
+  })
+}
+
+fn change_file(path: Str, from: Str, to: Str) {
+  text = read_file(path) else panic("the test wrote it")
+  expect text.contains(from)
+  write_file(path, text.replace(from, to))
+}
+
+test "a refresh that's refused changes nothing, and names the job or the home number"
+    with scenarios {
+  in_the_shop(() => {
+    _ = succeed("load shaft bush")
+    write_file("card/O1001", tape_of("O1001 (BORE)\nG04 P900\nM99"))
+    change_file("jobs/bush/main.nc", "M30", "M02")
+    (job, from, to, named) = each(
+      ("nut", "M99", "M99", "nut isn't loaded"),
+      ("bush", "O1000", "O1500", "no O1000"),
+      ("bush", "O2000", "O1000", "O1000 more than once"),
+      ("bush", "G04 P1000", "M98 P#1", "O1000 in bush/subs.nc, line 3"),
+      ("bush", "G04 P1000", "M98 P1001", "calls O1001"),
+      ("bush", "G04 P1000", "G04 P1100", "O1000 in bush/subs.nc and the lathe's O1001"),
+      ("bush", "F0.1", "F0.2", "O2000 in bush/subs.nc has changed, but another job's"),
+    )
+    change_file("jobs/bush/subs.nc", from, to)
+    before = all_files()
+    outcome = slots("refresh {job}")
+    expect outcome.exit_code == 1 and outcome.stderr.contains(named)
+    expect outcome.stdout == "" and all_files() == before
+  })
+}
+
+test "a refresh writes neither through a link nor over a folder" with scenarios {
+  in_the_shop(() => {
+    _ = succeed("load shaft")
+    change_file("jobs/shaft/groove.nc", "F0.1", "F0.2")
+    each(StandIn.all).take_the_place_of("O1000")
+    before = all_files()
+    expect slots("refresh shaft").exit_code == 1 and all_files() == before
+  })
+}
+
+test "a change that's been made at the lathe too is no longer an edit once it's refreshed"
+    with scenarios {
+  in_the_shop(() => {
+    _ = succeed("load shaft")
+    main_host().edit_disk(disk => { disk.supports_swaps = each(true, false) })
+    write_file("card/O1000", tape_of(squashed_groove))
+    scenarios.remove_file("jobs/shaft/groove.nc")
+    write_file("jobs/shaft/deeper.nc", deeper_groove)
+    expect succeed("refresh shaft/")
+      == "O1000 is refreshed from shaft/deeper.nc.\nSend to the lathe: O1000\n"
+    expect succeed("sheet").contains("O1000  O1000  deeper.nc  GROOVE\n")
+    expect read_file("card/O1000") == deeper_groove
+  })
+}
+
+test "a helper that's no longer called stays until the job is unloaded" with scenarios {
+  in_the_shop(() => {
+    _ = succeed("load shaft")
+    change_file("jobs/shaft/main.nc", "M98 P2000\n", "")
+    expect succeed("refresh shaft").ends_with("Send to the lathe: O0001\n")
+    _ = succeed("load bush")
+    _ = succeed("unload bush")
+    expect read_file("card/O2000") is not none
+    expect succeed("unload shaft").ends_with("Delete from the lathe: O0001 O1000 O2000\n")
+  })
+}

@@ -79,6 +79,11 @@ pub fn Transfer.load(self, before: Ledger, after: Lathe, written: [Number]) {
   @save(Saved { ledger: after.ledger })
 }
 
+pub fn Transfer.refresh(self, after: Ledger, writes: [Write]) {
+  for write in writes { @put(write) }
+  @save(Saved { ledger: after })
+}
+
 // For a change that fills and releases no slots.
 pub fn Transfer.save_ledger(self, ledger: Ledger) { @save(Saved { ledger }) }
 
