@@ -60,17 +60,21 @@ fn describe_left_out(gathered: Job, home: Shelf) -> Text {
   notes
 }
 
+// Refreshes all of the job's changed programs or none.
 pub fn refresh(places: Places, given: Str) -> Text {
   name = job_name(given)
   transfer = Transfer.open(places.transfer)
   lathe = transfer.read()
   _ = lathe.ledger.members_of(name)  // A job that isn't loaded may have no folder to read.
   plan = refreshing.plan(lathe, name, read_job(places, name))
-  if plan.changes.is_empty() { return "{name} is up to date.\n" }
+  if plan.changes.is_empty() {
+    transfer.sync_ledger()
+    return "{name} is up to date.\n"
+  }
 
   slots = plan.changes.map(change => change.write.number)
   transfer.require_settled(lathe, slots)
-  transfer.refresh(plan.ledger, plan.changes.map(change => copy change.write))
+  transfer.refresh(lathe.ledger, plan.ledger, plan.changes.map(change => copy change.write))
 
   var report = ""
   for change in plan.changes {

@@ -29,6 +29,7 @@ claim never uses files except [
   Transfer.save_ledger,
   Transfer.set_aside,
   Transfer.sync,
+  Transfer.sync_ledger,
   Transfer.unload,
 ]
 

@@ -1454,3 +1454,88 @@ test "a helper that's no longer called stays until the job is unloaded" with sce
     expect succeed("unload shaft").ends_with("Delete from the lathe: O0001 O1000 O2000\n")
   })
 }
+
+// The office has changed all three of the shaft's programs, and one's file has gone from the card.
+fn correct_the_shaft() {
+  _ = succeed("load shaft")
+  scenarios.remove_file("card/O1000")
+  change_file("jobs/shaft/main.nc", "SHAFT", "SHAFT B")
+  change_file("jobs/shaft/groove.nc", "F0.1", "F0.2")
+  change_file("jobs/shaft/face.nc", "X-1.", "X-2.")
+}
+
+test "whatever fails, a job is wholly refreshed or not at all, and it can be run again"
+    with scenarios {
+  set_time_limit(120s)
+  in_the_shop(() => {
+    correct_the_shaft()
+    main_host().edit_disk(disk => { disk.supports_swaps = each(true, false) })
+    home = contents("jobs")
+    before = (succeed("sheet"), contents("card"))
+    var refreshed = contents("card")
+    for (number, file) in [("O0001", "main.nc"), ("O1000", "groove.nc"), ("O2000", "face.nc")] {
+      refreshed["card/{number}"] = home["jobs/shaft/{file}"]
+    }
+
+    simulate(() => { _ = slots("refresh shaft") })
+
+    // A sheet syncs nothing, so a power cut may yet undo the killed refresh that it shows.
+    if each(true, false) {
+      sheet = succeed("sheet")
+      is_done = sheet.contains("SHAFT B") and not sheet.contains("EDITED")
+      expect if is_done {
+        contents("card") == refreshed
+      } else {
+        (sheet, contents("card")) == before
+      }
+    }
+
+    _ = succeed("refresh shaft")
+    scenarios.power_loss()
+    expect succeed("refresh shaft") == "shaft is up to date.\n"
+    expect contents("card") == refreshed and contents("jobs") == home
+  })
+}
+
+test "a card that fills up is left without half a refresh" with scenarios {
+  in_the_shop(() => {
+    correct_the_shaft()
+    change_file("jobs/shaft/face.nc", "M99", "{"G01 X1.\n".repeat(2000)}M99")
+    before = contents("card")
+    main_host().edit_disk(disk => { disk.free_bytes = 24_000 })
+    expect slots("refresh shaft").exit_code == 3
+    expect contents("card") == before
+  })
+}
+
+test "an edit that arrives during a refresh isn't replaced" with scenarios {
+  set_time_limit(120s)
+  in_the_shop(() => {
+    correct_the_shaft()
+    before = contents("card")
+    operation = each(1..=250)
+    late = tape_of("O2000 (FACE)\nG01 X-3.\nM99")
+    (outcome, sent) = sim.pause_at_file_operation(
+      operation,
+      1m,
+      () => slots("refresh shaft"),
+      _ => write_file("card/O2000", late),
+    )
+
+    if operation == 250 { expect sent is none }  // So no operation was left out.
+    if sent is not none { expect read_file("card/O2000") == late }
+    if outcome.exit_code != 0 {
+      expect read_file("card/O0001") == before["card/O0001"] and read_file("card/O1000") is none
+    }
+  })
+}
+
+test "a refresh and another run at once act as if one came after the other" with scenarios {
+  set_time_limit(120s)
+  in_the_shop(() => {
+    _ = succeed("load shaft")
+    change_file("jobs/shaft/groove.nc", "F0.1", "F0.2")
+    other = each("refresh shaft", "load bush", "unload shaft")
+    check_concurrent(line("refresh shaft"), line(other), busy: ["another run"])
+  })
+}

@@ -2,7 +2,8 @@
 //
 // Saving the ledger is the one step that loads or unloads a job. It's saved together with a list of
 // leftovers: files that we wrote, and that no slot accounts for. Every run begins by sweeping those
-// away, which undoes a load that was cut short, or finishes an unload.
+// away, which undoes a load that was cut short, or finishes an unload. A refresh lists the files
+// that it's replacing too, and those are put back.
 import bytes { Bytes }
 import crc
 import file_changes
@@ -17,7 +18,10 @@ import ./refusal { refusal }
 // It's only removed while it still has these bytes.
 data Leftover { slot: Number, contents: List<u8> }
 
-data Saved { ledger: Ledger, leftovers: List<Leftover> = [] }
+// It only gets its `earlier` bytes back while it still has these `contents`.
+data Replaced { slot: Number, contents: List<u8>, earlier: List<u8> }
+
+data Saved { ledger: Ledger, leftovers: List<Leftover> = [], replaced: List<Replaced> = [] }
 
 Saved is Bytes { is_saved = true }
 
@@ -31,7 +35,7 @@ pub fn Transfer.open(folder: Path) -> Transfer {
 
   transfer = Transfer { folder, lock }
   saved = transfer.read_saved()
-  if not saved.leftovers.is_empty() { _ = transfer.sweep(saved) }
+  if not saved.leftovers.is_empty() or not saved.replaced.is_empty() { transfer.recover(saved) }
   transfer
 }
 
@@ -79,9 +83,45 @@ pub fn Transfer.load(self, before: Ledger, after: Lathe, written: [Number]) {
   @save(Saved { ledger: after.ledger })
 }
 
-pub fn Transfer.refresh(self, after: Ledger, writes: [Write]) {
+// Makes all of the writes or none, or a new text could pass for the operator's edit.
+pub fn Transfer.refresh(self, before: Ledger, after: Ledger, writes: [Write]) {
+  var begun = Saved { ledger: before }
+  for write in writes {
+    if write.was is some(earlier) {
+      begun.replaced.push(Replaced { slot: write.number, contents: write.now, earlier })
+    } else {
+      begun.leftovers.push(Leftover { slot: write.number, contents: write.now })
+    }
+  }
+
+  @save(begun)
+  @finish_refresh(after, writes) catch failure {
+    @undo_refresh(begun) catch _ {}  // If this fails too, the next run tries.
+    fail failure
+  }
+}
+
+fn Transfer.finish_refresh(self, after: Ledger, writes: [Write]) {
   for write in writes { @put(write) }
   @save(Saved { ledger: after })
+}
+
+// A new ledger whose sync has failed may not last, and the next run would take it for up to date.
+fn Transfer.undo_refresh(self, begun: Saved) {
+  if @read_saved() != begun { @save(begun) }
+  @recover(begun)
+}
+
+// A run that was killed may have saved the ledger without syncing its name.
+pub fn Transfer.sync_ledger(self) { io.sync_parent(@ledger_path()) }
+
+fn Transfer.recover(self, saved: Saved) {
+  for file in reverse saved.replaced {
+    if not is_unchanged(@path_of(file.slot), file.contents) { continue }
+    @put(Write { number: file.slot, was: file.contents, now: file.earlier, sets_aside: false })
+  }
+
+  _ = @sweep(saved)
 }
 
 // For a change that fills and releases no slots.
@@ -216,7 +256,7 @@ fn Transfer.sweep(self, saved: Saved) -> List<Number> {
 
   _ = file_changes.remove_temps(@folder)
   io.sync(@folder)  // A run that was killed may have removed a file without syncing.
-  @save(Saved { ledger: saved.ledger })
+  @save(Saved { ledger: saved.ledger, replaced: [] })
   changed
 }
 
