@@ -7,8 +7,8 @@ import server/scenarios {
   read_file_bytes, run_command, start_command, write_file,
 }
 import ./model {
-  Drawing, Form, Layout, SheetRow, as_sent, lines_as_written, contents, file_name, insert_line,
-  leader, reach, programs_in, read_sheet, run_through,
+  Drawing, Form, Layout, SheetRow, as_sent, lines_as_written, contents, file_name, insert_at_home,
+  insert_line, leader, reach, programs_in, read_sheet, run_through, with_lines,
 }
 
 const groove = "(GROOVE)\nG01 X20. F0.1\nM99"
@@ -345,13 +345,14 @@ type Step =
   | try_a_computed_call
   | respell(row: u8)
   | send_the_memory(changed_row: u8?)
+  | correct_at_home(row: u8, new_call: (u8, Form)?)
 
 // What the test remembers for itself, so that it needn't believe the ledger.
 type Session {
   mains: List<Int>,                   // At home, by Part.
   strangers: Map<Int, Text> = Map(),  // The files that somebody else put on the card.
   edited: Set<Int> = Set(),
-  cuts: List<Text> = [],               // Each is a line that the operator added.
+  cuts: List<Text> = [],               // Each is a line that the operator or the office added.
   run_by_past_jobs: Set<Int> = Set(),  // Those that are still on the card.
 }
 
@@ -405,7 +406,57 @@ fn Session.take_step(edit self, step: Step, at: Int) {
     :send_the_memory(row) => {
       @send_the_memory(if row is some(choice) { one_of(rows, choice) } else { none }, "G01Z{at}.")
     }
+    :correct_at_home(row, new_call) => @correct_at_home(row, new_call, "G01 W{at}.")
   }
+}
+
+// The office adds a cut to a loaded program, and maybe a call to one of its job's helpers. It takes
+// them out again if the refresh is refused.
+fn Session.correct_at_home(edit self, choice: u8, new_call: (u8, Form)?, cut: Str) {
+  rows = sheet_rows()
+  row = rows.get(Int(choice) % max(rows.size, 1)) else return
+  home = "jobs/{row.job}"
+  own = rows.filter(other => other.job == row.job)
+  var at_home = copy cut, on_card = copy cut
+  helpers = own.filter(other => not other.is_main)
+  if new_call is some((helper, form)) and not helpers.is_empty() {
+    callee = helpers[Int(helper) % helpers.size]
+    at_home += "\n{form.call(callee.home, width: 1)}"
+    on_card += "\n{form.call(callee.lathe, width: 1)}"
+  }
+
+  home_before = contents(home)
+  path = insert_at_home(home, row.home, at_home)
+  (jobs, files, card) = (contents("jobs"), contents("card"), programs_in("card"))
+  outcome = slots("refresh {row.job}")
+  expect contents("jobs") == jobs
+
+  // These are the other jobs' programs, and those that unloaded jobs have left.
+  others = card.keys().filter(number => {
+    rows.any(other => other.lathe == number and other.job != row.job)
+      or not (@strangers.has(number) or own.any(other => other.lathe == number))
+  })
+
+  if @edited.has(row.lathe) or reach(card, others).has(row.lathe) {
+    expect outcome.exit_code == 1 and contents("card") == files and sheet_rows() == rows
+    write_file(path, home_before[path])
+    return
+  }
+
+  number = "O{row.lathe.zero_pad(4)}"
+  expect outcome.stdout
+    == "{number} is refreshed from {path.trim_prefix("jobs/")}.\nSend to the lathe: {number}\n"
+  expect as_sent(row.lathe, programs_in("card")[row.lathe])
+    == as_sent(row.lathe, with_lines(card[row.lathe], on_card))
+  expect sheet_rows() == rows and contents("card").size == files.size
+  for file, text in files { expect file == "card/{number}" or read_file(file) == text }
+  if not own.any(other => @edited.has(other.lathe)) {
+    main_row = own.first_where(other => other.is_main) else panic("each job has a main")
+    expect run_through(programs_in("card"), main_row.lathe)
+      == run_through(programs_in(home), main_row.home)
+  }
+
+  @cuts.push(cut)
 }
 
 // The control sends all of its programs, of which one may have this new cut.
@@ -540,7 +591,7 @@ fn expect_copies(part: Part, before: Map<Text, Text>, report: Str) {
     == lines.join("\n")
 }
 
-test "through any loads, edits and unloads, each job runs what it should" (
+test "through any loads, edits, refreshes and unloads, each job runs what it should" (
   drawings: [Drawing; 2],
   cap_layout: Layout,
   steps: List<Step>,

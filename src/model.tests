@@ -153,8 +153,25 @@ pub fn insert_line(number: Int, line: Str) {
   path = file_name("card", number)
   text = read_file(path) else panic("the sheet lists only programs that are there")
   header = text.find('O') else panic("a program")
-  end = text.skip(header + 1, digit)
-  write_file(path, "{text[..end]}\n{line}{text[end..]}")
+  write_file(path, "{text[..header]}O{with_lines(text[header + 1..], line)}")
+}
+
+// Plays the office, which adds lines to a job's program. Returns the path of its file.
+pub fn insert_at_home(folder: Str, number: Int, lines: Str) -> Text {
+  text = programs_in(folder)[number]
+  for path, file in contents(folder) {
+    if path.ends_with(".bak") or not file.contains("O{text}") { continue }
+    write_file(path, file.replace("O{text}", "O{with_lines(text, lines)}"))
+    return path
+  }
+
+  panic("the program came from one of these files")
+}
+
+// A program's text after its O, with these lines below its number.
+pub fn with_lines(text: Str, lines: Str) -> Text {
+  end = text.skip(0, digit)
+  "{text[..end]}\n{lines}{text[end..]}"
 }
 
 const digit = ascii_set("0123456789")
