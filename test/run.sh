@@ -133,6 +133,23 @@ cmp sent "card/.slots/received/$groove.NC.1"
 [ ! -e "card/$groove.NC" ]
 [ "$(stat -c %a card/O0500)" = 640 ]
 
+# A refresh waits for a file that's open for writing, keeps its permissions, and doesn't write
+# through a hard link into the job's folder.
+mkdir jobs/nut
+printf 'O0700 (%s)\nF0.2\nM30\n' "$groove" > "jobs/nut/$groove.nc"
+expect_exit 0 load nut
+chmod 640 card/O0700
+ln card/O0700 jobs/nut/sent.bak
+sed -i 's/F0.2/F0.1/' "jobs/nut/$groove.nc"
+exec 3>> card/O0700
+expect_exit 1 refresh nut
+expect_text err 'O0700 is still being written'
+exec 3>&-
+expect_exit 0 refresh nut
+printf '%%\nO0700 (%s)\nF0.1\nM30\n%%\n' "$groove" | cmp - card/O0700
+[ "$(stat -c %a card/O0700)" = 640 ]
+expect_text jobs/nut/sent.bak 'F0.2'
+
 # A transfer folder that's missing may be a card that isn't mounted, so it isn't made.
 expect_exit 3 --transfer unmounted load bush
 [ ! -e unmounted ]
