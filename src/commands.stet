@@ -62,6 +62,29 @@ fn describe_left_out(gathered: Job, home: Shelf) -> Text {
 
 // Refreshes all of the job's changed programs or none.
 pub fn refresh(places: Places, given: Str) -> Text {
+  // What's written is the plan for this job's folder, and all of it.
+  claim before refreshing.plan(_, name, home) {
+    name == job_name(given)
+      and last read_job(_, read_name) returned found
+      and read_name == name
+      and identical(found, home)
+  }
+
+  claim before Transfer.refresh(_, _, ledger, writes) {
+    last refreshing.plan returned plan
+      and identical(ledger, plan.ledger)
+      and writes.size == plan.changes.size
+      and writes.size > 0
+      and every at, write in writes { write == plan.changes[at].write }
+  }
+
+  claim if succeeds {
+    last refreshing.plan returned plan and (plan.changes.is_empty() or Transfer.refresh returned _)
+  }
+
+  claim if fails Refusal(_) { Transfer.refresh never called }
+  claim never uses files except [files.read, Transfer.open, Transfer.refresh, Transfer.sync_ledger]
+
   name = job_name(given)
   transfer = Transfer.open(places.transfer)
   lathe = transfer.read()

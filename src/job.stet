@@ -64,6 +64,8 @@ fn likely_mains(folder: Shelf) -> List<Number> {
 }
 
 pub fn only_program(name: Str, folder: Shelf, number: Number) -> Filed {
+  claim if succeeds { result.found.program.is_spelled_right() }
+
   copies = folder.programs.get(number) else fail refusal("{name} has no {label(number)}")
   [only] = copies else {
     files = copies.map(filed => copy filed.file).join(" and ")

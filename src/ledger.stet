@@ -39,6 +39,11 @@ pub spec fn remembers(before: Ledger, after: Ledger) -> Bool {
   }
 }
 
+pub spec fn keeps_numbers(before: [Member], after: [Member]) -> Bool {
+  after.size == before.size
+    and every at, was in before { after[at].home == was.home and after[at].slot == was.slot }
+}
+
 pub Ledger is Bytes { is_saved = true }
 
 pub fn Ledger.new() -> Ledger { Ledger {} }
@@ -113,6 +118,14 @@ pub fn Ledger.add_job(edit self, name: Str, take members: List<Member>, fresh: M
 
 // The job's program at this position counts as having been loaded with this text, from this file.
 pub fn Ledger.refresh(edit self, name: Str, at: Size, file: Str, take loaded: Program) {
+  claim every other: Text { other == name or @jobs.get(other) == (old @jobs).get(other) }
+  claim @jobs.get(name) is some(members) and keeps_numbers((old @jobs)[name], members)
+  claim every number: Number { @slots.has(number) == (old @slots).has(number) }
+  claim every number, was in old @slots {
+    @slots[number]
+      == if number == (old @jobs)[name][at].slot { Slot { ..was, loaded: old loaded } } else { was }
+  }
+
   edit member = @jobs[name][at]
   member.file = file
   @slots[member.slot].loaded = loaded

@@ -1,10 +1,10 @@
 // Works out what sending a job's changes to its slots involves. Nothing here touches a file.
 import ./job
 import ./lathe { Lathe, file_name }
-import ./ledger { Ledger, Member }
-import ./needs { with_callees }
+import ./ledger { Ledger, Member, keeps_numbers }
+import ./needs { has_its_callees, with_callees }
 import ./numbers { Number, label }
-import ./program { Program, Renumbering }
+import ./program { Program, Renumbering, is_renumbered }
 import ./receiving { Write }
 import ./refusal { refusal }
 import ./shelf { Shelf }
@@ -20,14 +20,57 @@ pub data Plan { changes: List<Change>, ledger: Ledger }
 const how_to_reload = "To send it, unload the job and load it again"
 
 pub fn plan(lathe: Lathe, name: Str, home: Shelf) -> Plan {
+  // What's written is the folder's program, in its own slot, with each call following its helper.
+  claim if succeeds {
+    every change in result.changes { is_the_folders(lathe, name, home, change) }
+  }
+
+  // No changed program is left out.
+  claim if succeeds {
+    every member in lathe.ledger.jobs[name] {
+      is_as_loaded(lathe, name, home, member)
+        or any change in result.changes { change.write.number == member.slot }
+    }
+  }
+
+  // Nothing that another job can run is changed, however far down the call is.
+  claim if succeeds {
+    any reached: Set<Number> {
+      has_other_jobs(lathe, name, reached)
+        and has_its_callees(lathe, reached)
+        and every change in result.changes { not reached.has(change.write.number) }
+    }
+  }
+
+  // No edit is written over.
+  claim if succeeds {
+    every change in result.changes { loses_nothing(lathe, change.write) }
+  }
+
+  // No job's numbers change, nor does a mark, nor the text of a slot that isn't written.
+  claim if succeeds {
+    is_otherwise_kept(lathe.ledger, result.ledger, name, result.changes)
+  }
+
   members = lathe.ledger.members_of(name)
   to_lathe: Renumbering = Map.of(members, member => (member.home, member.slot))
   to_home: Renumbering = Map.of(members, member => (member.slot, member.home))
+  prove leads_to_lathe(members, to_lathe) and leads_home(members, to_home)
   residents = residents_for(lathe, members, home)
   others = used_by_others(lathe, name)
 
   var changes = List<Change>(), ledger = copy lathe.ledger
   for at, member in members {
+    invariant every change in changes { is_the_folders(lathe, name, home, change) }
+    invariant every done in members[..at] {
+      is_as_loaded(lathe, name, home, done)
+        or any change in changes { change.write.number == done.slot }
+    }
+
+    invariant every change in changes { not others.has(change.write.number) }
+    invariant every change in changes { loses_nothing(lathe, change.write) }
+    invariant is_otherwise_kept(lathe.ledger, ledger, name, changes)
+
     filed = job.only_program(name, home, member.home)
     subject = "{label(member.home)} in {name}/{filed.file}"
     job.require_clear_calls(subject, filed)
@@ -35,7 +78,9 @@ pub fn plan(lathe: Lathe, name: Str, home: Shelf) -> Plan {
     // They're compared under the job's numbers. Under the lathe's, a call that's been changed to
     // its helper's number there would look the same.
     at_home = filed.found.program
-    if spelling.is_same(lathe.ledger.slots[member.slot].loaded.renumbered(to_home), at_home) {
+    loaded = lathe.ledger.slots[member.slot].loaded.renumbered(to_home)
+    if spelling.is_same(loaded, at_home) {
+      prove is_as_loaded(lathe, name, home, member)
       continue
     }
 
@@ -53,16 +98,109 @@ pub fn plan(lathe: Lathe, name: Str, home: Shelf) -> Plan {
 
     program = at_home.renumbered(to_lathe)
     require_no_other_edit(lathe, member.slot, program, subject)
-    changes.push(Change { source: filed.file, write: write_for(lathe, member.slot, program) })
+    change = Change { source: filed.file, write: write_for(lathe, member.slot, program) }
+    prove is_copy_for(lathe, members, at_home, program)
+    prove is_the_folders(lathe, name, home, change)
+    prove loses_nothing(lathe, change.write)
+    changes.push(change)
     ledger.refresh(name, at, filed.file, program)
   }
 
   Plan { changes: changes.sorted_by(change => change.write.number), ledger }
 }
 
+spec fn is_the_folders(lathe: Lathe, name: Str, home: Shelf, change: Change) -> Bool {
+  opaque
+  lathe.ledger.jobs.get(name) is some(members) and any member in members {
+    member.slot == change.write.number
+      and home.programs.get(member.home) is some([original])
+      and original.file == change.source
+      and any program: Program {
+        tape.holds_only(change.write.now, program)
+          and is_copy_for(lathe, members, original.found.program, program)
+      }
+  }
+}
+
+// Whether `sent` is `original` under the sheet's numbers. Any other call is kept, and is to no
+// slot.
+spec fn is_copy_for(lathe: Lathe, members: [Member], original: Program, sent: Program) -> Bool {
+  opaque
+  sent.is_spelled_right() and any numbers: Renumbering {
+    leads_to_lathe(members, numbers)
+      and is_renumbered(original, sent, numbers)
+      and every callee: Number {
+        if original.has_call_to(callee) {
+          numbers.has(callee) or not lathe.ledger.slots.has(callee)
+        }
+      }
+  }
+}
+
+spec fn is_as_loaded(lathe: Lathe, name: Str, home: Shelf, member: Member) -> Bool {
+  opaque
+  lathe.ledger.jobs.get(name) is some(members)
+    and lathe.ledger.slots.get(member.slot) is some(slot)
+    and home.programs.get(member.home) is some([only])
+    and any numbers: Renumbering {
+      leads_home(members, numbers) and any loaded: Program {
+        is_renumbered(slot.loaded, loaded, numbers) and spelling.is_same(loaded, only.found.program)
+      }
+    }
+}
+
+spec fn leads_to_lathe(members: [Member], numbers: Renumbering) -> Bool {
+  opaque
+  (every member in members { numbers.has(member.home) }) and every home, slot in numbers {
+    any member in members { member.home == home and member.slot == slot }
+  }
+}
+
+spec fn leads_home(members: [Member], numbers: Renumbering) -> Bool {
+  opaque
+  (every member in members { numbers.has(member.slot) }) and every slot, home in numbers {
+    any member in members { member.home == home and member.slot == slot }
+  }
+}
+
+spec fn has_other_jobs(lathe: Lathe, name: Str, slots: Set<Number>) -> Bool {
+  every other, members in lathe.ledger.jobs {
+    other == name or every member in members { slots.has(member.slot) }
+  }
+}
+
+// Whether the file is missing, is as it was loaded, or has a spelling of what's to be written.
+spec fn loses_nothing(lathe: Lathe, write: Write) -> Bool {
+  opaque
+  file = lathe.transfer.files.get(file_name(write.number)) else return write.was is none
+  write.was == some(file.bytes) and match lathe.condition(write.number) {
+    :untouched => true
+    :edited(now) => any program: Program {
+      tape.holds_only(write.now, program) and spelling.is_same(now.found.program, program)
+    }
+    else => false
+  }
+}
+
+spec fn is_otherwise_kept(before: Ledger, after: Ledger, name: Str, changes: [Change]) -> Bool {
+  (every other: Text {
+    other == name or after.jobs.get(other) == before.jobs.get(other)
+  })
+    and before.jobs.get(name) is some(earlier)
+    and after.jobs.get(name) is some(later)
+    and keeps_numbers(earlier, later)
+    and every number, was in before.slots {
+      after.slots.get(number) is some(now)
+        and now.is_shared == was.is_shared
+        and (now == was or any change in changes { change.write.number == number })
+    }
+}
+
 // The lathe's own programs, as this job may call them. Those that it calls already may no longer be
 // reserved. If the folder has a program of the same number, a call means that one.
 fn residents_for(lathe: Lathe, members: [Member], home: Shelf) -> Set<Number> {
+  claim every number in result { not lathe.ledger.slots.has(number) }
+
   var residents = lathe.ledger.reserved_numbers()
   for member in members {
     residents.extend(lathe.ledger.slots[member.slot].loaded.calls())
@@ -74,6 +212,8 @@ fn residents_for(lathe: Lathe, members: [Member], home: Shelf) -> Set<Number> {
 
 // All that other jobs' programs can reach. That includes the helpers that unloaded jobs have left.
 fn used_by_others(lathe: Lathe, name: Str) -> Set<Number> {
+  claim has_other_jobs(lathe, name, result) and has_its_callees(lathe, result)
+
   var roots = Set.of(lathe.ledger.strays())
   for other, members in lathe.ledger.jobs {
     if other != name { roots.extend(members.map(member => member.slot)) }
@@ -97,6 +237,9 @@ fn require_no_other_edit(lathe: Lathe, slot: Number, program: Program, subject: 
 }
 
 fn write_for(lathe: Lathe, slot: Number, program: Program) -> Write {
+  claim result.number == slot and tape.holds_only(result.now, program)
+  claim result.was == lathe.transfer.files.get(file_name(slot))?.bytes
+
   now = tape.write(program)
   if not reads_back_as(now, program) {
     panic("a program would arrive changed, so nothing is refreshed")

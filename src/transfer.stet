@@ -85,6 +85,11 @@ pub fn Transfer.load(self, before: Ledger, after: Lathe, written: [Number]) {
 
 // Makes all of the writes or none, or a new text could pass for the operator's edit.
 pub fn Transfer.refresh(self, before: Ledger, after: Ledger, writes: [Write]) {
+  claim before Transfer.put(_, write) { writes.has(write) }
+  claim if succeeds {
+    every write in writes { Transfer.put(write: write) returned _ }
+  }
+
   var begun = Saved { ledger: before }
   for write in writes {
     if write.was is some(earlier) {
@@ -117,8 +122,9 @@ pub fn Transfer.sync_ledger(self) { io.sync_parent(@ledger_path()) }
 
 fn Transfer.recover(self, saved: Saved) {
   for file in reverse saved.replaced {
-    if not is_unchanged(@path_of(file.slot), file.contents) { continue }
-    @put(Write { number: file.slot, was: file.contents, now: file.earlier, sets_aside: false })
+    if is_unchanged(@path_of(file.slot), file.contents) {
+      @replace(file.slot, file.contents, file.earlier)
+    }
   }
 
   _ = @sweep(saved)
@@ -142,24 +148,28 @@ pub fn require_finished(file: Path, name: Str) {
   }
 }
 
-// Writes a number's file in one step, and fails if that isn't as the plan found it. The lathe takes
-// no lock, and could send an edit between a look and a replacement. So the earlier file is swapped
-// out of its reach, and the look that counts comes after that.
+// Writes a number's file in one step, and fails if that isn't as the plan found it.
 pub fn Transfer.put(self, write: Write) {
-  path = @path_of(write.number)
-  was = write.was else return create(path, write.now)
+  was = write.was else return create(@path_of(write.number), write.now)
+  @replace(write.number, was, write.now)
+}
+
+// The lathe takes no lock, and could send an edit between a look and a replacement. So the earlier
+// file is swapped out of its reach, and the look that counts comes after that.
+fn Transfer.replace(self, number: Number, was: [u8], now: [u8]) {
+  path = @path_of(number)
 
   // What a run that was cut short has left here may be such an edit, so it's never reused.
-  spare = free_path("{@folder}/.slots/swapped", file_name(write.number))
-  io.stage(path, write.now, at: spare)
+  spare = free_path("{@folder}/.slots/swapped", file_name(number))
+  io.stage(path, now, at: spare)
   if is_unchanged(path, was) {
     // Some disks can't swap, and there the first look has to do.
-    if not swap_in(spare, path, write.now) { return io.rename(spare, path) }
+    if not swap_in(spare, path, now) { return io.rename(spare, path) }
     if is_unchanged(spare, was) { return io.remove(spare) }
     _ = io.swap(spare, path)
   }
 
-  if is_unchanged(spare, write.now) { io.remove(spare) }
+  if is_unchanged(spare, now) { io.remove(spare) }
   fail io.error(path, :changed)
 }
 
