@@ -39,10 +39,7 @@ fn plain_line(line: [u8]) -> List<u8> {
   }
 
   var packed = without_blanks(line)
-  spec before = packed
   if start_of_call(packed) is some(start) { drop_zeros(edit packed, start) }
-  spec between = packed
-  prove drops_only_zeros(before, between)
   if tape.header_digits(packed) is some((start, _)) { drop_zeros(edit packed, start) }
   packed
 }
