@@ -40,6 +40,7 @@ slots unload shaft --decline 1000  # The shaft keeps its groove, and the edit is
 | Command | What it does |
 |-|-|
 | `load JOB...` | Loads all of the jobs, or none. It starts from the programs that nothing calls, or from each `--main NUMBER`. |
+| `refresh JOB` | Writes each of a loaded job's programs that has changed in its folder, under the sheet's number, and says what to send. |
 | `unload JOB` | Brings the job's edits home, and asks about each one that's to a shared helper or has a different title. `--accept NUMBER` and `--decline NUMBER` answer beforehand, by the lathe's numbers. |
 | `receive FILE...` | Puts each program in these files from the control into its own file in the transfer folder. `--decline NUMBER` passes one over, and `--accept NUMBER` lets in an update with a different title. It needs no jobs folder. |
 | `sheet` | Prints the sheet again, with what's been edited. |
@@ -61,9 +62,22 @@ Respelling isn't an edit. That's a difference only in line endings, empty lines,
 outside comments, or leading zeros of program numbers and called numbers. When an edit goes home, its
 unchanged lines keep their bytes there.
 
+After a correction in the office, refresh the job, and its numbers stay as they are:
+```sh
+sed -i 's/M30/G04 P500\nM30/' jobs/shaft/shaft.nc
+slots refresh shaft
+```
+```text
+O0001 is refreshed from shaft/shaft.nc.
+Send to the lathe: O0001
+```
+Send those before the lathe next sends its memory, or its old versions will count as edits. A refresh
+is refused if a changed program has a different edit from the lathe, is used by another job too, or
+calls a helper that isn't loaded. For the last two, unload the job and load it again.
+
 The record of what's loaded is in `.slots/` in the transfer folder, so keep that. Edits that went home
-to nobody, and those that a receive replaced, are in `.slots/set-aside/`. A receive that's cut short
-may leave a version of a program in `.slots/swapped/`.
+to nobody, and those that a receive replaced, are in `.slots/set-aside/`. A receive or a refresh
+that's cut short may leave a version of a program in `.slots/swapped/`.
 
 Before an unload replaces a file at home, it keeps the whole earlier file beside it, as
 `shaft.nc.1.bak`, with the lowest number that's free. It never replaces or removes these copies.
@@ -76,7 +90,8 @@ job's own is then in the copy.
 It exits with 1 if it refuses, having changed nothing, 2 for a wrong command line, 3 if a file can't
 be read or written, and 4 if the work was done but couldn't be reported. After a failure or a power
 cut, `slots sheet` shows whether the job is loaded, and the command can be run again. Give a
-receive just the files that it hasn't moved. NOTES.md has the finer rules.
+receive just the files that it hasn't moved. If a refresh then says that the job is up to date, it
+had finished, so send all of that job's programs. NOTES.md has the finer rules.
 
 ## How sure it is
 **Proved.** Below, a program or a call is what's recognized as one, and so is an edit. Recognizing
@@ -93,6 +108,14 @@ them is only tested.
   isn't reserved or filled, that no file in the transfer folder has or calls, and whose file name is
   free. Any other number that the job gets is marked as shared, and the mark lasts as long as the
   slot. Reading the folder from the disk is only tested.
+- *Refreshing.* Each program in the plan is the one that the job's folder has, with the sheet's numbers
+  for the job's and no other change. Any other number that it calls is no loaded program's. No loaded
+  program that has changed there beyond respelling is left out. The plan replaces nothing that another
+  loaded job has or can reach by a numbered call, no damaged file, and no edit but one that's the same
+  as what's written. No job's numbers change, nor any mark that a helper is shared. A refresh hands
+  just that plan to be written, and none of it if it's refused. That unchanged programs aren't
+  written, that those other calls are to the lathe's own, calls from helpers that unloaded jobs left,
+  that the record gets the new text, and the writing and undoing themselves are only tested.
 - *Receiving.* A named file is only accepted if it has nothing outside its programs but `%` marks,
   spaces, control codes and a byte-order mark, and then none of its programs is left out. In the plan,
   just the reserved and declined numbers are passed over. Each other number's copies are the same but
@@ -129,23 +152,25 @@ them is only tested.
 **Checked on every load and unload,** by reading back the planned files before they're written: each
 program that's loaded, or that goes home, is the same as its original apart from renumbering (and
 respelling, if it goes home), its calls follow the programs that they reached, and the job's other
-programs at home are unchanged. These checks use the same reader and the same test for respelling,
-so they can't see a slip in those.
+programs at home are unchanged. Every refresh checks that its files read back as the planned programs,
+with the same calls. These checks use the same reader and the same test for respelling, so they can't
+see a slip in those.
 
 **Only tested,** besides what's named above: which programs a job needs, that identical helpers do get
-shared, the number that a borrowed helper gets at home, conflicts with edits made at home, that a
-fair command isn't refused, and what happens on the disk. The reader is tested on generated files
-whose calls are known beforehand, both sound and flawed, and on every letter with every code up
-to 999. Generated sessions check the rules in NOTES.md, but for the one on titles, against a model of
-the lathe, with several forms of call, layouts and line endings, and a control that respells programs
-and sends its memory. Other tests have changed titles, kills, power cuts and disk failures, runs at
-the same time, and a lathe with every number filled. It hasn't met a real lathe.
+shared, the number that a borrowed helper gets at home, conflicts with edits made at home, that a fair
+command isn't refused, and what happens on the disk. The reader is tested on generated files whose
+calls are known beforehand, both sound and flawed, and on every letter with every code up to 999.
+Generated sessions check the rules in NOTES.md, but for the one on titles, against a model of the
+lathe, with several forms of call, layouts and line endings, an office that corrects loaded jobs, and
+a control that respells programs and sends its memory. Other tests have changed titles, kills, power
+cuts and disk failures, runs at the same time, and a lathe with every number filled. It hasn't met a
+real lathe.
 
-**Known limits:** an editor that saves a job's file in the instant between the last look at it and
-its replacement loses that save. On FAT, a power cut during a save can lose that file. Its copy then
-has the earlier text, but a file that had its edit already is saved again without a copy. Matching
-helpers is slow if look-alikes are nested hundreds deep, which no lathe can run. On a disk that
-can't swap two files, such as exFAT, a receive loses an edit that the lathe writes to a number's own
+**Known limits:** an editor that saves a job's file in the instant between the last look at it and its
+replacement loses that save. On FAT, a power cut during a save can lose that file. Its copy then has
+the earlier text, but a file that had its edit already is saved again without a copy. Matching helpers
+is slow if look-alikes are nested hundreds deep, which no lathe can run. On a disk that can't swap two
+files, such as exFAT, a receive or a refresh loses an edit that the lathe writes to a number's own
 file in the instant before that's replaced. An edit of over 500 lines may take some unchanged ones
-home as the lathe spells them. Once a receive has written one of the operator's own programs, older
-versions of `slots` can't read the record.
+home as the lathe spells them. Once this version has saved the record, older versions of `slots` can't
+read it.
