@@ -94,70 +94,80 @@ receive just the files that it hasn't moved. If a refresh then says that the job
 had finished, so send all of that job's programs. NOTES.md has the finer rules.
 
 ## How sure it is
-**Proved.** Below, a program or a call is what's recognized as one, and so is an edit. Recognizing
-them is only tested.
-- *Numbers.* Each program that's read is exactly the bytes at its place in the file. A call's number
-  is taken from the value of a P, so never from an X, a Z or a feed. Renumbering changes only the
-  digits of the O number and the calls, and the new digits spell the new number, with all four after
-  a repeat count. Telling a call's P from one in a dwell, a comment or a name is only tested.
+**Proved.** Each command reads the folders, makes a plan, and carries it out. The proofs are mostly
+about the plans, and they all share three gaps:
+- Finding programs, calls, titles and edits in the files is only tested. That includes where a program
+  ends, and telling a call's P from one in a dwell, a comment or a name.
+- Reading the folders is only tested. So is writing, moving and removing the transfer folder's files,
+  and that this touches nothing in a job's folder.
+- The lathe is known only by its transfer folder. Nothing protects an edit that hasn't been sent back,
+  or a helper whose only caller is in the lathe's memory.
+
+Within those, this is proved:
+- *Numbers.* A program is read byte for byte. Renumbering changes only the digits that were found as
+  its O number and its calls, and they then spell the new number, with all four after a repeat count.
+  The number that's found in a line's call is always a P's, never an X, a Z or a feed. Marking just
+  those digits in the whole program is only tested.
 - *Respelling.* Two lines only count as the same if they differ in nothing but spaces and tabs outside
-  parentheses, and zeros that lead the digits after a P or the line's opening O. So no digit of an X,
-  a Z, a feed or a G code is overlooked. That the P is a call's, and that two programs are compared
-  line for line, are only tested.
-- *Loading.* No two of a job's programs get the same number. A load only plans to fill a number that
-  isn't reserved or filled, that no file in the transfer folder has or calls, and whose file name is
-  free. Any other number that the job gets is marked as shared, and the mark lasts as long as the
-  slot. Reading the folder from the disk is only tested.
-- *Refreshing.* Each program in the plan is the one that the job's folder has, with the sheet's numbers
-  for the job's and no other change. Any other number that it calls is no loaded program's. No loaded
-  program that has changed there beyond respelling is left out. The plan replaces nothing that another
-  loaded job has or can reach by a numbered call, no damaged file, and no edit but one that's the same
-  as what's written. No job's numbers change, nor any mark that a helper is shared. A refresh hands
-  just that plan to be written, and none of it if it's refused. That unchanged programs aren't
-  written, that those other calls are to the lathe's own, calls from helpers that unloaded jobs left,
-  that the record gets the new text, and the writing and undoing themselves are only tested.
-- *Receiving.* A named file is only accepted if it has nothing outside its programs but `%` marks,
-  spaces, control codes and a byte-order mark, and then none of its programs is left out. In the plan,
-  just the reserved and declined numbers are passed over. Each other number's copies are the same but
-  for respelling, and the first is written unaltered, unless the transfer folder has it. The plan
-  replaces only an ordinary file that's a loaded number's, or has bytes that the record says a receive
-  wrote. It gives a loaded number a different title only with a yes. Unless a file has just what was
-  loaded, but for respelling, it's set aside before it's replaced, and no named file moves until all
-  of the plan is written. A receive that's refused does none of that. Passing the files' programs to
-  the plan, that an unchanged program's file isn't one that's replaced, clashes with other people's
-  files, and the writing and moving themselves are only tested.
-- *Consent.* An edit to a loaded program only goes home without a yes if it's this job's, isn't
-  marked as shared, has the title that it was loaded with, and is being removed from the lathe. A
-  declined edit never does. Each yes came from the command line, or from asking about that number. No
-  unload goes ahead with an answer about a program that the job can't run. An unload marks all that
-  the job could run and that stays. Finding the title, and reading the command line and the
-  operator's reply, are only tested.
-- *Going home.* If an unload goes ahead, every edit to the job's programs that wasn't declined is in
-  its plan. Besides copies, all that it saves in the job's folder is a new file for each helper that
-  the plan borrows, and the job's files with the plan's edits in place of their originals' lines and
-  every other byte kept. Each of those programs is the lathe's, line for line, apart from program
-  numbers and respelling. No other command saves there, nor does an unload that's refused. Which
-  helpers an edit needs to borrow, and that unchanged lines keep their bytes, are only tested.
-- *Copies.* A file at home isn't changed until a copy of it has been synced under a name that was
+  parentheses, and leading zeros after a P or the line's opening O. So no digit of an X, a Z, a feed or
+  a G code is overlooked. That the P is a call's, and that two programs are compared line for line,
+  are only tested.
+- *Loading.* No two of a job's programs get the same number. A load only fills a number that isn't
+  reserved or loaded, that no file in the transfer folder has or calls, and whose file name is free.
+  Any other number that the job gets is marked as shared, for as long as that number stays loaded.
+- *Refreshing.* Each program that's written is the one that was read from the job's folder, with the
+  sheet's numbers and no other change. Each of its calls goes to one of the job's programs, or to a
+  number that isn't loaded. No loaded program that has changed there beyond respelling is left out.
+  A refresh replaces no program that another loaded job has or can reach by a numbered call, no damaged
+  file, and no edit that differs from the new text. No job's numbers change, nor any mark that a helper
+  is shared. A refresh that's refused writes no program.
+
+  Only tested: that unchanged programs aren't written, that a call to a number that isn't loaded is to
+  the lathe's own, that a program isn't replaced if an unloaded job's leftover helper calls it, that
+  the record gets the new text, and undoing a refresh that's cut short.
+- *Receiving.* A file is only accepted if it has nothing outside its programs but `%` marks, spaces,
+  control codes and a byte-order mark. Just the reserved and declined numbers are passed over. Every
+  other program is written unaltered, unless the transfer folder has it already, and any further copies
+  of it differ only by respelling. A receive replaces only an ordinary file that's a loaded number's,
+  or is as an earlier receive wrote it. That file is set aside first, unless it has just what was
+  loaded, but for respelling. A loaded number only gets a different title with a yes. The files that
+  you name move last, and a receive that's refused does none of this.
+
+  Only tested: that all of the files' programs reach the plan, that a program isn't called unchanged
+  because of a file that's about to be replaced, and clashes with other people's files.
+- *Consent.* An edit to a loaded program only goes home without a yes if the program is this job's,
+  isn't marked as shared, has the title that it was loaded with, and is being removed from the lathe.
+  A declined edit never goes home. Each yes came from the command line, or from asking about that
+  number. An unload doesn't go ahead with an answer about a program that the job can't run. Whatever
+  the job could run, and stays on the lathe, is then marked as shared. Reading the command line and
+  the operator's reply is only tested.
+- *Going home.* An unload plans to take home every edit to the job's programs that wasn't declined.
+  Besides copies, it saves only two kinds of file at home: a new one for a helper that an edit has
+  begun to call, and one of the job's own with an edit in place of its original and every other byte
+  kept. What it puts there is the lathe's program, line for line, apart from program numbers and
+  respelling. An unload that's refused saves nothing there.
+
+  That each planned edit is really in those files, with the right numbers, isn't proved, but is checked
+  on every unload. Only tested: which new helpers an edit needs, and that unchanged lines keep their
+  bytes.
+- *Copies.* A file at home isn't changed until a copy of it is safely on the disk, under a name that was
   free. That the copy has the very bytes that are replaced is checked each time, by reading it back.
   The copy's name, and that later unloads leave it alone, are only tested.
-- *Removing.* An unload only releases numbers that this program filled, never another loaded job's,
-  and never one that's called from a file that it plans to keep. If such a file has a computed call,
-  such as `M98 P#1`, it releases no helper. It releases all of them that can't be reached in those
-  ways from another job or from somebody else's file. If a released file was edited, it goes home or
-  is set aside before the job is taken off the record. Only released files are then handed over for
-  removal. What's been read as a link or a folder is neither set aside nor handed over. What the
-  set-aside copy holds, and the removal itself, are only tested.
+- *Removing.* An unload only removes programs that were loaded, never another loaded job's, and never
+  one that's called from a file that it plans to keep. If such a file has a computed call, such as
+  `M98 P#1`, it removes no helper. It plans to remove every loaded program that neither another job
+  nor somebody else's file can reach. An edit in a removed file is planned to go home, or else is set
+  aside, before the job is taken off the record. A link or a folder is neither set aside nor removed.
 
 **Checked on every load and unload,** by reading back the planned files before they're written: each
-program that's loaded, or that goes home, is the same as its original apart from renumbering (and
-respelling, if it goes home), its calls follow the programs that they reached, and the job's other
-programs at home are unchanged. Every refresh checks that its files read back as the planned programs,
-with the same calls. These checks use the same reader and the same test for respelling, so they can't
-see a slip in those.
+program that's loaded, or that's planned to go home, is there, and is the same as its original apart
+from renumbering (and respelling, if it goes home). Its calls follow the programs that they reached,
+and the job's other programs at home are unchanged. Every refresh checks that its files read back as
+the planned programs, with the same calls. These checks use the same reader and the same test for
+respelling, so they can't see a slip in those.
 
 **Only tested,** besides what's named above: which programs a job needs, that identical helpers do get
-shared, the number that a borrowed helper gets at home, conflicts with edits made at home, that a fair
+shared, the number that a new helper gets at home, conflicts with edits made at home, that a fair
 command isn't refused, and what happens on the disk. The reader is tested on generated files whose
 calls are known beforehand, both sound and flawed, and on every letter with every code up to 999.
 Generated sessions check the rules in NOTES.md, but for the one on titles, against a model of the
