@@ -1,5 +1,100 @@
 # Reviews
 
+## 2027-01-09, at 5362c3d
+Four more bugs. In the worst, one job's edit goes home to another job, unasked. The code is the same as
+in the review below, so its two bugs stand, and its findings aren't repeated.
+
+**Tried,** on the built program, where that review didn't look: what a serial line or an editor leaves
+in a file; notes, Fanuc backups and second copies on the card; whether each report is true; hard links
+and linked folders; a renamed job, two cards and two jobs folders; restoring a set-aside edit; and
+records saved by two older versions. 3,000 random sessions had edits that call the operator's or another
+job's programs, with rings of calls, spare programs, repeat counts, receives and changes of reserved
+numbers. Every call reached the right text, on the lathe and at home. 8,000 new helpers went home in
+3 s, and an unload with 3,000 questions took 22 s. FAT, network shares, files that another user is
+writing, and a real lathe weren't tried.
+
+### Bugs
+Each starts from this, with `LATHE_JOBS=jobs` and `LATHE_TRANSFER=card`:
+```sh
+mkdir -p jobs/a jobs/b card
+printf '%%\nO0001 (BUSH)\nG01 X30.\nM98 P1000\nM30\nO1000 (GROOVE)\nG01 X20.\nM99\n%%\n' > jobs/a/a.nc
+printf '%%\nO0002 (SHAFT)\nG01 X50.\nM30\n%%\n' > jobs/b/b.nc
+slots load a b
+```
+
+**1. An unseen character before an O number joins that program to the one above.** The operator edits
+just the shaft, and the capture of the memory has a serial line's XOFF and XON before its O line:
+```sh
+printf '%%\nO0001(BUSH)\nG01X30.\nM98P1000\nM30\n\023\021O0002(SHAFT)\nG01X49.\nM30\n%%\n' > card/ALL.TXT
+slots receive card/ALL.TXT
+slots unload a
+slots unload b
+```
+- *Right:* O0002 is updated and goes home to b, or else the receive refuses. The bush wasn't edited,
+  so its file stays as it is. The same codes before a file's first program are refused, and
+  NOTES.md keeps an edit with a second O number in it from going home.
+- *Seen:* each exits 0, with no question. The receive says `O0001 is updated.`, and nothing of O0002.
+  jobs/a/a.nc gains the whole shaft program. jobs/b/b.nc still has `X50.`, and the operator is told to
+  delete O0002. A form feed or a DEL does the same.
+- *A load has it too,* with those or with a full-width or no-break space. With
+  `printf '%%\nO0003 (PIN)\nM30\n\fO0002 (PIN OP2)\nG01 X10.\nM30\n%%\n' > jobs/c/c.nc` in a new job,
+  `slots load c` should renumber the second program, or refuse. It exits 0, the sheet lacks that
+  program, and card/O0003 takes it to the lathe as O0002, which is the shaft's number.
+
+**2. An unload says that an edit is set aside when it isn't.** The control names the edit its own way,
+and the operator declines it, as the unload's refusal suggests:
+```sh
+sed 's/X50\./X49./' card/O0002 > card/O0002.NC
+slots unload b --decline 2
+```
+- *Right:* the edit is set aside, or the report says that it's only in O0002.NC. README.md says that
+  edits that went home to nobody are in `.slots/set-aside/`.
+- *Seen:* exit 0, `The edit to O0002 is set aside in card/.slots/set-aside/O0002.1.` and
+  `Delete from the lathe: O0002`. That file has the unedited `X50.`. An operator who trusts this, and
+  tidies O0002.NC away, has lost the edit. An ALL-PROG.TXT that hasn't been received does the same.
+
+**3. A plain note on the card counts as a call.**
+```sh
+echo 'Bar is 32 mm. See step 1' > card/notes.txt
+slots unload a
+```
+- *Right:* O0001 and O1000 are removed, by rule 5. The note has no program, no call, and no G or M code.
+- *Seen:* exit 0, and `Kept, since other programs call them: O0001 O1000`. No file is named, and the
+  operator isn't told to delete either. With `Check the bearing. Measure top/bottom.`, it says that
+  `notes.txt has a computed call, so no helper is removed.`
+
+**4. An unload drops text that's on a `%` line.**
+```sh
+sed -i '$s/%/% use X49. next time/' card/O0002
+slots unload b
+```
+- *Right:* it refuses, as NOTES.md says for a file that holds other text, and as it does if the remark
+  is on the next line.
+- *Seen:* exit 0. The file is removed, and the remark is neither at home nor set aside.
+
+### For the owner to decide
+These follow README.md and NOTES.md, or those are silent. Each was seen, and could hurt.
+1. **A receive calls an edit "Unchanged" if another file on the card has it.** Copy ALL-PROG.TXT to the
+   PC, and receive the copy. O0001's own file isn't updated. Clear the original off the card, and the
+   unload takes nothing home, and says to delete O0001. Should only a loaded number's own file count?
+2. **A line that begins with `%` cuts a job's program short.** With `% feed was 0.3` in the middle, a
+   load or a refresh sends the half above it, with no M30 and no note.
+3. **A program can go home without its end.** A received file in which a `%` follows `G01X3`, or an O1000
+   that's only its O line, replaces the job's program unasked, with a `.bak` copy. Should an unload ask
+   when an edit loses its M30 or M99?
+4. **An unload doesn't wait for a memory that's still arriving.** With ALL-PROG.TXT open for writing, and
+   only its `%` there so far, the job is unloaded. Its edits are then received as the operator's own
+   programs, and don't go home.
+5. **Two other ways of beginning a program join it to the one above.** One is a name, such as
+   `<FLANGE>`, in a received memory: it goes home unasked as the tail of the job's helper. The other is
+   `M30O0002`, as when a job's files are joined with no line break: it's loaded under its old number.
+6. **A declined number is given out.** After `receive --decline 1000` passes over the operator's own
+   O1000, the next load fills O1000 and says to send it, though the lathe was just seen to have one.
+7. **A memory that's sent before the operator deletes a job brings that job back,** as the operator's
+   own programs. Its old main then keeps a shared helper on the lathe after the last job is unloaded.
+8. **A refresh doesn't know which jobs folder a job came from.** With another `--jobs`, a different
+   job of the same name and numbers replaces the loaded programs, titles and all, unasked.
+
 ## 2027-01-09, at 546ba56
 Two bugs, both of which hand the operator half a program without a warning.
 
