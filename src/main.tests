@@ -1590,3 +1590,45 @@ test "a refresh and another run at once act as if one came after the other" with
     check_concurrent(line("refresh shaft"), line(other), busy: ["another run"])
   })
 }
+
+const bush_text = "%\nO0010 (BUSH)\nG01 X30. F0.2\nG00 X100.\nM30\n%\n"
+
+// Each job is just a main, which keeps its number.
+fn with_two_mains(scene: fn()) {
+  scenarios.run(main, autostart: false, () => {
+    write_file("card/.keep", "")
+    write_file("jobs/shaft/shaft.nc", tape_of("O0001 (SHAFT)\nG01 X50.\nM30"))
+    write_file("jobs/bush/bush.nc", bush_text)
+    expect succeed("load shaft bush") == """
+      shaft
+             LATHE  HOME   FILE      TITLE  NOTES
+        run  O0001  O0001  shaft.nc  SHAFT
+
+      bush
+             LATHE  HOME   FILE     TITLE  NOTES
+        run  O0010  O0010  bush.nc  BUSH
+
+      Send to the lathe: O0001 O0010
+
+      """
+    scene()
+  })
+}
+
+fn expect_refusal(arguments: Str, message: Str) {
+  before = all_files()
+  expect slots(arguments) == refused(message)
+  expect all_files() == before
+}
+
+test "a refresh doesn't send the half of a program that's above a mistyped G00" with scenarios {
+  with_two_mains(() => {
+    lost_end = "O0010 in bush/bush.nc no longer has an M30, M02 or M99, so it may be cut short"
+    (typo, message): (Str, Text) = each(
+      ("O00", "bush/bush.nc, line 4: the program's number isn't from 1 to 9999"),
+      ("O01", "{lost_end}. If that's meant, unload the job and load it again"),
+    )
+    write_file("jobs/bush/bush.nc", bush_text.replace("F0.2", "F0.1").replace("G00", typo))
+    expect_refusal("refresh bush", message)
+  })
+}
