@@ -98,6 +98,19 @@ pub fn meaning(line: [u8]) -> Meaning {
   if code.any(word => word.role() is :end_of_run) { :end_of_run } else { :other }
 }
 
+// Whether there's an M30, an M02 or an M99, from the least sure answer to the surest.
+pub type End = absent | maybe_comment | present
+
+pub fn end_in(line: [u8]) -> End {
+  all_words = words(line)
+  ends = all_words.filter(word => word.letter == 'M' and word.code is :plain(2 | 30 | 99, 0))
+
+  // In a macro call, an M is only an argument.
+  is_macro = all_words.any(word => not word.may_be_comment and word.role() is :macro_call)
+  if not is_macro and ends.any(word => not word.may_be_comment) { return :present }
+  if ends.any(word => word.may_be_comment) { :maybe_comment } else { :absent }
+}
+
 // A computed call's P is a variable or an expression, so it may reach any program.
 pub type Callee = numbered(Number) | computed
 

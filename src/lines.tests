@@ -128,3 +128,10 @@ test "of all letters and codes, just those that NOTES.md lists are calls" {
 
   expect calls == ["G65", "G66", "G66.1", "M96", "M98", "M198"]
 }
+
+test "an end is found however it's written, and nothing else is taken for one" {
+  expect end_in(each("M30", "M02", "n9m2", "/M099", "M99 P10", "M 3 0;", "M98 P5 M30")) == :present
+  expect end_in(each("G00 X1.;M30;", "; M99", "(A (B) M02)", "G65 P5;M30")) == :maybe_comment
+  expect end_in(each("", "(M30)", "M3", "M300", "M20", "G30 X2", "G65 P5 M99", "DPRNT[M30]"))
+    == :absent
+}

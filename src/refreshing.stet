@@ -2,6 +2,7 @@
 import ./job
 import ./lathe { Lathe, file_name }
 import ./ledger { Ledger, Member, keeps_numbers }
+import ./lines { End }
 import ./needs { has_its_callees, with_callees }
 import ./numbers { Number, label }
 import ./program { Program, Renumbering, is_renumbered }
@@ -23,6 +24,11 @@ pub fn plan(lathe: Lathe, name: Str, home: Shelf) -> Plan {
   // What's written is the folder's program, in its own slot, with each call following its helper.
   claim if succeeds {
     every change in result.changes { is_the_folders(lathe, name, home, change) }
+  }
+
+  // Each program comes from a file that a bad number didn't cut short, and still has its end.
+  claim if succeeds {
+    every member in lathe.ledger.jobs[name] { is_whole(lathe, home, member) }
   }
 
   // No changed program is left out.
@@ -107,6 +113,15 @@ pub fn plan(lathe: Lathe, name: Str, home: Shelf) -> Plan {
   }
 
   Plan { changes: changes.sorted_by(change => change.write.number), ledger }
+}
+
+spec fn is_whole(lathe: Lathe, home: Shelf, member: Member) -> Bool {
+  opaque
+  lathe.ledger.slots.get(member.slot) is some(slot)
+    and home.programs.get(member.home) is some([only])
+    and home.files.get(only.file) is some(file)
+    and file.tape.bad_header_line is none
+    and Int(end_of(only.found.program)) >= Int(end_of(slot.loaded))
 }
 
 spec fn is_the_folders(lathe: Lathe, name: Str, home: Shelf, change: Change) -> Bool {
@@ -194,6 +209,21 @@ spec fn is_otherwise_kept(before: Ledger, after: Ledger, name: Str, changes: [Ch
         and now.is_shared == was.is_shared
         and (now == was or any change in changes { change.write.number == number })
     }
+}
+
+// The surest end that any of the program's lines has.
+fn end_of(program: Program) -> End {
+  text = program.text()
+  var surest: End = :absent
+  for line in reverse text.split_in(tape.line_break).list() {
+    match lines.end_in(line) {
+      :present => return :present
+      :maybe_comment => surest = :maybe_comment
+      :absent => {}
+    }
+  }
+
+  surest
 }
 
 // The lathe's own programs, as this job may call them. Those that it calls already may no longer be

@@ -141,6 +141,44 @@ test "a file is replaced only if it has no edit, or has just the folder's change
   expect outcome(lathe, bush.replace("M30", "M02")) == "%\nO2 (BUSH)\nM98 P6\nM02\n%\n"
 }
 
+// Each of these ends a program early. The last two leave its end in a comment, or maybe in one.
+table Slip     | text: Str {
+  zero         | "O00 X100.\n"
+  long_number  | "O12345\n"
+  split_number | ":1 2\n"
+  spare_number | "O03 X100.\n"
+  mark         | "%\n"
+  remark       | "% feed was 0.3\n"
+  parenthesis  | "("
+  semicolon    | ";"
+}
+
+// None of these is an end.
+table Filler | text: Str {
+  cut        | "G01 X30. F0.2"
+  spindle    | "M03 S99"
+  like_m30   | "M300"
+  comment    | "(M30 IS BELOW)"
+  argument   | "G65 P9010 M99"
+}
+
+test "whatever cuts a program short, and wherever, it isn't sent" (fillers: List<Filler>, at: u8) {
+  end = each("M30", "M02", "M99", "N90m2;", "M99 P10", "M98 P9010 M30")
+  body = fillers.map(filler => "{filler.text}\n")
+  lathe = with_bush("O1\n{body.join("")}{end}")
+  expect outcome(lathe, "O1\nX1\n{body.join("")}{end}") == "%\nO2\nX1\n{body.join("")}{end}\n%\n"
+
+  slip = each(Slip.all)
+  above = if slip.text.ends_with("\n") { Int(at) % (body.size + 1) } else { body.size }
+  result =
+    outcome(lathe, "O1\nX1\n{body[..above].join("")}{slip.text}{body[above..].join("")}{end}")
+  expect if slip is :zero | :long_number | :split_number {
+    result.starts_with("bush/all.nc, line {above + 3}: ")
+  } else {
+    result.starts_with("O0001 in bush/all.nc no longer has an M30, M02 or M99")
+  }
+}
+
 test "however a program is written, only its number and its calls change" (script: Script) {
   homes: Numbering = [1, 20, 300, 4000]
   var lathe = lathe_with([("trial.nc", "O1\nO20\nO300\nO4000")])
