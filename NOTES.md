@@ -29,6 +29,7 @@
 13. A refreshed program is the folder's, apart from renumbering.
 14. A refresh never changes the job's folder.
 15. A refresh that refuses changes nothing.
+16. A refresh never sends a program that has lost its end.
 
 ## Other rules
 ### Reading a job
@@ -90,6 +91,9 @@
   still needs a yes for later edits. A program that has only moved keeps its old file on the sheet.
 - A refresh is refused if the job isn't loaded, or if one of its loaded programs is missing from the
   folder, is there twice or has an unclear call. The folder's other programs aren't checked.
+- So it is if a file that holds one of them has a number outside 1 to 9999, or else if one had an M30,
+  M02 or M99 and now has none. One in a comment or a macro call's arguments doesn't count. One after
+  `;` or a nested parenthesis may be a comment, so it only counts if the program had no surer one.
 - So it is if a changed program calls one that's neither loaded for this job nor the lathe's own. The
   lathe's own are those that are reserved, or that the job calls in the lathe's memory already, unless
   the folder now has a program of that number.

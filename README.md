@@ -73,7 +73,9 @@ Send to the lathe: O0001
 ```
 Send those before the lathe next sends its memory, or its old versions will count as edits. A refresh
 is refused if a changed program has a different edit from the lathe, is used by another job too, or
-calls a helper that isn't loaded. For the last two, unload the job and load it again.
+calls a helper that isn't loaded. For the last two, unload the job and load it again. It's also refused
+if a slip such as `O00` for `G00` has left a bad program number, or a program has lost its M30, M02
+or M99.
 
 The record of what's loaded is in `.slots/` in the transfer folder, so keep that. Edits that went home
 to nobody, and those that a receive replaced, are in `.slots/set-aside/`. A receive or a refresh

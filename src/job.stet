@@ -2,6 +2,7 @@
 import ./numbers { Number, label }
 import ./refusal { refusal }
 import ./shelf { Filed, Shelf }
+import ./tape { Tape }
 
 pub data Job {
   name: Text,
@@ -13,11 +14,7 @@ pub data Job {
 
 // Follows the calls from the mains, or from those that the folder suggests if none are given.
 pub fn gather(name: Str, folder: Shelf, given_mains: [Number], reserved: Set<Number>) -> Job {
-  for file_name, file in folder.files {
-    if file.tape.bad_header_line is some(line) {
-      fail refusal("{name}/{file_name}, line {line}: the program's number isn't from 1 to 9999")
-    }
-  }
+  for file_name, file in folder.files { require_good_numbers("{name}/{file_name}", file.tape) }
 
   mains = if given_mains.is_empty() { likely_mains(folder) } else { Set.of(given_mains).keys() }
   if folder.programs.is_empty() { fail refusal("{name} has no programs") }
@@ -73,6 +70,13 @@ pub fn only_program(name: Str, folder: Shelf, number: Number) -> Filed {
   }
 
   only
+}
+
+// The reading stops at a bad number, so the program above it may be only half there.
+pub fn require_good_numbers(path: Str, contents: Tape) {
+  if contents.bad_header_line is some(line) {
+    fail refusal("{path}, line {line}: the program's number isn't from 1 to 9999")
+  }
 }
 
 pub fn require_clear_calls(path: Str, filed: Filed) {

@@ -59,6 +59,7 @@ pub fn plan(lathe: Lathe, name: Str, home: Shelf) -> Plan {
   }
 
   members = lathe.ledger.members_of(name)
+  require_whole(lathe, name, home, members)
   to_lathe: Renumbering = Map.of(members, member => (member.home, member.slot))
   to_home: Renumbering = Map.of(members, member => (member.slot, member.home))
   prove leads_to_lathe(members, to_lathe) and leads_home(members, to_home)
@@ -209,6 +210,27 @@ spec fn is_otherwise_kept(before: Ledger, after: Ledger, name: Str, changes: [Ch
         and now.is_shared == was.is_shared
         and (now == was or any change in changes { change.write.number == number })
     }
+}
+
+// Refuses if a slip in the office has cut one of these programs short. That may also hide the next
+// program or double a number, so this comes before the other checks.
+fn require_whole(lathe: Lathe, name: Str, home: Shelf, members: [Member]) {
+  homes = Set.of(members.map(member => member.home))
+  for file_name, file in home.files {
+    holds_one = file.tape.programs.any(found => homes.has(found.program.number()))
+      or file.traces.headers.has_any(homes)
+    if holds_one { job.require_good_numbers("{name}/{file_name}", file.tape) }
+  }
+
+  for member in members {
+    some([filed]) = home.programs.get(member.home) else continue
+    loaded = lathe.ledger.slots[member.slot].loaded
+    if Int(end_of(filed.found.program)) < Int(end_of(loaded)) {
+      problem = "{label(member.home)} in {name}/{filed.file} no longer has an M30, M02 or M99"
+      advice = "If that's meant, unload the job and load it again"
+      fail refusal("{problem}, so it may be cut short. {advice}")
+    }
+  }
 }
 
 // The surest end that any of the program's lines has.

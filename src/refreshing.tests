@@ -179,10 +179,31 @@ test "whatever cuts a program short, and wherever, it isn't sent" (fillers: List
   }
 }
 
+test "a bad number matters anywhere in a file that holds a loaded program, and in no other" {
+  bad_line = "bush/all.nc, line 1: the program's number isn't from 1 to 9999"
+  expect outcome(with_bush(), "O0\n{bush}") == bad_line
+  expect outcome(with_bush(), "{bush}\nO0") == bad_line.replace("line 1", "line 7")
+  expect outcome(with_bush(), bush.replace("M30", "O3") + "\nO0").starts_with("bush/all.nc, line 7")
+
+  home = shelf_of([("all.nc", wider), ("spare.nc", "O7\nO0\nM99")])
+  expect plan(with_bush(), "bush", home).changes.size == 1
+}
+
+test "the program that's lost its end is named, even if the slip doubles another's number" {
+  expect outcome(with_bush(), bush.replace("G01", "O01"))
+    .starts_with("O0005 in bush/all.nc no longer has an M30")
+}
+
+test "a program may change its end, do without one, or keep one that may be a comment" {
+  (was, now) = each(("M30", "M99"), ("X1", "X2"), ("X1", "M30"), ("X1;M30;", "X2;M30;"))
+  expect outcome(with_bush("O1\n{was}"), "O1\n{now}") == "%\nO2\n{now}\n%\n"
+  expect outcome(with_bush("O1\nX1;M30;"), "O1\nX1;").contains("no longer has an M30")
+}
+
 test "however a program is written, only its number and its calls change" (script: Script) {
   homes: Numbering = [1, 20, 300, 4000]
   var lathe = lathe_with([("trial.nc", "O1\nO20\nO300\nO4000")])
-  earlier = homes.map(number => "O{number} (EARLIER)\nM30")
+  earlier = homes.map(number => "O{number} (EARLIER)\nX1")
   load_text(edit lathe, "bush", earlier.join("\n"))
 
   // The script may have a number twice, so its programs go into the folder one at a time.
@@ -190,7 +211,7 @@ test "however a program is written, only its number and its calls change" (scrip
   expected = tape.read(script.text(homes, [2, 21, 301, 4001]), :home).programs
   for at, found in at_home {
     others = homes.filter(number => number != found.program.number())
-    kept = others.map(number => "O{number} (EARLIER)\nM30\n").join("")
+    kept = others.map(number => "O{number} (EARLIER)\nX1\n").join("")
     expect outcome(lathe, kept + found.program.text().utf8_lossy()).bytes
       == tape.write(expected[at].program)
   }
