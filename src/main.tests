@@ -1632,3 +1632,40 @@ test "a refresh doesn't send the half of a program that's above a mistyped G00" 
     expect_refusal("refresh bush", message)
   })
 }
+
+const old_memory = "%\nO0001(SHAFT)\nG01X49.98\nM30\nO0010(BUSH)\nG01X30.F0.2\nG00X100.\nM30\n%\n"
+
+fn correct_the_bush() {
+  change_file("jobs/bush/bush.nc", "F0.2", "F0.1")
+  expect succeed("refresh bush")
+    == "O0010 is refreshed from bush/bush.nc.\nSend to the lathe: O0010\n"
+}
+
+test "a memory from before a refresh doesn't undo it unasked" with scenarios {
+  with_two_mains(() => {
+    correct_the_bush()
+    write_file("usb/ALL-PROG.TXT", old_memory)
+    expect_refusal(
+      "receive usb/ALL-PROG.TXT",
+      "O0010 was refreshed, and this edit may undo that: give --accept O0010 or --decline O0010",
+    )
+
+    // That yes doesn't answer the unload's question.
+    expect succeed("receive usb/ALL-PROG.TXT --accept 10").ends_with("O0010 is updated.\n")
+    expect succeed("unload bush", input: "n\n") == """
+      O0010 was refreshed, and this edit may undo that:
+      @@ -1,4 +1,4 @@
+       O0010 (BUSH)
+      -G01 X30. F0.1
+      +G01X30.F0.2
+       G00 X100.
+       M30
+      Take this edit home to bush? [y/n]
+      The edit to O0010 is set aside in card/.slots/set-aside/O0010.1.
+      bush is unloaded.
+      Delete from the lathe: O0010
+
+      """
+    expect read_file("jobs/bush/bush.nc") == bush_text.replace("F0.2", "F0.1")
+  })
+}
