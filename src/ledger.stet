@@ -9,6 +9,8 @@ pub data Slot {
   is_main: Bool,
   // This stays set when the other jobs leave, since an edit may have been meant for one of them.
   is_shared: Bool = false,
+  // The lathe may still have an earlier version, so any edit may be that, or be made from it.
+  is_refreshed: Bool = false,
 }
 
 // One of a job's programs: its number and file at home, and its number on the lathe.
@@ -29,12 +31,14 @@ pub type Ledger {
   }
   claim every method except [refresh] { remembers(old self, self) }
 
-// For as long as a slot is filled, its text as loaded is kept, and so is a mark that it's shared.
-// Only a refresh changes the text.
+// For as long as a slot is filled, its text as loaded is kept, and so are its marks. Only a
+// refresh changes the text.
 pub spec fn remembers(before: Ledger, after: Ledger) -> Bool {
   every number, was in before.slots {
     if after.slots.get(number) is some(now) {
-      now.loaded == was.loaded and (now.is_shared or not was.is_shared)
+      now.loaded == was.loaded
+        and now.is_refreshed == was.is_refreshed
+        and (now.is_shared or not was.is_shared)
     }
   }
 }
@@ -123,7 +127,11 @@ pub fn Ledger.refresh(edit self, name: Str, at: Size, file: Str, take loaded: Pr
   claim every number: Number { @slots.has(number) == (old @slots).has(number) }
   claim every number, was in old @slots {
     @slots[number]
-      == if number == (old @jobs)[name][at].slot { Slot { ..was, loaded: old loaded } } else { was }
+      == if number == (old @jobs)[name][at].slot {
+        Slot { ..was, loaded: old loaded, is_refreshed: true }
+      } else {
+        was
+      }
   }
 
   edit member = @jobs[name][at]

@@ -354,6 +354,7 @@ type Session {
   edited: Set<Int> = Set(),
   cuts: List<Text> = [],               // Each is a line that the operator or the office added.
   run_by_past_jobs: Set<Int> = Set(),  // Those that are still on the card.
+  refreshed: Set<Int> = Set(),         // So are these.
 }
 
 const trial_number = 500
@@ -457,6 +458,7 @@ fn Session.correct_at_home(edit self, choice: u8, new_call: (u8, Form)?, cut: St
   }
 
   @cuts.push(cut)
+  @refreshed.add(row.lathe)
 }
 
 // The control sends all of its programs, of which one may have this new cut.
@@ -477,7 +479,15 @@ fn Session.send_the_memory(edit self, changed: Int?, cut: Str) {
   }
 
   write_file("card/ALL-PROG.TXT", tape_of(sent.join("\n\n")))
-  report = succeed("receive card/ALL-PROG.TXT")
+  var command = "receive card/ALL-PROG.TXT"
+  if changed is some(number) and @refreshed.has(number) {
+    before = all_files()
+    expect slots(command).stderr.contains("O{number.zero_pad(4)} was refreshed")
+    expect all_files() == before
+    command += " --accept {number}"
+  }
+
+  report = succeed(command)
   expect contents("card") == expected and report.contains("is set aside") == was_edited
 }
 
@@ -539,15 +549,20 @@ fn Session.unload(edit self, part: Part, rows: [SheetRow], confirms: Bool) {
   expect_copies(part, home_before, outcome.stdout)
   for path, text in home_before { expect read_file(path)?.cut('%').0 == text.cut('%').0 }
 
-  // Just the shared edits are asked about, and all else at home stays the same to the byte.
+  // Just the edits to shared or refreshed programs are asked about, and all else at home stays the
+  // same to the byte.
   for row in own {
     is_shared = needed.has(row.lathe) or @run_by_past_jobs.has(row.lathe)
     is_edited = @edited.has(row.lathe)
     was_asked = outcome.stdout.contains("O{row.lathe.zero_pad(4)} is a shared helper")
     expect is_shared or not row.is_shared
     expect was_asked == (is_edited and is_shared)
+
+    is_refreshed = @refreshed.has(row.lathe)
+    expect outcome.stdout.contains("O{row.lathe.zero_pad(4)} was refreshed")
+      == (is_edited and is_refreshed and not is_shared)
     expect (now_at_home[row.home] != originals[row.home])
-      == (is_edited and (confirms or not is_shared))
+      == (is_edited and (confirms or not (is_shared or is_refreshed)))
   }
 
   for number, text in originals {
@@ -565,6 +580,7 @@ fn Session.unload(edit self, part: Part, rows: [SheetRow], confirms: Bool) {
   expect Set.of(programs_in("card").keys()) == needed
   expect outcome.stdout.contains("O0500 has a computed call") == (needed != called)
   @edited = @edited.intersection(needed)
+  @refreshed = @refreshed.intersection(needed)
   @run_by_past_jobs =
     @run_by_past_jobs.union(reach(card, own.map(row => row.lathe))).intersection(needed)
 }

@@ -135,7 +135,9 @@ spec fn is_fair(lathe: Lathe, write: Write, sent: Program, answers: Answers) -> 
   tape.holds_only(write.now, sent)
     and loses_nothing(lathe, write)
     and if lathe.ledger.slots.get(write.number) is some(slot) {
-      sent.title() == slot.loaded.title() or answers.get(write.number) == :accept
+      answers.get(write.number) == :accept
+        or (sent.title() == slot.loaded.title()
+          and (not slot.is_refreshed or spelling.is_same(sent, slot.loaded)))
     }
 }
 

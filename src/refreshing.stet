@@ -53,7 +53,12 @@ pub fn plan(lathe: Lathe, name: Str, home: Shelf) -> Plan {
     every change in result.changes { loses_nothing(lathe, change.write) }
   }
 
-  // No job's numbers change, nor does a mark, nor the text of a slot that isn't written.
+  // Each slot that's written is marked as refreshed.
+  claim if succeeds {
+    every change in result.changes { is_marked(result.ledger, change.write.number) }
+  }
+
+  // No job's numbers change, nor does a mark that a slot is shared, nor a slot that isn't written.
   claim if succeeds {
     is_otherwise_kept(lathe.ledger, result.ledger, name, result.changes)
   }
@@ -196,6 +201,10 @@ spec fn loses_nothing(lathe: Lathe, write: Write) -> Bool {
     }
     else => false
   }
+}
+
+spec fn is_marked(ledger: Ledger, number: Number) -> Bool {
+  ledger.slots.get(number) is some(slot) and slot.is_refreshed
 }
 
 spec fn is_otherwise_kept(before: Ledger, after: Ledger, name: Str, changes: [Change]) -> Bool {

@@ -41,6 +41,13 @@ pub fn plan(lathe: Lathe, name: Str, answers: Answers) -> Plan {
     }
   }
 
+  // Nor has it been refreshed.
+  claim if succeeds {
+    every member in result.edits {
+      answers.get(member.slot) == :accept or not lathe.ledger.slots[member.slot].is_refreshed
+    }
+  }
+
   // Whatever the marks say, an edit only goes home unasked if its slot is released. By the claims
   // below, no other job has such a slot, and no file that stays calls it.
   claim if succeeds {
