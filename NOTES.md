@@ -1,15 +1,8 @@
 # Notes
 
 ## Open questions
-- **Should a refresh replace a program that's been edited at the lathe too?** The ticket says that
-  each changed program is written, and rule 4 that no edit is lost. Here it refuses. It could set the
-  edit aside, but the lathe would then cut without the operator's correction.
-- **Should a refresh change a helper that another job uses?** Under the sheet's number, that would
-  break rule 1 for the other job. Here it refuses, even if that job's folder has the same change.
-- **Should it change a helper that only the operator's own program shares?** Here it does, since that
-  program has no job whose text it could keep.
-- **What if the lathe sends a program back as it was before a refresh?** Here that's an edit like any
-  other, so an unload takes it home, and the office's change is then only in the `.bak` copy.
+- **Does a receive need `--accept` to put back a refreshed program's own text,** over an edit or a
+  missing file? Here it doesn't, since that text is no edit, and undoes no refresh.
 
 ## Rules that must always hold
 1. Every call reaches the same program text as it did in its own job, apart from renumbering.
@@ -30,6 +23,7 @@
 14. A refresh never changes the job's folder.
 15. A refresh that refuses changes nothing.
 16. A refresh never sends a program that has lost its end.
+17. An edit to a refreshed program never goes home without a yes.
 
 ## Other rules
 ### Reading a job
@@ -89,6 +83,8 @@
   the transfer folder is missing. The others are left as they are, with any edits.
 - It then counts as loaded that way, with its new title and file. A helper that has ever been shared
   still needs a yes for later edits. A program that has only moved keeps its old file on the sheet.
+- A program counts as refreshed for as long as its number stays loaded, even for a job that shares it
+  later. One that was refreshed by a version of `slots` that kept no such mark doesn't.
 - A refresh is refused if the job isn't loaded, or if one of its loaded programs is missing from the
   folder, is there twice or has an unclear call. The folder's other programs aren't checked.
 - So it is if a file that holds one of them has a number outside 1 to 9999, or else if one had an M30,
@@ -98,7 +94,8 @@
   lathe's own are those that are reserved, or that the job calls in the lathe's memory already, unless
   the folder now has a program of that number.
 - So it is if another job has a changed program too, or can reach it through an edit's call, or if a
-  helper that an unloaded job left can reach it.
+  helper that an unloaded job left can reach it. That holds even if the other job's folder has the same
+  change. A helper that only the operator's own program shares is refreshed.
 - So it is if a changed program's file in the transfer folder is being written, is damaged, isn't an
   ordinary file or has a second copy, or has an edit other than the folder's very change. Moving that
   file away clears the way.
@@ -124,8 +121,9 @@
   be replaced is being written, or if an answer is about a number that the files lack.
 - Unless the number is passed over, it's also refused if two copies differ beyond respelling, if
   somebody else's file would be replaced, if another file has a different or unreadable program of
-  that number, if a link or a folder is in the way, or if an update's title differs from the loaded
-  one without `--accept`. That `--accept` doesn't answer the unload's question.
+  that number, if a link or a folder is in the way, or if, without `--accept`, an update has another
+  title than the loaded one or is an edit to a refreshed program. That `--accept` doesn't answer the
+  unload's question.
 - A number's file that changes at the last moment is left, and the receive fails there.
 - A receive that's cut short may have updated some numbers, and set aside files that it doesn't
   report. No named file has moved unless all the numbers are done.
@@ -137,7 +135,8 @@
   somebody else's file calls, or that another job's edit calls, or called when that job was unloaded.
   With no answer, nothing is unloaded.
 - An edit has a different title if any byte of any comment in parentheses on its O line differs from
-  when it was loaded. If it's shared too, it's asked about once, for its title.
+  when it was loaded.
+- An edit is asked about once: for its title, or else as shared, or else as refreshed.
 - An unload is refused if an edited program has also changed at home, if a file has lost its closing
   `%` or holds other text, or if a second file has the same number. `--decline` goes on without it.
 - A link, a folder or a pipe in place of a job's file in the transfer folder needs `--decline` too.

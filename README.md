@@ -41,8 +41,8 @@ slots unload shaft --decline 1000  # The shaft keeps its groove, and the edit is
 |-|-|
 | `load JOB...` | Loads all of the jobs, or none. It starts from the programs that nothing calls, or from each `--main NUMBER`. |
 | `refresh JOB` | Writes each of a loaded job's programs that has changed in its folder, under the sheet's number, and says what to send. |
-| `unload JOB` | Brings the job's edits home, and asks about each one that's to a shared helper or has a different title. `--accept NUMBER` and `--decline NUMBER` answer beforehand, by the lathe's numbers. |
-| `receive FILE...` | Puts each program in these files from the control into its own file in the transfer folder. `--decline NUMBER` passes one over, and `--accept NUMBER` lets in an update with a different title. It needs no jobs folder. |
+| `unload JOB` | Brings the job's edits home, and asks about each one that's to a shared helper or a refreshed program, or has a different title. `--accept NUMBER` and `--decline NUMBER` answer beforehand, by the lathe's numbers. |
+| `receive FILE...` | Puts each program in these files from the control into its own file in the transfer folder. `--decline NUMBER` passes one over, and `--accept NUMBER` lets in an update with a different title, or an edit to a refreshed program. It needs no jobs folder. |
 | `sheet` | Prints the sheet again, with what's been edited. |
 | `reserve [RANGE...]` | Shows or replaces the numbers of programs that stay in the lathe's memory, as in `slots reserve 1-20 9000-9999`. They're never given out, and a job may call them. At first they're 9000-9999, and `--nothing` clears them. |
 
@@ -71,11 +71,14 @@ slots refresh shaft
 O0001 is refreshed from shaft/shaft.nc.
 Send to the lathe: O0001
 ```
-Send those before the lathe next sends its memory, or its old versions will count as edits. A refresh
-is refused if a changed program has a different edit from the lathe, is used by another job too, or
-calls a helper that isn't loaded. For the last two, unload the job and load it again. It's also refused
-if a slip such as `O00` for `G00` has left a bad program number, or a program has lost its M30, M02
-or M99.
+The lathe may still send back the old version, or an edit that was made to it. So while that number
+stays loaded, any edit to it needs a yes: a receive wants `--accept`, and an unload asks. Even a fair
+edit, made to the new version, is asked about.
+
+A refresh is refused if a changed program has a different edit from the lathe, is used by another job
+too, or calls a helper that isn't loaded. For the last two, unload the job and load it again. It's also
+refused if a slip such as `O00` for `G00` has left a bad program number, or a program has lost its M30,
+M02 or M99.
 
 The record of what's loaded is in `.slots/` in the transfer folder, so keep that. Edits that went home
 to nobody, and those that a receive replaced, are in `.slots/set-aside/`. A receive or a refresh

@@ -197,7 +197,7 @@ fn plan_with_operator(lathe: Lathe, name: Str, given: Answers) -> Plan {
   var answers = copy given
   loop {
     return unloading.plan(lathe, name, answers) catch Unanswered(question) {
-      answers[question.slot] = operator.ask(lathe, name, question.slot)
+      answers[question.slot] = operator.ask(lathe, name, question.slot, question.reason)
       continue
     }
   }

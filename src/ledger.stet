@@ -137,6 +137,7 @@ pub fn Ledger.refresh(edit self, name: Str, at: Size, file: Str, take loaded: Pr
   edit member = @jobs[name][at]
   member.file = file
   @slots[member.slot].loaded = loaded
+  @slots[member.slot].is_refreshed = true
 }
 
 pub fn Ledger.mark_shared(edit self, numbers: Set<Number>) {

@@ -1444,7 +1444,15 @@ test "a day on which the office corrects a job that's loaded" with scenarios {
     expect receive_text(memory.join("\n\n")).stdout == "Unchanged: O0001 O0002 O1000 O1001\n"
 
     write_file("card/O0002", tape_of(bush.replace("X30.", "X29.98")))
-    expect succeed("unload bush") == """
+    expect succeed("unload bush", input: "y\n") == """
+      O0002 was refreshed, and this edit may undo that:
+      @@ -1,4 +1,4 @@
+       O0002 (BUSH REV B)
+      -G01 X30. F0.15
+      +G01X29.98F0.15
+       G04 P1000
+       M98 P21001
+      Take this edit home to bush? [y/n]
       O0002 came home as O0001, in bush/bush.nc.
       The earlier bush/bush.nc is kept as bush/bush.nc.1.bak.
       bush is unloaded.

@@ -2,7 +2,7 @@
 import diff
 import io
 import printf
-import ./consent { Answer }
+import ./consent { Answer, Reason }
 import ./lathe { Lathe }
 import ./numbers { Number, label }
 import ./refusal { refusal }
@@ -14,18 +14,12 @@ pub fn printable(text: Str) -> Text {
 }
 
 // Shows a slot's edit, and asks whether it goes home to this job. There's no default answer.
-pub fn ask(lathe: Lathe, name: Str, slot: Number) -> Answer {
+pub fn ask(lathe: Lathe, name: Str, slot: Number, reason: Reason) -> Answer {
   :edited(now) = lathe.condition(slot) else panic("only an edit is asked about")
   loaded = lathe.ledger.slots[slot].loaded.text()
   edited = spelling.laid_out_like(now.found.program, loaded)
   changes = diff.unified(spelling.listing(loaded), spelling.listing(edited), 2)
-  reason = if lathe.is_retitled(slot, now) {
-    "has a different title, and may be another program"
-  } else {
-    "is a shared helper, and has been edited"
-  }
-
-  say("{label(slot)} {reason}:\n{changes.utf8_lossy()}")
+  say("{label(slot)} {reason.message}:\n{changes.utf8_lossy()}")
   loop {
     say("Take this edit home to {name}? [y/n]\n")
     reply = io.read_stdin_line(max_line_bytes: 1024)

@@ -1,4 +1,5 @@
 // Works out what receiving a control's programs changes. Nothing here touches a file.
+import ./consent { Reason }
 import ./delivery { Delivery }
 import ./lathe { Lathe, file_name }
 import ./ledger { Ledger }
@@ -227,8 +228,11 @@ fn write_for(lathe: Lathe, number: Number, sent: Program, answers: Answers) -> W
   slot = lathe.ledger.slots.get(number)
     else return Write { number, was, now, sets_aside: was is not none }
 
-  if sent.title() != slot.loaded.title() and answers.get(number) != :accept {
-    problem = "{label(number)} has a different title, and may be another program"
+  var reasons = List<Reason>()
+  if sent.title() != slot.loaded.title() { reasons.push(:retitled) }
+  if slot.is_refreshed and not spelling.is_same(sent, slot.loaded) { reasons.push(:refreshed) }
+  if not reasons.is_empty() and answers.get(number) != :accept {
+    problem = reasons.map(reason => "{label(number)} {reason.message}").join(". ")
     fail refusal("{problem}: give --accept {label(number)} or --decline {label(number)}")
   }
 

@@ -105,3 +105,18 @@ test "an update with another title than the loaded one needs a yes each time" {
   expect outcome(lathe, retitled) == "keep 1"
   expect outcome(lathe, "{retitled}\nX1").starts_with("O0001 has a different title")
 }
+
+test "an edit to a refreshed program needs a yes each time, and the refreshed text needs none" {
+  var lathe = with_shaft()
+  lathe.ledger.refresh("shaft", 1, "all.nc", lathe.ledger.slots[2].loaded)
+  expect outcome(lathe, edited).starts_with("O0002 was refreshed, and this edit may undo that: ")
+  expect outcome(lathe, edited, [(2, :accept)]) == "write 2"
+  expect outcome(lathe, "O2(OLD)\nM99")
+    .starts_with("O0002 has a different title, and may be another program. O0002 was refreshed")
+  expect outcome(lathe, "O1(SHAFT)\nM30") == "write 1"
+
+  send(edit lathe, "O0002", "%\n{edited}\n%")
+  expect outcome(lathe, edited) == "keep 2"
+  expect outcome(lathe, "{edited}\nX1").starts_with("O0002 was refreshed")
+  expect outcome(lathe, "O0002\nG01X2.\nM99") == "set aside 2"
+}

@@ -43,8 +43,13 @@ test "the changes are in order of lathe number" {
 
 test "the ledger is as if the job had been loaded that way, and keeps an uncalled helper" {
   changed = "O1 (BUSH B)\nG01 X1.\nM98 P5\nM30\nO5 (BORE B)\nM99"
-  expect plan(with_bush(), "bush", shelf_of([("all.nc", changed)])).ledger
-    == with_bush(changed).ledger
+  ledger = plan(with_bush(), "bush", shelf_of([("all.nc", changed)])).ledger
+  loaded = with_bush(changed).ledger
+  var marked = copy loaded.slots
+  marked[2].is_refreshed = true
+  marked[6].is_refreshed = true
+  expect ledger.slots == marked and ledger.jobs == loaded.jobs
+  expect ledger.reserved == loaded.reserved and ledger.received == loaded.received
 
   moved = shelf_of([("main.nc", "O1\nM30"), ("bore.nc", "O5 (BORE)\nG01 X12.\nM99")])
   expect plan(with_bush(), "bush", moved).ledger.jobs["bush"]

@@ -1,5 +1,5 @@
 // Works out what unloading a job changes. Nothing here touches a file.
-import ./consent { Answer }
+import ./consent { Answer, Reason }
 import ./lathe { Lathe }
 import ./ledger { Ledger, Member, remembers }
 import ./needs {
@@ -8,12 +8,13 @@ import ./needs {
 }
 import ./numbers { Number, label }
 import ./refusal { refusal }
+import ./shelf { Filed }
 
 // The operator's answers, by number on the lathe.
 pub type Answers = Map<Number, Answer>
 
 // The plan needs an answer about this slot's edit.
-pub data Unanswered { slot: Number }
+pub data Unanswered { slot: Number, reason: Reason }
 
 pub data Plan {
   edits: List<Member>,           // The job's programs whose edits go home.
@@ -229,13 +230,20 @@ fn has_edit_for_home(lathe: Lathe, slot: Number, needed: Set<Number>, answers: A
     :edited(now) => {
       // An edit elsewhere can make a helper shared too, by calling it.
       is_shared = lathe.ledger.slots[slot].is_shared or needed.has(slot)
-      match consent.verdict(is_shared or lathe.is_retitled(slot, now), answers.get(slot)) {
+      needs_yes = is_shared or lathe.is_retitled(slot, now) or lathe.ledger.slots[slot].is_refreshed
+      match consent.verdict(needs_yes, answers.get(slot)) {
         :goes_home => true
         :stays => false
-        :ask => fail Unanswered { slot }
+        :ask => fail question(lathe, slot, now, is_shared)
       }
     }
   }
+}
+
+// An edit is asked about once, for the first reason that it needs a yes.
+fn question(lathe: Lathe, slot: Number, now: Filed, is_shared: Bool) -> Unanswered {
+  if lathe.is_retitled(slot, now) { return Unanswered { slot, reason: :retitled } }
+  Unanswered { slot, reason: if is_shared { :shared } else { :refreshed } }
 }
 
 // An edit may call a helper that was written at the lathe, or one of another job's. Returns those,
@@ -288,10 +296,10 @@ fn obstacle_to_borrowing(lathe: Lathe, number: Number, answers: Answers) -> Text
   match lathe.condition(number) {
     :untouched => none
     :missing | :damaged(_) => "whose file is damaged"
-    :edited(_) => match consent.verdict(needs_yes: true, answer: answers.get(number)) {
+    :edited(now) => match consent.verdict(needs_yes: true, answer: answers.get(number)) {
       :goes_home => none
       :stays => "whose edit is declined"
-      :ask => fail Unanswered { slot: number }
+      :ask => fail question(lathe, number, now, is_shared: true)
     }
   }
 }

@@ -40,9 +40,9 @@ test "an edit to a job's own program goes home unasked, unless it's declined" {
 test "each job is asked about a shared edit, even the last" {
   var lathe = two_jobs()
   send(edit lathe, "O1000", "%\nO1000\nX3\nM99\n%")
-  expect unload(edit lathe, "shaft") fails Unanswered { slot: 1000 }
+  expect unload(edit lathe, "shaft") fails Unanswered { slot: 1000, reason: :shared }
   expect unload(edit lathe, "shaft", [(1000, :accept)]) == ([1000], [1, 2000], [])
-  expect unload(edit lathe, "bush") fails Unanswered { slot: 1000 }
+  expect unload(edit lathe, "bush") fails Unanswered { slot: 1000, reason: :shared }
   expect unload(edit lathe, "bush", [(1000, :decline)]) == ([], [1000, 2], [1000])
 }
 
@@ -62,7 +62,7 @@ test "a helper that an edit has begun to call stays until that caller goes" {
   var lathe = two_jobs()
   send(edit lathe, "O0002", "%\nO2\nM98 P2000\nM30\n%")
   send(edit lathe, "O2000", "%\nO2000\nX3\nM99\n%")
-  expect unload(edit lathe, "shaft") fails Unanswered { slot: 2000 }
+  expect unload(edit lathe, "shaft") fails Unanswered { slot: 2000, reason: :shared }
   expect unload(edit lathe, "shaft", [(2000, :decline)]) == ([], [1], [])
   expect unload(edit lathe, "bush", [(2, :decline)]) == ([], [1000, 2000, 2], [2000, 2])
 }
@@ -72,7 +72,7 @@ test "a helper that another job's edit called still needs a yes once that job ha
   send(edit lathe, "O0002", "%\nO2\nM98 P2000\nM30\n%")
   send(edit lathe, "O2000", "%\nO2000\nX3\nM99\n%")
   _ = unload(edit lathe, "bush", [each((2000, Answer.accept), (2, Answer.decline))])
-  expect unload(edit lathe, "shaft") fails Unanswered { slot: 2000 }
+  expect unload(edit lathe, "shaft") fails Unanswered { slot: 2000, reason: :shared }
 
   // The bush never reached the shaft's main, so that isn't asked about.
   send(edit lathe, "O0001", "%\nO1\nM30\n%")
@@ -136,7 +136,7 @@ test "another job's edited helper is only borrowed with the operator's consent" 
   expect plan(lathe, "bush", Map()).borrowed == [2000]
 
   send(edit lathe, "O2000", "%\nO2000\nX3\nM99\n%")
-  expect unload(edit lathe, "bush") fails Unanswered { slot: 2000 }
+  expect unload(edit lathe, "bush") fails Unanswered { slot: 2000, reason: :shared }
   expect unload(edit lathe, "bush", [(2000, :decline)]) fails Refusal { .. }
   expect plan(lathe, "bush", Map.of_pairs([(2000, :accept)])).borrowed == [2000]
 }
@@ -197,7 +197,7 @@ test "an edit to a job's own program needs a yes just if its title has changed" 
   if was == now {
     expect unload(edit lathe, "shaft") == ([1], [1], [])
   } else {
-    expect unload(edit lathe, "shaft") fails Unanswered { slot: 1 }
+    expect unload(edit lathe, "shaft") fails Unanswered { slot: 1, reason: :retitled }
     expect unload(edit lathe, "shaft", [(1, :accept)]) == ([1], [1], [])
   }
 }
@@ -263,7 +263,7 @@ test "a helper that a computed call keeps needs a yes, and keeps a main that it 
   var lathe = two_jobs()
   send(edit lathe, "trial.nc", "O500\nM98 P#1\nM30")
   send(edit lathe, "O2000", "%\nO2000\nM98 P1\nM99\n%")
-  expect unload(edit lathe, "shaft") fails Unanswered { slot: 2000 }
+  expect unload(edit lathe, "shaft") fails Unanswered { slot: 2000, reason: :shared }
   expect unload(edit lathe, "shaft", [(2000, :accept)]) == ([2000], [], [])
 }
 
@@ -281,4 +281,24 @@ test "the files with computed calls are named in order, if they keep a helper th
 
   send(edit lathe, "trial.nc", "M98 P#1\nM98 P2000")
   expect plan(lathe, "shaft", answers).computed_callers == []
+}
+
+test "an edit to a refreshed program is asked about for that, if there's no other reason" {
+  (slot, title, caller, reason): (Number, Str, Str, Reason) = each(
+    (2000, "", "", :refreshed),
+    (2000, "(OTHER)", "", :retitled),
+    (2000, "", "M98 P2000", :shared),
+    (1000, "", "", :shared),
+  )
+  var lathe = two_jobs()
+  lathe.ledger.refresh("shaft", slot / 1000, "all.nc", lathe.ledger.slots[slot].loaded)
+  send(edit lathe, "trial.nc", caller)
+  send(edit lathe, label(slot), "%\nO{slot}{title}\nX3\nM99\n%")
+  _ = unload(edit lathe, "shaft") catch Unanswered(asked) {
+    expect asked == Unanswered { slot, reason }
+    expect unload(edit lathe, "shaft", [(slot, :accept)]).0 == [slot]
+    return
+  }
+
+  panic("it wasn't asked about")
 }
