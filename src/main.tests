@@ -1693,3 +1693,15 @@ test "a memory from before a refresh doesn't undo it unasked" with scenarios {
     expect read_file("jobs/bush/bush.nc") == bush_text.replace("F0.2", "F0.1")
   })
 }
+
+test "an edit that's received from a copy of a file on the card goes home" with scenarios {
+  with_two_mains(() => {
+    for path in ["card/ALL-PROG.TXT", "usb/ALL-PROG.TXT"] { write_file(path, old_memory) }
+    expect succeed("receive usb/ALL-PROG.TXT") == "O0001 is updated.\nUnchanged: O0010\n"
+    expect read_file("card/ALL-PROG.TXT") == old_memory
+
+    scenarios.remove_file("card/ALL-PROG.TXT")
+    _ = succeed("unload shaft")
+    expect read_file("jobs/shaft/shaft.nc") == tape_of("O0001 (SHAFT)\nG01X49.98\nM30")
+  })
+}
