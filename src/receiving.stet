@@ -52,6 +52,15 @@ pub fn plan(lathe: Lathe, delivery: Delivery, answers: Answers) -> Plan {
     }
   }
 
+  // An unload goes by a number's own file, so it's no use if only another has the program.
+  claim if succeeds {
+    every number in result.unchanged {
+      not (lathe.ledger.slots.has(number) or lathe.is_as_received(number))
+        or (delivery.get(number) is some([first, ..])
+          and is_in_own_file(lathe, number, first.found.program))
+    }
+  }
+
   // No version is dropped in favor of another.
   claim if succeeds {
     every number, copies in delivery {
@@ -121,6 +130,13 @@ spec fn has_a_spelling_of(lathe: Lathe, number: Number, sent: Program) -> Bool {
 spec fn is_on_hand(lathe: Lathe, delivery: Delivery, number: Number) -> Bool {
   delivery.get(number) is some([first, ..])
     and has_a_spelling_of(lathe, number, first.found.program)
+}
+
+spec fn is_in_own_file(lathe: Lathe, number: Number, sent: Program) -> Bool {
+  opaque
+  lathe.transfer.files.get(file_name(number)) is some(file) and any found in file.tape.programs {
+    found.program.number() == number and spelling.is_same(found.program, sent)
+  }
 }
 
 spec fn are_the_same(copies: [Filed]) -> Bool {

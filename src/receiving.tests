@@ -120,3 +120,23 @@ test "an edit to a refreshed program needs a yes each time, and the refreshed te
   expect outcome(lathe, "{edited}\nX1").starts_with("O0002 was refreshed")
   expect outcome(lathe, "O0002\nG01X2.\nM99") == "set aside 2"
 }
+
+test "whichever files have a program, our own file has it whole once it's received" {
+  number: Number = each(2, 600)
+  sent = "O{number}\nG01X3.\nM99"
+  (own, expected) = each(
+    ("%\nO{number}\nG01 X3.\nM99\n%", "keep"),
+    ("%\nO{number}\nG01 X4.\nM99\n%", "set aside"),
+    ("%\nO{number}\nG01 X3", "set aside"),
+    ("%\nO7\nM99\n%", "set aside"),
+    ("", "set aside"),
+  )
+  var lathe = with_shaft()
+  send(edit lathe, label(number), own)
+  if number == 600 { lathe.ledger.note_received(number, [copy own.bytes]) }
+  for name in each(List<Text>(), ["ALL"], ["ALL", "z.nc"]) {
+    send(edit lathe, name, "%\n{sent}\n%")
+  }
+
+  expect outcome(lathe, sent) == "{expected} {number}"
+}
