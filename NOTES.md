@@ -24,6 +24,7 @@
 15. A refresh that refuses changes nothing.
 16. A refresh never sends a program that has lost its end.
 17. An edit to a refreshed program never goes home without a yes.
+18. A loaded number that's reported as unchanged has the received program in its own file.
 
 ## Other rules
 ### Reading a job
@@ -105,8 +106,9 @@
 ### Receiving
 - Each program goes unaltered into its own file. Of copies that differ only in spelling, the first is
   used. Only an unload takes edits home.
-- A reserved or declined number is passed over. One whose program the transfer folder already has
-  outside the named files, but for respelling, is unchanged.
+- A reserved or declined number is passed over. One that's loaded, or whose file is still as a receive
+  wrote it, is unchanged only if that file has the program, but for respelling. Any other is unchanged
+  if the transfer folder has the program outside the named files.
 - Otherwise a loaded number's file is replaced or restored, and an edited or damaged one is set aside
   first. What's in a damaged file that's being replaced doesn't count as being there already.
 - Any other number is the operator's own, and its file counts as somebody else's. While that has the

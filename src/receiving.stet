@@ -172,11 +172,8 @@ spec fn loses_nothing(lathe: Lathe, write: Write) -> Bool {
     }
 }
 
-// Whether this slot's file is damaged, and nobody else's has the number.
 fn needs_mending(lathe: Lathe, number: Number) -> Bool {
-  lathe.ledger.slots.has(number)
-    and lathe.file_condition(number) is :damaged(_)
-    and lathe.transfer.holders.get(number)?.all(holder => lathe.is_slot_file(holder)) != false
+  lathe.ledger.slots.has(number) and lathe.file_condition(number) is :damaged(_)
 }
 
 fn only_version(number: Number, copies: [Filed]) -> Program {
@@ -195,7 +192,8 @@ fn only_version(number: Number, copies: [Filed]) -> Program {
   first.found.program
 }
 
-// Refuses if a file that will stay has another program of this number, or one that can't be read.
+// If we wrote the number's own file, no other counts. Refuses if a file that will stay has another
+// program of this number, or one that can't be read.
 fn is_there_already(lathe: Lathe, number: Number, sent: Program, going: Set<Text>) -> Bool {
   claim if succeeds and result { has_a_spelling_of(lathe, number, sent) }
 
@@ -204,7 +202,7 @@ fn is_there_already(lathe: Lathe, number: Number, sent: Program, going: Set<Text
   for holder in holders {
     if going.has(holder) { continue }
     if holds_only_the_same(lathe, holder, number, sent) {
-      is_there = true
+      if holder == file_name(number) or not may_replace(lathe, number) { is_there = true }
     } else if holder != file_name(number) or not may_replace(lathe, number) {
       problem = "the transfer folder's {holder} holds a different {label(number)}"
       fail refusal("{problem}. Move it away. {how_to_pass_over(number)}")

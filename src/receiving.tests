@@ -140,3 +140,15 @@ test "whichever files have a program, our own file has it whole once it's receiv
 
   expect outcome(lathe, sent) == "{expected} {number}"
 }
+
+test "another file's copy doesn't stand in for a loaded number's, whatever has become of that" {
+  var lathe = with_shaft()
+  send(edit lathe, "ALL", "%\n{edited}\nO1(FLANGE)\nM30\n%")
+  expect outcome(lathe, edited) == "write 2"
+  expect outcome(lathe, "O1(FLANGE)\nM30").starts_with("O0001 has a different title")
+
+  send(edit lathe, "O0002", none)
+  expect outcome(lathe, edited) == "write 2"
+  send(edit lathe, "O0002", "%\n{edited}\n")
+  expect outcome(lathe, edited) == "set aside 2"
+}

@@ -124,9 +124,12 @@ done
 # A hard link elsewhere is another file, so the one on the card is somebody else's, and stays.
 ln "card/$groove.NC" "usb/$groove.NC"
 expect_exit 0 receive "usb/$groove.NC"
-expect_text out 'Unchanged: O0500'
+expect_text out 'O0500 is updated.'
+cmp sent card/O0500
+cmp sent "card/$groove.NC"
 
 # The card may be reached by another path, and a file that's updated keeps its permissions.
+sed 's/X1/X3/' usb/O0500.NC | tee sent > "card/$groove.NC"
 expect_exit 0 receive "$PWD/mounted/$groove.NC"
 cmp sent card/O0500
 cmp sent "card/.slots/received/$groove.NC.1"
