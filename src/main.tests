@@ -1705,3 +1705,26 @@ test "an edit that's received from a copy of a file on the card goes home" with 
     expect read_file("jobs/shaft/shaft.nc") == tape_of("O0001 (SHAFT)\nG01X49.98\nM30")
   })
 }
+
+const doubt = "another program may begin on this line, under a name or after an unseen character"
+
+test "a received program isn't joined to the one above by XOFF and XON, or by having a name"
+    with scenarios {
+  with_two_mains(() => {
+    shaft = "O0001(SHAFT)\nG01X50.\nM30"
+    bush = "O0010(BUSH)\nG01X30.F0.2\nG00X100.\nM30"
+    (programs, line_number) = each(
+      ("{shaft}\n\u{13}\u{11}{bush.replace("X30.", "X29.9")}", 5),
+      ("{shaft}\n{bush}\n<OP10>\nG01X20.\nM99", 9),
+    )
+    write_file("usb/CAPTURE.TXT", tape_of(programs))
+    expect_refusal("receive usb/CAPTURE.TXT", "usb/CAPTURE.TXT, line {line_number}: {doubt}")
+  })
+}
+
+test "a program after a form feed isn't loaded under another job's number" with scenarios {
+  with_two_mains(() => {
+    write_file("jobs/pin/pin.nc", tape_of("O0003 (PIN)\nM30\n\u{c}O0010 (PIN OP2)\nG01 X10.\nM30"))
+    expect_refusal("load pin", "pin/pin.nc, line 4: {doubt}")
+  })
+}
