@@ -1,4 +1,4 @@
-import ./dialect { Flaw, Numbering, Script }
+import ./dialect { Ending, Flaw, Heading, Numbering, Script, unseen_characters }
 import ./refusal { Refusal }
 
 fn delivered(file: [u8]) -> Delivery {
@@ -54,6 +54,27 @@ test "a file is either refused, or all of its text is delivered" (script: Script
 
   copies = delivery.values().flat_map(each => copy each).sorted_by(filed => filed.found.start)
   expect visible(copies.flat_map(filed => filed.found.program.text())) == visible(text)
+}
+
+test "a program's first line either begins a program, or is refused by its number" {
+  heading = each(Heading.all)
+  ending = each(Ending.all).text
+  above = "%\nO9001\nG65 P#1\nM99\n".replace("\n", ending)
+  below = "{heading.text}\nM99\n%".replace("\n", ending)
+  (before, after) = each(("", ""), (" ", ""), ("\t", " \t"))
+  for unseen in unseen_characters() {
+    for count in 1..=2 {
+      expect refused(concat([above, before, unseen.repeat(count), after, below]))
+        .starts_with("ALL, line 5: another program may begin")
+    }
+  }
+
+  file = "{above}{before}{after}{below}"
+  if heading.is_name or heading == :out_of_range {
+    expect refused(file).starts_with("ALL, line 5: ")
+  } else {
+    expect delivered(file).keys() == [9001, 20]
+  }
 }
 
 fn visible(text: [u8]) -> List<u8> { text.filter(byte => byte > ' ' and byte != '%') }

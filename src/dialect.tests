@@ -166,3 +166,26 @@ fn Call.text(self, was: Int, now: Int, gap: Gap) -> Text {
 
 // A new number is at least as wide as the one that it replaces.
 fn changed(was: Int, now: Int, width: Width) -> Text { now.zero_pad(was.zero_pad(width).size) }
+
+// What an editor shows as nothing, or as a space, and isn't one. Then come the full-width space in
+// UTF-8 and Shift JIS, and the no-break space in UTF-8 and Latin-1.
+pub fn unseen_characters() -> List<List<u8>> {
+  var found = List<List<u8>>()
+  for code in 0..0xa0 {
+    if code is 0x09 | 0x0a | 0x0d | 0x20..=0x7e { continue }
+    found.push("{Char(u8(code))}".into_bytes())
+  }
+
+  found + [copy "\u{3000}".bytes, [0x81, 0x40], copy "\u{a0}".bytes, [0xa0], copy "\u{feff}".bytes]
+}
+
+// The first lines of programs. The first few are only in doubt after an unseen character.
+pub table Heading | text: Str        | is_name: Bool {
+  bare            | "O0020"          | false
+  titled          | "o20 (SUB)"      | false
+  iso             | ":0020"          | false
+  with_a_cut      | "O0020 G00 X1."  | false
+  out_of_range    | "O12345"         | false
+  named           | "<OP10>"         | true
+  named_and_more  | "<A-1.NC> (SUB)" | true
+}

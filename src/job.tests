@@ -1,3 +1,4 @@
+import ./dialect { Heading, unseen_characters }
 import ./refusal { Refusal }
 import ./samples { shelf_of }
 
@@ -45,6 +46,23 @@ test "a job whose calls can't all be followed is refused" {
 
 test "a program with another's O number in the middle of a line is refused" {
   expect refused([("a", "O0001;\nM30;O1000;G01 X5.;M99;")]).starts_with("shaft/a, line 2: ")
+}
+
+test "so is one with a name or an unseen character where another may begin" {
+  heading = each(Heading.all)
+  for unseen in unseen_characters() + if heading.is_name { [[]] } else { [] } {
+    var folder = Shelf(:home)
+    folder.add("a", concat(["O1\nM30\n", unseen, heading.text, "\nM99"]))
+    _ = gather("shaft", folder, [], Set()) catch Refusal(reason) {
+      expect reason.message.starts_with("shaft/a, line 3: another program may begin")
+
+      // No other program gets a number that's alone on such a line.
+      expect folder.taken().has(20) == (heading is :bare | :titled | :iso)
+      continue
+    }
+
+    panic("it wasn't refused")
+  }
 }
 
 test "a number is taken by a program, a call or a file's name" {

@@ -134,6 +134,9 @@ table Joint       | text: Str {
   comment         | "(NEXT)"
   space           | " "
   byte_order_mark | "\n\u{feff}"
+  form_feed       | "\n\u{c}"
+  flow_control    | ";\u{13}\u{11}"
+  wide_space      | "\n\u{3000}"
 }
 
 test "however two programs are joined, the second doesn't pass for part of the first" (
