@@ -3,6 +3,9 @@
 ## Open questions
 - **Does a receive need `--accept` to put back a refreshed program's own text,** over an edit or a
   missing file? Here it doesn't, since that text is no edit, and undoes no refresh.
+- **Should NUL, DC2, DC4 or Ctrl-Z before a second O number be refused?** They're a transfer's padding,
+  and such files used to be read correctly. Here they're refused like the other control codes, as the
+  ticket says. That would be a nuisance if the control pads between programs.
 
 ## Rules that must always hold
 1. Every call reaches the same program text as it did in its own job, apart from renumbering.
@@ -48,13 +51,18 @@
   as `<OP10>`, a computed G or M code with a P, a second use of P on the line, G65 with H before P,
   or a call after `;` or a nested parenthesis. So is one with an O number by itself in the middle of
   a line, as in `M30;O1000;`. An edit with an unclear call or such a number can't go home.
+- A doubtful line counts as such a number. That's one within a program that begins with a name such as
+  `<OP10>`, or whose O number follows only blanks that include a control code other than tab, or a
+  full-width or no-break space. Those are known in UTF-8, Shift JIS and Latin-1, and include a
+  byte-order mark.
 - Of the programs that nothing calls, those with M30 or M02 are the mains. If none has one, all are.
 
 ### Numbers and sharing
 - O9000 to O9999 are the maker's, unless `reserve` says otherwise.
 - A program keeps its number if that's free, and otherwise gets the next free one. A number isn't
   free if any file in the transfer folder has it, calls it or is named for it. An O number that's
-  alone on its line or between semicolons counts, whatever text is above it.
+  alone on its line or between semicolons counts, whatever text is above it or unseen characters are
+  before it.
 - A job's own program with a reserved number is renumbered. A number that's in use can't be reserved.
   A loaded job's calls to the lathe's own programs stay as they are, whatever is reserved later.
 - Helpers are identical if their bytes are, comments and line endings included, apart from program
@@ -119,6 +127,7 @@
   moves once. One that changes at the last moment is left, and the receive says so.
 - A receive is refused if a named file has no program, no closing `%`, text outside its programs or a
   number outside 1 to 9999. A comment above its first program is such text, as is any on a `%` line.
+- So it is if a named file has a doubtful line, even in a program that would be passed over.
 - So it is if a named file is in the transfer folder under a name like `O0001`, if that or a file to
   be replaced is being written, or if an answer is about a number that the files lack.
 - Unless the number is passed over, it's also refused if two copies differ beyond respelling, if

@@ -58,6 +58,9 @@ O1000 is updated.
 Unchanged: O0001
 ALL-PROG.TXT is moved to card/.slots/received/ALL-PROG.TXT.1.
 ```
+A file is refused if a second program may begin at a name such as `<OP10>`, or after an unseen
+character such as a serial line's XOFF. Mend the line that the refusal names.
+
 Respelling isn't an edit. That's a difference only in line endings, empty lines, spaces and tabs
 outside comments, or leading zeros of program numbers and called numbers. When an edit goes home, its
 unchanged lines keep their bytes there.

@@ -1,4 +1,5 @@
 // The programs in the files that a control has sent.
+import ./lines { Doubt }
 import ./numbers { Number }
 import ./program { Program }
 import ./refusal { refusal }
@@ -23,6 +24,10 @@ pub fn add(edit delivery: Delivery, name: Str, file: [u8]) {
   }
 
   contents = tape.read(file, :transfer)
+  if contents.odd_header_line is some(line) {
+    fail refusal("{name}, line {line}: {Doubt.odd_header.message}")
+  }
+
   if contents.bad_header_line is some(line) {
     fail refusal("{name}, line {line}: the program's number isn't from 1 to 9999")
   }

@@ -176,7 +176,14 @@ pub fn unseen_characters() -> List<List<u8>> {
     found.push("{Char(u8(code))}".into_bytes())
   }
 
-  found + [copy "\u{3000}".bytes, [0x81, 0x40], copy "\u{a0}".bytes, [0xa0], copy "\u{feff}".bytes]
+  found + [
+    copy "\u{3000}".bytes,
+    [0x81, 0x40],
+    copy "\u{a0}".bytes,
+    [0xa0],
+    copy "\u{202f}".bytes,
+    copy "\u{feff}".bytes,
+  ]
 }
 
 // The first lines of programs. The first few are only in doubt after an unseen character.

@@ -106,6 +106,12 @@ test "an edit whose calls would reach something else at home is refused" {
     .starts_with("the lathe's O0002 calls O9010")
 }
 
+test "an edit in which another program may begin is refused" {
+  line = each("M30;O7;", "<OP10>", "\u{13}\u{11}O7", "\0O7")
+  expect refused(after_editing(2, "O2\n{line}\nM30"))
+    .starts_with("the lathe's O0002, line 3: another program may begin")
+}
+
 test "an edit comes home with its call to the lathe's own program, after a change of reserve" {
   var lathe = lathe_with([])
   load_text(edit lathe, "bush", "O1\nG65 P9010\nX1\nM30")

@@ -27,6 +27,7 @@ pub table Doubt | message: Str {
   maybe_macro_a | "G65 with H before P may be a jump and not a call"
   maybe_comment | "a call follows a semicolon or a nested parenthesis, so it may be a comment"
   maybe_header  | "another program may begin in the middle of this line"
+  odd_header    | "another program may begin on this line, under a name or after an unseen character"
 }
 
 // A letter and the value that follows it, which is line[start..end]. The < or " that opens a

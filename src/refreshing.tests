@@ -60,6 +60,8 @@ test "a program that's missing, is there twice or has an unclear call is refused
   expect outcome(with_bush(), "O1\nM30") == "bush has no O0005"
   expect outcome(with_bush(), "{bush}\nO5\nM99").starts_with("bush has O0005 more than once")
   expect outcome(with_bush(), "{bush}\nM98 P#1").starts_with("O0005 in bush/all.nc, line 7: ")
+  expect outcome(with_bush(), "{bush}\n{each("<OP10>", "\u{c}O7")}")
+    .starts_with("O0005 in bush/all.nc, line 7: another program may begin")
   expect outcome(lathe_with([]), bush) == "bush isn't loaded"
 }
 

@@ -19,6 +19,7 @@ pub data UnclearLine { line_number: Int, doubt: Doubt }
 pub data Tape {
   programs: List<Found> = [],
   bad_header_line: Int? = none,  // A program's number is out of range, as in O12345.
+  odd_header_line: Int? = none,  // The first line within a program that `is_odd_header`.
   is_closed: Bool = false,       // A % follows the last program.
   has_loose_text: Bool = false,  // There's text that belongs to no program.
 }
@@ -81,6 +82,9 @@ pub fn read(file: [u8], place: Place) -> Tape {
     line = file[start..end].trim_chars(padding)
     if start < leader_end {
       // The lathe skips this, so it's only counted.
+    } else if edit draft is some(open) and is_odd_header(file[next..end]) {
+      open.note_doubt(line_number, :odd_header)
+      if tape.odd_header_line is none { tape.odd_header_line = line_number }
     } else if line.starts_with("%") {
       tape.finish(file, draft.take())
       tape.is_closed = true
@@ -151,6 +155,7 @@ fn end_of_leader(file: [u8]) -> Int? {
 
 // Tells a program's first line from a remark such as "O1000 is the groove".
 fn begins_program(line: [u8]) -> Bool {
+  if is_odd_header(line) { return false }  // Notes are often indented with a full-width space.
   if not possible_headers(line).is_empty() { return true }
   (_, end) = header_digits(line) else return false
   match line[end..].trim_start() {
@@ -185,6 +190,32 @@ pub fn header_digits(line: [u8]) -> (Size, Size)? {
   if start < end { (start, end) } else { none }
 }
 
+// Controls differ on whether a program begins at a name such as <OP10>, or at an O number that has
+// an unseen character before it.
+fn is_odd_header(line: [u8]) -> Bool {
+  rest = after_unseen(line)
+  if rest.starts_with("<") { return rest.has('>') }
+  rest.size < line.size - line.skip(0, lines.blank) and header_digits(rest) is not none
+}
+
+// Drops leading blanks, control codes, and full-width and no-break spaces.
+fn after_unseen(text: [u8]) -> [u8] {
+  var rest = text
+  loop {
+    size = match rest {
+      [0..=' ' | 0x7f | 0xa0, ..] => 1  // The last is Latin-1's no-break space.
+      [0xc2, 0x80..=0xa0, ..] => 2      // UTF-8 has that, and more control codes.
+      [0x81, 0x40, ..] => 2             // A full-width space, in Shift JIS.
+      [0xe3, 0x80, 0x80, ..] => 3       // And in UTF-8.
+      // Narrow and zero-width no-break spaces.
+      [0xe2, 0x80, 0xaf, ..] | [0xef, 0xbb, 0xbf, ..] => 3
+      else => return rest
+    }
+
+    rest = rest[size..]
+  }
+}
+
 // The programs that a control might take to begin on this line: any O number that stands by itself
 // between semicolons, percent signs and comments.
 pub fn possible_headers(line: [u8]) -> List<Number> {
@@ -199,7 +230,7 @@ pub fn possible_headers(line: [u8]) -> List<Number> {
 }
 
 fn lone_header(block: [u8]) -> Number? {
-  text = (block.strip_prefix(byte_order_mark) else block).trim_chars(padding)
+  text = after_unseen(block).trim_chars(padding)
   (start, end) = try header_digits(text)
   if end < text.size { return none }
   Number.of(try text[start..].filter(byte => byte.is_digit()).parse_digits(10))

@@ -42,6 +42,16 @@ test "text above the first % is only skipped at home, and only if it has no prog
   expect texts("{above}\n{tape}") == []
 }
 
+test "a line is only in doubt within a program, and if it may begin another" {
+  odd = each("<OP10>", "\u{3000}O2 (SUB)", "\u{c}O2")
+  expect read("SHAFT\n{odd}\n%\n\0\u{12}O1\nM30\n%\n{odd}", :home).odd_header_line is none
+  expect texts("SHAFT\n{odd}\n%\n\0\u{12}O1\nM30\n%") == ["O1\nM30"]
+
+  line = each("(<OP10>)", "#<A>=1", "< 5", "\u{c}", "\u{3000}G01 X1.", "\u{c}(O2)", "X1\u{c}O2")
+  tape = read("O1\n{line}\nM30", :home)
+  expect tape.odd_header_line is none and tape.programs[0].unclear is none
+}
+
 test "a fault is reported with its line" {
   expect read("%\r\nO1\r\nM30\r\nO12345\r\nM99", :home).bad_header_line == 4
   expect read("O0000\nM30", :home).bad_header_line == 1
