@@ -153,6 +153,31 @@ printf '%%\nO0700 (%s)\nF0.1\nM30\n%%\n' "$groove" | cmp - card/O0700
 [ "$(stat -c %a card/O0700)" = 640 ]
 expect_text jobs/nut/sent.bak 'F0.2'
 
+# Neither a refresh nor a load takes a job's file that's only half saved.
+mkdir jobs/pin
+exec 3> "jobs/nut/$groove.nc" 4> jobs/pin/pin.nc
+printf '%%\nO0700\nM30\nN10 G01 X3' >&3
+printf '%%\nO0800\nG01 X3' >&4
+cp -R card card.before
+expect_exit 1 load pin
+expect_text err 'pin/pin.nc is still being written'
+expect_exit 1 refresh nut
+expect_text err '.nc is still being written'
+diff -r --no-dereference -x O0200 card.before card  # That one is a pipe.
+printf '0.\nM99\n%%\n' >&3
+printf '0.\nM30\n%%\n' >&4
+exec 3>&- 4>&-
+
+# Notes and an editor's own files may be open.
+exec 3> jobs/pin/notes.txt 4> jobs/nut/.swap
+printf 'Soft jaws for\nO0800\n' >&3
+printf 'O0700\nG01 X3' >&4
+expect_exit 0 load pin
+expect_exit 0 refresh nut
+exec 3>&- 4>&-
+expect_text card/O0700 'G01 X30.'
+expect_text card/O0800 'G01 X30.'
+
 # A transfer folder that's missing may be a card that isn't mounted, so it isn't made.
 expect_exit 3 --transfer unmounted load bush
 [ ! -e unmounted ]
