@@ -2,6 +2,7 @@
 import file_details
 import io
 import sim
+import system { OpenFile }
 import server/scenarios {
   main_host, CommandResult, becomes_true, check_all_or_nothing, check_concurrent, read_file,
   read_file_bytes, run_command, start_command, write_file,
@@ -1726,5 +1727,61 @@ test "a program after a form feed isn't loaded under another job's number" with 
   with_two_mains(() => {
     write_file("jobs/pin/pin.nc", tape_of("O0003 (PIN)\nM30\n\u{c}O0010 (PIN OP2)\nG01 X10.\nM30"))
     expect_refusal("load pin", "pin/pin.nc, line 4: {doubt}")
+  })
+}
+
+// Plays an editor, which has saved this much of a file and still has it open.
+fn begin_saving(path: Path, text: Str) -> OpenFile {
+  write_file(path.display(), text)
+  main_host().edit_disk(disk => {
+    with Disk = edit disk {
+      :ok(file) = Disk.open(:path(path), :write, :default) else panic("it has just been written")
+      file
+    }
+  })
+}
+
+const saved_in_part = "%\nO2000 (FACE)\nM99\nN10 G01 X3"
+
+test "however much of a job's file is saved, nothing is sent while it's open" with scenarios {
+  in_the_shop(() => {
+    command = each("load", "refresh")
+    if command == "refresh" { _ = succeed("load shaft") }
+
+    // The second is a file that the job doesn't need.
+    (name, whole) = each(("face.nc", "{saved_in_part}0.\n%\n"), ("spare.nc", "%\nO7\nM99\n%\n"))
+    _file = begin_saving("jobs/shaft/{name}", whole[..each(4..=whole.size)])
+    expect_refusal(
+      "{command} shaft",
+      "shaft/{name} is still being written. Try again when it has been saved",
+    )
+  })
+}
+
+test "a save that ends while a job is being read isn't sent in part" with scenarios {
+  set_time_limit(120s)
+  in_the_shop(() => {
+    command = each("load", "refresh")
+    if command == "refresh" { _ = succeed("load shaft") }
+
+    before = read_file("card/O2000")
+    whole = "{saved_in_part}0.\n%\n"
+    _file = begin_saving("jobs/shaft/face.nc", saved_in_part)
+    operation = each(1..=150)
+    (outcome, saved) = sim.pause_at_file_operation(
+      operation,
+      1m,
+      () => slots("{command} shaft"),
+      _ => {
+        // What's still open is then no longer the job's file.
+        scenarios.remove_file("jobs/shaft/face.nc")
+        write_file("jobs/shaft/face.nc", whole)
+      },
+    )
+
+    if operation == 1 { expect outcome.exit_code == 0 }
+    if operation == 150 { expect saved is none }  // So no operation was left out.
+    expect (outcome.exit_code, read_file("card/O2000"))
+      == if outcome.exit_code == 0 { (0, some(whole)) } else { (1, before) }
   })
 }
