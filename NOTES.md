@@ -55,6 +55,8 @@
   `<OP10>`, or whose O number follows only blanks that include a control code other than tab, or a
   full-width or no-break space. Those are known in UTF-8, Shift JIS and Latin-1, and include a
   byte-order mark.
+- A load or a refresh is refused while a file of the job's is open for writing, or if it changes as it's
+  read, even if the job doesn't need it. That's only for files in which a program was read.
 - Of the programs that nothing calls, those with M30 or M02 are the mains. If none has one, all are.
 
 ### Numbers and sharing

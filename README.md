@@ -83,6 +83,11 @@ too, or calls a helper that isn't loaded. For the last two, unload the job and l
 refused if a slip such as `O00` for `G00` has left a bad program number, or a program has lost its M30,
 M02 or M99.
 
+A load or a refresh is refused while a file of that job that holds a program is open for writing.
+Linux can only tell that for a file on a local disk that's your own, or anyone's if you're root. So it
+isn't detected on a network share or for another user's file, nor if an editor closes the file between
+parts of a save, or hasn't yet written its first O line. There, let the save finish first.
+
 The record of what's loaded is in `.slots/` in the transfer folder, so keep that. Edits that went home
 to nobody, and those that a receive replaced, are in `.slots/set-aside/`. A receive or a refresh
 that's cut short may leave a version of a program in `.slots/swapped/`.

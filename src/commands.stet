@@ -29,6 +29,7 @@ pub fn load(places: Places, names: [Text], mains: [Number]) -> Text {
   for given in names {
     name = job_name(given)
     home = read_job(places, name)
+    folders.require_saved(job_folder(places, name), name, home)
     gathered = job.gather(name, home, mains, reserved)
     written.append(loading.load(edit lathe, gathered))
     notes += describe_left_out(gathered, home)
@@ -89,7 +90,9 @@ pub fn refresh(places: Places, given: Str) -> Text {
   transfer = Transfer.open(places.transfer)
   lathe = transfer.read()
   _ = lathe.ledger.members_of(name)  // A job that isn't loaded may have no folder to read.
-  plan = refreshing.plan(lathe, name, read_job(places, name))
+  home = read_job(places, name)
+  folders.require_saved(job_folder(places, name), name, home)
+  plan = refreshing.plan(lathe, name, home)
   if plan.changes.is_empty() {
     transfer.sync_ledger()
     return "{name} is up to date.\n"

@@ -4,6 +4,7 @@ import file_details
 import io
 import ./homecoming { HomeFile }
 import ./numbers
+import ./refusal { refusal }
 import ./shelf { Shelf }
 import ./tape { Place }
 import ./traces { Traces }
@@ -38,6 +39,19 @@ fn has_program(path: Path, place: Place) -> Bool {
   not contents.programs.is_empty()
     or contents.bad_header_line is not none
     or traces.of(sample) != Traces {}
+}
+
+// Refuses if any of the job's programs may have been read while it was only half saved.
+pub fn require_saved(folder: Path, job: Str, home: Shelf) {
+  for name, file in home.files {
+    if file.tape.programs.is_empty() { continue }
+    path: Path = "{folder}/{name}"
+
+    // The save may have ended since the file was read.
+    if io.is_open_for_writing(path) == true or io.read(path) != file.bytes {
+      fail refusal("{job}/{name} is still being written. Try again when it has been saved")
+    }
+  }
 }
 
 // The names of a file that was replaced, and of the copy that has its earlier bytes.
