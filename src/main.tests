@@ -1785,3 +1785,35 @@ test "a save that ends while a job is being read isn't sent in part" with scenar
       == if outcome.exit_code == 0 { (0, some(whole)) } else { (1, before) }
   })
 }
+
+test "a day with bad captures, slips in the office and an old memory" with scenarios {
+  with_two_mains(() => {
+    memory = old_memory.replace("X49.98", "X50.")
+    write_file(
+      "usb/CAPTURE.TXT",
+      memory.replace("O0010", "\u{13}\u{11}O0010").replace("X30.", "X29.9"),
+    )
+    expect_refusal("receive usb/CAPTURE.TXT", "usb/CAPTURE.TXT, line 5: {doubt}")
+    write_file("usb/NAMED.TXT", memory.replace("M30\n%", "M30\n<OP10>\nG01X20.\nM99\n%"))
+    expect_refusal("receive usb/NAMED.TXT", "usb/NAMED.TXT, line 9: {doubt}")
+
+    corrected = bush_text.replace("F0.2", "F0.1")
+    for (typo, named) in [("O00", "line 4"), ("O01", "O0010")] {
+      write_file("jobs/bush/bush.nc", corrected.replace("G00", typo))
+      outcome = slots("refresh bush")
+      expect outcome.exit_code == 1 and outcome.stdout == "" and outcome.stderr.contains(named)
+    }
+
+    write_file("jobs/bush/bush.nc", bush_text)
+    correct_the_bush()
+    write_file("usb/ALL-PROG.TXT", old_memory)
+    stale = slots("receive usb/ALL-PROG.TXT")
+    expect stale.exit_code == 1 and stale.stdout == "" and stale.stderr.contains("refreshed")
+
+    write_file("card/ALL-PROG.TXT", old_memory)
+    expect succeed("receive usb/ALL-PROG.TXT --decline 10")
+      == "O0001 is updated.\nPassed over: O0010\n"
+    expect read_file("card/O0001") == tape_of("O0001(SHAFT)\nG01X49.98\nM30")
+    expect read_file("card/O0010") == corrected and read_file("card/ALL-PROG.TXT") == old_memory
+  })
+}
