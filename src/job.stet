@@ -61,7 +61,9 @@ fn likely_mains(folder: Shelf) -> List<Number> {
 }
 
 pub fn only_program(name: Str, folder: Shelf, number: Number) -> Filed {
-  claim if succeeds { result.found.program.is_spelled_right() }
+  claim if succeeds {
+    folder.has_just_one(number) and result.found.program.is_spelled_right()
+  }
 
   copies = folder.programs.get(number) else fail refusal("{name} has no {label(number)}")
   [only] = copies else {

@@ -106,6 +106,7 @@ pub fn Ledger.add_job(edit self, name: Str, take members: List<Member>, fresh: M
   claim every number, was in old @slots {
     @slots.get(number) is some(now)
       and now.loaded == was.loaded
+      and now.is_refreshed == was.is_refreshed
       and (now.is_shared or not was.is_shared)
   }
 

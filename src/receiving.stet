@@ -196,6 +196,9 @@ fn only_version(number: Number, copies: [Filed]) -> Program {
 // program of this number, or one that can't be read.
 fn is_there_already(lathe: Lathe, number: Number, sent: Program, going: Set<Text>) -> Bool {
   claim if succeeds and result { has_a_spelling_of(lathe, number, sent) }
+  claim if succeeds and result and may_replace(lathe, number) {
+    is_in_own_file(lathe, number, sent)
+  }
 
   holders = lathe.transfer.holders.get(number) else return false
   var is_there = false

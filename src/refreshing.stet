@@ -79,6 +79,8 @@ pub fn plan(lathe: Lathe, name: Str, home: Shelf) -> Plan {
         or any change in changes { change.write.number == done.slot }
     }
 
+    invariant every done in members[..at] { home.has_just_one(done.home) }
+    invariant every change in changes { is_marked(ledger, change.write.number) }
     invariant every change in changes { not others.has(change.write.number) }
     invariant every change in changes { loses_nothing(lathe, change.write) }
     invariant is_otherwise_kept(lathe.ledger, ledger, name, changes)
@@ -224,6 +226,12 @@ spec fn is_otherwise_kept(before: Ledger, after: Ledger, name: Str, changes: [Ch
 // Refuses if a slip in the office has cut one of these programs short. That may also hide the next
 // program or double a number, so this comes before the other checks.
 fn require_whole(lathe: Lathe, name: Str, home: Shelf, members: [Member]) {
+  claim if succeeds {
+    every member in members {
+      if home.has_just_one(member.home) { is_whole(lathe, home, member) }
+    }
+  }
+
   homes = Set.of(members.map(member => member.home))
   for file_name, file in home.files {
     holds_one = file.tape.programs.any(found => homes.has(found.program.number()))
@@ -231,7 +239,17 @@ fn require_whole(lathe: Lathe, name: Str, home: Shelf, members: [Member]) {
     if holds_one { job.require_good_numbers("{name}/{file_name}", file.tape) }
   }
 
-  for member in members {
+  prove every member in members {
+    if home.programs.get(member.home) is some([only]) {
+      home.files[only.file].tape.bad_header_line is none
+    }
+  }
+
+  for at, member in members {
+    invariant every done in members[..at] {
+      if home.has_just_one(done.home) { is_whole(lathe, home, done) }
+    }
+
     some([filed]) = home.programs.get(member.home) else continue
     loaded = lathe.ledger.slots[member.slot].loaded
     if Int(end_of(filed.found.program)) < Int(end_of(loaded)) {

@@ -108,6 +108,11 @@ pub fn list(edit programs: Map<Number, List<Filed>>, take filed: Filed) {
   programs.get_or_insert(filed.found.program.number(), []).push(filed)
 }
 
+pub spec fn Shelf.has_just_one(self, number: Number) -> Bool {
+  opaque
+  @programs.get(number) is some([_])
+}
+
 // Hidden files, and the copies that editors leave behind, aren't looked at.
 pub fn is_ignored(name: Str) -> Bool {
   name.starts_with(".") or name.ends_with("~") or name.lower_ascii().ends_with(".bak")
