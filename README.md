@@ -110,9 +110,10 @@ had finished, so send all of that job's programs. NOTES.md has the finer rules.
 **Proved.** Each command reads the folders, makes a plan, and carries it out. The proofs are mostly
 about the plans, and they all share three gaps:
 - Finding programs, calls, titles and edits in the files is only tested. That includes where a program
-  ends, and telling a call's P from one in a dwell, a comment or a name.
-- Reading the folders is only tested. So is writing, moving and removing the transfer folder's files,
-  and that this touches nothing in a job's folder.
+  ends, refusing a line where another may begin, and telling a call's P from one in a dwell, a comment
+  or a name.
+- Reading the folders is only tested, as is noticing that a file is being written. So is writing, moving
+  and removing the transfer folder's files, and that this touches nothing in a job's folder.
 - The lathe is known only by its transfer folder. Nothing protects an edit that hasn't been sent back,
   or a helper whose only caller is in the lathe's memory.
 
@@ -133,27 +134,31 @@ Within those, this is proved:
   number that isn't loaded. No loaded program that has changed there beyond respelling is left out.
   A refresh replaces no program that another loaded job has or can reach by a numbered call, no damaged
   file, and no edit that differs from the new text. No job's numbers change, nor any mark that a helper
-  is shared. A refresh that's refused writes no program.
+  is shared. No program comes from a file in which a bad number was found, or has lost the last M30,
+  M02 or M99 that was found in it. Each that's written is marked as refreshed, for as long as its number
+  stays loaded. A refresh that's refused writes no program.
 
-  Only tested: that unchanged programs aren't written, that a call to a number that isn't loaded is to
-  the lathe's own, that a program isn't replaced if an unloaded job's leftover helper calls it, that
-  the record gets the new text, and undoing a refresh that's cut short.
+  Only tested: finding bad numbers and those ends, that unchanged programs aren't written, that a call
+  to a number that isn't loaded is to the lathe's own, that a program isn't replaced if an unloaded
+  job's leftover helper calls it, that the record gets the new text, and undoing a refresh that's cut
+  short.
 - *Receiving.* A file is only accepted if it has nothing outside its programs but `%` marks, spaces,
   control codes and a byte-order mark. Just the reserved and declined numbers are passed over. Every
   other program is written unaltered, unless the transfer folder has it already, and any further copies
   of it differ only by respelling. A receive replaces only an ordinary file that's a loaded number's,
   or is as an earlier receive wrote it. That file is set aside first, unless it has just what was
-  loaded, but for respelling. A loaded number only gets a different title with a yes. The files that
-  you name move last, and a receive that's refused does none of this.
+  loaded, but for respelling. Such a number is only called unchanged if its own file has the program. A
+  loaded number only gets a different title with a yes, and a refreshed one only gets an edit with a
+  yes. The files that you name move last, and a receive that's refused does none of this.
 
   Only tested: that all of the files' programs reach the plan, that a program isn't called unchanged
   because of a file that's about to be replaced, and clashes with other people's files.
 - *Consent.* An edit to a loaded program only goes home without a yes if the program is this job's,
-  isn't marked as shared, has the title that it was loaded with, and is being removed from the lathe.
-  A declined edit never goes home. Each yes came from the command line, or from asking about that
-  number. An unload doesn't go ahead with an answer about a program that the job can't run. Whatever
-  the job could run, and stays on the lathe, is then marked as shared. Reading the command line and
-  the operator's reply is only tested.
+  isn't marked as shared or refreshed, has the title that it was loaded with, and is being removed from
+  the lathe. A declined edit never goes home. Each yes came from the command line, or from asking about
+  that number. An unload doesn't go ahead with an answer about a program that the job can't run.
+  Whatever the job could run, and stays on the lathe, is then marked as shared. Reading the command
+  line and the operator's reply is only tested.
 - *Going home.* An unload plans to take home every edit to the job's programs that wasn't declined.
   Besides copies, it saves only two kinds of file at home: a new one for a helper that an edit has
   begun to call, and one of the job's own with an edit in place of its original and every other byte
@@ -195,5 +200,6 @@ the earlier text, but a file that had its edit already is saved again without a 
 is slow if look-alikes are nested hundreds deep, which no lathe can run. On a disk that can't swap two
 files, such as exFAT, a receive or a refresh loses an edit that the lathe writes to a number's own
 file in the instant before that's replaced. An edit of over 500 lines may take some unchanged ones
-home as the lathe spells them. Once this version has saved the record, older versions of `slots` can't
-read it.
+home as the lathe spells them. A slip such as `O01` for `G01` cuts a program short unnoticed if it never
+had an M30, M02 or M99, or has another above the slip. Once this version has saved the record, older
+versions of `slots` can't read it.
