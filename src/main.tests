@@ -1,6 +1,4 @@
 // These tests run the real main on a simulated machine.
-import file_details
-import io
 import sim
 import system { OpenFile }
 import server/scenarios {
@@ -11,35 +9,13 @@ import ./model {
   Drawing, Form, Layout, SheetRow, as_sent, lines_as_written, contents, file_name, insert_at_home,
   insert_line, leader, reach, programs_in, read_sheet, run_through, with_lines,
 }
-
-const groove = "(GROOVE)\nG01 X20. F0.1\nM99"
-
-// Both jobs have an O0001, an O1000 and an O2000. Only the groove is the same in both.
-fn in_the_shop(scene: fn()) {
-  scenarios.run(main, autostart: false, () => {
-    write_file("jobs/shaft/main.nc", "%\nO0001 (SHAFT)\nM98 P1000\nM98 P2000\nM30\n%\n")
-    write_file("jobs/shaft/groove.nc", "%\nO1000 {groove}\n%\n")
-    write_file("jobs/shaft/face.nc", "%\nO2000 (FACE)\nG01 X-1.\nM99\n%\n")
-    write_file("jobs/bush/main.nc", "%\nO0001 (BUSH)\nM98 P31000\nM98 P2000\nM30\n%\n")
-    write_file("jobs/bush/subs.nc", "%\nO1000 (BORE)\nG04 P1000\nM99\n\nO2000 {groove}\n%\n")
-    write_file("card/readme.txt", "For the lathe.")
-    scene()
-  })
+import ./end_to_end/shop {
+  StandIn, all_files, bush_text, change_file, correct_the_bush, deeper_groove, doubt,
+  expect_refusal, groove, in_the_shop, command_line, old_memory, receive_text, refused,
+  replace_with_link, slots, squashed_groove, stat_on_card, succeed, tape_of, with_two_mains,
 }
 
-fn line(arguments: Str) -> Text { "--jobs jobs --transfer card {arguments}" }
-
-fn slots(arguments: Str, input: Str = "") -> CommandResult { run_command(line(arguments), input) }
-
-fn succeed(arguments: Str, input: Str = "") -> Text {
-  outcome = slots(arguments, input)
-  expect outcome.exit_code == 0 or outcome == CommandResult {}
-  outcome.stdout
-}
-
-fn refused(message: Str) -> CommandResult {
-  CommandResult { exit_code: 1, stderr: "slots: {message}\n" }
-}
+pub fn on_an_empty_machine(scene: fn()) { scenarios.run(main, autostart: false, scene) }
 
 test "two jobs that clash are loaded side by side" with scenarios {
   in_the_shop(() => {
@@ -121,15 +97,15 @@ test "a damaged ledger is neither believed nor replaced" (position: u16, is_torn
 test "whatever fails, a job is wholly loaded or not at all" with scenarios {
   in_the_shop(() => {
     _ = succeed("load shaft")
-    check_all_or_nothing(line("load bush"), reads: [line("sheet")])
+    check_all_or_nothing(command_line("load bush"), reads: [command_line("sheet")])
   })
 }
 
 test "two loads at once don't take the same number" with scenarios {
-  in_the_shop(() => check_concurrent(line("load shaft"), line("load bush"), busy: ["another run"]))
+  in_the_shop(() => check_concurrent(command_line("load shaft"), command_line("load bush"), busy: [
+    "another run",
+  ]))
 }
-
-const deeper_groove = "%\nO1000 (GROOVE)\nG01 X19.5 F0.1\nM99\n%\n"
 
 test "an edit comes home, and the shared helper stays for the other job" with scenarios {
   in_the_shop(() => {
@@ -223,7 +199,7 @@ test "a yes doesn't cover an edit that arrives while the operator is deciding" w
   in_the_shop(() => {
     _ = succeed("load shaft bush")
     write_file("card/O1000", deeper_groove)
-    process = start_command(line("unload shaft"))
+    process = start_command(command_line("unload shaft"))
     expect becomes_true(1s, () => process.stdout().contains("[y/n]"))
     write_file("card/O1000", deeper_groove.replace("19.5", "19.4"))
     process.type_text("y\n")
@@ -299,7 +275,7 @@ test "an unload and a load at once act as if one came after the other" with scen
   set_time_limit(120s)
   in_the_shop(() => {
     _ = succeed("load shaft")
-    check_concurrent(line("unload shaft"), line("load bush"), busy: ["another run"])
+    check_concurrent(command_line("unload shaft"), command_line("load bush"), busy: ["another run"])
   })
 }
 
@@ -615,7 +591,7 @@ test "through any loads, edits, refreshes and unloads, each job runs what it sho
   last_answers: [Bool; 3],
 ) with scenarios {
   set_time_limit(120s)
-  scenarios.run(main, autostart: false, () => {
+  on_an_empty_machine(() => {
     // The cap is the axle under other numbers, so there's always something to share.
     all = [copy drawings[0], copy drawings[1], drawings[0].laid_out(cap_layout)]
     var session = Session { mains: all.map(drawing => drawing.main()) }
@@ -885,15 +861,6 @@ test "no helper is removed while the operator's program has a computed call" wit
   })
 }
 
-fn replace_with_link(name: Str, target: Path) {
-  scenarios.remove_file("card/{name}")
-  main_host().edit_disk(disk => {
-    with Fs, Disk, FileInfo, FileControl = edit disk {
-      file_details.make_symlink(target, "card/{name}")
-    }
-  })
-}
-
 test "a link in place of a helper is left, and isn't reported as an edit" with scenarios {
   in_the_shop(() => {
     _ = succeed("load shaft")
@@ -905,29 +872,6 @@ test "a link in place of a helper is left, and isn't reported as an edit" with s
 
       """
     expect read_file("card/.slots/set-aside/O1000.1") is none
-  })
-}
-
-type StandIn = link_to_a_program | dangling_link | link_to_a_folder | folder | pipe
-
-fn StandIn.take_the_place_of(self, name: Str) {
-  scenarios.remove_file("card/{name}")
-  match self {
-    :link_to_a_program => replace_with_link(name, "../jobs/shaft/groove.nc")
-    :dangling_link => replace_with_link(name, "nowhere")
-    :link_to_a_folder => replace_with_link(name, "../jobs")
-    :folder => write_file("card/{name}/inside", "")
-    :pipe => main_host().edit_disk(disk => {
-      with Fs, Disk, FileInfo, FileControl = edit disk {
-        file_details.make_pipe("card/{name}", 0o644)
-      }
-    })
-  }
-}
-
-fn stat_on_card(name: Str) -> io.Stat? {
-  main_host().edit_disk(disk => {
-    with Fs, Disk, FileInfo, FileControl = edit disk { io.stat_no_follow("card/{name}") }
   })
 }
 
@@ -955,7 +899,7 @@ test "whatever stands in for a program's file, an unload leaves it, and says jus
 }
 
 test "a day with a wrong program, a titled file and a computed call" with scenarios {
-  scenarios.run(main, autostart: false, () => {
+  on_an_empty_machine(() => {
     shaft = "%\nO0001 (SHAFT)\nG01 X50.\nM98 P1000\nM30\n%\n"
     write_file("card/.keep", "")
     write_file("jobs/shaft/shaft.nc", "SHAFT for Tanaka\n{shaft}")
@@ -1024,10 +968,6 @@ test "a day with a wrong program, a titled file and a computed call" with scenar
   })
 }
 
-const squashed_groove = "O1000(GROOVE)\nG01X19.5F0.1\nM99"
-
-fn tape_of(programs: Str) -> Text { "%\n{programs}\n%\n" }
-
 test "each program that's received gets its own file, and no job's folder is needed"
     with scenarios {
   in_the_shop(() => {
@@ -1054,8 +994,6 @@ test "each program that's received gets its own file, and no job's folder is nee
     expect (contents("jobs"), read_file("card/O0001")) == before
   })
 }
-
-fn all_files() -> Map<Text, List<u8>> { main_host().edit_disk(disk => copy disk.files) }
 
 test "a receive that's refused changes nothing, and names the file or the number" with scenarios {
   in_the_shop(() => {
@@ -1179,11 +1117,6 @@ test "a named file that's sent again during a receive is either received or left
   })
 }
 
-fn receive_text(programs: Str) -> CommandResult {
-  write_file("usb/ALL-PROG.TXT", tape_of(programs))
-  slots("receive usb/ALL-PROG.TXT")
-}
-
 test "the operator's own program is updated, until somebody changes its file" with scenarios {
   in_the_shop(() => {
     expect receive_text("O0500(A)\nX1\nM99").stdout == "O0500 is new.\n"
@@ -1217,7 +1150,7 @@ test "the operator's own program keeps its number and its helpers" with scenario
 }
 
 test "a day on which the control sends its whole memory, without spaces" with scenarios {
-  scenarios.run(main, autostart: false, () => {
+  on_an_empty_machine(() => {
     shaft = "%\nO0001 (SHAFT)\nG00 X52. Z2.\n\nG96 S180\nG01 X50. F0.2\nM98 P1000\nM30\n%\n"
     write_file("card/.keep", "")
     write_file("jobs/shaft/shaft.nc", shaft.replace("\n", "\r\n"))
@@ -1376,12 +1309,14 @@ test "a receive and another run at once act as if one came after the other" with
     write_file("card/first.nc", tape_of("O0001\nX1\nM99\n{squashed_groove}"))
     write_file("usb/second.nc", tape_of("O0001\nX2\nM99"))
     other = each("receive usb/second.nc", "load bush", "unload shaft")
-    check_concurrent(line("receive card/first.nc"), line(other), busy: ["another run"])
+    check_concurrent(command_line("receive card/first.nc"), command_line(other), busy: [
+      "another run",
+    ])
   })
 }
 
 test "a day on which the office corrects a job that's loaded" with scenarios {
-  scenarios.run(main, autostart: false, () => {
+  on_an_empty_machine(() => {
     write_file("card/.keep", "")
     write_file("jobs/shaft/shaft.nc", tape_of("O0001 (SHAFT)\nG01 X50. F0.2\nM98 P1000\nM30"))
     write_file("jobs/shaft/groove.nc", tape_of("O1000 (GROOVE)\nG01 X20.\nM99"))
@@ -1463,12 +1398,6 @@ test "a day on which the office corrects a job that's loaded" with scenarios {
     expect read_file("jobs/bush/bush.nc") == revised.replace("G01 X30. F0.15", "G01X29.98F0.15")
     expect slots("refresh bush") == refused("bush isn't loaded")
   })
-}
-
-fn change_file(path: Str, from: Str, to: Str) {
-  text = read_file(path) else panic("the test wrote it")
-  expect text.contains(from)
-  write_file(path, text.replace(from, to))
 }
 
 test "a refresh that's refused changes nothing, and names the job or the home number"
@@ -1612,38 +1541,8 @@ test "a refresh and another run at once act as if one came after the other" with
     _ = succeed("load shaft")
     change_file("jobs/shaft/groove.nc", "F0.1", "F0.2")
     other = each("refresh shaft", "load bush", "unload shaft")
-    check_concurrent(line("refresh shaft"), line(other), busy: ["another run"])
+    check_concurrent(command_line("refresh shaft"), command_line(other), busy: ["another run"])
   })
-}
-
-const bush_text = "%\nO0010 (BUSH)\nG01 X30. F0.2\nG00 X100.\nM30\n%\n"
-
-// Each job is just a main, which keeps its number.
-fn with_two_mains(scene: fn()) {
-  scenarios.run(main, autostart: false, () => {
-    write_file("card/.keep", "")
-    write_file("jobs/shaft/shaft.nc", tape_of("O0001 (SHAFT)\nG01 X50.\nM30"))
-    write_file("jobs/bush/bush.nc", bush_text)
-    expect succeed("load shaft bush") == """
-      shaft
-             LATHE  HOME   FILE      TITLE  NOTES
-        run  O0001  O0001  shaft.nc  SHAFT
-
-      bush
-             LATHE  HOME   FILE     TITLE  NOTES
-        run  O0010  O0010  bush.nc  BUSH
-
-      Send to the lathe: O0001 O0010
-
-      """
-    scene()
-  })
-}
-
-fn expect_refusal(arguments: Str, message: Str) {
-  before = all_files()
-  expect slots(arguments) == refused(message)
-  expect all_files() == before
 }
 
 test "a refresh doesn't send the half of a program that's above a mistyped G00" with scenarios {
@@ -1656,14 +1555,6 @@ test "a refresh doesn't send the half of a program that's above a mistyped G00" 
     write_file("jobs/bush/bush.nc", bush_text.replace("F0.2", "F0.1").replace("G00", typo))
     expect_refusal("refresh bush", message)
   })
-}
-
-const old_memory = "%\nO0001(SHAFT)\nG01X49.98\nM30\nO0010(BUSH)\nG01X30.F0.2\nG00X100.\nM30\n%\n"
-
-fn correct_the_bush() {
-  change_file("jobs/bush/bush.nc", "F0.2", "F0.1")
-  expect succeed("refresh bush")
-    == "O0010 is refreshed from bush/bush.nc.\nSend to the lathe: O0010\n"
 }
 
 test "a memory from before a refresh doesn't undo it unasked" with scenarios {
@@ -1706,8 +1597,6 @@ test "an edit that's received from a copy of a file on the card goes home" with 
     expect read_file("jobs/shaft/shaft.nc") == tape_of("O0001 (SHAFT)\nG01X49.98\nM30")
   })
 }
-
-const doubt = "another program may begin on this line, under a name or after an unseen character"
 
 test "a received program isn't joined to the one above by XOFF and XON, or by having a name"
     with scenarios {
