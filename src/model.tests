@@ -1,5 +1,5 @@
-// A model of the shop for the generated test in main.tests. It runs programs as a lathe would, and
-// uses none of the real code. The only capital O in one of its files begins a program.
+// A model of the shop for end_to_end/sessions.tests. It runs programs as a lathe would, and uses
+// none of the real code. The only capital O in one of its files begins a program.
 import server/scenarios { main_host, read_file, write_file }
 import ./dialect { Ending }
 
