@@ -5,7 +5,6 @@ import server/scenarios {
   check_all_or_nothing, check_concurrent, main_host, read_file, read_file_bytes, run_command,
   write_file,
 }
-import ../main
 import ../model { read_sheet }
 import ./shop {
   command_line, doubt, expect_refusal, groove, in_the_shop, refused, slots, succeed, tape_of,

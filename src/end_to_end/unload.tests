@@ -4,7 +4,6 @@ import server/scenarios {
   CommandResult, becomes_true, check_concurrent, main_host, read_file, read_file_bytes,
   start_command, write_file,
 }
-import ../main
 import ../model { contents }
 import ./shop {
   StandIn, command_line, deeper_groove, groove, in_the_shop, refused, replace_with_link, slots,
