@@ -3,8 +3,8 @@ import server/scenarios { read_file, write_file }
 import ../main { on_an_empty_machine }
 import ../model { contents }
 import ./shop {
-  all_files, bush_text, correct_the_bush, doubt, expect_refusal, old_memory, receive_text, refused,
-  slots, succeed, tape_of, with_two_mains,
+  all_files, bush_text, correct_the_bush, doubt, expect_refusal, expect_refusal_naming, old_memory,
+  receive_text, slots, succeed, tape_of, with_two_mains,
 }
 
 test "a day with a wrong program, a titled file and a computed call" with scenarios {
@@ -142,8 +142,7 @@ test "a day on which the control sends its whole memory, without spaces" with sc
       .replace("W-0.5", "W-0.6")
       .replace("X20.", "X19.5")
     write_file("card/ALL-PROG.TXT", later)
-    retitled = slots("receive card/ALL-PROG.TXT")
-    expect retitled.exit_code == 1 and retitled.stdout == "" and retitled.stderr.contains("O0002")
+    expect_refusal_naming("receive card/ALL-PROG.TXT", "O0002")
     expect succeed("receive card/ALL-PROG.TXT --decline 2") == """
       O0001 is updated.
       The earlier O0001 is set aside in card/.slots/set-aside/O0001.1.
@@ -185,8 +184,7 @@ test "a day on which the control sends its whole memory, without spaces" with sc
 
     write_file("card/trial.nc", "%\nO0600 (TRIAL)\nG01 X10.\nM30\n%\n")
     write_file("usb/O0600.NC", "%\nO0600(TRIAL)\nG1X10.\nM30\n%\n")
-    clash = slots("receive usb/O0600.NC")
-    expect clash.exit_code == 1 and clash.stdout == "" and clash.stderr.contains("trial.nc")
+    expect_refusal_naming("receive usb/O0600.NC", "trial.nc")
   })
 }
 
@@ -242,8 +240,7 @@ test "a day on which the office corrects a job that's loaded" with scenarios {
     write_file("jobs/shaft/groove.nc", tape_of("O1000 (GROOVE)\nG01 X19.8\nM99"))
     write_file("jobs/shaft/chamfer.nc", tape_of("O2000 (CHAMFER)\nG01 U1. W-0.5\nM99"))
     problem = "O0001 in shaft/shaft.nc calls O2000, which isn't loaded for shaft"
-    expect slots("refresh shaft")
-      == refused("{problem}. To send it, unload the job and load it again")
+    expect_refusal("refresh shaft", "{problem}. To send it, unload the job and load it again")
 
     bush = "O0002(BUSH REV B)\nG01X30.F0.15\nG04P1000\nM98P21001\nM30"
     memory = [
@@ -271,7 +268,7 @@ test "a day on which the office corrects a job that's loaded" with scenarios {
 
       """
     expect read_file("jobs/bush/bush.nc") == revised.replace("G01 X30. F0.15", "G01X29.98F0.15")
-    expect slots("refresh bush") == refused("bush isn't loaded")
+    expect_refusal("refresh bush", "bush isn't loaded")
   })
 }
 
@@ -289,15 +286,13 @@ test "a day with bad captures, slips in the office and an old memory" with scena
     corrected = bush_text.replace("F0.2", "F0.1")
     for (typo, named) in [("O00", "line 4"), ("O01", "O0010")] {
       write_file("jobs/bush/bush.nc", corrected.replace("G00", typo))
-      outcome = slots("refresh bush")
-      expect outcome.exit_code == 1 and outcome.stdout == "" and outcome.stderr.contains(named)
+      expect_refusal_naming("refresh bush", named)
     }
 
     write_file("jobs/bush/bush.nc", bush_text)
     correct_the_bush()
     write_file("usb/ALL-PROG.TXT", old_memory)
-    stale = slots("receive usb/ALL-PROG.TXT")
-    expect stale.exit_code == 1 and stale.stdout == "" and stale.stderr.contains("refreshed")
+    expect_refusal_naming("receive usb/ALL-PROG.TXT", "refreshed")
 
     write_file("card/ALL-PROG.TXT", old_memory)
     expect succeed("receive usb/ALL-PROG.TXT --decline 10")

@@ -76,8 +76,10 @@ test "a large file is read if a program begins in its first 64 KiB" with scenari
     above = each("(NOTE)\n".repeat(9000), "A NOTE\n".repeat(8999) + "%\n")
     cuts = "G01 X1.\n".repeat(1000)
     write_file("jobs/shaft/face.nc", "{above}O12345\n{cuts}M99")
-    expect slots("load shaft")
-      == refused("shaft/face.nc, line 9001: the program's number isn't from 1 to 9999")
+    expect_refusal(
+      "load shaft",
+      "shaft/face.nc, line 9001: the program's number isn't from 1 to 9999",
+    )
 
     write_file("jobs/shaft/face.nc", "{above}O2000\n{cuts}M99")
     _ = succeed("load shaft")
@@ -98,7 +100,7 @@ test "reserved numbers are left to the lathe" with scenarios {
     expect succeed("reserve 1-20 O500").ends_with(": O0001-O0020 O0500\n")
     write_file("jobs/shaft/face.nc", "O2000\nM98 P500\nM99")
     expect succeed("load shaft").ends_with("Send to the lathe: O0021 O1000 O2000\n")
-    expect slots("reserve 1-21") == refused("O0021 is in use. Unload its job before you reserve it")
+    expect_refusal("reserve 1-21", "O0021 is in use. Unload its job before you reserve it")
     expect slots(each("reserve 9-8", "reserve 5 --nothing")).exit_code == 2
 
     // The shaft still calls the lathe's O0500, so no job may have that number.
@@ -113,7 +115,7 @@ test "reserved numbers are left to the lathe" with scenarios {
 test "if one job is refused, none is loaded" with scenarios {
   in_the_shop(() => {
     write_file("jobs/bush/subs.nc", "")
-    expect slots("load shaft bush") == refused("bush/main.nc calls O1000, which isn't in the job")
+    expect_refusal("load shaft bush", "bush/main.nc calls O1000, which isn't in the job")
     expect slots("load ../card").exit_code == 1
     expect slots("load shaft nut").exit_code == 3
     expect slots("load shaft bush --main 1").exit_code == 2
@@ -146,9 +148,7 @@ test "a damaged ledger is neither believed nor replaced" (position: u16, is_torn
     at = Int(position) % damaged.size
     if is_torn { damaged.truncate(at) } else { damaged[at] ^= 1 }
     write_file("card/.slots/ledger", damaged)
-    expect slots("load shaft")
-      == refused("card/.slots/ledger is damaged, or is from a newer version")
-    expect read_file_bytes("card/.slots/ledger") == damaged
+    expect_refusal("load shaft", "card/.slots/ledger is damaged, or is from a newer version")
   })
 }
 

@@ -3,8 +3,8 @@ import sim
 import server/scenarios { check_concurrent, main_host, read_file, run_command, write_file }
 import ../model { contents }
 import ./shop {
-  StandIn, all_files, bush_text, command_line, correct_the_bush, deeper_groove, doubt,
-  expect_refusal, groove, in_the_shop, old_memory, receive_text, replace_with_link, slots,
+  StandIn, bush_text, command_line, correct_the_bush, deeper_groove, doubt, expect_refusal,
+  expect_refusal_naming, groove, in_the_shop, old_memory, receive_text, replace_with_link, slots,
   squashed_groove, succeed, tape_of, with_two_mains,
 }
 
@@ -96,9 +96,8 @@ test "the operator's own program is updated, until somebody changes its file" wi
 
     changed = each(first, tape_of("O0500(B)\nX3\nM99"), tape_of("O0500 (B)\nX2\nM99"), "")
     write_file("card/O0500", changed)
-    outcome = receive_text("O0500(B)\nX4\nM99")
-    expect outcome.exit_code == 1 and outcome.stderr.contains("O0500")
-    expect read_file("card/O0500") == changed
+    write_file("usb/ALL-PROG.TXT", tape_of("O0500(B)\nX4\nM99"))
+    expect_refusal_naming("receive usb/ALL-PROG.TXT", "O0500")
 
     scenarios.remove_file("card/O0500")
     expect receive_text("O0500(B)\nX4\nM99").stdout == "O0500 is new.\n"
@@ -165,7 +164,6 @@ test "a receive that's refused changes nothing, and names the file or the number
     write_file("usb/cut.nc", "%\nO0008\nG01X")
     write_file("usb/face.nc", tape_of("O2000(OTHER)\nM99"))
     write_file("usb/other.nc", deeper_groove.replace("19.5", "19.4"))
-    before = all_files()
     (arguments, exit_code, named) = each(
       ("usb/cut.nc", 1, "usb/cut.nc"),
       ("usb/face.nc", 1, "--accept O2000"),
@@ -175,9 +173,7 @@ test "a receive that's refused changes nothing, and names the file or the number
       ("--accept 7 --decline 7", 2, "both"),
       ("usb/missing.nc", 3, "usb/missing.nc"),
     )
-    outcome = slots("receive card/first.nc {arguments}")
-    expect outcome.exit_code == exit_code and outcome.stderr.contains(named)
-    expect outcome.stdout == "" and all_files() == before
+    expect_refusal_naming("receive card/first.nc {arguments}", named, exit_code)
   })
 }
 
@@ -188,9 +184,7 @@ test "a receive writes neither through a link nor over a folder" with scenarios 
     write_file("card/{name}", "")
     each(StandIn.all).take_the_place_of(name)
     write_file("usb/all.nc", tape_of("O0007\nM99\n{squashed_groove}"))
-    before = all_files()
-    expect slots("receive usb/all.nc").stderr.contains("{name} isn't an ordinary file")
-    expect all_files() == before
+    expect_refusal_naming("receive usb/all.nc", "{name} isn't an ordinary file")
     expect succeed("receive usb/all.nc --decline {name}").ends_with("Passed over: {name}\n")
   })
 }

@@ -3,8 +3,8 @@ import sim
 import server/scenarios { check_concurrent, main_host, read_file, write_file }
 import ../model { contents }
 import ./shop {
-  StandIn, all_files, bush_text, change_file, command_line, deeper_groove, expect_refusal,
-  in_the_shop, slots, squashed_groove, succeed, tape_of, with_two_mains,
+  StandIn, bush_text, change_file, command_line, deeper_groove, expect_refusal,
+  expect_refusal_naming, in_the_shop, slots, squashed_groove, succeed, tape_of, with_two_mains,
 }
 
 test "a change that's been made at the lathe too is no longer an edit once it's refreshed"
@@ -52,10 +52,7 @@ test "a refresh that's refused changes nothing, and names the job or the home nu
       ("bush", "F0.1", "F0.2", "O2000 in bush/subs.nc has changed, but another job's"),
     )
     change_file("jobs/bush/subs.nc", from, to)
-    before = all_files()
-    outcome = slots("refresh {job}")
-    expect outcome.exit_code == 1 and outcome.stderr.contains(named)
-    expect outcome.stdout == "" and all_files() == before
+    expect_refusal_naming("refresh {job}", named)
   })
 }
 
@@ -64,8 +61,7 @@ test "a refresh writes neither through a link nor over a folder" with scenarios 
     _ = succeed("load shaft")
     change_file("jobs/shaft/groove.nc", "F0.1", "F0.2")
     each(StandIn.all).take_the_place_of("O1000")
-    before = all_files()
-    expect slots("refresh shaft").exit_code == 1 and all_files() == before
+    expect_refusal_naming("refresh shaft", "O1000")
   })
 }
 

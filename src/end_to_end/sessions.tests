@@ -5,7 +5,7 @@ import ../model {
   Drawing, Form, Layout, SheetRow, as_sent, contents, file_name, insert_at_home, insert_line,
   leader, lines_as_written, programs_in, reach, read_sheet, run_through, with_lines,
 }
-import ./shop { all_files, slots, succeed, tape_of }
+import ./shop { expect_refusal_naming, slots, succeed, tape_of }
 
 type Part = axle | boss | cap
 
@@ -182,9 +182,7 @@ fn Session.send_the_memory(edit self, changed: Int?, cut: Str) {
   write_file("card/ALL-PROG.TXT", tape_of(sent.join("\n\n")))
   var command = "receive card/ALL-PROG.TXT"
   if changed is some(number) and @refreshed.has(number) {
-    before = all_files()
-    expect slots(command).stderr.contains("O{number.zero_pad(4)} was refreshed")
-    expect all_files() == before
+    expect_refusal_naming(command, "O{number.zero_pad(4)} was refreshed")
     command += " --accept {number}"
   }
 

@@ -1,7 +1,7 @@
 // The shops that the end-to-end tests start from, and the ways to run a command in one.
 import file_details
 import io
-import server/scenarios { main_host, CommandResult, read_file, run_command, write_file }
+import server/scenarios { CommandResult, main_host, read_file, run_command, write_file }
 import ../main { on_an_empty_machine }
 
 pub fn tape_of(programs: Str) -> Text { "%\n{programs}\n%\n" }
@@ -79,10 +79,22 @@ pub fn refused(message: Str) -> CommandResult {
   CommandResult { exit_code: 1, stderr: "slots: {message}\n" }
 }
 
+// The command prints just this message, and changes no file.
 pub fn expect_refusal(arguments: Str, message: Str) {
+  expect run_without_effect(arguments) == refused(message)
+}
+
+// The same, for a message of which only a part matters.
+pub fn expect_refusal_naming(arguments: Str, part: Str, exit_code: Int = 1) {
+  outcome = run_without_effect(arguments)
+  expect outcome.exit_code == exit_code and outcome.stdout == "" and outcome.stderr.contains(part)
+}
+
+fn run_without_effect(arguments: Str) -> CommandResult {
   before = all_files()
-  expect slots(arguments) == refused(message)
+  outcome = slots(arguments)
   expect all_files() == before
+  outcome
 }
 
 pub const doubt =

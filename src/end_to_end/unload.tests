@@ -6,8 +6,8 @@ import server/scenarios {
 }
 import ../model { contents }
 import ./shop {
-  StandIn, command_line, deeper_groove, groove, in_the_shop, refused, replace_with_link, slots,
-  stat_on_card, succeed,
+  StandIn, command_line, deeper_groove, expect_refusal_naming, groove, in_the_shop, refused,
+  replace_with_link, slots, stat_on_card, succeed,
 }
 
 test "an edit comes home, and the shared helper stays for the other job" with scenarios {
@@ -34,7 +34,7 @@ test "a file that's cut short, or missing, leaves the job's own copy alone" with
     write_file("card/O1000", "%\nO1000 (GROOVE)\nG01 X2")
     scenarios.remove_file("card/O2000")
     expect succeed("sheet").contains("CHECK: its file has no closing %")
-    expect slots("unload shaft").stderr.contains("add --decline O1000")
+    expect_refusal_naming("unload shaft", "add --decline O1000")
     expect succeed("unload shaft --decline O1000").starts_with("O2000 was missing")
     expect read_file("jobs/shaft/groove.nc") == "%\nO1000 {groove}\n%\n"
   })
@@ -44,7 +44,7 @@ test "an edit that's sent back with a title, under another name, isn't overlooke
   in_the_shop(() => {
     _ = succeed("load shaft")
     write_file("card/O1000.NC", "GROOVE\n{deeper_groove}")
-    expect slots("unload shaft").stderr.contains("O1000.NC holds it too")
+    expect_refusal_naming("unload shaft", "O1000.NC holds it too")
   })
 }
 
