@@ -1,5 +1,4 @@
 // `slots load`, and the `slots reserve` that limits its numbers.
-import sim
 import system { OpenFile }
 import server/scenarios {
   check_all_or_nothing, check_concurrent, main_host, read_file, read_file_bytes, run_command,
@@ -7,8 +6,8 @@ import server/scenarios {
 }
 import ../model { read_sheet }
 import ./shop {
-  command_line, doubt, expect_refusal, groove, in_the_shop, refused, slots, succeed, tape_of,
-  with_two_mains,
+  command_line, doubt, expect_refusal, groove, in_the_shop, interrupt_at_each_operation, refused,
+  slots, succeed, tape_of, with_two_mains,
 }
 
 test "two jobs that clash are loaded side by side" with scenarios {
@@ -191,22 +190,16 @@ test "a save that ends while a job is being read isn't sent in part" with scenar
     before = read_file("card/O2000")
     whole = "{saved_in_part}0.\n%\n"
     _file = begin_saving("jobs/shaft/face.nc", saved_in_part)
-    operation = each(1..=150)
-    (outcome, saved) = sim.pause_at_file_operation(
-      operation,
-      1m,
-      () => slots("{command} shaft"),
-      _ => {
-        // What's still open is then no longer the job's file.
-        scenarios.remove_file("jobs/shaft/face.nc")
-        write_file("jobs/shaft/face.nc", whole)
-      },
-    )
+    run = interrupt_at_each_operation("{command} shaft", 150, () => {
+      // What's still open is then no longer the job's file.
+      scenarios.remove_file("jobs/shaft/face.nc")
+      write_file("jobs/shaft/face.nc", whole)
+    })
 
-    if operation == 1 { expect outcome.exit_code == 0 }
-    if operation == 150 { expect saved is none }  // So no operation was left out.
-    expect (outcome.exit_code, read_file("card/O2000"))
-      == if outcome.exit_code == 0 { (0, some(whole)) } else { (1, before) }
+    exit_code = run.outcome.exit_code
+    if run.paused_at == 1 { expect exit_code == 0 }
+    expect (exit_code, read_file("card/O2000"))
+      == if exit_code == 0 { (0, some(whole)) } else { (1, before) }
   })
 }
 

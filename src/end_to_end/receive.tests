@@ -1,11 +1,10 @@
 // `slots receive`
-import sim
 import server/scenarios { check_concurrent, main_host, read_file, run_command, write_file }
 import ../model { contents }
 import ./shop {
   StandIn, bush_text, command_line, correct_the_bush, deeper_groove, doubt, expect_refusal,
-  expect_refusal_naming, groove, in_the_shop, old_memory, receive_text, replace_with_link, slots,
-  squashed_groove, succeed, tape_of, with_two_mains,
+  expect_refusal_naming, groove, in_the_shop, interrupt_at_each_operation, old_memory, receive_text,
+  replace_with_link, slots, squashed_groove, succeed, tape_of, with_two_mains,
 }
 
 test "each program that's received gets its own file, and no job's folder is needed"
@@ -263,17 +262,13 @@ test "an edit that arrives during a receive isn't replaced" with scenarios {
   in_the_shop(() => {
     _ = succeed("load shaft --main 1000")
     write_file("usb/O1000.NC", tape_of(squashed_groove))
-    operation = each(1..=120)
     late = "%\nO1000 {groove.replace("X20.", "X19.")}\n%\n"
-    (_, sent) = sim.pause_at_file_operation(
-      operation,
-      1m,
-      () => slots("receive usb/O1000.NC"),
-      _ => write_file("card/O1000", late),
+    run = interrupt_at_each_operation(
+      "receive usb/O1000.NC",
+      120,
+      () => write_file("card/O1000", late),
     )
-
-    if operation == 120 { expect sent is none }  // So no operation was left out.
-    if sent is not none {
+    if run.paused_at is not none {
       expect [read_file("card/O1000"), read_file("card/.slots/set-aside/O1000.1")].has(late)
     }
   })
@@ -283,17 +278,9 @@ test "a named file that's sent again during a receive is either received or left
   set_time_limit(120s)
   in_the_shop(() => {
     write_file("card/ALL", tape_of("O0007\nX1\nM99"))
-    operation = each(1..=120)
     late = tape_of("O0007\nX2\nM99")
-    (_, sent) = sim.pause_at_file_operation(
-      operation,
-      1m,
-      () => slots("receive card/ALL"),
-      _ => write_file("card/ALL", late),
-    )
-
-    if operation == 120 { expect sent is none }  // So no operation was left out.
-    if sent is not none {
+    run = interrupt_at_each_operation("receive card/ALL", 120, () => write_file("card/ALL", late))
+    if run.paused_at is not none {
       expect [read_file("card/O0007"), read_file("card/ALL")].has(late)
     }
   })

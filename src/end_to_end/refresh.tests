@@ -1,10 +1,10 @@
 // `slots refresh`. load.tests also tries it on files that are still being saved.
-import sim
 import server/scenarios { check_concurrent, main_host, read_file, write_file }
 import ../model { contents }
 import ./shop {
   StandIn, bush_text, change_file, command_line, deeper_groove, expect_refusal,
-  expect_refusal_naming, in_the_shop, slots, squashed_groove, succeed, tape_of, with_two_mains,
+  expect_refusal_naming, in_the_shop, interrupt_at_each_operation, slots, squashed_groove, succeed,
+  tape_of, with_two_mains,
 }
 
 test "a change that's been made at the lathe too is no longer an edit once it's refreshed"
@@ -147,18 +147,10 @@ test "an edit that arrives during a refresh isn't replaced" with scenarios {
   in_the_shop(() => {
     correct_the_shaft()
     before = contents("card")
-    operation = each(1..=250)
     late = tape_of("O2000 (FACE)\nG01 X-3.\nM99")
-    (outcome, sent) = sim.pause_at_file_operation(
-      operation,
-      1m,
-      () => slots("refresh shaft"),
-      _ => write_file("card/O2000", late),
-    )
-
-    if operation == 250 { expect sent is none }  // So no operation was left out.
-    if sent is not none { expect read_file("card/O2000") == late }
-    if outcome.exit_code != 0 {
+    run = interrupt_at_each_operation("refresh shaft", 250, () => write_file("card/O2000", late))
+    if run.paused_at is not none { expect read_file("card/O2000") == late }
+    if run.outcome.exit_code != 0 {
       expect read_file("card/O0001") == before["card/O0001"] and read_file("card/O1000") is none
     }
   })

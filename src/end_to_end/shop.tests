@@ -1,6 +1,7 @@
 // The shops that the end-to-end tests start from, and the ways to run a command in one.
 import file_details
 import io
+import sim
 import server/scenarios { CommandResult, main_host, read_file, run_command, write_file }
 import ../main { on_an_empty_machine }
 
@@ -95,6 +96,22 @@ fn run_without_effect(arguments: Str) -> CommandResult {
   outcome = slots(arguments)
   expect all_files() == before
   outcome
+}
+
+// `paused_at` is the file operation that the command was paused at, if it got that far.
+pub data Interrupted { outcome: CommandResult, paused_at: Int? }
+
+// Runs the command, and has somebody `act` just before one of its file operations. The test is
+// repeated for each of those, of which there have to be fewer than `limit`.
+pub fn interrupt_at_each_operation(
+  arguments: Str,
+  limit: Int,
+  act: concurrent fn(),
+) -> Interrupted {
+  operation = each(1..=limit)
+  (outcome, acted) = sim.pause_at_file_operation(operation, 1m, () => slots(arguments), _ => act())
+  if operation == limit { expect acted is none }  // So no operation was left out.
+  Interrupted { outcome, paused_at: if acted is none { none } else { operation } }
 }
 
 pub const doubt =

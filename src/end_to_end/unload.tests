@@ -1,13 +1,12 @@
 // `slots unload`
-import sim
 import server/scenarios {
   CommandResult, becomes_true, check_concurrent, main_host, read_file, read_file_bytes,
   start_command, write_file,
 }
 import ../model { contents }
 import ./shop {
-  StandIn, command_line, deeper_groove, expect_refusal_naming, groove, in_the_shop, refused,
-  replace_with_link, slots, stat_on_card, succeed,
+  StandIn, command_line, deeper_groove, expect_refusal_naming, groove, in_the_shop,
+  interrupt_at_each_operation, refused, replace_with_link, slots, stat_on_card, succeed,
 }
 
 test "an edit comes home, and the shared helper stays for the other job" with scenarios {
@@ -422,19 +421,11 @@ test "an edit that arrives during an unload isn't removed" with scenarios {
   set_time_limit(120s)
   in_the_shop(() => {
     _ = succeed("load shaft")
-    operation = each(1..=150)
 
     // The second is the same size as the file that it replaces.
     edited = each(deeper_groove, "%\nO1000 {groove.replace("X20.", "X19.")}\n%\n")
-    (_, sent) = sim.pause_at_file_operation(
-      operation,
-      1m,
-      () => slots("unload shaft"),
-      _ => write_file("card/O1000", edited),
-    )
-
-    if operation == 150 { expect sent is none }  // So no operation was left out.
-    if sent is not none {
+    run = interrupt_at_each_operation("unload shaft", 150, () => write_file("card/O1000", edited))
+    if run.paused_at is not none {
       expect [read_file("card/O1000"), read_file("jobs/shaft/groove.nc")].has(edited)
     }
   })
