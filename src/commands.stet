@@ -1,5 +1,6 @@
 // Each command reads the folders, makes a plan, and carries it out. It returns what to print.
 import io
+import ./consent { Answers }
 import ./delivery { Delivery }
 import ./folders { Backup }
 import ./homecoming { Homecoming }
@@ -14,7 +15,7 @@ import ./refusal { Refusal, refusal }
 import ./sheet
 import ./shelf { Shelf }
 import ./transfer { Transfer, require_finished }
-import ./unloading { Answers, Plan, Unanswered }
+import ./unloading { Plan, Unanswered }
 
 pub data Places { jobs: Path, transfer: Path }
 

@@ -86,8 +86,3 @@ pub fn Lathe.file_condition(self, slot: Number) -> Condition {
     :edited(Filed { file: name, found })
   }
 }
-
-// Numbers are reused, so a new title may mean that another program was sent back by mistake.
-pub fn Lathe.is_retitled(self, slot: Number, now: Filed) -> Bool {
-  now.found.program.title() != @ledger.slots[slot].loaded.title()
-}

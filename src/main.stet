@@ -8,12 +8,12 @@ import cli
 import io
 import settings
 import ./commands { Places }
+import ./consent { Answers }
 import ./folders
 import ./numbers { Number, Range }
 import ./operator { printable }
 import ./refusal { Refusal }
 import ./transfer { Transfer }
-import ./unloading { Answers }
 
 // Only `unload` changes a job's folder, and all other writing is the transfer folder's business.
 claim never uses folders.save_at_home except [commands.unload]

@@ -1,5 +1,5 @@
 // Works out what receiving a control's programs changes. Nothing here touches a file.
-import ./consent { Reason }
+import ./consent { Answers }
 import ./delivery { Delivery }
 import ./lathe { Lathe, file_name }
 import ./ledger { Ledger }
@@ -9,7 +9,6 @@ import ./refusal { refusal }
 import ./shelf { Filed }
 import ./spelling
 import ./tape
-import ./unloading { Answers }
 
 // What's to be in a number's file. `was` is none if there's no such file.
 pub data Write { number: Number, was: List<u8>?, now: List<u8>, sets_aside: Bool }
@@ -245,9 +244,7 @@ fn write_for(lathe: Lathe, number: Number, sent: Program, answers: Answers) -> W
   slot = lathe.ledger.slots.get(number)
     else return Write { number, was, now, sets_aside: was is not none }
 
-  var reasons = List<Reason>()
-  if sent.title() != slot.loaded.title() { reasons.push(:retitled) }
-  if slot.is_refreshed and not spelling.is_same(sent, slot.loaded) { reasons.push(:refreshed) }
+  reasons = consent.reasons_to_ask(slot, sent, is_shared: false)
   if not reasons.is_empty() and answers.get(number) != :accept {
     problem = reasons.map(reason => "{label(number)} {reason.message}").join(". ")
     fail refusal("{problem}: give --accept {label(number)} or --decline {label(number)}")

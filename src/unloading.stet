@@ -1,5 +1,5 @@
 // Works out what unloading a job changes. Nothing here touches a file.
-import ./consent { Answer, Reason }
+import ./consent { Answers, Reason }
 import ./lathe { Lathe }
 import ./ledger { Ledger, Member, remembers }
 import ./needs {
@@ -7,11 +7,8 @@ import ./needs {
   needed_without, unneeded, with_callees,
 }
 import ./numbers { Number, label }
+import ./program { Program }
 import ./refusal { refusal }
-import ./shelf { Filed }
-
-// The operator's answers, by number on the lathe.
-pub type Answers = Map<Number, Answer>
 
 // The plan needs an answer about this slot's edit.
 pub data Unanswered { slot: Number, reason: Reason }
@@ -230,20 +227,26 @@ fn has_edit_for_home(lathe: Lathe, slot: Number, needed: Set<Number>, answers: A
     :edited(now) => {
       // An edit elsewhere can make a helper shared too, by calling it.
       is_shared = lathe.ledger.slots[slot].is_shared or needed.has(slot)
-      needs_yes = is_shared or lathe.is_retitled(slot, now) or lathe.ledger.slots[slot].is_refreshed
-      match consent.verdict(needs_yes, answers.get(slot)) {
-        :goes_home => true
-        :stays => false
-        :ask => fail question(lathe, slot, now, is_shared)
-      }
+      may_go_home(lathe, slot, now.found.program, is_shared, answers)
     }
   }
 }
 
-// An edit is asked about once, for the first reason that it needs a yes.
-fn question(lathe: Lathe, slot: Number, now: Filed, is_shared: Bool) -> Unanswered {
-  if lathe.is_retitled(slot, now) { return Unanswered { slot, reason: :retitled } }
-  Unanswered { slot, reason: if is_shared { :shared } else { :refreshed } }
+// Fails with a question if the edit needs a yes and has no answer. It's asked about once, for the
+// first of its reasons.
+fn may_go_home(
+  lathe: Lathe,
+  slot: Number,
+  now: Program,
+  is_shared: Bool,
+  answers: Answers,
+) -> Bool {
+  if answers.get(slot) is some(answer) { return answer == :accept }
+  if consent.reasons_to_ask(lathe.ledger.slots[slot], now, is_shared) is [reason, ..] {
+    fail Unanswered { slot, reason }
+  }
+
+  true
 }
 
 // An edit may call a helper that was written at the lathe, or one of another job's. Returns those,
@@ -296,10 +299,9 @@ fn obstacle_to_borrowing(lathe: Lathe, number: Number, answers: Answers) -> Text
   match lathe.condition(number) {
     :untouched => none
     :missing | :damaged(_) => "whose file is damaged"
-    :edited(now) => match consent.verdict(needs_yes: true, answer: answers.get(number)) {
-      :goes_home => none
-      :stays => "whose edit is declined"
-      :ask => fail question(lathe, number, now, is_shared: true)
+    :edited(now) => {
+      is_accepted = may_go_home(lathe, number, now.found.program, is_shared: true, answers: answers)
+      if is_accepted { none } else { "whose edit is declined" }
     }
   }
 }

@@ -1,3 +1,4 @@
+import ./consent { Answer }
 import ./dialect { Ending, Flaw, Numbering, Script }
 import ./refusal { Refusal }
 import ./samples { lathe_with, load_text, send }
