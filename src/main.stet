@@ -62,7 +62,7 @@ data Unload {
 }
 
 data Receive {
-  accepted: List<GivenNumber>,  // update this number even if its title has changed
+  accepted: List<GivenNumber>,  // update this number even if it has a new title or was refreshed
   declined: List<GivenNumber>,  // pass over this number
 }
 

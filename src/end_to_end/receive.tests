@@ -154,6 +154,12 @@ test "a memory from before a refresh doesn't undo it unasked" with scenarios {
   })
 }
 
+test "the help gives both reasons that an update needs a yes" with scenarios {
+  in_the_shop(() => {
+    expect succeed("receive --help").contains("has a new title or was refreshed")
+  })
+}
+
 // Refusals
 
 test "a receive that's refused changes nothing, and names the file or the number" with scenarios {
