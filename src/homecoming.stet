@@ -8,7 +8,8 @@ import ./program { Program, Renumbering }
 import ./refusal { refusal }
 import ./shelf { Filed, Shelf }
 import ./spelling
-import ./tape { Replacement }
+import ./splicing { Replacement }
+import ./tape
 import ./unloading { how_to_decline }
 
 // `was` is none for a new file.
@@ -95,7 +96,7 @@ pub fn plan(
     }
 
     was = home.files[file].bytes
-    files.push(HomeFile { name: file, was, now: tape.splice(was, programs) })
+    files.push(HomeFile { name: file, was, now: splicing.splice(was, programs) })
   }
 
   arriving = Homecoming { files, arrivals: arrivals.reversed() }
@@ -120,7 +121,7 @@ spec fn holds_edits(lathe: Lathe, home: Shelf, file: HomeFile, edits: [Member]) 
   home.files.get(file.name) is some(was)
     and file.was == some(was.bytes)
     and any replacements: List<Replacement> {
-      tape.is_spliced(was.bytes, replacements, file.now) and every replacement in replacements {
+      splicing.is_spliced(was.bytes, replacements, file.now) and every replacement in replacements {
         is_edit(lathe, home, edits, file.name, replacement)
       }
     }

@@ -1,5 +1,6 @@
 import ./dialect { Numbering, Script }
 import ./program { Renumbering }
+import ./splicing { Replacement, splice }
 
 fn texts(file: [u8]) -> List<Text> {
   read(file, :home).programs.map(found => found.program.text().utf8_lossy())
