@@ -201,6 +201,10 @@ pub fn number_at(line: [u8], start: Size, end: Size, max_count_digits: Size) -> 
 }
 
 pub const blank = ascii_set(" \t")
+
+// A serial transfer pads with NUL, and frames the text with DC2 and DC4. DOS ends it with Ctrl-Z.
+pub const padding = ascii_set_where(byte => byte is ' ' | '\t' | 0x00 | 0x12 | 0x14 | 0x1a)
+
 const decimal_digit = ascii_set("0123456789")
 const in_value = ascii_set("0123456789.+-*/# \t")
 const in_expression = ascii_set("+-*/#")

@@ -2,6 +2,7 @@
 // it. That changes only line endings, empty lines, blanks outside comments, and the leading zeros
 // of program numbers.
 import diff
+import ./headers
 import ./lines { blank }
 import ./program { Program }
 import ./tape { Found, line_break }
@@ -40,7 +41,7 @@ fn plain_line(line: [u8]) -> List<u8> {
 
   var packed = without_blanks(line)
   if start_of_call(packed) is some(start) { drop_zeros(edit packed, start) }
-  if tape.header_digits(packed) is some((start, _)) { drop_zeros(edit packed, start) }
+  if headers.digits_of(packed) is some((start, _)) { drop_zeros(edit packed, start) }
   packed
 }
 

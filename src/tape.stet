@@ -1,7 +1,7 @@
 // The files that hold programs. Like the paper tape that it stands for, a file may hold several,
 // between lines of %.
-import ./lines { Digits, Doubt }
-import ./numbers { Number }
+import ./headers
+import ./lines { Digits, Doubt, padding }
 import ./program { Program }
 
 // A program, and where its file has it: from its O to its last byte that isn't blank.
@@ -19,7 +19,7 @@ pub data UnclearLine { line_number: Int, doubt: Doubt }
 pub data Tape {
   programs: List<Found> = [],
   bad_header_line: Int? = none,  // A program's number is out of range, as in O12345.
-  odd_header_line: Int? = none,  // The first line within a program that `is_odd_header`.
+  odd_header_line: Int? = none,  // The first line within a program that is a doubtful header.
   is_closed: Bool = false,       // A % follows the last program.
   has_loose_text: Bool = false,  // There's text that belongs to no program.
 }
@@ -55,11 +55,7 @@ spec fn Draft.is_in(self, file: [u8]) -> Bool {
   @start <= @end <= file.size and every place in @places { place.is_spelled_in(file[@start..@end]) }
 }
 
-// A serial transfer pads with NUL, and frames the text with DC2 and DC4. DOS ends it with Ctrl-Z.
-const padding = ascii_set_where(byte => byte is ' ' | '\t' | 0x00 | 0x12 | 0x14 | 0x1a)
 pub const line_break = ascii_set("\r\n")
-const digit_or_blank = ascii_set("0123456789 \t")
-const block_end = ascii_set(";%(")
 const byte_order_mark: [u8; 3] = [0xef, 0xbb, 0xbf]
 
 // Where a file is. Only a job's may have a leader, which is text above its first %.
@@ -82,13 +78,13 @@ pub fn read(file: [u8], place: Place) -> Tape {
     line = file[start..end].trim_chars(padding)
     if start < leader_end {
       // The lathe skips this, so it's only counted.
-    } else if edit draft is some(open) and is_odd_header(file[next..end]) {
+    } else if edit draft is some(open) and headers.is_doubtful(file[next..end]) {
       open.note_doubt(line_number, :odd_header)
       if tape.odd_header_line is none { tape.odd_header_line = line_number }
     } else if line.starts_with("%") {
       tape.finish(file, draft.take())
       tape.is_closed = true
-    } else if header_digits(line) is some((from, to)) {
+    } else if headers.digits_of(line) is some((from, to)) {
       tape.finish(file, draft.take())
       tape.is_closed = false
       header = lines.number_at(line, from, to, max_count_digits: 0) else {
@@ -146,22 +142,23 @@ fn end_of_leader(file: [u8]) -> Int? {
       return if is_binary(file[..start]) { none } else { start }
     }
 
-    if begins_program(line.trim_chars(padding)) { return none }
+    if not fits_in_leader(line.trim_chars(padding)) { return none }
     start += line.size + 1
   }
 
   none
 }
 
-// Tells a program's first line from a remark such as "O1000 is the groove".
-fn begins_program(line: [u8]) -> Bool {
-  if is_odd_header(line) { return false }  // Notes are often indented with a full-width space.
-  if not possible_headers(line).is_empty() { return true }
-  (_, end) = header_digits(line) else return false
+// Whether this line may stand above the first %. A remark such as "O1000 is the groove" may, and a
+// program's first line may not.
+fn fits_in_leader(line: [u8]) -> Bool {
+  if headers.is_doubtful(line) { return true }  // Notes are often indented with a full-width space.
+  if not headers.possible_numbers(line).is_empty() { return false }
+  (_, end) = headers.digits_of(line) else return true
   match line[end..].trim_start() {
-    [] | ['(' | ';', ..] => true
-    [letter, digit, ..] => letter.is_letter() and digit.is_digit()
-    else => false
+    [] | ['(' | ';', ..] => false
+    [letter, digit, ..] => not (letter.is_letter() and digit.is_digit())
+    else => true
   }
 }
 
@@ -175,65 +172,6 @@ pub fn is_binary(file: [u8]) -> Bool {
 // only counts in a file that has no LF.
 pub fn counted_break(file: [u8]) -> u8 {
   if file.has('\n') { '\n' } else { '\r' }
-}
-
-// A program begins with O1234, or with :1234 in ISO code. The control ignores spaces, so the digits
-// after one are part of the number too.
-pub fn header_digits(line: [u8]) -> (Size, Size)? {
-  claim if result is some((start, _)) {
-    1 <= start <= line.size and not '0' <= line[start - 1] <= '9'
-  }
-
-  if try line.first() is not 'O' | 'o' | ':' { return none }
-  start = line.skip(1, padding)
-  end = start + line[start..line.skip(start, digit_or_blank)].trim_end().size
-  if start < end { (start, end) } else { none }
-}
-
-// Controls differ on whether a program begins at a name such as <OP10>, or at an O number that has
-// an unseen character before it.
-fn is_odd_header(line: [u8]) -> Bool {
-  rest = after_unseen(line)
-  if rest.starts_with("<") { return rest.has('>') }
-  rest.size < line.size - line.skip(0, lines.blank) and header_digits(rest) is not none
-}
-
-// Drops leading blanks, control codes, and full-width and no-break spaces.
-fn after_unseen(text: [u8]) -> [u8] {
-  var rest = text
-  loop {
-    size = match rest {
-      [0..=' ' | 0x7f | 0xa0, ..] => 1  // The last is Latin-1's no-break space.
-      [0xc2, 0x80..=0xa0, ..] => 2      // UTF-8 has that, and more control codes.
-      [0x81, 0x40, ..] => 2             // A full-width space, in Shift JIS.
-      [0xe3, 0x80, 0x80, ..] => 3       // And in UTF-8.
-      // Narrow and zero-width no-break spaces.
-      [0xe2, 0x80, 0xaf, ..] | [0xef, 0xbb, 0xbf, ..] => 3
-      else => return rest
-    }
-
-    rest = rest[size..]
-  }
-}
-
-// The programs that a control might take to begin on this line: any O number that stands by itself
-// between semicolons, percent signs and comments.
-pub fn possible_headers(line: [u8]) -> List<Number> {
-  var numbers = List<Number>(), start = 0
-  while start < line.size {
-    end = start + line[start..].find_in_or_end(block_end)
-    if lone_header(line[start..end]) is some(number) { numbers.push(number) }
-    start = 1 + if line.get(end) == '(' { end + line[end..].find_or_end(')') } else { end }
-  }
-
-  numbers
-}
-
-fn lone_header(block: [u8]) -> Number? {
-  text = after_unseen(block).trim_chars(padding)
-  (start, end) = try header_digits(text)
-  if end < text.size { return none }
-  Number.of(try text[start..].filter(byte => byte.is_digit()).parse_digits(10))
 }
 
 fn Draft.add(edit self, line: [u8], line_start: Size, line_number: Int) {
@@ -260,7 +198,9 @@ fn Draft.add(edit self, line: [u8], line_start: Size, line_number: Int) {
   }
 
   after_own_letter = if offset == 0 { line[1..] } else { line }
-  if not possible_headers(after_own_letter).is_empty() { @note_doubt(line_number, :maybe_header) }
+  if not headers.possible_numbers(after_own_letter).is_empty() {
+    @note_doubt(line_number, :maybe_header)
+  }
 }
 
 // Only the first is reported.

@@ -1,4 +1,5 @@
 import ./dialect { Numbering, Script }
+import ./numbers { Number }
 import ./program { Renumbering }
 import ./splicing { Replacement, splice }
 
