@@ -1,5 +1,5 @@
 // The programs in the files that a control has sent.
-import ./lines { Doubt }
+import ./job
 import ./numbers { Number }
 import ./program { Program }
 import ./refusal { refusal }
@@ -24,14 +24,8 @@ pub fn add(edit delivery: Delivery, name: Str, file: [u8]) {
   }
 
   contents = tape.read(file, :transfer)
-  if contents.odd_header_line is some(line) {
-    fail refusal("{name}, line {line}: {Doubt.odd_header.message}")
-  }
-
-  if contents.bad_header_line is some(line) {
-    fail refusal("{name}, line {line}: the program's number isn't from 1 to 9999")
-  }
-
+  if contents.odd_header() is some(line) { fail refusal(line.message(name)) }
+  job.require_good_numbers(name, contents)
   if not contents.has_only_programs(file) { fail refusal("{name} has text outside any program") }
   if contents.programs.is_empty() { fail refusal("{name} has no program") }
   if not contents.is_closed {

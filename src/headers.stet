@@ -1,7 +1,7 @@
 // A header is a program's first line. There are three questions to ask of a line:
 // - `digits_of` finds the number of a header that every control would take for one. Use it to read
 //   or change that number.
-// - `is_doubtful` finds a line that only some controls would begin a program at. Use it to refuse.
+// - `is_odd` finds a line that only some controls would begin a program at. Use it to refuse.
 // - `possible_numbers` finds each number that a control might give a program there, even in the
 //   middle of the line. Use it to keep clear of those numbers.
 import ./lines { padding }
@@ -25,7 +25,7 @@ pub fn digits_of(line: [u8]) -> (Size, Size)? {
 
 // Controls differ on whether a program begins at a name such as <OP10>, or at an O number that has
 // an unseen character before it.
-pub fn is_doubtful(line: [u8]) -> Bool {
+pub fn is_odd(line: [u8]) -> Bool {
   rest = after_unseen(line)
   if rest.starts_with("<") { return rest.has('>') }
   rest.size < line.size - line.skip(0, lines.blank) and digits_of(rest) is not none

@@ -82,7 +82,5 @@ pub fn require_good_numbers(path: Str, contents: Tape) {
 }
 
 pub fn require_clear_calls(path: Str, filed: Filed) {
-  if filed.found.unclear is some(line) {
-    fail refusal("{path}, line {line.line_number}: {line.doubt.message}")
-  }
+  if filed.found.unclear is [line, ..] { fail refusal(line.message(path)) }
 }

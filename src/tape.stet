@@ -11,15 +11,18 @@ pub data Found {
   end: Size,
   ends_run: Bool,  // It has an M30 or an M02.
   has_computed_call: Bool,
-  unclear: UnclearLine?,
+  unclear: List<UnclearLine>,  // The first line with each kind of doubt, from the top down.
 }
 
 pub data UnclearLine { line_number: Int, doubt: Doubt }
 
+pub fn UnclearLine.message(self, path: Str) -> Text {
+  "{path}, line {@line_number}: {@doubt.message}"
+}
+
 pub data Tape {
   programs: List<Found> = [],
   bad_header_line: Int? = none,  // A program's number is out of range, as in O12345.
-  odd_header_line: Int? = none,  // The first line within a program that is a doubtful header.
   is_closed: Bool = false,       // A % follows the last program.
   has_loose_text: Bool = false,  // There's text that belongs to no program.
 }
@@ -44,7 +47,7 @@ type Draft {
   places: List<Digits>,
   ends_run: Bool = false,
   has_computed_call: Bool = false,
-  unclear: UnclearLine? = none,
+  unclear: List<UnclearLine> = [],
 }
 
 spec fn Draft.follows(self, tape: Tape, file: [u8]) -> Bool {
@@ -61,6 +64,17 @@ const byte_order_mark: [u8; 3] = [0xef, 0xbb, 0xbf]
 // Where a file is. Only a job's may have a leader, which is text above its first %.
 pub type Place = home | transfer
 
+// What a line is to the reader. A header has the place of its number's digits.
+type Kind = mark | header(Size, Size) | odd_header | other
+
+// `line` is `whole` without its padding. That may come before a file's first program, but within
+// a program it's a reason for doubt.
+fn kind_of(whole: [u8], line: [u8], is_in_program: Bool) -> Kind {
+  if is_in_program and headers.is_odd(whole) { return :odd_header }
+  if line.starts_with("%") { return :mark }
+  if headers.digits_of(line) is some((from, to)) { :header(from, to) } else { :other }
+}
+
 // Only comments may stand between a % and a program's O. Anything else there ends the search, so
 // notes and drawings give an empty tape.
 pub fn read(file: [u8], place: Place) -> Tape {
@@ -76,38 +90,54 @@ pub fn read(file: [u8], place: Place) -> Tape {
     start = file.skip(next, padding)
     end = start + (file[start..].find_in(line_break) else file.size - start)
     line = file[start..end].trim_chars(padding)
-    if start < leader_end {
-      // The lathe skips this, so it's only counted.
-    } else if edit draft is some(open) and headers.is_doubtful(file[next..end]) {
-      open.note_doubt(line_number, :odd_header)
-      if tape.odd_header_line is none { tape.odd_header_line = line_number }
-    } else if line.starts_with("%") {
-      tape.finish(file, draft.take())
-      tape.is_closed = true
-    } else if headers.digits_of(line) is some((from, to)) {
-      tape.finish(file, draft.take())
-      tape.is_closed = false
-      header = lines.number_at(line, from, to, max_count_digits: 0) else {
-        tape.bad_header_line = line_number
-        return tape
+
+    // The lathe skips a leader, so its lines are only counted.
+    if start >= leader_end and not line.is_empty() {
+      kind = kind_of(file[next..end], line, is_in_program: draft is not none)
+      match kind {
+        :mark => {
+          tape.finish(file, draft.take())
+          tape.is_closed = true
+        }
+        :header(from, to) => {
+          tape.finish(file, draft.take())
+          tape.is_closed = false
+          header = lines.number_at(line, from, to, max_count_digits: 0) else {
+            tape.bad_header_line = line_number
+            return tape
+          }
+
+          draft = Draft { start, end: start + line.size, places: [header] }
+        }
+        :odd_header | :other => if draft is none {
+          tape.has_loose_text = true
+          if not line.starts_with("(") {
+            if place == :transfer or tape.is_closed { return tape }
+            leader_end = end_of_leader(file) else return tape
+          }
+        }
       }
 
-      draft = Draft { start, end: start + line.size, places: [header] }
-    } else if not line.is_empty() and draft is none {
-      tape.has_loose_text = true
-      if not line.starts_with("(") {
-        if place == :transfer or tape.is_closed { return tape }
-        leader_end = end_of_leader(file) else return tape
-      }
+      if edit draft is some(open) { open.add(line, kind, start, line_number) }
     }
 
-    if edit draft is some(open) and not line.is_empty() { open.add(line, start, line_number) }
     if file.get(end) == line_end { line_number += 1 }
     next = end + 1
   }
 
   tape.finish(file, draft)
   tape
+}
+
+// The first line within a program at which another may begin, whatever else is unclear above it.
+pub fn Tape.odd_header(self) -> UnclearLine? {
+  for found in @programs {
+    for line in found.unclear {
+      if line.doubt == :odd_header { return line }
+    }
+  }
+
+  none
 }
 
 // Whether the file has nothing around these programs but % marks, line breaks and padding.
@@ -152,7 +182,7 @@ fn end_of_leader(file: [u8]) -> Int? {
 // Whether this line may stand above the first %. A remark such as "O1000 is the groove" may, and a
 // program's first line may not.
 fn fits_in_leader(line: [u8]) -> Bool {
-  if headers.is_doubtful(line) { return true }  // Notes are often indented with a full-width space.
+  if headers.is_odd(line) { return true }  // Notes are often indented with a full-width space.
   if not headers.possible_numbers(line).is_empty() { return false }
   (_, end) = headers.digits_of(line) else return true
   match line[end..].trim_start() {
@@ -174,7 +204,7 @@ pub fn counted_break(file: [u8]) -> u8 {
   if file.has('\n') { '\n' } else { '\r' }
 }
 
-fn Draft.add(edit self, line: [u8], line_start: Size, line_number: Int) {
+fn Draft.add(edit self, line: [u8], kind: Kind, line_start: Size, line_number: Int) {
   claim @start == old @start and @end == line_start + line.size
   claim every file: List<u8> {
     if (old self).is_in(file)
@@ -187,6 +217,7 @@ fn Draft.add(edit self, line: [u8], line_start: Size, line_number: Int) {
 
   @end = line_start + line.size
   offset = line_start - @start
+  if kind is :odd_header { @note_doubt(line_number, :odd_header) }
   match lines.meaning(line) {
     :call(at) => @places.push(Digits { ..at, start: offset + at.start, end: offset + at.end })
     :end_of_run => @ends_run = true
@@ -203,9 +234,9 @@ fn Draft.add(edit self, line: [u8], line_start: Size, line_number: Int) {
   }
 }
 
-// Only the first is reported.
 fn Draft.note_doubt(edit self, line_number: Int, doubt: Doubt) {
-  if @unclear is none { @unclear = UnclearLine { line_number, doubt } }
+  if @unclear.any(line => line.doubt == doubt) { return }
+  @unclear.push(UnclearLine { line_number, doubt })
 }
 
 fn Tape.finish(edit self, file: [u8], take draft: Draft?) {

@@ -46,23 +46,29 @@ test "text above the first % is only skipped at home, and only if it has no prog
 
 test "a line is only in doubt within a program, and if it may begin another" {
   odd = each("<OP10>", "\u{3000}O2 (SUB)", "\u{c}O2")
-  expect read("SHAFT\n{odd}\n%\n\0\u{12}O1\nM30\n%\n{odd}", :home).odd_header_line is none
+  expect read("SHAFT\n{odd}\n%\n\0\u{12}O1\nM30\n%\n{odd}", :home).odd_header() is none
   expect texts("SHAFT\n{odd}\n%\n\0\u{12}O1\nM30\n%") == ["O1\nM30"]
 
   line = each("(<OP10>)", "#<A>=1", "< 5", "\u{c}", "\u{3000}G01 X1.", "\u{c}(O2)", "X1\u{c}O2")
   tape = read("O1\n{line}\nM30", :home)
-  expect tape.odd_header_line is none and tape.programs[0].unclear is none
+  expect tape.odd_header() is none and tape.programs[0].unclear.is_empty()
 }
 
 test "a fault is reported with its line" {
   expect read("%\r\nO1\r\nM30\r\nO12345\r\nM99", :home).bad_header_line == 4
   expect read("O0000\nM30", :home).bad_header_line == 1
   expect read("O1\n\nM98 P#1\nM98", :home).programs[0].unclear
-    == UnclearLine { line_number: 3, doubt: :no_number }
+    == [UnclearLine { line_number: 3, doubt: :no_number }]
+}
+
+test "the first odd header is found, even below another unclear line" {
+  tape = read("O1\nM98 P#1\nO2\nM98 P#1\n<OP10>\n<OP20>\nO3\n<OP30>", :home)
+  expect tape.programs[1].unclear.map(line => line.line_number) == [4, 5]
+  expect tape.odd_header()?.line_number == 5
 }
 
 test "lines that end in CR are counted" {
-  expect read("O1\rX1\rM98 P#1\r", :home).programs[0].unclear?.line_number == 3
+  expect read("O1\rX1\rM98 P#1\r", :home).programs[0].unclear.first()?.line_number == 3
 }
 
 test "a header with a space among its digits isn't taken for a shorter number" {
@@ -124,7 +130,7 @@ test "however a file is written, its headers and calls are renumbered, and no ot
   now: Numbering = [numbers[0], numbers[1], numbers[2], numbers[3]]
   file = script.text(was, was)
   found = read(file, :home).programs
-  expect found.all(each => each.unclear is none)
+  expect found.all(each => each.unclear.is_empty())
   expect found.map(each => each.program.mentions.map(mention => Int(mention.number)))
     == script.mentions(was)
 
@@ -160,7 +166,7 @@ test "however two programs are joined, the second doesn't pass for part of the f
   if joined.is_blank() and not joined.contains("\n") { return }  // Then it's all one block.
 
   first = read("O1\nM30{joined}{second}", :home).programs[0]
-  expect first.unclear is not none or not first.program.text().contains(second)
+  expect not first.unclear.is_empty() or not first.program.text().contains(second)
 }
 
 test "any bytes can be read" (bytes: List<u8>) { _ = read(concat(["O1\n", bytes]), :home) }
