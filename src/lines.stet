@@ -99,8 +99,12 @@ pub fn meaning(line: [u8]) -> Meaning {
   if code.any(word => word.role() is :end_of_run) { :end_of_run } else { :other }
 }
 
-// Whether there's an M30, an M02 or an M99, from the least sure answer to the surest.
-pub type End = absent | maybe_comment | present
+// Whether there's an M30, an M02 or an M99.
+pub table End   | sureness: Int {
+  absent        | 0
+  maybe_comment | 1
+  present       | 2
+}
 
 pub fn end_in(line: [u8]) -> End {
   all_words = words(line)

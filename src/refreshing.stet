@@ -2,7 +2,6 @@
 import ./job
 import ./lathe { Lathe, file_name }
 import ./ledger { Ledger, Member, keeps_numbers }
-import ./lines { End }
 import ./needs { has_its_callees, with_callees }
 import ./numbers { Number, label }
 import ./program { Program, Renumbering, is_renumbered }
@@ -129,7 +128,7 @@ spec fn is_whole(lathe: Lathe, home: Shelf, member: Member) -> Bool {
     and home.programs.get(member.home) is some([only])
     and home.files.get(only.file) is some(file)
     and file.tape.bad_header_line is none
-    and Int(end_of(only.found.program)) >= Int(end_of(slot.loaded))
+    and tape.end_of(only.found.program).sureness >= tape.end_of(slot.loaded).sureness
 }
 
 spec fn is_the_folders(lathe: Lathe, name: Str, home: Shelf, change: Change) -> Bool {
@@ -252,27 +251,12 @@ fn require_whole(lathe: Lathe, name: Str, home: Shelf, members: [Member]) {
 
     some([filed]) = home.programs.get(member.home) else continue
     loaded = lathe.ledger.slots[member.slot].loaded
-    if Int(end_of(filed.found.program)) < Int(end_of(loaded)) {
+    if tape.end_of(filed.found.program).sureness < tape.end_of(loaded).sureness {
       problem = "{label(member.home)} in {name}/{filed.file} no longer has an M30, M02 or M99"
       advice = "If that's meant, unload the job and load it again"
       fail refusal("{problem}, so it may be cut short. {advice}")
     }
   }
-}
-
-// The surest end that any of the program's lines has.
-fn end_of(program: Program) -> End {
-  text = program.text()
-  var surest: End = :absent
-  for line in reverse text.split_in(tape.line_break).list() {
-    match lines.end_in(line) {
-      :present => return :present
-      :maybe_comment => surest = :maybe_comment
-      :absent => {}
-    }
-  }
-
-  surest
 }
 
 // The lathe's own programs, as this job may call them. Those that it calls already may no longer be

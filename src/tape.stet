@@ -1,7 +1,7 @@
 // The files that hold programs. Like the paper tape that it stands for, a file may hold several,
 // between lines of %.
 import ./headers
-import ./lines { Digits, Doubt, padding }
+import ./lines { Digits, Doubt, End, padding }
 import ./program { Program }
 
 // A program, and where its file has it: from its O to its last byte that isn't blank.
@@ -9,7 +9,7 @@ pub data Found {
   program: Program,
   start: Size,
   end: Size,
-  ends_run: Bool,  // It has an M30 or an M02.
+  ends_run: Bool,  // It surely has an M30 or an M02, so it may be a main. Compare `end_of`.
   has_computed_call: Bool,
   unclear: List<UnclearLine>,  // The first line with each kind of doubt, from the top down.
 }
@@ -255,6 +255,21 @@ fn Tape.finish(edit self, file: [u8], take draft: Draft?) {
     has_computed_call,
     unclear,
   })
+}
+
+// The surest end that any of the program's lines has, which shows whether it has been cut short.
+// Unlike `Found.ends_run`, that counts a helper's M99, and an end that may be in a comment. It goes
+// by the text alone, since that's all that the ledger keeps of a program as it was loaded.
+pub fn end_of(program: Program) -> End {
+  text = program.text()
+  var surest: End = :absent
+  for line in reverse text.split_in(line_break).list() {
+    end = lines.end_in(line)
+    if end.sureness > surest.sureness { surest = end }
+    if surest == :present { break }
+  }
+
+  surest
 }
 
 pub spec fn holds_only(file: [u8], program: Program) -> Bool {
