@@ -79,9 +79,7 @@ pub fn plan(lathe: Lathe, delivery: Delivery, answers: Answers) -> Plan {
     not reserved.has(number) and answers.get(number) != :decline
   }))
 
-  // A damaged file may have other numbers' programs, which it won't once it has been replaced.
-  mended = wanted.keys().filter(number => needs_mending(lathe, number))
-  going = Set.of(mended.map(number => file_name(number)))
+  damaged = damaged_files(lathe, wanted)
 
   prove every number, _ in delivery {
     numbers.has(number) and wanted.has(number) == not is_passed_over(lathe, number, answers)
@@ -106,7 +104,9 @@ pub fn plan(lathe: Lathe, delivery: Delivery, answers: Answers) -> Plan {
     }
 
     sent = only_version(number, delivery[number])
-    if is_there_already(lathe, number, sent, going) and not going.has(file_name(number)) {
+    others = other_holders(lathe, number, damaged)
+    require_same_version(lathe, number, sent, others)
+    if is_there_already(lathe, number, sent, others, damaged) {
       made.unchanged.push(number)
     } else {
       made.writes.push(write_for(lathe, number, sent, answers))
@@ -171,8 +171,14 @@ spec fn loses_nothing(lathe: Lathe, write: Write) -> Bool {
     }
 }
 
-fn needs_mending(lathe: Lathe, number: Number) -> Bool {
-  lathe.ledger.slots.has(number) and lathe.file_condition(number) is :damaged(_)
+// The names of these numbers' damaged files. Each will be replaced, so nothing in it counts, even
+// another number's program.
+fn damaged_files(lathe: Lathe, numbers: Set<Number>) -> Set<Text> {
+  damaged = numbers.keys().filter(number => {
+    lathe.ledger.slots.has(number) and lathe.file_condition(number) is :damaged(_)
+  })
+
+  Set.of(damaged.map(number => file_name(number)))
 }
 
 fn only_version(number: Number, copies: [Filed]) -> Program {
@@ -191,31 +197,45 @@ fn only_version(number: Number, copies: [Filed]) -> Program {
   first.found.program
 }
 
-// If we wrote the number's own file, no other counts. Refuses if a file that will stay has another
-// program of this number, or one that can't be read.
-fn is_there_already(lathe: Lathe, number: Number, sent: Program, going: Set<Text>) -> Bool {
-  claim if succeeds and result { has_a_spelling_of(lathe, number, sent) }
-  claim if succeeds and result and may_replace(lathe, number) {
-    is_in_own_file(lathe, number, sent)
-  }
+// Whether a load or a receive wrote this number's file, so that a receive may replace it.
+fn is_ours(lathe: Lathe, number: Number) -> Bool {
+  lathe.ledger.slots.has(number) or lathe.is_as_received(number)
+}
 
-  holders = lathe.transfer.holders.get(number) else return false
-  var is_there = false
-  for holder in holders {
-    if going.has(holder) { continue }
-    if holds_only_the_same(lathe, holder, number, sent) {
-      if holder == file_name(number) or not may_replace(lathe, number) { is_there = true }
-    } else if holder != file_name(number) or not may_replace(lathe, number) {
-      problem = "the transfer folder's {holder} holds a different {label(number)}"
+// The files that have a program of this number, and that the receive will leave as they are.
+fn other_holders(lathe: Lathe, number: Number, damaged: Set<Text>) -> List<Text> {
+  holders = lathe.transfer.holders.get(number) else return []
+  holders.filter(holder => {
+    is_replaceable = damaged.has(holder) or (holder == file_name(number) and is_ours(lathe, number))
+    not is_replaceable
+  })
+}
+
+// Refuses if one of these files has another program of this number, or one that can't be read.
+fn require_same_version(lathe: Lathe, number: Number, sent: Program, files: [Text]) {
+  for file in files {
+    if not holds_only_the_same(lathe, file, number, sent) {
+      problem = "the transfer folder's {file} holds a different {label(number)}"
       fail refusal("{problem}. Move it away. {how_to_pass_over(number)}")
     }
   }
-
-  is_there
 }
 
-fn may_replace(lathe: Lathe, number: Number) -> Bool {
-  lathe.ledger.slots.has(number) or lathe.is_as_received(number)
+// An unload goes by a number's own file, so if that's ours, the other holders don't count.
+fn is_there_already(
+  lathe: Lathe,
+  number: Number,
+  sent: Program,
+  others: [Text],
+  damaged: Set<Text>,
+) -> Bool {
+  proved require every file in others { holds_only_the_same(lathe, file, number, sent) }
+  claim if result { has_a_spelling_of(lathe, number, sent) }
+  claim if result and is_ours(lathe, number) { is_in_own_file(lathe, number, sent) }
+
+  if not is_ours(lathe, number) { return not others.is_empty() }
+  own = file_name(number)
+  not damaged.has(own) and holds_only_the_same(lathe, own, number, sent)
 }
 
 fn holds_only_the_same(lathe: Lathe, file: Str, number: Number, sent: Program) -> Bool {
@@ -235,7 +255,7 @@ fn write_for(lathe: Lathe, number: Number, sent: Program, answers: Answers) -> W
   }
 
   was: List<u8>? = lathe.transfer.files.get(name)?.bytes
-  if was is not none and not may_replace(lathe, number) {
+  if was is not none and not is_ours(lathe, number) {
     problem = "the transfer folder's {name} is somebody else's, and would be replaced"
     fail refusal("{problem}. Move it away. {how_to_pass_over(number)}")
   }
