@@ -1,17 +1,19 @@
-// Each command reads the folders, makes a plan, and carries it out. It returns what to print.
+// Each command reads the folders, makes a plan, and carries it out. It returns what to print, which
+// reports.stet words.
 import io
 import ./consent { Answers }
 import ./delivery { Delivery }
-import ./folders { Backup }
-import ./homecoming { Homecoming }
-import ./job { Job }
+import ./folders
+import ./homecoming
+import ./job
 import ./lathe { Lathe, is_file_name }
 import ./loading
-import ./numbers { Number, Range, label, labels }
+import ./numbers { Number, Range }
 import ./operator
 import ./receiving
 import ./refreshing
 import ./refusal { Refusal, refusal }
+import ./reports { Received, Unloaded }
 import ./sheet
 import ./shelf { Shelf }
 import ./transfer { Transfer, require_finished }
@@ -33,33 +35,11 @@ pub fn load(places: Places, names: [Text], mains: [Number]) -> Text {
     folders.require_saved(job_folder(places, name), name, home)
     gathered = job.gather(name, home, mains, reserved)
     written.append(loading.load(edit lathe, gathered))
-    notes += describe_left_out(gathered, home)
+    notes += reports.left_out(gathered, home)
   }
 
   transfer.load(before, lathe, written)
-  "{sheet.text(lathe)}\n{notes}Send to the lathe: {labels(written)}\n"
-}
-
-// What the job calls or holds, and doesn't take to the lathe.
-fn describe_left_out(gathered: Job, home: Shelf) -> Text {
-  name = gathered.name
-  var notes = ""
-  if not gathered.resident_calls.is_empty() {
-    notes += "{name} needs the lathe's own {labels(gathered.resident_calls.keys())}.\n"
-  }
-
-  if not gathered.spare.is_empty() {
-    notes += "{name} doesn't call its {labels(gathered.spare)}, so that stays at home.\n"
-  }
-
-  for file_name, file in home.files {
-    numbers = file.passed_over()
-    if numbers.is_empty() { continue }
-    notes += "{name}/{file_name} may hold {labels(numbers)}, which is passed over, "
-    notes += "since text comes before it.\n"
-  }
-
-  notes
+  reports.load(lathe, notes, written)
 }
 
 // Refreshes all of the job's changed programs or none.
@@ -96,19 +76,12 @@ pub fn refresh(places: Places, given: Str) -> Text {
   plan = refreshing.plan(lathe, name, home)
   if plan.changes.is_empty() {
     transfer.sync_ledger()
-    return "{name} is up to date.\n"
+  } else {
+    transfer.require_settled(lathe, plan.changes.map(change => change.write.number))
+    transfer.refresh(lathe.ledger, plan.ledger, plan.changes.map(change => copy change.write))
   }
 
-  slots = plan.changes.map(change => change.write.number)
-  transfer.require_settled(lathe, slots)
-  transfer.refresh(lathe.ledger, plan.ledger, plan.changes.map(change => copy change.write))
-
-  var report = ""
-  for change in plan.changes {
-    report += "{label(change.write.number)} is refreshed from {name}/{change.source}.\n"
-  }
-
-  "{report}Send to the lathe: {labels(slots)}\n"
+  reports.refresh(name, plan.changes)
 }
 
 // The edits are safe on the disk before the job leaves the ledger. So if this is cut short, the job
@@ -163,24 +136,12 @@ pub fn unload(places: Places, given: Str, answers: Answers) -> Text {
   transfer.require_settled(lathe, arriving.arrivals.map(member => member.slot) + plan.released)
 
   backups = folders.save_at_home(job_folder(places, name), arriving.files)
-  var report = describe_arrivals(name, arriving, backups) + describe_plan(lathe, name, plan)
-  for slot in plan.set_aside {
-    report += "The edit to {label(slot)} is set aside in {transfer.set_aside(lathe, slot)}.\n"
-  }
+  var set_aside = Map<Number, Text>()
+  for slot in plan.set_aside { set_aside[slot] = transfer.set_aside(lathe, slot) }
+  changed_late = transfer.unload(lathe, plan.ledger, plan.released)
 
-  for slot in plan.released {
-    if lathe.has_stand_in(slot) { report += describe_stand_in(slot) }
-  }
-
-  left = transfer.unload(lathe, plan.ledger, plan.released)
-  for slot in left {
-    report += "{label(slot)} changed at the last moment, so it's left in the transfer folder.\n"
-  }
-
-  report += "{name} is unloaded.\n"
-  removed = plan.released.filter(slot => not left.has(slot) and not lathe.has_stand_in(slot))
-  if not removed.is_empty() { report += "Delete from the lathe: {labels(removed)}\n" }
-  report
+  done = Unloaded { arrivals: arriving.arrivals, backups, set_aside, changed_late }
+  reports.unload(lathe, name, plan, done)
 }
 
 fn plan_with_operator(lathe: Lathe, name: Str, given: Answers) -> Plan {
@@ -205,52 +166,6 @@ fn plan_with_operator(lathe: Lathe, name: Str, given: Answers) -> Plan {
       continue
     }
   }
-}
-
-fn describe_arrivals(name: Str, arriving: Homecoming, backups: [Backup]) -> Text {
-  var report = ""
-  for member in arriving.arrivals {
-    report += "{label(member.slot)} came home as {label(member.home)}, in {name}/{member.file}.\n"
-  }
-
-  for backup in backups.sorted_by(each => each.original[..]) {
-    report += "The earlier {name}/{backup.original} is kept as {name}/{backup.name}.\n"
-  }
-
-  report
-}
-
-fn describe_plan(lathe: Lathe, name: Str, plan: Plan) -> Text {
-  var report = ""
-  for member in lathe.ledger.jobs[name] {
-    slot = label(member.slot)
-    match lathe.condition(member.slot) {
-      :missing => report += "{slot} was missing from the transfer folder.\n"
-      :edited(_) | :damaged(_) if plan.ledger.slots.has(member.slot) => {
-        report += if lathe.has_stand_in(member.slot) {
-          describe_stand_in(member.slot)
-        } else {
-          "{slot} stays on the lathe with its edit, since others need it.\n"
-        }
-      }
-      else => {}
-    }
-  }
-
-  for file in plan.computed_callers {
-    report += "{file} has a computed call, so no helper is removed.\n"
-  }
-
-  strays = plan.ledger.strays()
-  if not strays.is_empty() {
-    report += "Kept, since other programs call them: {labels(strays)}\n"
-  }
-
-  report
-}
-
-fn describe_stand_in(slot: Number) -> Text {
-  "{label(slot)} isn't an ordinary file, so it's left in the transfer folder.\n"
 }
 
 // Each number's file changes in one step, and the named files move last. So if this is cut short,
@@ -299,13 +214,10 @@ pub fn receive(transfer_folder: Path, files: [Path], answers: Answers) -> Text {
   ledgers = receiving.ledgers_around(lathe, plan.writes)
   if ledgers is some((before, _)) { transfer.save_ledger(before) }
 
-  var report = ""
+  var done = Received {}
   for write in plan.writes {
-    number = label(write.number)
-    is_new = write.was is none and not lathe.ledger.slots.has(write.number)
-    report += if is_new { "{number} is new.\n" } else { "{number} is updated.\n" }
     if write.sets_aside {
-      report += "The earlier {number} is set aside in {transfer.set_aside(lathe, write.number)}.\n"
+      done.set_aside[write.number] = transfer.set_aside(lathe, write.number)
     }
 
     transfer.put(write)
@@ -313,17 +225,8 @@ pub fn receive(transfer_folder: Path, files: [Path], answers: Answers) -> Text {
 
   transfer.sync()
   if ledgers is some((_, after)) { transfer.save_ledger(after) }
-  if not plan.unchanged.is_empty() { report += "Unchanged: {labels(plan.unchanged)}\n" }
-  if not plan.passed_over.is_empty() { report += "Passed over: {labels(plan.passed_over)}\n" }
-  for name, contents in moving {
-    report += if transfer.put_away(name, contents) is some(path) {
-      "{name} is moved to {path}.\n"
-    } else {
-      "{name} changed at the last moment, so it's left in the transfer folder.\n"
-    }
-  }
-
-  report
+  for name, contents in moving { done.moved[name] = transfer.put_away(name, contents) }
+  reports.receive(lathe, plan, done)
 }
 
 // Returns the files' programs, and the bytes of those that are directly in the transfer folder.
@@ -357,8 +260,7 @@ pub fn reserve(transfer_folder: Path, ranges: [Range]?) -> Text {
     transfer.save_ledger(ledger)
   }
 
-  if ledger.reserved.is_empty() { return "No numbers are reserved.\n" }
-  "Reserved for the lathe's own programs: {ledger.reserved.map(range => range.label()).join(" ")}\n"
+  reports.reserve(ledger.reserved)
 }
 
 // A shell completes a folder's name with a slash.
