@@ -32,7 +32,6 @@ pub fn load(places: Places, names: [Text], mains: [Number]) -> Text {
   for given in names {
     name = job_name(given)
     home = read_job(places, name)
-    folders.require_saved(job_folder(places, name), name, home)
     gathered = job.gather(name, home, mains, reserved)
     written.append(loading.load(edit lathe, gathered))
     notes += reports.left_out(gathered, home)
@@ -72,7 +71,6 @@ pub fn refresh(places: Places, given: Str) -> Text {
   lathe = transfer.read()
   _ = lathe.ledger.members_of(name)  // A job that isn't loaded may have no folder to read.
   home = read_job(places, name)
-  folders.require_saved(job_folder(places, name), name, home)
   plan = refreshing.plan(lathe, name, home)
   if plan.changes.is_empty() {
     transfer.sync_ledger()
@@ -130,8 +128,14 @@ pub fn unload(places: Places, given: Str, answers: Answers) -> Text {
   lathe = transfer.read()
   plan = plan_with_operator(lathe, name, answers)
 
-  // A job without edits can be unloaded even if its folder has gone.
-  home = if plan.edits.is_empty() { Shelf(:home) } else { read_job(places, name) }
+  // A job without edits can be unloaded even if its folder has gone. Unlike a load, this
+  // doesn't mind a file that's being saved, unless `save_at_home` has to replace it.
+  home = if plan.edits.is_empty() {
+    Shelf(:home)
+  } else {
+    folders.read(job_folder(places, name), :home)
+  }
+
   arriving = homecoming.plan(lathe, name, home, plan.edits, plan.borrowed)
   transfer.require_settled(lathe, arriving.arrivals.map(member => member.slot) + plan.released)
 
@@ -274,4 +278,6 @@ fn job_folder(places: Places, name: Str) -> Path {
   folder
 }
 
-fn read_job(places: Places, name: Str) -> Shelf { folders.read(job_folder(places, name), :home) }
+fn read_job(places: Places, name: Str) -> Shelf {
+  folders.read_saved(job_folder(places, name), name)
+}

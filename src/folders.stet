@@ -41,8 +41,9 @@ fn has_program(path: Path, place: Place) -> Bool {
     or traces.of(sample) != Traces {}
 }
 
-// Refuses if any of the job's programs may have been read while it was only half saved.
-pub fn require_saved(folder: Path, job: Str, home: Shelf) {
+// Reads a job's programs to send them, and refuses if any may have been only half saved.
+pub fn read_saved(folder: Path, job: Str) -> Shelf {
+  home = read(folder, :home)
   for name, file in home.files {
     if file.tape.programs.is_empty() { continue }
     path: Path = "{folder}/{name}"
@@ -52,6 +53,8 @@ pub fn require_saved(folder: Path, job: Str, home: Shelf) {
       fail refusal("{job}/{name} is still being written. Try again when it has been saved")
     }
   }
+
+  home
 }
 
 // The names of a file that was replaced, and of the copy that has its earlier bytes.
