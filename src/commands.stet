@@ -177,19 +177,20 @@ fn plan_with_operator(lathe: Lathe, name: Str, given: Answers) -> Plan {
 pub fn receive(transfer_folder: Path, files: [Path], answers: Answers) -> Text {
   // Only what the plan has is written, and only once the earlier file is set aside.
   claim before Transfer.put(_, write) {
-    last receiving.plan returned plan
-      and plan.writes.has(write)
-      and (not write.sets_aside or Transfer.set_aside(slot: write.number) returned _)
+    last receiving.plan returned plan and any update in plan.updates {
+      update.write == write
+        and (not update.sets_aside or Transfer.set_aside(slot: write.number) returned _)
+    }
   }
 
   claim before Transfer.put_away(_, _, _) {
     last receiving.plan returned plan
-      and every write in plan.writes { Transfer.put(write: write) returned _ }
+      and every update in plan.updates { Transfer.put(write: update.write) returned _ }
   }
 
   claim if succeeds {
     last receiving.plan returned plan
-      and every write in plan.writes { Transfer.put(write: write) returned _ }
+      and every update in plan.updates { Transfer.put(write: update.write) returned _ }
   }
 
   claim if fails Refusal(_) {
@@ -213,18 +214,16 @@ pub fn receive(transfer_folder: Path, files: [Path], answers: Answers) -> Text {
   (sent, moving) = read_named(transfer, files)
   lathe = transfer.read(left_out: moving.keys())
   plan = receiving.plan(lathe, sent, answers)
-  transfer.require_settled(lathe, plan.writes.map(write => write.number), moving.keys())
+  transfer.require_settled(lathe, plan.updates.map(update => update.write.number), moving.keys())
 
-  ledgers = receiving.ledgers_around(lathe, plan.writes)
+  ledgers = receiving.ledgers_around(lathe, plan.updates)
   if ledgers is some((before, _)) { transfer.save_ledger(before) }
 
   var done = Received {}
-  for write in plan.writes {
-    if write.sets_aside {
-      done.set_aside[write.number] = transfer.set_aside(lathe, write.number)
-    }
-
-    transfer.put(write)
+  for update in plan.updates {
+    number = update.write.number
+    if update.sets_aside { done.set_aside[number] = transfer.set_aside(lathe, number) }
+    transfer.put(update.write)
   }
 
   transfer.sync()

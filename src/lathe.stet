@@ -10,6 +10,9 @@ pub data Lathe { ledger: Ledger, transfer: Shelf }
 
 pub type Condition = untouched | edited(Filed) | missing | damaged(reason: Text)
 
+// What's to be in a number's file. `was` is none if there's no such file.
+pub data Write { number: Number, was: List<u8>?, now: List<u8> }
+
 // A slot's file is named as a Fanuc control names it, so that an edit that's sent back replaces it.
 pub fn file_name(slot: Number) -> Text { label(slot) }
 

@@ -1,7 +1,7 @@
 // Works out what receiving a control's programs changes. Nothing here touches a file.
 import ./consent { Answers }
 import ./delivery { Delivery }
-import ./lathe { Lathe, file_name }
+import ./lathe { Lathe, Write, file_name }
 import ./ledger { Ledger }
 import ./numbers { Number, label }
 import ./program { Program }
@@ -10,12 +10,12 @@ import ./shelf { Filed }
 import ./spelling
 import ./tape
 
-// What's to be in a number's file. `was` is none if there's no such file.
-pub data Write { number: Number, was: List<u8>?, now: List<u8>, sets_aside: Bool }
+// A write, and whether the file that it replaces is set aside first.
+pub data Update { write: Write, sets_aside: Bool }
 
 // Each list is in order of number.
 pub data Plan {
-  writes: List<Write> = [],
+  updates: List<Update> = [],
   unchanged: List<Number> = [],
   passed_over: List<Number> = [],
 }
@@ -30,8 +30,8 @@ pub fn plan(lathe: Lathe, delivery: Delivery, answers: Answers) -> Plan {
   }
 
   claim if succeeds {
-    every write in result.writes {
-      delivery.has(write.number) and not is_passed_over(lathe, write.number, answers)
+    every update in result.updates {
+      delivery.has(update.write.number) and not is_passed_over(lathe, update.write.number, answers)
     }
   }
 
@@ -40,14 +40,14 @@ pub fn plan(lathe: Lathe, delivery: Delivery, answers: Answers) -> Plan {
     every number, _ in delivery {
       is_passed_over(lathe, number, answers)
         or (result.unchanged.has(number) and is_on_hand(lathe, delivery, number))
-        or any write in result.writes { write.number == number }
+        or any update in result.updates { update.write.number == number }
     }
   }
 
   claim if succeeds {
-    every write in result.writes {
-      delivery.get(write.number) is some([first, ..])
-        and is_fair(lathe, write, first.found.program, answers)
+    every update in result.updates {
+      delivery.get(update.write.number) is some([first, ..])
+        and is_fair(lathe, update, first.found.program, answers)
     }
   }
 
@@ -93,7 +93,7 @@ pub fn plan(lathe: Lathe, delivery: Delivery, answers: Answers) -> Plan {
     invariant every done in numbers[..at] {
       not wanted.has(done)
         or made.unchanged.has(done)
-        or any write in made.writes { write.number == done }
+        or any update in made.updates { update.write.number == done }
     }
 
     invariant every done in made.unchanged { is_on_hand(lathe, delivery, done) }
@@ -109,7 +109,7 @@ pub fn plan(lathe: Lathe, delivery: Delivery, answers: Answers) -> Plan {
     if is_there_already(lathe, number, sent, others, damaged) {
       made.unchanged.push(number)
     } else {
-      made.writes.push(write_for(lathe, number, sent, answers))
+      made.updates.push(update_for(lathe, number, sent, answers))
     }
   }
 
@@ -146,10 +146,11 @@ spec fn are_the_same(copies: [Filed]) -> Bool {
 }
 
 // Whether this writes just the program, loses nothing, and needs no yes that it hasn't got.
-spec fn is_fair(lathe: Lathe, write: Write, sent: Program, answers: Answers) -> Bool {
+spec fn is_fair(lathe: Lathe, update: Update, sent: Program, answers: Answers) -> Bool {
   opaque
+  write = update.write
   tape.holds_only(write.now, sent)
-    and loses_nothing(lathe, write)
+    and loses_nothing(lathe, write, update.sets_aside)
     and if lathe.ledger.slots.get(write.number) is some(slot) {
       answers.get(write.number) == :accept
         or (sent.title() == slot.loaded.title()
@@ -158,14 +159,14 @@ spec fn is_fair(lathe: Lathe, write: Write, sent: Program, answers: Answers) -> 
 }
 
 // Only a file that a load or a receive wrote is replaced. It's set aside, unless it's as loaded.
-spec fn loses_nothing(lathe: Lathe, write: Write) -> Bool {
+spec fn loses_nothing(lathe: Lathe, write: Write, sets_aside: Bool) -> Bool {
   file = lathe.transfer.files.get(file_name(write.number)) else return write.was is none
   file.is_ordinary
     and write.was == some(file.bytes)
     and if lathe.ledger.slots.has(write.number) {
-      write.sets_aside or lathe.file_condition(write.number) is :untouched
+      sets_aside or lathe.file_condition(write.number) is :untouched
     } else {
-      write.sets_aside
+      sets_aside
         and lathe.ledger.received.get(write.number) is some(written)
         and written.has(file.bytes)
     }
@@ -244,9 +245,9 @@ fn holds_only_the_same(lathe: Lathe, file: Str, number: Number, sent: Program) -
     and copies.all(filed => filed.file != file or spelling.is_same(filed.found.program, sent))
 }
 
-fn write_for(lathe: Lathe, number: Number, sent: Program, answers: Answers) -> Write {
+fn update_for(lathe: Lathe, number: Number, sent: Program, answers: Answers) -> Update {
   claim if succeeds {
-    result.number == number and is_fair(lathe, result, sent, answers)
+    result.write.number == number and is_fair(lathe, result, sent, answers)
   }
 
   name = file_name(number)
@@ -255,14 +256,14 @@ fn write_for(lathe: Lathe, number: Number, sent: Program, answers: Answers) -> W
   }
 
   was: List<u8>? = lathe.transfer.files.get(name)?.bytes
-  if was is not none and not is_ours(lathe, number) {
+  has_file = was is not none
+  if has_file and not is_ours(lathe, number) {
     problem = "the transfer folder's {name} is somebody else's, and would be replaced"
     fail refusal("{problem}. Move it away. {how_to_pass_over(number)}")
   }
 
-  now = tape.write(sent)
-  slot = lathe.ledger.slots.get(number)
-    else return Write { number, was, now, sets_aside: was is not none }
+  write = Write { number, was, now: tape.write(sent) }
+  slot = lathe.ledger.slots.get(number) else return Update { write, sets_aside: has_file }
 
   reasons = consent.reasons_to_ask(slot, sent, is_shared: false)
   if not reasons.is_empty() and answers.get(number) != :accept {
@@ -270,16 +271,17 @@ fn write_for(lathe: Lathe, number: Number, sent: Program, answers: Answers) -> W
     fail refusal("{problem}: give --accept {label(number)} or --decline {label(number)}")
   }
 
-  Write { number, was, now, sets_aside: lathe.file_condition(number) is :edited(_) | :damaged(_) }
+  Update { write, sets_aside: lathe.file_condition(number) is :edited(_) | :damaged(_) }
 }
 
-// The ledgers to save before these writes and after them, if any is to the operator's own file.
-pub fn ledgers_around(lathe: Lathe, writes: [Write]) -> (Ledger, Ledger)? {
-  own = writes.filter(write => not lathe.ledger.slots.has(write.number))
+// The ledgers to save before these updates and after them, if any is to the operator's own file.
+pub fn ledgers_around(lathe: Lathe, updates: [Update]) -> (Ledger, Ledger)? {
+  own = updates.filter(update => not lathe.ledger.slots.has(update.write.number))
   if own.is_empty() { return none }
 
   var before = copy lathe.ledger, after = copy lathe.ledger
-  for write in own {
+  for update in own {
+    write = update.write
     before.note_received(
       write.number,
       if write.was is some(was) { [was, write.now] } else { [write.now] },

@@ -13,8 +13,8 @@ fn outcome(lathe: Lathe, programs: Str, answers: [(Number, Answer)] = []) -> Tex
   var sent: Delivery = Map()
   delivery.add(edit sent, "ALL", "%\n{programs}\n%\n")
   made = plan(lathe, sent, Map.of_pairs(answers)) catch Refusal(reason) { return reason.message }
-  writes = made.writes.map(write => {
-    "{if write.sets_aside { "set aside" } else { "write" }} {write.number}"
+  writes = made.updates.map(update => {
+    "{if update.sets_aside { "set aside" } else { "write" }} {update.write.number}"
   })
 
   others =

@@ -1,11 +1,10 @@
 // Works out what sending a job's changes to its slots involves. Nothing here touches a file.
 import ./job
-import ./lathe { Lathe, file_name }
+import ./lathe { Lathe, Write, file_name }
 import ./ledger { Ledger, Member, keeps_numbers }
 import ./needs { has_its_callees, with_callees }
 import ./numbers { Number, label }
 import ./program { Program, Renumbering, is_renumbered }
-import ./receiving { Write }
 import ./refusal { refusal }
 import ./shelf { Shelf }
 import ./spelling
@@ -309,7 +308,7 @@ fn write_for(lathe: Lathe, slot: Number, program: Program) -> Write {
   }
 
   was: List<u8>? = lathe.transfer.files.get(file_name(slot))?.bytes
-  Write { number: slot, was, now, sets_aside: false }
+  Write { number: slot, was, now }
 }
 
 fn reads_back_as(file: [u8], program: Program) -> Bool {

@@ -147,7 +147,8 @@ pub data Received {
 // `lathe` is as it was before the receive.
 pub fn receive(lathe: Lathe, plan: receiving.Plan, done: Received) -> Text {
   var report = ""
-  for write in plan.writes {
+  for update in plan.updates {
+    write = update.write
     number = label(write.number)
     is_new = write.was is none and not lathe.ledger.slots.has(write.number)
     report += if is_new { "{number} is new.\n" } else { "{number} is updated.\n" }

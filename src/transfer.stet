@@ -9,10 +9,9 @@ import crc
 import file_changes
 import io
 import ./folders
-import ./lathe { Lathe, file_name }
+import ./lathe { Lathe, Write, file_name }
 import ./ledger { Ledger }
 import ./numbers { Number }
-import ./receiving { Write }
 import ./refusal { refusal }
 
 // It's only removed while it still has these bytes.
