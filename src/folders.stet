@@ -114,16 +114,21 @@ pub fn save_at_home(folder: Path, files: [HomeFile]) -> List<Backup> {
 
 // The copy has the file's permissions and date. It's read back, since an editor takes no lock.
 fn back_up(folder: Path, file: HomeFile, earlier: [u8]) -> Backup {
+  name = free_name(folder, file.name, ending: ".bak")
+  path: Path = "{folder}/{name}"
+  file_details.copy_new(path_of(folder, file), path)
+  if io.read(path) != earlier { fail io.error(path_of(folder, file), :changed) }
+  Backup { original: file.name, name }
+}
+
+// Returns STEM.N and the ending, with the lowest number that's free in the folder. A name whose
+// file has the `reusable` bytes counts as free.
+pub fn free_name(folder: Path, stem: Str, ending: Str = "", reusable: [u8]? = none) -> Text {
   var version = 1
   loop {
-    name = "{file.name}.{version}.bak"
+    name = "{stem}.{version}{ending}"
     path: Path = "{folder}/{name}"
-    if not io.exists(path) {
-      file_details.copy_new(path_of(folder, file), path)
-      if io.read(path) != earlier { fail io.error(path_of(folder, file), :changed) }
-      return Backup { original: file.name, name }
-    }
-
+    if not io.exists(path) or (reusable is some(bytes) and io.read(path) == bytes) { return name }
     version += 1
   }
 }

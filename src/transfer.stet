@@ -208,32 +208,18 @@ pub fn Transfer.put_away(self, name: Str, contents: [u8]) -> Text? {
   none
 }
 
-// Makes the folder, and returns NAME.N there, with the lowest number that's free.
-fn free_path(folder: Path, name: Str) -> Path {
-  io.make_folders(folder)
-  var version = 1
-  loop {
-    path: Path = "{folder}/{name}.{version}"
-    if not io.exists(path) { return path }
-    version += 1
-  }
-}
-
 // Keeps a copy of a slot's file, and returns its path. Doing it again makes no second copy.
 pub fn Transfer.set_aside(self, lathe: Lathe, slot: Number) -> Text {
   contents = lathe.transfer.files[file_name(slot)].bytes
-  folder: Path = "{@folder}/.slots/set-aside"
-  io.make_folders(folder)
-  var version = 1
-  loop {
-    path: Path = "{folder}/{file_name(slot)}.{version}"
-    if not io.exists(path) or io.read(path) == contents {
-      io.save(path, contents)
-      return path.display()
-    }
+  path = free_path("{@folder}/.slots/set-aside", file_name(slot), reusable: contents)
+  io.save(path, contents)
+  path.display()
+}
 
-    version += 1
-  }
+// Makes the folder, and returns the path of a `free_name` there.
+fn free_path(folder: Path, name: Str, reusable: [u8]? = none) -> Path {
+  io.make_folders(folder)
+  "{folder}/{folders.free_name(folder, name, reusable: reusable)}"
 }
 
 // Returns the released slots whose files were left, because they changed at the last moment.
@@ -265,7 +251,7 @@ fn Transfer.sweep(self, saved: Saved) -> List<Number> {
 
   _ = file_changes.remove_temps(@folder)
   io.sync(@folder)  // A run that was killed may have removed a file without syncing.
-  @save(Saved { ledger: saved.ledger, replaced: [] })
+  @save(Saved { ledger: saved.ledger })
   changed
 }
 
