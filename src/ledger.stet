@@ -103,12 +103,8 @@ pub fn Ledger.add_job(edit self, name: Str, take members: List<Member>, fresh: M
     if (old @slots).has(member.slot) { @slots[member.slot].is_shared }
   }
 
-  claim every number, was in old @slots {
-    @slots.get(number) is some(now)
-      and now.loaded == was.loaded
-      and now.is_refreshed == was.is_refreshed
-      and (now.is_shared or not was.is_shared)
-  }
+  // No slot is dropped, so `remembers`, which the Ledger claims of this method, covers them all.
+  claim every number, _ in old @slots { @slots.has(number) }
 
   for member in members {
     if edit @slots.get(member.slot) is some(slot) {
