@@ -1,5 +1,5 @@
 // Days in the shop, each of which runs several commands in turn.
-import server/scenarios { read_file, write_file }
+import server/scenarios { CommandResult, read_file, write_file }
 import ../main { on_an_empty_machine }
 import ../model { contents }
 import ./shop {
@@ -299,5 +299,89 @@ test "a day with bad captures, slips in the office and an old memory" with scena
       == "O0001 is updated.\nPassed over: O0010\n"
     expect read_file("card/O0001") == tape_of("O0001(SHAFT)\nG01X49.98\nM30")
     expect read_file("card/O0010") == corrected and read_file("card/ALL-PROG.TXT") == old_memory
+  })
+}
+
+test "a day on which the office and the operator both edit a job" with scenarios {
+  on_an_empty_machine(() => {
+    shaft = tape_of(
+      [
+        "O0001 (SHAFT)\nG01 X50.\nG65 P9010\nM98 P1000\nM30",
+        "O1000 (GROOVE)\nG01 X20.\nM99",
+        "O2000 (OLD GROOVE)\nG01 X21.\nM99",
+      ].join("\n")
+    )
+    bush = [
+      "O0001 (BUSH OP1)\nG01 X30.\nM98 P0300\nM30",
+      "O0002 (BUSH OP2)\nG01 X28.\nM30",
+      "O0300 (GROOVE)\nG01 X20.\nM99",
+    ]
+    write_file("card/.keep", "")
+    write_file("jobs/shaft/shaft.nc", shaft)
+    write_file("jobs/bush/bush.nc", tape_of(bush.join("\n")))
+    expect succeed("reserve 1-20 9000-9999")
+      == "Reserved for the lathe's own programs: O0001-O0020 O9000-O9999\n"
+    expect succeed("load shaft") == """
+      shaft
+                LATHE  HOME   FILE      TITLE   NOTES
+        run     O0021  O0001  shaft.nc  SHAFT
+        helper  O1000  O1000  shaft.nc  GROOVE
+
+      shaft needs the lathe's own O9010.
+      shaft doesn't call its O2000, so that stays at home.
+      Send to the lathe: O0021 O1000
+
+      """
+
+    sheet = """
+      shaft
+                LATHE  HOME   FILE      TITLE   NOTES
+        run     O0021  O0001  shaft.nc  SHAFT
+        helper  O1000  O1000  shaft.nc  GROOVE  shared with bush
+
+      bush
+                LATHE  HOME   FILE     TITLE     NOTES
+        run     O0022  O0001  bush.nc  BUSH OP1
+        helper  O1000  O0300  bush.nc  GROOVE    shared with shaft
+
+      """
+    expect succeed("load bush --main 1")
+      == "{sheet}\nbush doesn't call its O0002, so that stays at home.\nSend to the lathe: O0022\n"
+
+    write_file("jobs/shaft/shaft.nc", shaft.replace("X20.", "X19.8"))
+    expect_refusal_naming("refresh shaft", "another job")
+
+    write_file("card/O0022", "%\nO0022 (BUSH OP1)\nG01 X2")
+    expect succeed("sheet")
+      == sheet.replace("OP1", "OP1  CHECK: its file has no closing %, so it may be cut short")
+
+    memory = [
+      "O0005(WARM UP)\nM03S500\nM30",
+      "O0021(SHAFT)\nG01X49.98\nG65P9010\nM98P1000\nM30",
+      "O0022(BUSH OP1)\nG01X30.\nM98P1000\nM30",
+      "O1000(GROOVE)\nG01X20.\nM99",
+    ]
+    expect receive_text(memory.join("\n")) == CommandResult {
+      stdout: """
+        O0021 is updated.
+        O0022 is updated.
+        The earlier O0022 is set aside in card/.slots/set-aside/O0022.1.
+        Unchanged: O1000
+        Passed over: O0005
+
+        """,
+    }
+
+    corrected = shaft.replace("X50.", "X50.02")
+    write_file("jobs/shaft/shaft.nc", corrected)
+    expect_refusal_naming("unload shaft", "both been edited")
+    expect succeed("unload shaft --decline 21") == """
+      The edit to O0021 is set aside in card/.slots/set-aside/O0021.1.
+      shaft is unloaded.
+      Delete from the lathe: O0021
+
+      """
+    expect contents("card").keys().sorted() == ["card/O0022", "card/O1000"]
+    expect contents("jobs/shaft").values() == [corrected]
   })
 }
