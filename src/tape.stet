@@ -69,7 +69,7 @@ type Kind = mark | header(Size, Size) | odd_header | other
 
 // `line` is `whole` without its padding. That may come before a file's first program, but within
 // a program it's a reason for doubt.
-fn kind_of(whole: [u8], line: [u8], is_in_program: Bool) -> Kind {
+inline fn kind_of(whole: [u8], line: [u8], is_in_program: Bool) -> Kind {
   if is_in_program and headers.is_odd(whole) { return :odd_header }
   if line.starts_with("%") { return :mark }
   if headers.digits_of(line) is some((from, to)) { :header(from, to) } else { :other }
