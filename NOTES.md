@@ -8,6 +8,8 @@
   ticket says. That would be a nuisance if the control pads between programs.
 
 ## Rules that must always hold
+The program falls short of 1, 4 and 5 in a few cases, which are among README.md's known limits.
+
 1. Every call reaches the same program text as it did in its own job, apart from renumbering.
 2. Dimensions and other numbers in a program are never altered.
 3. An edit to a shared helper goes home only to the jobs that the operator confirms.
@@ -39,9 +41,10 @@
 - Text above the first `%` line of a job's file is skipped if it has no program. It never goes to
   the lathe, and stays in the file when an edit comes home. Below its first line, a remark such as
   `O1000 is the groove` doesn't count as a program.
-- Any other text outside a program, but for `%` and comments in parentheses, ends the reading, and a
-  load names the O numbers that it passes over after that. In the transfer folder, so does text above
-  the first `%`.
+- A line that begins with `%` ends a program, and the rest of that line isn't read.
+- Any other text outside a program, but for comments in parentheses, ends the reading, and a load
+  names the O numbers that it passes over after that. In the transfer folder, so does text above the
+  first `%`.
 - A file in either folder is ignored if its first 64 KiB have no sign of a program or a call, unless
   its whole name is a number, such as `O1234`.
 - Calls are M98, M198, M96, G65, G66 and G66.1, with a P. In `M98 P51234`, the 5 is a repeat count.
@@ -62,7 +65,7 @@
 ### Numbers and sharing
 - O9000 to O9999 are the maker's, unless `reserve` says otherwise.
 - A program keeps its number if that's free, and otherwise gets the next free one. A number isn't
-  free if any file in the transfer folder has it, calls it or is named for it. An O number that's
+  free if any text file in the transfer folder has it, calls it or is named for it. An O number that's
   alone on its line or between semicolons counts, whatever text is above it or unseen characters are
   before it.
 - A job's own program with a reserved number is renumbered. A number that's in use can't be reserved.
@@ -97,14 +100,14 @@
 - A program counts as refreshed for as long as its number stays loaded, even for a job that shares it
   later. One that was refreshed by a version of `slots` that kept no such mark doesn't.
 - A refresh is refused if the job isn't loaded, or if one of its loaded programs is missing from the
-  folder, is there twice or has an unclear call. The folder's other programs aren't checked.
+  folder, is read twice or has an unclear call. The folder's other programs aren't checked.
 - So it is if a file that holds one of them has a number outside 1 to 9999, or else if one had an M30,
   M02 or M99 and now has none. One in a comment or a macro call's arguments doesn't count. One after
   `;` or a nested parenthesis may be a comment, so it only counts if the program had no surer one.
 - So it is if a changed program calls one that's neither loaded for this job nor the lathe's own. The
   lathe's own are those that are reserved, or that the job calls in the lathe's memory already, unless
   the folder now has a program of that number.
-- So it is if another job has a changed program too, or can reach it through an edit's call, or if a
+- So it is if another job has a changed program too, or can reach it through an edit's numbered call, or if a
   helper that an unloaded job left can reach it. That holds even if the other job's folder has the same
   change. A helper that only the operator's own program shares is refreshed.
 - So it is if a changed program's file in the transfer folder is being written, is damaged, isn't an
@@ -151,7 +154,7 @@
   when it was loaded.
 - An edit is asked about once: for its title, or else as shared, or else as refreshed.
 - An unload is refused if an edited program has also changed at home, if a file has lost its closing
-  `%` or holds other text, or if a second file has the same number. `--decline` goes on without it.
+  `%` or holds other text that isn't on a `%` line, or if a second file has the same number. `--decline` goes on without it.
 - A link, a folder or a pipe in place of a job's file in the transfer folder needs `--decline` too.
   It's left there, even if the helper is shared. Nothing is set aside, and the operator isn't told to
   delete that number.
@@ -160,8 +163,8 @@
 - If an edit calls a program that isn't the job's, that goes home too, as a new file with a free
   number, unless the job has one that's identical but for respelling. If it's another job's and is
   edited, it needs a yes. A file that the operator added stays in the transfer folder as well.
-- A call keeps its helper on the lathe from any text file that stays, even a damaged one, or one that
-  a job would pass over. On a line that's unclear, each P with a number counts as a call.
+- A call keeps its helper on the lathe from any text file that stays, even a damaged one or a plain
+  note. On a line that's unclear, each P with a number counts as a call.
 - While a file that stays has a call whose P is a variable or an expression, an unload removes no
   helper, and each counts as called by somebody else. On a line that's unclear, any such P counts.
   Mains go as usual. If this keeps a helper that would otherwise go, the unload names each such file.

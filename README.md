@@ -88,8 +88,8 @@ Linux can only tell that for a file on a local disk that's your own, or anyone's
 isn't detected on a network share or for another user's file, nor if an editor closes the file between
 parts of a save, or hasn't yet written its first O line. There, let the save finish first.
 
-The record of what's loaded is in `.slots/` in the transfer folder, so keep that. Edits that went home
-to nobody, and those that a receive replaced, are in `.slots/set-aside/`. A receive or a refresh
+The record of what's loaded is in `.slots/` in the transfer folder, so keep that. If an edit in a number's
+own file goes home to nobody, or a receive replaces it, it's kept in `.slots/set-aside/`. A receive or a refresh
 that's cut short may leave a version of a program in `.slots/swapped/`.
 
 Before an unload replaces a file at home, it keeps the whole earlier file beside it, as
@@ -194,12 +194,54 @@ a control that respells programs and sends its memory. Other tests have changed 
 cuts and disk failures, runs at the same time, and a lathe with every number filled. It hasn't met a
 real lathe.
 
-**Known limits:** an editor that saves a job's file in the instant between the last look at it and its
-replacement loses that save. On FAT, a power cut during a save can lose that file. Its copy then has
-the earlier text, but a file that had its edit already is saved again without a copy. Matching helpers
-is slow if look-alikes are nested hundreds deep, which no lathe can run. On a disk that can't swap two
-files, such as exFAT, a receive or a refresh loses an edit that the lathe writes to a number's own
-file in the instant before that's replaced. An edit of over 500 lines may take some unchanged ones
-home as the lathe spells them. A slip such as `O01` for `G01` cuts a program short unnoticed if it never
-had an M30, M02 or M99, or has another above the slip. Once this version has saved the record, older
-versions of `slots` can't read it.
+## Known limits
+**Half a program can pass for a whole one.**
+- A load sends half a program if the job's file was cut short, or has a `%` line within a program.
+- A slip such as `O01` for `G01` splits a program in two, and a load doesn't refuse that. A refresh
+  notices any of these only if the program had an M30, M02 or M99, and now has none.
+- An edit that has lost its end goes home unasked. The whole program is then in the `.bak` copy.
+- A job's file that's still being saved isn't noticed on a network share, or if it's another user's and
+  you aren't root. Nor is it if the editor closes it between parts of the save, or hasn't yet written
+  its first O line. Let the save finish first.
+
+**An unload can miss an edit.** Let the control finish sending, and receive what it sent, before you
+unload.
+- If the edit is in a second file, such as O0002.NC or ALL-PROG.TXT, the unload's refusal doesn't tell
+  you to receive it. `--decline` then says that the edit is set aside, but it's only in that file.
+- An unload doesn't wait for a memory that's still arriving, and the edits in it then don't go home.
+- An unload drops a remark on a `%` line.
+
+**Numbers are reused, so one program can be taken for another.**
+- A wrong program that's sent back goes home unasked if it has the same title, or if neither has one.
+- A memory that's sent before the operator deletes an unloaded job brings that job's programs back as
+  the operator's own, and they keep their helpers loaded.
+- A refresh doesn't know which jobs folder a job came from. With another `--jobs`, it sends a different
+  job of the same name and numbers.
+
+**Some callers aren't protected.**
+- `slots` knows the lathe only by its transfer folder. It can't protect an edit that hasn't been sent
+  back, or a helper whose only caller is in the lathe's memory.
+- A program that a receive passes over protects neither its helpers nor, if it's declined, its number.
+- A refresh doesn't warn that the operator's own program calls a helper that it changes, or that a
+  computed call, such as `M98 P#1`, may reach it.
+
+**Some text is misread.**
+- `M30O0002` isn't seen as a new program, nor `G72.1 P1000` as a call, so neither is renumbered.
+- A UTF-16 file isn't read, and nor is a link. If that's a job's main, the sheet may show a helper as
+  the program to run.
+- A plain note on the card can count as a call, and keep programs loaded.
+- A refresh says nothing of a second copy of a program that it skips because text is above it.
+- Padding between programs is refused if it's just before an O number, on the same line. That's NUL,
+  DC2, DC4 or Ctrl-Z. If your control pads in that way, its memory can't be received as it is.
+
+**A few losses depend on timing or the disk.**
+- An editor loses its save if that comes in the instant before an unload replaces the file.
+- On FAT, a power cut during a save can lose that file. Its `.bak` copy has the earlier text, but a file
+  that had its edit already is saved again without a copy.
+- On a disk that can't swap two files, such as exFAT, a receive or a refresh loses an edit that the lathe
+  writes to a number's own file in the instant before that's replaced.
+
+**These are smaller.**
+- An edit of over 500 lines may take some unchanged lines home as the lathe spells them.
+- Matching helpers is slow if look-alikes are nested hundreds deep, which no lathe can run.
+- Versions of `slots` that don't mark refreshed programs can't read this version's record.
