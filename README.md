@@ -1,15 +1,21 @@
 # slots
-Loads job folders into a lathe that knows programs only by number. It follows each job's calls,
-shares identical helpers, gives free numbers to programs that clash, and prints a sheet for the
-operator. Unloading a job brings the operator's edits home under the job's own numbers, and removes
-the helpers that nobody still needs. It's for Linux, and for Fanuc-style programs.
+A lathe knows its programs only by number, but old job folders often use the same numbers for
+different things. `slots` lets several such jobs be on the lathe at once. It runs on Linux, and reads
+Fanuc-style programs.
 
-Build it with `stet build`, and put tmp/main on your PATH as `slots`.
+When you **load** a job, `slots` copies its programs, and the helper programs that they call, to the
+lathe's transfer folder. It gives a free number to any that clash, changes the calls to match, shares
+identical helpers between jobs, and prints a sheet of the numbers for the operator. When you
+**unload** the job, it brings the operator's edits home under the job's own numbers, and removes the
+programs that nothing else in the transfer folder calls.
 
 ## Try it
-`LATHE_JOBS` is the folder that holds the job folders, and `LATHE_TRANSFER` is the one that the lathe
-reads and writes. `--jobs` and `--transfer` do the same. In an empty folder:
+Build it with `stet build`, and put tmp/main on your PATH as `slots`.
 
+`LATHE_JOBS` names the folder that holds the job folders, and `LATHE_TRANSFER` names the one that the
+lathe reads and writes, such as its memory card. The options `--jobs` and `--transfer` do the same.
+
+Run this in an empty folder. It makes two jobs that both have an O0001, and loads them.
 ```sh
 export LATHE_JOBS=jobs LATHE_TRANSFER=card
 mkdir -p jobs/shaft jobs/bush card
@@ -30,175 +36,140 @@ bush
 
 Send to the lathe: O0001 O0002 O1000
 ```
-The operator changes the groove, and sends it back to the same file:
+The operator runs the bush as O0002, and both jobs use one groove, O1000. Now the operator changes
+the groove, and sends it back to the same file. The bush should keep that edit, so accept it.
 ```sh
 sed -i 's/X20\./X19.5/' card/O1000
-slots unload bush                  # Shows the edit, and asks. After y, it's the bush's O2000.
-slots unload shaft --decline 1000  # The shaft keeps its groove, and the edit is set aside.
-```
-
-| Command | What it does |
-|-|-|
-| `load JOB...` | Loads all of the jobs, or none. It starts from the programs that nothing calls, or from each `--main NUMBER`. |
-| `refresh JOB` | Writes each of a loaded job's programs that has changed in its folder, under the sheet's number, and says what to send. |
-| `unload JOB` | Brings the job's edits home, and asks about each one that's to a shared helper or a refreshed program, or has a different title. `--accept NUMBER` and `--decline NUMBER` answer beforehand, by the lathe's numbers. |
-| `receive FILE...` | Puts each program in these files from the control into its own file in the transfer folder. `--decline NUMBER` passes one over, and `--accept NUMBER` lets in an update with a different title, or an edit to a refreshed program. It needs no jobs folder. |
-| `sheet` | Prints the sheet again, with what's been edited. |
-| `reserve [RANGE...]` | Shows or replaces the numbers of programs that stay in the lathe's memory, as in `slots reserve 1-20 9000-9999`. They're never given out, and a job may call them. At first they're 9000-9999, and `--nothing` clears them. |
-
-Send edits back to the transfer folder before you unload. If the control sends its whole memory, or
-names the file its own way, receive that first:
-```sh
-slots load shaft > /dev/null
-printf '%%\nO0001(SHAFT)\nM98P1000\nM30\nO1000(GROOVE)\nG01X19.4\nM99\n%%\n' > card/ALL-PROG.TXT
-slots receive card/ALL-PROG.TXT
+slots unload bush --accept 1000
 ```
 ```text
-O1000 is updated.
-Unchanged: O0001
-ALL-PROG.TXT is moved to card/.slots/received/ALL-PROG.TXT.1.
+O1000 came home as O2000, in bush/bush.nc.
+The earlier bush/bush.nc is kept as bush/bush.nc.1.bak.
+O1000 stays on the lathe with its edit, since others need it.
+bush is unloaded.
+Delete from the lathe: O0002
 ```
-A file is refused if a second program may begin at a name such as `<OP10>`, or after an unseen
-character such as a serial line's XOFF. Mend the line that the refusal names.
-
-Respelling isn't an edit. That's a difference only in line endings, empty lines, spaces and tabs
-outside comments, or leading zeros of program numbers and called numbers. When an edit goes home, its
-unchanged lines keep their bytes there.
-
-After a correction in the office, refresh the job, and its numbers stay as they are:
+The shaft should keep its own groove, so decline the edit there.
 ```sh
-sed -i 's/M30/G04 P500\nM30/' jobs/shaft/shaft.nc
-slots refresh shaft
+slots unload shaft --decline 1000
 ```
 ```text
-O0001 is refreshed from shaft/shaft.nc.
-Send to the lathe: O0001
+The edit to O1000 is set aside in card/.slots/set-aside/O1000.1.
+shaft is unloaded.
+Delete from the lathe: O0001 O1000
 ```
-The lathe may still send back the old version, or an edit that was made to it. So while that number
-stays loaded, any edit to it needs a yes: a receive wants `--accept`, and an unload asks. Even a fair
-edit, made to the new version, is asked about.
+Without `--accept` or `--decline`, `slots` would have shown you the edit and asked.
 
-A refresh is refused if a changed program has a different edit from the lathe, is used by another job
-too, or calls a helper that isn't loaded. For the last two, unload the job and load it again. It's also
-refused if a slip such as `O00` for `G00` has left a bad program number, or a program has lost its M30,
-M02 or M99.
+## The commands
+**`slots load JOB...`** loads all of the jobs that you name, or none of them. It starts from the
+programs that nothing calls, or from each one that you give with `--main NUMBER`.
 
-A load or a refresh is refused while a file of that job that holds a program is open for writing.
-Linux can only tell that for a file on a local disk that's your own, or anyone's if you're root. So it
-isn't detected on a network share or for another user's file, nor if an editor closes the file between
-parts of a save, or hasn't yet written its first O line. There, let the save finish first.
+**`slots sheet`** prints the sheet again, and shows which programs have been edited.
 
-The record of what's loaded is in `.slots/` in the transfer folder, so keep that. If an edit in a number's
-own file goes home to nobody, or a receive replaces it, it's kept in `.slots/set-aside/`. A receive or a refresh
-that's cut short may leave a version of a program in `.slots/swapped/`.
+**`slots unload JOB`** brings the job's edits home, so send them back to the transfer folder first. It
+asks about an edit to a shared helper or a refreshed program, and about one with a different title,
+which is the comment on the O line. `--accept NUMBER` and `--decline NUMBER` answer beforehand, by the
+lathe's numbers. A control's own changes to spacing, line endings or a program number's leading zeros
+are called *respelling*, and don't count as an edit.
 
-Before an unload replaces a file at home, it keeps the whole earlier file beside it, as
-`shaft.nc.1.bak`, with the lowest number that's free. It never replaces or removes these copies.
+**`slots receive FILE...`** is for a control that sends its whole memory in one file, or names files in
+its own way. It puts each program into its own file in the transfer folder, where an unload will find
+it, and needs no jobs folder. `--decline NUMBER` passes a program over. An update with a different
+title, or an edit to a refreshed program, needs `--accept NUMBER`, and the unload will still ask.
 
-Numbers are reused, and no rule can always tell an edit from another program that was sent back by
-mistake. So an unload asks if the comment on the O line has been changed, added or removed. A wrong
-program with the same title, or with none where the job's had none, still goes home unasked. The
-job's own is then in the copy.
+**`slots refresh JOB`** is for a correction that the office makes while a job is loaded. It writes the
+changed programs under the numbers that they already have, and says which to send. The lathe may still
+send back the old version, so any later edit to those programs needs a yes. If a changed program is
+used by another job too, or calls a helper that isn't loaded, unload the job and load it again instead.
 
-It exits with 1 if it refuses, having changed nothing, 2 for a wrong command line, 3 if a file can't
-be read or written, and 4 if the work was done but couldn't be reported. After a failure or a power
-cut, `slots sheet` shows whether the job is loaded, and the command can be run again. Give a
-receive just the files that it hasn't moved. If a refresh then says that the job is up to date, it
-had finished, so send all of that job's programs. NOTES.md has the finer rules.
+**`slots reserve [RANGE...]`** shows or replaces the numbers of the programs that stay in the lathe's
+memory, as in `slots reserve 1-20 9000-9999`. Those numbers are never given out, and a job may call
+them. At first they're 9000-9999, and `--nothing` clears them.
 
-## How sure it is
-**Proved.** Each command reads the folders, makes a plan, and carries it out. The proofs are mostly
-about the plans, and they all share three gaps:
-- Finding programs, calls, titles and edits in the files is only tested. That includes where a program
-  ends, refusing a line where another may begin, and telling a call's P from one in a dwell, a comment
-  or a name.
-- Reading the folders is only tested, as is noticing that a file is being written. So is writing, moving
-  and removing the transfer folder's files, and that this touches nothing in a job's folder.
-- The lathe is known only by its transfer folder. Nothing protects an edit that hasn't been sent back,
-  or a helper whose only caller is in the lathe's memory.
+NOTES.md has the finer rules, including the reasons that a command may be refused.
 
-Within those, this is proved:
-- *Numbers.* A program is read byte for byte. Renumbering changes only the digits that were found as
-  its O number and its calls, and they then spell the new number, with all four after a repeat count.
-  The number that's found in a line's call is always a P's, never an X, a Z or a feed. Marking just
-  those digits in the whole program is only tested.
-- *Respelling.* Two lines only count as the same if they differ in nothing but spaces and tabs outside
-  parentheses, and leading zeros after a P or the line's opening O. So no digit of an X, a Z, a feed or
-  a G code is overlooked. That the P is a call's, and that two programs are compared line for line,
-  are only tested.
-- *Loading.* No two of a job's programs get the same number. A load only fills a number that isn't
-  reserved or loaded, that no file in the transfer folder has or calls, and whose file name is free.
-  Any other number that the job gets is marked as shared, for as long as that number stays loaded.
-- *Refreshing.* Each program that's written is the one that was read from the job's folder, with the
-  sheet's numbers and no other change. Each of its calls goes to one of the job's programs, or to a
-  number that isn't loaded. No loaded program that has changed there beyond respelling is left out.
-  A refresh replaces no program that another loaded job has or can reach by a numbered call, no damaged
-  file, and no edit that differs from the new text. No job's numbers change, nor any mark that a helper
-  is shared. No program comes from a file in which a bad number was found, or has lost the last M30,
-  M02 or M99 that was found in it. Each that's written is marked as refreshed, for as long as its number
-  stays loaded. A refresh that's refused writes no program.
+## What it keeps
+Before an unload replaces a job's file, it keeps the whole earlier file beside it, as `shaft.nc.1.bak`,
+with the lowest number that's free. It never replaces or removes these copies.
 
-  Only tested: finding bad numbers and those ends, that unchanged programs aren't written, that a call
-  to a number that isn't loaded is to the lathe's own, that a program isn't replaced if an unloaded
-  job's leftover helper calls it, that the record gets the new text, and undoing a refresh that's cut
-  short.
-- *Receiving.* A file is only accepted if it has nothing outside its programs but `%` marks, spaces,
-  control codes and a byte-order mark. Just the reserved and declined numbers are passed over. Every
-  other program is written unaltered, unless the transfer folder has it already, and any further copies
-  of it differ only by respelling. A receive replaces only an ordinary file that's a loaded number's,
-  or is as an earlier receive wrote it. That file is set aside first, unless it has just what was
-  loaded, but for respelling. Such a number is only called unchanged if its own file has the program. A
-  loaded number only gets a different title with a yes, and a refreshed one only gets an edit with a
-  yes. The files that you name move last, and a receive that's refused does none of this.
+The record of what's loaded is in `.slots/` in the transfer folder, so don't delete that. If an edit in
+a number's own file goes home to nobody, or a receive replaces it, it's kept in `.slots/set-aside/`.
 
-  Only tested: that all of the files' programs reach the plan, that a program isn't called unchanged
-  because of a file that's about to be replaced, and clashes with other people's files.
-- *Consent.* An edit to a loaded program only goes home without a yes if the program is this job's,
-  isn't marked as shared or refreshed, has the title that it was loaded with, and is being removed from
-  the lathe. A declined edit never goes home. Each yes came from the command line, or from asking about
-  that number. An unload doesn't go ahead with an answer about a program that the job can't run.
-  Whatever the job could run, and stays on the lathe, is then marked as shared. Reading the command
-  line and the operator's reply is only tested.
-- *Going home.* An unload plans to take home every edit to the job's programs that wasn't declined.
-  Besides copies, it saves only two kinds of file at home: a new one for a helper that an edit has
-  begun to call, and one of the job's own with an edit in place of its original and every other byte
-  kept. What it puts there is the lathe's program, line for line, apart from program numbers and
-  respelling. An unload that's refused saves nothing there.
+## If a command fails
+The exit code is 1 if `slots` refused and changed nothing, 2 for a wrong command line, 3 if a file
+couldn't be read or written, and 4 if the work was done but couldn't be reported.
 
-  That each planned edit is really in those files, with the right numbers, isn't proved, but is checked
-  on every unload. Only tested: which new helpers an edit needs, and that unchanged lines keep their
-  bytes.
-- *Copies.* A file at home isn't changed until a copy of it is safely on the disk, under a name that was
-  free. That the copy has the very bytes that are replaced is checked each time, by reading it back.
-  The copy's name, and that later unloads leave it alone, are only tested.
-- *Removing.* An unload only removes programs that were loaded, never another loaded job's, and never
-  one that's called from a file that it plans to keep. If such a file has a computed call, such as
-  `M98 P#1`, it removes no helper. It plans to remove every loaded program that neither another job
-  nor somebody else's file can reach. An edit in a removed file is planned to go home, or else is set
-  aside, before the job is taken off the record. A link or a folder is neither set aside nor removed.
+After a failure or a power cut, `slots sheet` shows whether the job is loaded, and you can run the
+command again. Give a receive just the files that it hasn't moved. If a refresh now says that the job
+is up to date, it had finished, so send all of that job's programs.
 
-**Checked on every load and unload,** by reading back the planned files before they're written: each
-program that's loaded, or that's planned to go home, is there, and is the same as its original apart
-from renumbering (and respelling, if it goes home). Its calls follow the programs that they reached,
-and the job's other programs at home are unchanged. Every refresh checks that its files read back as
-the planned programs, with the same calls. These checks use the same reader and the same test for
-respelling, so they can't see a slip in those.
+## What's proved and what's only tested
+A proof covers every possible input, and a test covers only the cases that were tried. `slots` hasn't
+met a real lathe yet.
 
-**Only tested,** besides what's named above: which programs a job needs, that identical helpers do get
-shared, the number that a new helper gets at home, conflicts with edits made at home, that a fair
-command isn't refused, and what happens on the disk. The reader is tested on generated files whose
-calls are known beforehand, both sound and flawed, and on every letter with every code up to 999.
-Generated sessions check the rules in NOTES.md, but for the one on titles, against a model of the
-lathe, with several forms of call, layouts and line endings, an office that corrects loaded jobs, and
-a control that respells programs and sends its memory. Other tests have changed titles, kills, power
-cuts and disk failures, runs at the same time, and a lathe with every number filled. It hasn't met a
-real lathe.
+Each command reads the folders, makes a plan, and carries it out. The proofs are mostly about the
+plans, and **they take the reading on trust.** Finding the programs, calls, titles, ends and edits in a
+file is only tested. So are reading the command line and the operator's replies, changing the transfer
+folder's files, and what's printed.
+
+### Proved
+- **Renumbering** changes only the digits that were found as a program's number or its calls, and they
+  then spell the new number. The number that's found in a line's call is always a P's, and never an X,
+  a Z or a feed.
+- **Two lines count as the same** only if they differ just in spaces and tabs outside comments, or in
+  leading zeros after a P or the opening O. So no digit of an X, a Z or a feed is overlooked.
+- **A load** gives each of a job's programs a different number. It only fills numbers that aren't
+  reserved or loaded, and that no file in the transfer folder has or calls. Any other number that the
+  job gets is marked as shared.
+- **An edit to a loaded program goes home without a yes** only if the program is this job's, is leaving
+  the lathe, has the same title, and isn't marked as shared or refreshed. A declined edit never goes
+  home.
+- **An unload** plans to take home every edit to the job's programs that wasn't declined. What it puts
+  in a job's file is the lathe's program, apart from program numbers and respelling, and the rest of
+  that file is kept. It doesn't change a file until a copy is safely on the disk.
+- **An unload never removes** another job's program, a file that wasn't loaded, or a program that's
+  called from a file that it plans to keep. If such a file has a computed call, such as `M98 P#1`, it
+  removes no helper. It plans to remove every loaded program that nobody else can reach. An edit in a
+  file that it removes is first set aside, unless it's planned to go home.
+- **A refresh** writes the folder's programs with the sheet's numbers, and leaves out no loaded one
+  that has changed beyond respelling. It replaces no different edit, and no program that another loaded
+  job has or calls by number. It sends no program in which an M30, M02 or M99 was found before and none
+  is found now. Each program that it writes is marked as refreshed.
+- **A receive** passes over just the reserved and declined numbers. Every other program that reaches
+  its plan is written unaltered, unless the transfer folder has it already. It only replaces a loaded
+  number's file or one that a receive wrote, and sets any edit there aside first. It needs a yes to give
+  a loaded program a different title, or to let in an edit to a refreshed one.
+- **A refusal** comes before an unload saves anything at home, and before a refresh or a receive writes
+  any program.
+
+### Checked on every run, but not proved
+Before a load, a refresh or an unload writes any program, it reads back the files that it has planned.
+It stops unless each program is there with the right numbers, and each call reaches the program that it
+should. An unload also checks that the job's other programs are unchanged, and that each `.bak` copy
+has the right bytes. The checks of programs use the same reader as the rest of `slots`, so they can't
+see a mistake in that reader.
+
+### Only tested
+Nothing else is promised by a proof. These are the main things that only the tests cover.
+- Tests check which programs a job needs, that identical helpers do get shared, and which new helpers
+  go home with an edit, under which numbers.
+- They check that just the right digits are marked for renumbering in a whole program, that two
+  programs are compared line for line, and that an edit's unchanged lines keep their bytes at home.
+- They check that a command notices a file that's still being written, an edit that was made at home
+  too, or a clash with somebody else's file, and that a fair command isn't refused.
+- They check that all of a received file's programs reach the plan, and that a refresh records its new
+  text and leaves unchanged programs alone.
+- They check what's on the disk after kills, power cuts, disk failures and runs at the same time.
+
+The tests include generated files, generated sessions that are compared with a model of the shop, and a
+lathe with every number filled. `stet prove --thorough` runs the proofs, and
+`stet test --thorough --scripts` runs the tests. Each command's tests are in src/end_to_end/.
 
 ## Known limits
 **Half a program can pass for a whole one.**
 - A load sends half a program if the job's file was cut short, or has a `%` line within a program.
 - A slip such as `O01` for `G01` splits a program in two, and a load doesn't refuse that. A refresh
-  notices any of these only if the program had an M30, M02 or M99, and now has none.
+  notices a split or cut program only if it had an M30, M02 or M99, and now has none.
 - An edit that has lost its end goes home unasked. The whole program is then in the `.bak` copy.
 - A job's file that's still being saved isn't noticed on a network share, or if it's another user's and
   you aren't root. Nor is it if the editor closes it between parts of the save, or hasn't yet written
